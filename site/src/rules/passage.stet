@@ -1,0 +1,130 @@
+// The text of a parchment: its letters in the order of writing, and where its words and lines
+// begin.
+import unicode
+import ./span { Span }
+
+// The page draws every letter. This is about three times the four passages of tefillin.
+pub const max_letters = 5000
+
+// What comes just before a letter.
+pub type Gap = joined | space | new_line
+
+// Where an examiner would say a letter is. Both count from 1, and spaces aren't counted.
+pub data Place { line: Int, letter: Int }
+
+pub type Refusal = no_letters | too_long
+
+pub type Passage { pub readonly letters: List<Char>, pub readonly gaps: List<Gap> }
+  claim 1 <= @letters.size <= max_letters
+  claim @gaps.size == @letters.size and @gaps[0] == :new_line
+
+// Reads typed or pasted text. Vowel points, accents, verse numbers and punctuation are left out,
+// since a scribe doesn't write them.
+pub fn Passage.read(text: Str) -> Passage {
+  // Unicode has single characters for some letters with their points, which this takes apart.
+  Passage.of(unicode.nfkd(text).chars.list())
+}
+
+fn Passage.of(typed: [Char]) -> Passage {
+  // The letters, and so their positions, don't depend on any space or line break.
+  claim if succeeds { result.letters == typed.filter(is_letter) }
+  claim succeeds == (1 <= typed.count(is_letter) <= max_letters)
+
+  var letters = List<Char>(), gaps = List<Gap>(), gap = Gap.new_line
+  for char in typed {
+    if is_letter(char) {
+      letters.push(char)
+      gaps.push(replace(edit gap, :joined))
+    } else if ends_line(char) {
+      gap = :new_line
+    } else if ends_word(char) and gap == :joined {
+      gap = :space
+    }
+  }
+
+  if letters.is_empty() { fail Refusal.no_letters }
+  if letters.size > max_letters { fail Refusal.too_long }
+  Passage { letters, gaps }
+}
+
+fn is_letter(char: Char) -> Bool { not ends_line(char) and unicode.is_letter(char) }
+
+fn ends_line(char: Char) -> Bool { char is '\n' | '\r' | '\u{2028}' | '\u{2029}' }
+
+// The last three are the Hebrew hyphen, the upright stroke between words, and the end of a verse.
+fn ends_word(char: Char) -> Bool { char is ' ' | '\t' | '\u{5be}' | '\u{5c0}' | '\u{5c3}' }
+
+pub fn Passage.size(self) -> Size { @letters.size }
+
+pub fn Passage.is_hebrew(self) -> Bool { @letters.any(letter => letter is 'א'..='ת') }
+
+// The text as it would be typed, with a line for each of the parchment's.
+pub fn Passage.text(self) -> Text { @spell(Span { start: 0, end: @size() }) }
+
+pub fn Passage.spell(self, span: Span) -> Text {
+  var text = ""
+  for at in span.start..span.end {
+    if at > span.start and @gaps[at] != :joined {
+      text.add(if @gaps[at] == :space { " " } else { "\n" })
+    }
+
+    text.push_char(@letters[at])
+  }
+
+  text
+}
+
+// A passage is saved as its text.
+pub Passage is StandIn {
+  fn stand_in(self) -> Text { @text() }
+
+  fn from_stand_in(take text: Text) -> Passage? {
+    Passage.read(text) catch _ { return none }
+  }
+}
+
+// The place of every letter.
+pub fn Passage.places(self) -> List<Place> {
+  claim result.size == @letters.size and result[0] == Place { line: 1, letter: 1 }
+  claim every at in 1..result.size { follows(result[at - 1], @gaps[at], result[at]) }
+
+  var places = List<Place>(), line = 0, letter = 0
+  for gap in @gaps {
+    (line, letter) = if gap == :new_line { (line + 1, 1) } else { (line, letter + 1) }
+    places.push(Place { line, letter })
+  }
+
+  places
+}
+
+spec fn follows(before: Place, gap: Gap, place: Place) -> Bool {
+  if gap == :new_line {
+    place.line == before.line + 1 and place.letter == 1
+  } else {
+    place.line == before.line and place.letter == before.letter + 1
+  }
+}
+
+pub fn Passage.lines(self) -> List<Span> { @split(gap => gap == :new_line) }
+
+pub fn Passage.words(self) -> List<Span> { @split(gap => gap != :joined) }
+
+pub fn Passage.line_at(self, at: Size) -> Span {
+  @lines().first_where(line => line.has(at)) else panic("the text has no such letter")
+}
+
+pub fn Passage.word_at(self, at: Size) -> Span {
+  @words().first_where(word => word.has(at)) else panic("the text has no such letter")
+}
+
+fn Passage.split(self, divides: fn(Gap) -> Bool) -> List<Span> {
+  var spans = List<Span>(), start: Size = 0
+  for end in 1..=@size() {
+    if end == @size() or divides(@gaps[end]) {
+      spans.push(Span { start, end })
+      start = end
+    }
+  }
+
+  spans
+}

@@ -1,0 +1,40 @@
+import unicode
+import ./mezuzah
+
+test "the mezuzah has its traditional 713 letters, 170 words and 22 lines" {
+  passage = Passage.read(mezuzah.text)
+  expect (passage.size(), passage.words().size, passage.lines().size) == (713, 170, 22)
+  expect passage.text() == mezuzah.text and passage.is_hebrew()
+}
+
+test "points, accents, verse numbers and blank lines are left out" {
+  expect Passage.read("4 שְׁמַ֖ע  יִשְׂרָאֵ֑ל׃\r\n\r\n בְּכׇל־לְבָבְךָ֥ \n").text() == "שמע ישראל\nבכל לבבך"
+  expect Passage.read("\u{fb2a}מע").text() == "שמע"
+}
+
+test "a letter is placed by its line, and by its count in that line without the spaces" {
+  places = Passage.read("ab c\nde").places()
+  expect places.map(it => (it.line, it.letter)) == [(1, 1), (1, 2), (1, 3), (2, 1), (2, 2)]
+}
+
+test "a line break also ends a word" {
+  passage = Passage.read("ab c\nde")
+  expect passage.words().map(word => passage.spell(word)) == ["ab", "c", "de"]
+  expect passage.word_at(2) == Span { start: 2, end: 3 }
+  expect passage.line_at(2) == Span { start: 0, end: 3 }
+}
+
+test "a text needs a letter, and can't have too many" {
+  expect Passage.read(" 12 ׃\n") fails Refusal.no_letters
+  expect Passage.read("א".repeat(max_letters)).size() == max_letters
+  expect Passage.read("א".repeat(max_letters + 1)) fails Refusal.too_long
+}
+
+test "a passage reads back from its saved text" (text: Text) {
+  passage = Passage.read("א{text}") catch refusal {
+    expect refusal == :too_long and unicode.nfkd(text).char_count() >= max_letters
+    return
+  }
+
+  expect Passage.from_stand_in(passage.stand_in()) == passage
+}
