@@ -1,0 +1,107 @@
+// Everything that an examiner enters about one parchment.
+import json { Json }
+import ./faults { Fault, Kind, Remedy }
+import ./passage { Passage }
+import ./span { Span }
+import ./spelling
+
+// The words at the head of the report. No rule depends on them.
+pub data Heading { title: Text = "", examiner: Text = "", ruled_by: Text = "" }
+
+pub type Inspection {
+  pub heading: Heading,
+  pub rulings: Map<Kind, Remedy> = Map(),
+  pub readonly passage: Passage,
+  // The names that the examiner has protected.
+  pub readonly protected: List<Span> = [],
+  // The words that look like names, but that the examiner has said are ordinary.
+  pub readonly ordinary: List<Span> = [],
+  // These are in the order in which they were recorded.
+  pub readonly faults: List<Fault> = [],
+  // A number isn't used again, since a report that has been sent may refer to it.
+  last_number: Int = 0,
+}
+  claim every name in @protected { name.end <= @passage.letters.size }
+  claim every word in @ordinary { word.end <= @passage.letters.size }
+  claim every fault in @faults {
+    fault.span.end <= @passage.letters.size and fault.number <= @last_number
+  }
+  claim every at in 1..@faults.size { @faults[at - 1].number < @faults[at].number }
+
+pub Inspection is Json
+
+pub fn Inspection.new(take heading: Heading, take passage: Passage) -> Inspection {
+  Inspection { heading, passage }
+}
+
+// A new inspection for another parchment, with this one's text, names and rulings.
+pub fn Inspection.blank_copy(self) -> Inspection {
+  Inspection { ..self, heading: Heading { ..@heading, title: "" }, faults: [], last_number: 0 }
+}
+
+// Returns the new fault's number.
+pub fn Inspection.record(edit self, span: Span, kind: Kind, note: Str = "") -> ignorable Int {
+  require span.end <= @passage.size()
+  claim @faults == old @faults + [Fault { number: result, span, kind, note }]
+
+  @last_number += 1
+  @faults.push(Fault { number: @last_number, span, kind, note })
+  @last_number
+}
+
+// Changes what's said about a fault, and leaves it on its letters.
+pub fn Inspection.amend(edit self, number: Int, kind: Kind, note: Str, ruling: Remedy?) {
+  at = @faults.find_where(fault => fault.number == number) else return
+  @faults[at] = Fault { number, span: @faults[at].span, kind, note, ruling }
+}
+
+pub fn Inspection.remove(edit self, number: Int) {
+  at = @faults.find_where(fault => fault.number == number) else return
+  _ = @faults.remove(at)
+}
+
+pub fn Inspection.ruling_for(self, fault: Fault) -> Remedy? {
+  if fault.ruling is some(own) { own } else { @rulings.get(fault.kind) }
+}
+
+pub fn Inspection.protect(edit self, word: Span) {
+  require word.end <= @passage.size()
+  claim @protected.has(word)
+
+  // No letter loses its protection.
+  claim every name in old @protected { @protected.has(name) or word.covers(name) }
+
+  @ordinary.retain(other => not other.overlaps(word))
+  @protected.retain(name => not word.covers(name))
+  @protected.push(word)
+}
+
+// A name that runs on past the word, as after a line break inside it, loses all of its protection.
+pub fn Inspection.declare_ordinary(edit self, word: Span) {
+  require word.end <= @passage.size()
+  claim every name in old @protected { @protected.has(name) == not name.overlaps(word) }
+
+  @protected.retain(name => not name.overlaps(word))
+  @ordinary.retain(other => not other.overlaps(word))
+  if @looks_like_name(word) { @ordinary.push(word) }
+}
+
+fn Inspection.looks_like_name(self, word: Span) -> Bool {
+  spelling.looks_like_name(@passage.spell(word))
+}
+
+// The words that look like names, and that the examiner hasn't decided on.
+pub fn Inspection.undecided(self) -> List<Span> {
+  @passage.words().filter(word => {
+    is_decided = @ordinary.has(word) or @protected.any(name => name.covers(word))
+    not is_decided and @looks_like_name(word)
+  })
+}
+
+// What mustn't be erased, in the order of the text. An undecided word counts as a name.
+pub fn Inspection.names(self) -> List<Span> {
+  claim every name in @protected { result.has(name) }
+  claim every word in @undecided() { result.has(word) }
+
+  (@protected + @undecided()).sorted_by(name => name.start)
+}
