@@ -1,8 +1,5 @@
+import ./helpers { inspect, span }
 import ./mezuzah
-
-fn inspect(text: Str) -> Inspection { Inspection(Heading {}, Passage.read(text)) }
-
-fn span(start: Size, end: Size) -> Span { Span { start, end } }
 
 test "twelve words of the mezuzah look like names, and none is protected for the examiner" {
   inspection = inspect(mezuzah.text)

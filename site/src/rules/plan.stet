@@ -1,0 +1,157 @@
+// Traces how far each correction would reach, and decides which of them the form may propose.
+import ./faults { Fault, Remedy }
+import ./inspection { Inspection }
+import ./span { Span }
+
+// A correction is `held` when it would erase some of a name. It's reported, and never proposed.
+pub type Status = unruled | left | proposed | held
+
+// What follows from one fault. `names` are those within its reach, in the order of the text.
+pub data Finding { fault: Fault, remedy: Remedy?, reach: Span?, names: List<Span>, status: Status }
+
+// What the plan does to one letter. A `held` letter is reached only by corrections that are held.
+pub type Work = untouched | held | add_ink | scrape | rewrite
+
+// The findings are in the order of the text, and `work` has an entry for each letter.
+pub data Plan { findings: List<Finding>, work: List<Work> }
+
+pub data Tally { rewritten: Int, touched_up: Int, held: Int, affected: Int }
+
+// A letter can't be written after one that follows it, so rewriting runs to the end of the text.
+pub fn reach_of(span: Span, remedy: Remedy?, text_size: Size) -> Span? {
+  require span.end <= text_size
+
+  match try remedy {
+    :leave => none
+    :add_ink | :scrape => span
+    :rewrite => Span { start: span.start, end: text_size }
+  }
+}
+
+pub fn names_within(reach: Span, names: [Span]) -> List<Span> {
+  names.filter(name => name.overlaps(reach))
+}
+
+fn trace_fault(fault: Fault, remedy: Remedy?, names: [Span], text_size: Size) -> Finding {
+  require fault.span.end <= text_size
+
+  reach = reach_of(fault.span, remedy, text_size)
+  reached = if reach is some(span) { names_within(span, names) } else { List<Span>() }
+  status: Status = match remedy {
+    none => :unruled
+    some(:leave) => :left
+    some(ruled) => if ruled.erases and not reached.is_empty() { :held } else { :proposed }
+  }
+
+  Finding { fault, remedy, reach, names: reached, status }
+}
+
+pub fn Finding.reaches(self, at: Int) -> Bool { @reach is some(span) and span.has(at) }
+
+fn Finding.proposes(self, remedy: Remedy, at: Int) -> Bool {
+  @status == :proposed and @remedy == remedy and @reaches(at)
+}
+
+// Where corrections overlap, the letter goes to the most thorough one that's proposed.
+fn work_at(findings: [Finding], at: Int) -> Work {
+  if findings.any(it => it.proposes(:rewrite, at)) { return :rewrite }
+  if findings.any(it => it.proposes(:scrape, at)) { return :scrape }
+  if findings.any(it => it.proposes(:add_ink, at)) { return :add_ink }
+  if findings.any(it => it.reaches(at)) { :held } else { :untouched }
+}
+
+pub fn Plan.of(inspection: Inspection) -> Plan {
+  spec size = inspection.passage.letters.size
+  claim result.work.size == size
+  claim is_permutation(result.findings.map(it => it.fault), inspection.faults)
+  claim every finding in result.findings { follows_ruling(finding, inspection) }
+
+  // No letter of a protected name, or of a word that may be one, is ever to be erased.
+  claim every name in inspection.protected { is_spared(name, result) }
+  claim every word in inspection.undecided() { is_spared(word, result) }
+
+  // No letter is rewritten while one after it stays.
+  claim every at in 1..size {
+    if result.work[at - 1] == :rewrite { result.work[at] == :rewrite }
+  }
+
+  // A letter is affected just when some correction reaches it.
+  claim every at in 0..size {
+    (result.work[at] != :untouched) == result.findings.any(it => it.reaches(at))
+  }
+
+  (names, text_size) = (inspection.names(), inspection.passage.size())
+  findings = inspection.faults.sorted_by(fault => fault.span.start).map(fault => {
+    trace_fault(fault, inspection.ruling_for(fault), names, text_size)
+  })
+
+  Plan { findings, work: List.filled_by(text_size, at => work_at(findings, at)) }
+}
+
+// Neither the marks on the letters nor any proposed correction takes ink from this name.
+spec fn is_spared(name: Span, plan: Plan) -> Bool {
+  (every at in name.start..name.end { plan.work.get(at) is not some(:scrape | :rewrite) })
+    and every finding in plan.findings {
+      if finding.status == :proposed and finding.remedy != Remedy.add_ink {
+        finding.reach is some(reach) and (reach.end <= name.start or name.end <= reach.start)
+      }
+    }
+}
+
+// This says what each ruling leads to, so that holding everything back wouldn't pass.
+spec fn follows_ruling(finding: Finding, inspection: Inspection) -> Bool {
+  (start, end) = (finding.fault.span.start, finding.fault.span.end)
+  ruling = if finding.fault.ruling is none {
+    inspection.rulings.get(finding.fault.kind)
+  } else {
+    finding.fault.ruling
+  }
+
+  finding.remedy == ruling and match ruling {
+    none => finding.status == :unruled and finding.reach is none
+    some(:leave) => finding.status == :left and finding.reach is none
+    some(:add_ink) => finding.status == :proposed and finding.reach == finding.fault.span
+    some(:scrape) => is_erasure(finding, start, end, inspection.names())
+    some(:rewrite) =>
+      is_erasure(finding, start, inspection.passage.letters.size, inspection.names())
+  }
+}
+
+spec fn is_erasure(finding: Finding, start: Int, end: Int, names: [Span]) -> Bool {
+  meets_name = any name in names { name.start < end and start < name.end }
+  finding.reach is some(reach)
+    and reach.start == start
+    and reach.end == end
+    and finding.status == if meets_name { Status.held } else { Status.proposed }
+}
+
+pub fn Plan.tally(self) -> Tally {
+  // Each affected letter is counted once, under one heading.
+  claim result.affected == @work.count(it => it != :untouched)
+  claim result.affected == result.rewritten + result.touched_up + result.held
+
+  rewritten = @work.count(it => it == :rewrite)
+  touched_up = @work.count(it => it is :add_ink | :scrape)
+  held = @work.count(it => it == :held)
+  Tally { rewritten, touched_up, held, affected: rewritten + touched_up + held }
+}
+
+// The earliest rewriting that's proposed. It takes in all the others.
+pub fn Plan.rewriting(self) -> Finding? {
+  @findings.first_where(it => it.status == :proposed and it.remedy == Remedy.rewrite)
+}
+
+// The number of the fault whose rewriting makes this one's own correction needless.
+pub fn Plan.covered_by(self, finding: Finding) -> Int? {
+  fault = (try @rewriting()).fault
+  is_covered =
+    finding.status is :proposed | :unruled and fault.span.start <= finding.fault.span.start
+  if is_covered and fault.number != finding.fault.number { fault.number } else { none }
+}
+
+// The corrections to carry out, in the order of the text.
+pub fn Plan.steps(self) -> List<Finding> {
+  claim every step in result { step.status == :proposed and @findings.has(step) }
+
+  @findings.filter(it => it.status == :proposed and @covered_by(it) is none)
+}
