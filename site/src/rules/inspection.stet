@@ -1,5 +1,6 @@
 // Everything that an examiner enters about one parchment.
 import json { Json }
+import ./alignment { Alignment }
 import ./faults { Fault, Kind, Remedy }
 import ./passage { Passage }
 import ./span { Span }
@@ -104,4 +105,31 @@ pub fn Inspection.names(self) -> List<Span> {
   claim every word in @undecided() { result.has(word) }
 
   (@protected + @undecided()).sorted_by(name => name.start)
+}
+
+// Replaces the text. If its wording has changed, the marks on the changed words are dropped.
+pub fn Inspection.revise(edit self, passage: Passage) {
+  claim @passage == passage
+
+  // Correcting line breaks or spaces leaves every fault and protected name on the same letters.
+  claim if passage.letters == old @passage.letters {
+    identical(self, Inspection { ..old self, passage })
+  }
+
+  if passage.letters == @passage.letters {
+    @passage = passage
+    return
+  }
+
+  (alignment, size) = (Alignment.between(@passage, passage), passage.size())
+  var faults = List<Fault>()
+  for fault in @faults {
+    span = alignment.carry(fault.span, size) else continue
+    faults.push(Fault { ..fault, span })
+  }
+
+  @faults = faults
+  @protected = @protected.filter_map(name => alignment.carry(name, size))
+  @ordinary = @ordinary.filter_map(word => alignment.carry(word, size))
+  @passage = passage
 }

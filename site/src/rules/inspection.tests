@@ -51,3 +51,59 @@ test "an inspection reads back from JSON, unless a fault is outside its text" {
   expect json.try_decode<Inspection>(saved) == inspection
   expect json.try_decode<Inspection>(saved.replace("cd", "c")) is none
 }
+
+fn faulty_letters(inspection: Inspection) -> List<Text> {
+  inspection.faults.map(fault => inspection.passage.spell(fault.span))
+}
+
+test "a fault keeps its letter, and gets a new place, when the lines are broken differently" {
+  var inspection = inspect("ab cd\nef")
+  inspection.record(span(3, 4), :cracked)
+  inspection.revise(Passage.read("ab\nc d ef"))
+  expect faulty_letters(inspection) == ["d"]
+  place = inspection.passage.places()[inspection.faults[0].span.start]
+  expect (place.line, place.letter) == (2, 2)
+}
+
+test "marks follow their words through an edit of the wording, or go with them" {
+  var inspection = inspect("one two lord three four")
+  inspection.record(span(1, 2), :cracked)
+  inspection.record(span(4, 5), :faded)
+  inspection.record(span(14, 16), :touching)
+  inspection.record(span(17, 18), :hole)
+  inspection.protect(span(6, 10))
+  inspection.revise(Passage.read("zero one twp\nlord three and four"))
+
+  expect inspection.faults.map(fault => (fault.number, fault.span))
+    == [(1, span(5, 6)), (4, span(24, 25))]
+  expect faulty_letters(inspection) == ["n", "u"]
+  expect inspection.protected == [span(10, 14)]
+}
+
+test "a name that's joined to its neighbor stays protected, and one that's half protected is undecided" {
+  var inspection = inspect("יה וה אחד")
+  inspection.protect(span(0, 2))
+  inspection.revise(Passage.read("יהוהאחד"))
+  expect inspection.names() == [span(0, 2)]
+  inspection.revise(Passage.read("יהוה אחד"))
+  expect inspection.undecided() == [span(0, 4)]
+}
+
+type Word = a | ab | ba | abc
+
+test "no edit puts a fault on different letters" (before: List<Word>, after: List<Word>) {
+  write = ["x"] + before[..min(before.size, 12)].map(word => word.name)
+  var inspection = inspect(write.join(" "))
+  for start in 1..inspection.passage.size() {
+    inspection.record(span(start - 1, start + 1), :other)
+  }
+
+  letters = inspection.passage.letters
+  inspection.revise(
+    Passage.read("{after[..min(after.size, 12)].map(word => word.name).join("\n")} y")
+  )
+  for fault in inspection.faults {
+    expect inspection.passage.letters[fault.span.start..fault.span.end]
+      == letters[fault.number - 1..fault.number + 1]
+  }
+}

@@ -128,3 +128,27 @@ fn Passage.split(self, divides: fn(Gap) -> Bool) -> List<Span> {
 
   spans
 }
+
+// Moves a word, and the rest of its line, to the start of the next line.
+pub fn Passage.with_word_down(self, at: Size) -> Passage {
+  claim result.letters == @letters
+
+  var gaps = @gaps
+  line_end = @line_at(at).end
+  if line_end < @size() { gaps[line_end] = :space }
+  gaps[@word_at(at).start] = :new_line
+  Passage { letters: @letters, gaps }
+}
+
+// Moves a word, and those before it in its line, to the end of the line above.
+pub fn Passage.with_word_up(self, at: Size) -> Passage {
+  claim result.letters == @letters
+
+  (line_start, word_end) = (@line_at(at).start, @word_at(at).end)
+  if line_start == 0 { return self }
+
+  var gaps = @gaps
+  gaps[line_start] = :space
+  if word_end < @size() { gaps[word_end] = :new_line }
+  Passage { letters: @letters, gaps }
+}

@@ -38,3 +38,18 @@ test "a passage reads back from its saved text" (text: Text) {
 
   expect Passage.from_stand_in(passage.stand_in()) == passage
 }
+
+test "a word moves to the next line with those after it" {
+  passage = Passage.read("a bc d\ne f")
+  expect passage.with_word_down(2).text() == "a\nbc d e f"
+  expect passage.with_word_down(0).text() == "a bc d e f"
+  expect passage.with_word_down(5).text() == "a bc d\ne\nf"
+  expect passage.with_word_down(4) == passage
+}
+
+test "a word moves to the line above with those before it" {
+  passage = Passage.read("a\nbc d e")
+  expect passage.with_word_up(1).text() == "a bc\nd e"
+  expect passage.with_word_up(4).text() == "a bc d e"
+  expect passage.with_word_up(0) == passage
+}
