@@ -10,6 +10,7 @@
   --parchment: light-dark(#faf1d9, #e9dcbb);
   --ink: #211a12;
   --fault: #9b1c1c;
+  --trace: #27457f;
   --gold: #f0c64e;
   --gilding: linear-gradient(transparent 16%, var(--gold) 16% 84%, transparent 84%);
   --gilding-undecided: repeating-linear-gradient(135deg, var(--gold) 0 3px, transparent 3px 6px);

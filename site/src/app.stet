@@ -1,3 +1,4 @@
+import ./views/locator { Locator, Outlook }
 import ./views/sheet { Legend, Sheet }
 
 view Page() {
@@ -6,5 +7,6 @@ view Page() {
       <Sheet/>
       <Legend/>
     </div>
+    <section class="card stack"><Locator/><Outlook/></section>
   </main>
 }

@@ -5,6 +5,7 @@ import ../rules/plan { Plan }
 pub var inspection = example.inspection()
 
 pub live passage = @inspection.passage
+pub live direction = if @passage.is_hebrew() { "rtl" } else { "ltr" }
 pub live places = @passage.places()
 pub live names = @inspection.names()
 pub live undecided = @inspection.undecided()

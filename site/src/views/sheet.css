@@ -36,11 +36,27 @@
 
 .word { display: flex; flex-wrap: wrap; }
 .space { flex: 1 0 0.34em; max-width: 1.5em; }
-.letter { position: relative; display: flex; }
+.letter { position: relative; display: flex; cursor: pointer; }
+.letter:hover { background-color: #211a1222; }
 
 .letter.name { background-image: var(--gilding); }
 .letter.undecided { background-image: var(--gilding-undecided); }
 .letter.faulty { box-shadow: inset 0 0 0 1.5px var(--fault); border-radius: 0.14em; color: var(--fault); }
+
+.letter.selected { border-radius: 0.14em; background: var(--trace); color: #fff8e6; }
+
+.script .traced { position: relative; }
+
+.script .traced::after {
+  content: "";
+  position: absolute;
+  inset: auto 0 0.16em;
+  height: max(1px, 0.08em);
+  background: var(--trace);
+}
+
+/* A name that's in the way stands out from the rest of the reach. */
+.script .name.traced::after { height: 0.2em; bottom: 0.1em; background: var(--fault); }
 
 .pin {
   position: absolute;
@@ -72,5 +88,6 @@
 
 .legend li { display: flex; align-items: center; gap: 0.35rem; margin: 0; }
 .legend i { width: 0.9rem; height: 0.9rem; border-radius: 3px; box-shadow: inset 0 0 0 1px #0002; }
+.legend .traced { background: linear-gradient(var(--parchment) 78%, var(--trace) 78%); }
 .legend .name { background: var(--gold); }
 .legend .faulty { background: var(--parchment); box-shadow: inset 0 0 0 1.5px var(--fault); }

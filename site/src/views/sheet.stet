@@ -2,6 +2,7 @@
 import ../rules/passage { Passage }
 import ../rules/plan { Work }
 import ../rules/span { Span }
+import ../state/cursor
 import ../state/desk
 import ./alphabet { Glyph }
 
@@ -46,11 +47,35 @@ fn width_in_ems(passage: Passage, line: Span) -> F64 {
   F64(ink) / alphabet.units_per_em + F64(spaces) * space_width
 }
 
+fn move_by_key(event: KeyEvent) {
+  if event.alt or event.ctrl or event.meta { return }
+
+  leftward = if desk.passage.is_hebrew() { 1 } else { -1 }
+  match event.key {
+    "ArrowLeft" => cursor.step(leftward, 0, event.shift)
+    "ArrowRight" => cursor.step(-leftward, 0, event.shift)
+    "ArrowUp" => cursor.step(0, -1, event.shift)
+    "ArrowDown" => cursor.step(0, 1, event.shift)
+    else => return
+  }
+
+  event.prevent_default()
+}
+
+fn is_within(span: Span?, at: Int) -> Bool { span is some(letters) and letters.has(at) }
+
 pub view Sheet() {
   live lines = desk.passage.lines()
   live widest = @lines.map(line => width_in_ems(desk.passage, line)).max() else least_width
 
-  <div class="sheet" dir={if desk.passage.is_hebrew() { "rtl" } else { "ltr" }}>
+  <div
+    class="sheet"
+    dir={desk.direction}
+    role="application"
+    aria-label="Parchment. The arrow keys pick a letter."
+    tabindex="0"
+    on.keydown={move_by_key(event)}
+  >
     <div class="lines" style.--ems={@widest.clamp(least_width, most_width)}>
       for index, line in @lines key index { <Line number={index + 1} line={line}/> }
     </div>
@@ -75,7 +100,11 @@ view Line(number: Int, line: Span) {
 view Space(before: Size) {
   live work = @marks.get(before)?.work
 
-  <span class="space" data-work={if @marks.get(before - 1)?.work == @work { @work }}></span>
+  <span
+    class="space"
+    class.traced={is_within(cursor.traced, before - 1) and is_within(cursor.traced, before)}
+    data-work={if @marks.get(before - 1)?.work == @work { @work }}
+  ></span>
 }
 
 pub view Letter(at: Size) {
@@ -86,8 +115,11 @@ pub view Letter(at: Size) {
     class.name={mark.is_name}
     class.undecided={mark.is_undecided}
     class.faulty={mark.is_faulty}
+    class.selected={is_within(cursor.selection, at)}
+    class.traced={is_within(cursor.traced, at)}
     data-at={at}
     data-work={mark.work}
+    on.click={cursor.point_at(at, event.shift)}
   >
     <Glyph letter={desk.passage.letters[at]}/>
     if not mark.numbers.is_empty() {
@@ -103,5 +135,6 @@ pub view Legend() {
     <li><i data-work="add_ink"></i>"Touch-up"</li>
     <li><i data-work="rewrite"></i>"Rewriting"</li>
     <li><i data-work="held"></i>"Held for a rabbi"</li>
+    <li><i class="traced"></i>"Reach of the selection"</li>
   </ul>
 }

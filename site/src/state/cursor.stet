@@ -1,0 +1,70 @@
+// The letters that the examiner has picked out, by pointing or by typing a line and a letter.
+import ../rules/locating
+import ../rules/passage { Place }
+import ../rules/plan
+import ../rules/span { Span }
+import ./desk
+
+// What's in the three fields.
+pub data Entry { line: Text = "", letter: Text = "", count: Text = "" }
+
+// A selection grows from `anchor`, where it began, toward `head`.
+data Ends { anchor: Size, head: Size }
+
+var ends: Ends? = none
+var typed: Entry? = none
+
+pub var problem: Text? = none
+
+pub live selection: Span? = selected_span()
+pub live entry: Entry = @typed else entry_for(@selection)
+
+// How far a rewriting of the selection would reach.
+pub live traced: Span? = plan.reach_of(try @selection, :rewrite, desk.passage.size())
+
+fn selected_span() -> Span? {
+  Ends { anchor, head } = try @ends
+  end = max(anchor, head) + 1
+  if end <= desk.passage.size() { Span { start: min(anchor, head), end } } else { none }
+}
+
+fn entry_for(selected: Span?) -> Entry {
+  span = selected else return Entry {}
+  place = desk.places[span.start]
+  Entry { line: "{place.line}", letter: "{place.letter}", count: "{span.size()}" }
+}
+
+pub fn clear() { (@ends, @typed, @problem) = (none, none, none) }
+
+pub fn select(span: Span) {
+  clear()
+  @ends = Ends { anchor: span.start, head: span.end - 1 }
+}
+
+pub fn point_at(at: Size, extends: Bool) {
+  anchor = if extends { @ends?.anchor else at } else { at }
+  clear()
+  @ends = Ends { anchor, head: at }
+}
+
+pub fn step(letters: Int, lines: Int, extends: Bool) {
+  head = @ends?.head else return point_at(0, false)
+  at = locating.across_lines(desk.places, head, lines) + letters
+  point_at(at.clamp(0, desk.passage.size() - 1), extends)
+}
+
+// While the fields don't name a place, nothing is selected, so a fault can't go on the last place
+// that they did name.
+pub fn type_in(fields: Entry) {
+  clear()
+  if not fields.line.is_blank() and not fields.letter.is_blank() {
+    place = Place { line: read_number(fields.line), letter: read_number(fields.letter) }
+    count = if fields.count.is_blank() { 1 } else { read_number(fields.count) }
+    select(locating.locate(desk.places, place, count)) catch found { @problem = found.message() }
+  }
+
+  @typed = fields
+}
+
+// No line, letter or count is 0, so anything that isn't a number is refused like one out of range.
+fn read_number(text: Str) -> Int { text.trim().to_int() else 0 }
