@@ -33,4 +33,7 @@ body { background: var(--desk); }
   padding: 1rem 1.5rem 2rem;
 }
 
-.bench { display: grid; gap: 0.75rem; }
+.bench, .panel { display: grid; grid-template-columns: minmax(0, 1fr); gap: 0.75rem; }
+.panel .card { --gap: 0.7rem; padding: 1rem; }
+.panel h2 { margin: 0; font-size: 1.15rem; }
+.panel p { margin: 0; }

@@ -1,4 +1,5 @@
-import ./views/locator { Locator, Outlook }
+import ./views/faults_panel { FaultsPanel }
+import ./views/reach { Totals }
 import ./views/sheet { Legend, Sheet }
 
 view Page() {
@@ -7,6 +8,9 @@ view Page() {
       <Sheet/>
       <Legend/>
     </div>
-    <section class="card stack"><Locator/><Outlook/></section>
+    <div class="panel">
+      <section class="card" aria-label="Letters affected"><Totals/></section>
+      <FaultsPanel/>
+    </div>
   </main>
 }

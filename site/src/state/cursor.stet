@@ -1,7 +1,7 @@
 // The letters that the examiner has picked out, by pointing or by typing a line and a letter.
 import ../rules/locating
 import ../rules/passage { Place }
-import ../rules/plan
+import ../rules/plan { Finding }
 import ../rules/span { Span }
 import ./desk
 
@@ -13,14 +13,22 @@ data Ends { anchor: Size, head: Size }
 
 var ends: Ends? = none
 var typed: Entry? = none
+var open_number: Int? = none
 
 pub var problem: Text? = none
 
-pub live selection: Span? = selected_span()
+// The fault that's being looked at, if any. Its letters are then the selection.
+pub live finding: Finding? = desk.plan.findings.first_where(it => it.fault.number == @open_number)
+
+pub live selection: Span? = if @finding is some(it) { it.fault.span } else { selected_span() }
 pub live entry: Entry = @typed else entry_for(@selection)
 
-// How far a rewriting of the selection would reach.
-pub live traced: Span? = plan.reach_of(try @selection, :rewrite, desk.passage.size())
+// The reach of the open fault's correction, or else of a rewriting from the selection.
+pub live traced: Span? = if @finding is some(it) {
+  it.reach
+} else {
+  plan.reach_of(try @selection, :rewrite, desk.passage.size())
+}
 
 fn selected_span() -> Span? {
   Ends { anchor, head } = try @ends
@@ -34,14 +42,30 @@ fn entry_for(selected: Span?) -> Entry {
   Entry { line: "{place.line}", letter: "{place.letter}", count: "{span.size()}" }
 }
 
-pub fn clear() { (@ends, @typed, @problem) = (none, none, none) }
+pub fn clear() {
+  (@ends, @typed, @problem, @open_number) = (none, none, none, none)
+}
 
 pub fn select(span: Span) {
   clear()
   @ends = Ends { anchor: span.start, head: span.end - 1 }
 }
 
-pub fn point_at(at: Size, extends: Bool) {
+pub fn open(number: Int) {
+  fault = desk.inspection.faults.first_where(it => it.number == number) else return
+  select(fault.span)
+  @open_number = number
+}
+
+// A click on a faulty letter opens its fault.
+pub fn click(at: Size, extends: Bool) {
+  point_at(at, extends)
+  if not extends and desk.inspection.faults.first_where(it => it.span.has(at)) is some(fault) {
+    open(fault.number)
+  }
+}
+
+fn point_at(at: Size, extends: Bool) {
   anchor = if extends { @ends?.anchor else at } else { at }
   clear()
   @ends = Ends { anchor, head: at }

@@ -1,6 +1,9 @@
 // The inspection that's open, and what follows from it.
 import ../rules/example
+import ../rules/faults { Fault, Kind }
+import ../rules/inspection { Inspection }
 import ../rules/plan { Plan }
+import ../rules/span { Span }
 
 pub var inspection = example.inspection()
 
@@ -10,3 +13,16 @@ pub live places = @passage.places()
 pub live names = @inspection.names()
 pub live undecided = @inspection.undecided()
 pub live plan = Plan.of(@inspection)
+
+// Every change to the inspection comes through here.
+fn change(make_change: fn(edit Inspection)) { make_change(edit @inspection) }
+
+pub fn record(span: Span, kind: Kind, note: Str) { change(it => it.record(span, kind, note)) }
+
+pub fn amend(fault: Fault) {
+  change(it => it.amend(fault.number, fault.kind, fault.note, fault.ruling))
+}
+
+pub fn type_note(fault: Fault) { amend(fault) }
+
+pub fn remove(number: Int) { change(it => it.remove(number)) }

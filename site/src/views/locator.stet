@@ -1,10 +1,10 @@
 // Finds a letter by its line and its count, and shows its word close up.
 import ../rules/plan
 import ../rules/span { Span }
+import ../rules/wording
 import ../state/cursor { Entry }
 import ../state/desk
 import ./alphabet
-import ./phrases
 import ./sheet { Letter }
 
 pub view Locator() {
@@ -46,14 +46,14 @@ view Loupe(span: Span) {
       for at in @word.start..@word.end { <Letter at={at}/> }
     </div>
     <figcaption aria-live="polite">
-      <strong>{phrases.place_of(span)}</strong>
+      <strong>{wording.heading(desk.places, span)}</strong>
       <span>{name_letters(span)}</span>
     </figcaption>
   </figure>
 }
 
 fn name_letters(span: Span) -> Text {
-  if span.size() > 3 { return phrases.letters(span.size()) }
+  if span.size() > 3 { return wording.letters(span.size()) }
   desk.passage.letters[span.start..span.end].map(alphabet.name_of).join(", ")
 }
 
@@ -63,7 +63,7 @@ pub view Outlook() {
   reached = plan.names_within(reach, desk.names).size
 
   <p class="outlook muted">
-    "Rewriting from here would reach {phrases.letters(reach.size())} and "
-    if reached == 0 { "no protected name." } else { <strong>"{phrases.names(reached)}."</strong> }
+    "Rewriting from here would reach {wording.letters(reach.size())} and "
+    if reached == 0 { "no protected name." } else { <strong>"{wording.names(reached)}."</strong> }
   </p>
 }

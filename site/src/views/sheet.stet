@@ -119,7 +119,7 @@ pub view Letter(at: Size) {
     class.traced={is_within(cursor.traced, at)}
     data-at={at}
     data-work={mark.work}
-    on.click={cursor.point_at(at, event.shift)}
+    on.click={cursor.click(at, event.shift)}
   >
     <Glyph letter={desk.passage.letters[at]}/>
     if not mark.numbers.is_empty() {

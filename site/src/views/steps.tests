@@ -14,3 +14,16 @@ pub fn count_letters(tab: BrowserTab, selector: Str) -> Int {
 }
 
 pub fn text_of(tab: BrowserTab, selector: Str) -> Text { tab.texts(css(selector)).join(" | ") }
+
+pub fn record(tab: BrowserTab, line: Int, letter: Int, kind: Str, count: Int = 1) {
+  go_to(tab, line, letter, count)
+  tab.type("Fault", kind)
+  tab.click("Record fault")
+}
+
+pub fn open_fault(tab: BrowserTab, number: Int) { tab.click(css("[data-fault='{number}']")) }
+
+// The letters to touch up, to rewrite, held, and affected in all.
+pub fn totals(tab: BrowserTab) -> Text { text_of(tab, ".totals dd") }
+
+pub fn outcomes(tab: BrowserTab) -> Text { text_of(tab, ".fault-list .outcome") }

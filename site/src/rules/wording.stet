@@ -1,0 +1,55 @@
+// Puts findings into words, for the page and for the report.
+import ./locating { describe }
+import ./passage { Place }
+import ./plan { Finding, Plan }
+import ./span { Span }
+
+pub fn letters(count: Int) -> Text { count.with_noun("letter", "letters") }
+
+pub fn names(count: Int) -> Text { count.with_noun("protected name", "protected names") }
+
+// A span's place, for the start of a sentence or a heading.
+pub fn heading(places: [Place], span: Span) -> Text { "L{describe(places, span)[1..]}" }
+
+pub fn outcome(finding: Finding, plan: Plan) -> Text {
+  if finding.status == :proposed and plan.covered_by(finding) is some(number) {
+    return "Covered by {number}"
+  }
+
+  match finding.status {
+    :unruled => "No ruling"
+    :left => "Left as it is"
+    :held => "Held"
+    :proposed => if finding.remedy is some(:rewrite) { "Rewriting" } else { "Touch-up" }
+  }
+}
+
+pub fn explanation(finding: Finding, plan: Plan, places: [Place]) -> Text {
+  reached = letters(finding.reach?.size() else 0)
+  match finding.status {
+    :unruled => "There’s no ruling on this yet, so nothing is proposed."
+    :left => "The ruling is to leave this as it is."
+    :held => "{obstacle(finding, places)} This isn’t proposed, and goes to a rabbi."
+    :proposed => if plan.covered_by(finding) is some(number) {
+      "The rewriting for fault {number} takes this in, so it needs no work of its own."
+    } else if finding.remedy is some(:rewrite) {
+      "Rewriting runs from here to the end. It reaches {reached}, and no protected name."
+    } else if finding.names.is_empty() {
+      "A touch-up stays where it is. It reaches {reached}, and no protected name."
+    } else {
+      "This touch-up reaches a protected name, but only adds ink."
+    }
+  }
+}
+
+// Why a correction is held.
+pub fn obstacle(finding: Finding, places: [Place]) -> Text {
+  first = describe(places, finding.names[0])
+  if finding.remedy is not some(:rewrite) {
+    return "Scraping would take ink from the protected name at {first}."
+  }
+
+  reached = letters(finding.reach?.size() else 0)
+  which = if finding.names.size == 1 { "at" } else { "the first at" }
+  "Rewriting in order would reach {reached} and {names(finding.names.size)}, {which} {first}."
+}
