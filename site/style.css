@@ -37,3 +37,30 @@ body { background: var(--desk); }
 .panel .card { --gap: 0.7rem; padding: 1rem; }
 .panel h2 { margin: 0; font-size: 1.15rem; }
 .panel p { margin: 0; }
+
+.top {
+  display: flex;
+  flex-wrap: wrap;
+  align-items: center;
+  justify-content: space-between;
+  gap: 0 1.5rem;
+  padding: 0 max(1.5rem, 50% - 37.5rem);
+  border-bottom: 1px solid var(--border);
+  background: var(--card);
+}
+
+.top h1 { display: flex; align-items: center; gap: 0.6rem; margin: 0.55rem 0; font-size: 1.25rem; }
+.top [role="tablist"] { align-self: stretch; margin: 0; border: 0; box-shadow: none; }
+
+.emblem {
+  display: grid;
+  place-content: center;
+  width: 2.1rem;
+  height: 2.1rem;
+  border-radius: 0.45rem;
+  background: var(--trace);
+  color: var(--gold);
+  font-size: 1.7rem;
+}
+
+.app > main, .app [role="tabpanel"] { margin: 0; padding: 0; }

@@ -1,16 +1,67 @@
+// A form for inspecting a scribe's parchment. The rules are in rules/, what the page remembers is
+// in state/, and what it draws is in views/.
+import widgets/dialog
+import widgets/tabs
+import ./state/desk
+import ./views/alphabet { Glyph }
 import ./views/faults_panel { FaultsPanel }
+import ./views/names_panel { NamesPanel }
 import ./views/reach { Totals }
+import ./views/rulings_panel { RulingsPanel }
 import ./views/sheet { Legend, Sheet }
 
+table Part | label: Str {
+  faults   | "Faults"
+  names    | "Names"
+  rulings  | "Rulings"
+}
+
+var part = Part.faults
+
 view Page() {
-  <main class="workspace">
+  <div class="app">
+    <header class="top">
+      <h1><span class="emblem"><Glyph letter={'ש'}/></span>"Parchment Inspection"</h1>
+      <tabs.Tabs
+        id="parts"
+        aria-label="Parts of the form"
+        items={Part.all}
+        selected={@part}
+        on.select={@part = value}
+      >
+        view label(item) { {item.label} }
+      </tabs.Tabs>
+    </header>
+    <main>
+      <tabs.Panel id="parts"><Workspace/></tabs.Panel>
+    </main>
+    <dialog.ConfirmDialog/>
+  </div>
+}
+
+view Workspace() {
+  <div class="workspace">
     <div class="bench">
       <Sheet/>
       <Legend/>
     </div>
     <div class="panel">
       <section class="card" aria-label="Letters affected"><Totals/></section>
-      <FaultsPanel/>
+      if @part != :names and not desk.undecided.is_empty() { <UndecidedNotice/> }
+      match @part {
+        :faults => <FaultsPanel/>
+        :names => <NamesPanel/>
+        :rulings => <RulingsPanel/>
+      }
     </div>
-  </main>
+  </div>
+}
+
+view UndecidedNotice() {
+  <p class="alert warning undecided-notice">
+    <span>
+      "{desk.undecided.size.with_noun("word is", "words are")} spelled like a divine name, and treated as one until you decide. "
+      <button class="link" on.click={@part = :names}>"Review the names"</button>
+    </span>
+  </p>
 }

@@ -1,7 +1,7 @@
 // The inspection that's open, and what follows from it.
 import ../rules/example
-import ../rules/faults { Fault, Kind }
-import ../rules/inspection { Inspection }
+import ../rules/faults { Fault, Kind, Remedy }
+import ../rules/inspection { Heading, Inspection }
 import ../rules/plan { Plan }
 import ../rules/span { Span }
 
@@ -26,3 +26,19 @@ pub fn amend(fault: Fault) {
 pub fn type_note(fault: Fault) { amend(fault) }
 
 pub fn remove(number: Int) { change(it => it.remove(number)) }
+
+pub fn protect(words: [Span]) {
+  change(it => for word in words { it.protect(word) })
+}
+
+pub fn declare_ordinary(word: Span) { change(it => it.declare_ordinary(word)) }
+
+pub fn rule(kind: Kind, ruling: Remedy?) {
+  change(it => if ruling is some(remedy) {
+    it.rulings[kind] = remedy
+  } else {
+    _ = it.rulings.swap_remove(kind)
+  })
+}
+
+pub fn type_heading(heading: Heading) { change(it => it.heading = heading) }

@@ -1,0 +1,94 @@
+// Marking which words are protected names.
+import icons { Icon }
+import widgets/dialog
+import ../rules/locating
+import ../rules/span { Span }
+import ../rules/wording
+import ../state/cursor
+import ../state/desk
+
+// Each word that's protected, undecided or declared ordinary, in the order of the text.
+live listed = desk.passage.words().filter(word => {
+  desk.names.any(name => name.overlaps(word)) or desk.inspection.ordinary.has(word)
+})
+
+fn is_protected(word: Span) -> Bool {
+  not desk.undecided.has(word) and desk.inspection.protected.any(name => name.overlaps(word))
+}
+
+action declare_ordinary(word: Span) {
+  skip if running
+
+  asked_about = desk.inspection
+  if asked_about.protected.any(name => name.overlaps(word)) {
+    is_sure = await dialog.confirm(
+      "Stop protecting this word?",
+      detail: "The form may then propose erasing {locating.describe(desk.places, word)}.",
+      accept: "Stop protecting",
+      is_destructive: true,
+    )
+
+    // Another tab may have changed the text while the question was up.
+    if not is_sure or desk.passage != asked_about.passage { return }
+  }
+
+  desk.declare_ordinary(word)
+}
+
+pub view NamesPanel() {
+  <section class="card stack">
+    <h2>{wording.names(desk.inspection.protected.size)}</h2>
+    <p class="muted">
+      "Words that are spelled like a divine name are listed here, and count as protected until you decide. To protect any other word, pick it on the parchment."
+    </p>
+    if cursor.selection is some(span) and not @listed.any(word => word.has(span.start)) {
+      word = desk.passage.word_at(span.start)
+      <button on.click={desk.protect([word])}>
+        <Icon name={icons.shield}/>
+        "Protect "
+        <bdi class="script-word">{desk.passage.spell(word)}</bdi>
+      </button>
+    }
+    if not desk.undecided.is_empty() {
+      <button class="primary" on.click={desk.protect(desk.undecided)}>
+        "Protect the {desk.undecided.size} undecided"
+      </button>
+    }
+    <ul class="names" tabindex="-1">
+      for word in @listed key word.start { <NameRow word={word}/> }
+    </ul>
+  </section>
+}
+
+view NameRow(word: Span) {
+  live is_undecided = desk.undecided.has(word)
+  live place = wording.heading(desk.places, word)
+
+  <li
+    data-word={word.start}
+    aria-current={if cursor.selection is some(span) and word.has(span.start) { "true" }}
+  >
+    <button class="plain word" on.click={cursor.select(word)}>
+      <bdi class="script-word">{desk.passage.spell(word)}</bdi>
+      <small>
+        {@place} if @is_undecided { <span class="warning">" · undecided"</span> }
+      </small>
+    </button>
+    <div class="segmented" role="group" aria-label={@place}>
+      <button
+        class="small protect"
+        aria-pressed={is_protected(word)}
+        on.click={if not is_protected(word) { desk.protect([word]) }}
+      >
+        "Protected"
+      </button>
+      <button
+        class="small ordinary"
+        aria-pressed={not @is_undecided and not is_protected(word)}
+        on.click={declare_ordinary(word)}
+      >
+        "Ordinary"
+      </button>
+    </div>
+  </li>
+}
