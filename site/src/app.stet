@@ -2,6 +2,7 @@
 // in state/, and what it draws is in views/.
 import widgets/dialog
 import widgets/tabs
+import widgets/tooltips
 import ./state/desk
 import ./views/alphabet { Glyph }
 import ./views/faults_panel { FaultsPanel }
@@ -9,6 +10,7 @@ import ./views/names_panel { NamesPanel }
 import ./views/reach { Totals }
 import ./views/rulings_panel { RulingsPanel }
 import ./views/sheet { Legend, Sheet }
+import ./views/text_editor { TextTools }
 
 table Part | label: Str {
   faults   | "Faults"
@@ -36,12 +38,14 @@ view Page() {
       <tabs.Panel id="parts"><Workspace/></tabs.Panel>
     </main>
     <dialog.ConfirmDialog/>
+    <tooltips.Tooltips/>
   </div>
 }
 
 view Workspace() {
   <div class="workspace">
     <div class="bench">
+      <TextTools/>
       <Sheet/>
       <Legend/>
     </div>

@@ -92,3 +92,17 @@ pub fn type_in(fields: Entry) {
 
 // No line, letter or count is 0, so anything that isn't a number is refused like one out of range.
 fn read_number(text: Str) -> Int { text.trim().to_int() else 0 }
+
+// When the lines are broken anew, the selection keeps its letters, and the fields follow it.
+task follow_line_breaks {
+  restart on desk.passage
+
+  (@typed, @problem) = (none, none)
+}
+
+// In a different text, the same positions would be other letters.
+task drop_selection {
+  restart on desk.passage.letters
+
+  clear()
+}

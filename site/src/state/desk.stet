@@ -2,6 +2,7 @@
 import ../rules/example
 import ../rules/faults { Fault, Kind, Remedy }
 import ../rules/inspection { Heading, Inspection }
+import ../rules/passage { Passage }
 import ../rules/plan { Plan }
 import ../rules/span { Span }
 
@@ -42,3 +43,5 @@ pub fn rule(kind: Kind, ruling: Remedy?) {
 }
 
 pub fn type_heading(heading: Heading) { change(it => it.heading = heading) }
+
+pub fn revise(passage: Passage) { change(it => it.revise(passage)) }

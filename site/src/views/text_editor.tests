@@ -1,0 +1,80 @@
+import test_tabs { BrowserTab, css, open_tab }
+import ../rules/mezuzah
+import ./steps { count_letters, go_to, open_fault, text_of, totals }
+
+with test_tabs
+
+fn retype(tab: BrowserTab, text: Str) {
+  tab.click("Edit text")
+  tab.type("Text", text)
+}
+
+test "moving a word changes a fault's line and count, but not its letter or its reach" {
+  tab = open_tab("/")
+  expect tab.is_disabled("Word up") and tab.is_disabled("Word down")
+  open_fault(tab, 4)
+
+  // Line 14 has 33 letters.
+  tab.click("Word up")
+  expect text_of(tab, ".loupe figcaption > *") == "Line 14, letter 37 | dalet"
+  expect totals(tab) == "1 | 15 | 232 | 248 of 713"
+  tab.click("Word down")
+  expect text_of(tab, "[data-fault='4'] small") == "Line 15, letter 4"
+}
+
+test "typed fields follow their letter to its new line" {
+  tab = open_tab("/")
+  go_to(tab, 1, 32)
+  expect tab.is_disabled("Word up")
+  tab.click("Word down")
+  expect (tab.value("Line"), tab.value("Letter")) == ("2", "2")
+}
+
+test "retyping the line breaks says where the faults will be, and loses nothing" {
+  tab = open_tab("/")
+  retype(tab, mezuzah.text.replace("להם כימי", "להם\nכימי"))
+  expect text_of(tab, ".text-summary strong") == "713 letters in 23 lines."
+  expect tab.texts(css(".effects li")) == [
+    "Fault 5 keeps its letters, which will be at line 22, letter 1.",
+    "Fault 6 keeps its letters, which will be at line 23, letters 3–4.",
+  ]
+  tab.click("Save text")
+  expect text_of(tab, "[data-fault='5'] small") == "Line 22, letter 1"
+  expect totals(tab) == "1 | 15 | 232 | 248 of 713" and count_letters(tab, ".name") == 45
+}
+
+test "changing words warns of the marks that would go, and Cancel keeps them" {
+  tab = open_tab("/")
+  edited = mezuzah.text.replace("ואבדתם", "ואברתם").replace("אלהינו", "אלהנו")
+  retype(tab, edited)
+  expect tab.texts(css(".effects li")) == [
+    "Fault 4 will be removed, since its words have changed.",
+    "1 protected name will be unmarked, since the words have changed. Review the names afterward.",
+  ]
+  tab.click("Cancel")
+  expect totals(tab) == "1 | 15 | 232 | 248 of 713"
+
+  go_to(tab, 2, 1)
+  retype(tab, edited)
+  tab.click("Save and remove marks")
+  expect totals(tab) == "1 | 15 | 2 | 18 of 712" and count_letters(tab, ".selected") == 0
+}
+
+test "a text with no letters, or too many, can't be saved" {
+  tab = open_tab("/")
+  retype(tab, "12 ׃")
+  expect tab.is_disabled("Save text")
+    and tab.is_visible("Type or paste the text. It needs at least one letter.")
+  tab.paste("Text", "א".repeat(5001))
+  expect tab.is_disabled("Save text")
+    and tab.is_visible("That’s too long. The form takes up to 5,000 letters.")
+}
+
+test "a much shorter text can replace the one in which letters are selected" {
+  tab = open_tab("/")
+  open_fault(tab, 6)
+  retype(tab, "The Lord is one")
+  tab.click("Save and remove marks")
+  expect totals(tab) == "0 | 0 | 0 | 0 of 12" and tab.attribute(css(".sheet"), "dir") == "ltr"
+  expect count_letters(tab, ".undecided") == 4
+}
