@@ -52,6 +52,8 @@ body { background: var(--desk); }
 .top h1 { display: flex; align-items: center; gap: 0.6rem; margin: 0.55rem 0; font-size: 1.25rem; }
 .top [role="tablist"] { align-self: stretch; margin: 0; border: 0; box-shadow: none; }
 
+.tools { --gap: 0.15rem; flex: 1; flex-wrap: nowrap; min-width: 0; }
+
 .emblem {
   display: grid;
   place-content: center;

@@ -5,6 +5,7 @@ import widgets/tabs
 import widgets/tooltips
 import ./state/desk
 import ./views/alphabet { Glyph }
+import ./views/commands { UndoButtons }
 import ./views/faults_panel { FaultsPanel }
 import ./views/names_panel { NamesPanel }
 import ./views/reach { Totals }
@@ -21,9 +22,10 @@ table Part | label: Str {
 var part = Part.faults
 
 view Page() {
-  <div class="app">
+  <div class="app" on.keydown={commands.hear(event)}>
     <header class="top">
       <h1><span class="emblem"><Glyph letter={'ש'}/></span>"Parchment Inspection"</h1>
+      <div class="row tools"><UndoButtons/></div>
       <tabs.Tabs
         id="parts"
         aria-label="Parts of the form"
@@ -35,7 +37,7 @@ view Page() {
       </tabs.Tabs>
     </header>
     <main>
-      <tabs.Panel id="parts"><Workspace/></tabs.Panel>
+      if not desk.is_loading { <tabs.Panel id="parts"><Workspace/></tabs.Panel> }
     </main>
     <dialog.ConfirmDialog/>
     <tooltips.Tooltips/>

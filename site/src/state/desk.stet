@@ -1,4 +1,6 @@
-// The inspection that's open, and what follows from it.
+// The inspections that are saved in this browser, the one that's open, and what follows from it.
+import storage
+import extra/undo
 import ../rules/example
 import ../rules/faults { Fault, Kind, Remedy }
 import ../rules/inspection { Heading, Inspection }
@@ -6,7 +8,21 @@ import ../rules/passage { Passage }
 import ../rules/plan { Plan }
 import ../rules/span { Span }
 
-pub var inspection = example.inspection()
+// The example is always there, and is only saved once it has been changed.
+pub const example_id = "example"
+
+live saved = storage.records<Inspection>("inspections", on.outside_change: forget_history())
+
+var history = undo.History<Inspection>.new(max_steps: 200)
+
+// The field that the last change was typed in. A run of typing is one step to undo.
+var typing_in: Text? = none
+
+pub live is_loading = @saved.is_loading
+pub live id: Text = example_id
+pub live inspection: Inspection = @saved.all.get(@id) else example.inspection()
+pub live can_undo = @history.can_undo()
+pub live can_redo = @history.can_redo()
 
 pub live passage = @inspection.passage
 pub live direction = if @passage.is_hebrew() { "rtl" } else { "ltr" }
@@ -15,16 +31,43 @@ pub live names = @inspection.names()
 pub live undecided = @inspection.undecided()
 pub live plan = Plan.of(@inspection)
 
-// Every change to the inspection comes through here.
-fn change(make_change: fn(edit Inspection)) { make_change(edit @inspection) }
+// Undo would otherwise erase another tab's work, or put one inspection in another's place.
+fn forget_history() {
+  @history.clear()
+  @typing_in = none
+}
+
+// Every change to the open inspection comes through here.
+fn change(make_change: fn(edit Inspection), field: Text? = none) {
+  var changed = @inspection
+  make_change(edit changed)
+  if changed == @inspection { return }
+
+  if field is none or field != @typing_in { @history.record(@inspection) }
+  @typing_in = field
+  @saved.set(@id, changed)
+}
+
+pub fn step_back() {
+  var shown = copy @inspection
+  if @history.undo(edit shown) { restore(shown) }
+}
+
+pub fn step_forward() {
+  var shown = copy @inspection
+  if @history.redo(edit shown) { restore(shown) }
+}
+
+fn restore(version: Inspection) {
+  @typing_in = none
+  @saved.set(@id, version)
+}
 
 pub fn record(span: Span, kind: Kind, note: Str) { change(it => it.record(span, kind, note)) }
 
-pub fn amend(fault: Fault) {
-  change(it => it.amend(fault.number, fault.kind, fault.note, fault.ruling))
+pub fn amend(fault: Fault, field: Text? = none) {
+  change(it => it.amend(fault.number, fault.kind, fault.note, fault.ruling), field)
 }
-
-pub fn type_note(fault: Fault) { amend(fault) }
 
 pub fn remove(number: Int) { change(it => it.remove(number)) }
 
@@ -35,13 +78,12 @@ pub fn protect(words: [Span]) {
 pub fn declare_ordinary(word: Span) { change(it => it.declare_ordinary(word)) }
 
 pub fn rule(kind: Kind, ruling: Remedy?) {
-  change(it => if ruling is some(remedy) {
-    it.rulings[kind] = remedy
-  } else {
-    _ = it.rulings.swap_remove(kind)
+  change(it => match ruling {
+    some(remedy) => it.rulings[kind] = remedy
+    none => _ = it.rulings.swap_remove(kind)
   })
 }
 
-pub fn type_heading(heading: Heading) { change(it => it.heading = heading) }
+pub fn set_heading(heading: Heading, field: Text) { change(it => it.heading = heading, field) }
 
 pub fn revise(passage: Passage) { change(it => it.revise(passage)) }

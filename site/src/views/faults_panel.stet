@@ -86,7 +86,7 @@ view FaultDetail(finding: Finding) {
     <input
       dir="auto"
       value={@fault.note}
-      on.input={desk.type_note(Fault { ..@fault, note: value })}
+      on.input={desk.amend(Fault { ..@fault, note: value }, field: "note {@fault.number}")}
     />
   </label>
   <div class="row">

@@ -1,5 +1,7 @@
 import test_tabs { css, open_tab }
-import ./steps { click_letter, count_letters, go_to, open_fault, outcomes, record, text_of, totals }
+import ./steps {
+  click_letter, count_letters, go_to, open_fault, outcomes, record_fault, text_of, totals,
+}
 
 with test_tabs
 
@@ -29,7 +31,7 @@ test "a held fault says which name is in the way, and draws its reach" {
 
 test "a recorded fault follows the ruling on its kind, and takes its place in the list" {
   tab = open_tab("/")
-  record(tab, 21, 12, "Misshapen letter")
+  record_fault(tab, 21, 12, "Misshapen letter")
   expect text_of(tab, ".explanation")
     == "Rewriting runs from here to the end. It reaches 28 letters, and no protected name."
   expect text_of(tab, ".fault-list .fault-number") == "1 | 2 | 3 | 4 | 7 | 5 | 6"

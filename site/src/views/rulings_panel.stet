@@ -15,7 +15,10 @@ pub view RulingsPanel() {
         dir="auto"
         placeholder="A rabbi, or a book and its section"
         value={desk.inspection.heading.ruled_by}
-        on.input={desk.type_heading(Heading { ..desk.inspection.heading, ruled_by: value })}
+        on.input={desk.set_heading(
+          Heading { ..desk.inspection.heading, ruled_by: value },
+          "ruled by",
+        )}
       />
     </label>
     <div class="rulings">

@@ -112,6 +112,7 @@ pub view Letter(at: Size) {
 
   <span
     class="letter"
+    role="presentation"
     class.name={mark.is_name}
     class.undecided={mark.is_undecided}
     class.faulty={mark.is_faulty}

@@ -15,7 +15,7 @@ pub fn count_letters(tab: BrowserTab, selector: Str) -> Int {
 
 pub fn text_of(tab: BrowserTab, selector: Str) -> Text { tab.texts(css(selector)).join(" | ") }
 
-pub fn record(tab: BrowserTab, line: Int, letter: Int, kind: Str, count: Int = 1) {
+pub fn record_fault(tab: BrowserTab, line: Int, letter: Int, kind: Str, count: Int = 1) {
   go_to(tab, line, letter, count)
   tab.type("Fault", kind)
   tab.click("Record fault")

@@ -1,0 +1,58 @@
+import test_tabs { css, open_tab }
+import ../rules/mezuzah
+import ../views/steps { count_letters, open_fault, record_fault, text_of, totals }
+
+with test_tabs
+
+const example_totals = "1 | 15 | 232 | 248 of 713"
+
+test "work is still there after a reload" {
+  tab = open_tab("/")
+  record_fault(tab, 4, 1, "Cracked ink", count: 3)
+  tab.type("Note", "On the fold")
+  tab.reload()
+  open_fault(tab, 7)
+  expect totals(tab) == "4 | 15 | 232 | 251 of 713" and tab.value("Note") == "On the fold"
+}
+
+test "Undo takes back a run of typing at once, and then the fault" {
+  tab = open_tab("/")
+  expect tab.is_disabled("Undo")
+  record_fault(tab, 4, 1, "Cracked ink")
+  tab.type("Note", "On the fold")
+  tab.click("Undo")
+  expect tab.value("Note") == ""
+  tab.click("Undo")
+  expect totals(tab) == example_totals and tab.is_disabled("Undo")
+  tab.click("Redo")
+  expect totals(tab) == "2 | 15 | 232 | 249 of 713"
+}
+
+test "keys undo a removal and clear the selection" {
+  tab = open_tab("/")
+  open_fault(tab, 4)
+  tab.click("Remove fault")
+  tab.press_in(css(".sheet"), "ctrl+z")
+  expect totals(tab) == example_totals and count_letters(tab, ".selected") == 1
+  tab.press("escape")
+  expect count_letters(tab, ".selected") == 0
+}
+
+test "two tabs share an inspection, and neither can undo the other's work" {
+  (first, second) = (open_tab("/"), open_tab("/"))
+  record_fault(first, 4, 1, "Cracked ink")
+  record_fault(second, 5, 1, "Faded ink")
+  expect text_of(first, ".fault-list .fault-number") == "1 | 7 | 8 | 2 | 3 | 4 | 5 | 6"
+  expect first.is_disabled("Undo") and not second.is_disabled("Undo")
+}
+
+test "a name isn't unprotected if another tab changes the text while the question is up" {
+  (first, second) = (open_tab("/"), open_tab("/"))
+  first.click("Names")
+  first.click(css("[data-word='681'] .ordinary"))
+  second.click("Edit text")
+  second.type("Text", "אב {mezuzah.text}")
+  second.click("Save text")
+  first.click("Stop protecting")
+  expect text_of(first, ".panel h2") == "10 protected names"
+}
