@@ -2,16 +2,21 @@
 // in state/, and what it draws is in views/.
 import widgets/dialog
 import widgets/tabs
+import widgets/toasts
 import widgets/tooltips
 import ./state/desk
 import ./views/alphabet { Glyph }
 import ./views/commands { UndoButtons }
 import ./views/faults_panel { FaultsPanel }
+import ./views/library { Library }
 import ./views/names_panel { NamesPanel }
 import ./views/reach { Totals }
 import ./views/rulings_panel { RulingsPanel }
 import ./views/sheet { Legend, Sheet }
 import ./views/text_editor { TextTools }
+
+// Deleting an inspection can't be undone, so it's only done once the examiner has agreed.
+claim before desk.delete(_) { dialog.confirm returned true }
 
 table Part | label: Str {
   faults   | "Faults"
@@ -25,7 +30,7 @@ view Page() {
   <div class="app" on.keydown={commands.hear(event)}>
     <header class="top">
       <h1><span class="emblem"><Glyph letter={'ש'}/></span>"Parchment Inspection"</h1>
-      <div class="row tools"><UndoButtons/></div>
+      <div class="row tools"><Library on.start={@part = :faults}/><UndoButtons/></div>
       <tabs.Tabs
         id="parts"
         aria-label="Parts of the form"
@@ -37,9 +42,15 @@ view Page() {
       </tabs.Tabs>
     </header>
     <main>
-      if not desk.is_loading { <tabs.Panel id="parts"><Workspace/></tabs.Panel> }
+      if desk.unreadable_count > 0 {
+        <p class="alert warning">
+          "{desk.unreadable_count.with_noun("saved inspection", "saved inspections")} couldn’t be read, and can’t be shown."
+        </p>
+      }
+      if not desk.is_loading { <tabs.Panel id="parts"><Workspace key={desk.id}/></tabs.Panel> }
     </main>
     <dialog.ConfirmDialog/>
+    <toasts.ToastList/>
     <tooltips.Tooltips/>
   </div>
 }

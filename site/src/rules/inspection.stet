@@ -1,5 +1,6 @@
 // Everything that an examiner enters about one parchment.
 import json { Json }
+import time
 import ./alignment { Alignment }
 import ./faults { Fault, Kind, Remedy }
 import ./passage { Passage }
@@ -7,7 +8,9 @@ import ./span { Span }
 import ./spelling
 
 // The words at the head of the report. No rule depends on them.
-pub data Heading { title: Text = "", examiner: Text = "", ruled_by: Text = "" }
+pub data Heading { title: Text = "", examiner: Text = "", ruled_by: Text = "", date: time.Date? = none }
+
+pub fn Heading.shown_title(self) -> Text { if @title.is_blank() { "Untitled parchment" } else { @title.trim() } }
 
 pub type Inspection {
   pub heading: Heading,
@@ -36,8 +39,8 @@ pub fn Inspection.new(take heading: Heading, take passage: Passage) -> Inspectio
 }
 
 // A new inspection for another parchment, with this one's text, names and rulings.
-pub fn Inspection.blank_copy(self) -> Inspection {
-  Inspection { ..self, heading: Heading { ..@heading, title: "" }, faults: [], last_number: 0 }
+pub fn Inspection.without_faults(self) -> Inspection {
+  Inspection { ..self, faults: [], last_number: 0 }
 }
 
 // Returns the new fault's number.

@@ -100,9 +100,9 @@ task follow_line_breaks {
   (@typed, @problem) = (none, none)
 }
 
-// In a different text, the same positions would be other letters.
+// In a different text or inspection, the same positions would be other letters.
 task drop_selection {
-  restart on desk.passage.letters
+  restart on desk.id, desk.passage.letters
 
   clear()
 }

@@ -27,3 +27,11 @@ pub fn open_fault(tab: BrowserTab, number: Int) { tab.click(css("[data-fault='{n
 pub fn totals(tab: BrowserTab) -> Text { text_of(tab, ".totals dd") }
 
 pub fn outcomes(tab: BrowserTab) -> Text { text_of(tab, ".fault-list .outcome") }
+
+// Starts an inspection of the standard mezuzah, or of another text.
+pub fn start(tab: BrowserTab, title: Str, text: Str? = none) {
+  tab.click("New inspection")
+  tab.type("Parchment", title)
+  if text is some(own) { tab.type("Text", own) }
+  tab.click("Start")
+}
