@@ -47,7 +47,9 @@ view Page() {
           "{desk.unreadable_count.with_noun("saved inspection", "saved inspections")} couldn’t be read, and can’t be shown."
         </p>
       }
-      if not desk.is_loading { <tabs.Panel id="parts"><Workspace key={desk.id}/></tabs.Panel> }
+      if not desk.is_loading {
+        <tabs.Panel id="parts"><Workspace key={desk.id}/></tabs.Panel>
+      }
     </main>
     <dialog.ConfirmDialog/>
     <toasts.ToastList/>

@@ -8,9 +8,16 @@ import ./span { Span }
 import ./spelling
 
 // The words at the head of the report. No rule depends on them.
-pub data Heading { title: Text = "", examiner: Text = "", ruled_by: Text = "", date: time.Date? = none }
+pub data Heading {
+  title: Text = "",
+  examiner: Text = "",
+  ruled_by: Text = "",
+  date: time.Date? = none,
+}
 
-pub fn Heading.shown_title(self) -> Text { if @title.is_blank() { "Untitled parchment" } else { @title.trim() } }
+pub fn Heading.shown_title(self) -> Text {
+  if @title.is_blank() { "Untitled parchment" } else { @title.trim() }
+}
 
 pub type Inspection {
   pub heading: Heading,

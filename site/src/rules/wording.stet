@@ -53,3 +53,10 @@ pub fn obstacle(finding: Finding, places: [Place]) -> Text {
   which = if finding.names.size == 1 { "at" } else { "the first at" }
   "Rewriting in order would reach {reached} and {names(finding.names.size)}, {which} {first}."
 }
+
+// The ruling that a finding follows, and whether it was given for that fault alone.
+pub fn ruling(finding: Finding) -> Text {
+  remedy = finding.remedy else return "No ruling"
+  scope = if finding.fault.ruling is none { "its kind" } else { "this fault" }
+  "Ruled for {scope}: “{remedy.label}”"
+}

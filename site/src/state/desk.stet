@@ -47,7 +47,9 @@ pub live listed: List<Listed> = list_saved()
 fn list_saved() -> List<Listed> {
   var found = List<Listed>()
   for key, kept in @saved.all {
-    if key != example_id { found.push(Listed { id: key, title: kept.heading.shown_title() }) }
+    if key != example_id {
+      found.push(Listed { id: key, title: kept.heading.shown_title() })
+    }
   }
 
   locale.sort_by(edit found, it => it.title)

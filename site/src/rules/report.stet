@@ -1,0 +1,135 @@
+// The report, in words. It refers to names by their places and never spells one out, since a
+// printout that had one couldn't simply be thrown away.
+import ./inspection { Inspection }
+import ./locating { describe }
+import ./passage { Place }
+import ./plan { Finding, Plan, names_within }
+import ./questions { Conclusion, Question }
+import ./span { Span }
+import ./wording { letters }
+
+pub const disclaimer =
+  "This report doesn’t say whether the parchment may be used. Only a rabbi can."
+
+pub data Report {
+  title: Text,
+  details: List<(Text, Text)>,
+  conclusion: Text,
+  extent: Text,
+  questions: List<Text>,
+  // This goes above the steps.
+  advice: Text,
+  steps: List<Text>,
+  faults: List<Text>,
+}
+
+pub fn Report.of(inspection: Inspection, plan: Plan) -> Report {
+  places = inspection.passage.places()
+  asked = questions.ask(inspection, plan)
+  steps = plan.steps().map(step => word_step(step, places))
+  Report {
+    title: inspection.heading.shown_title(),
+    details: details(inspection),
+    conclusion: word_conclusion(questions.conclude(plan)),
+    extent: extent(plan),
+    questions: asked.map(question => word_question(question, inspection, places)),
+    advice: advice(steps.size, asked),
+    steps,
+    faults: plan.findings.map(finding => word_fault(finding, plan, places)),
+  }
+}
+
+fn details(inspection: Inspection) -> List<(Text, Text)> {
+  (heading, passage) = (inspection.heading, inspection.passage)
+  all: List<(Text, Text)> = [
+    ("Examiner", heading.examiner),
+    ("Date", heading.date.map(date => "{date}") else ""),
+    ("Rulings by", heading.ruled_by),
+    (
+      "Text",
+      "{letters(passage.size())} in {passage.lines().size.with_noun("line", "lines")}, with {wording.names(inspection.protected.size)}",
+    ),
+  ]
+
+  all.filter(((_, said)) => not said.is_blank())
+}
+
+table word_conclusion(conclusion: Conclusion) -> Str {
+  :nothing_recorded => "No faults have been recorded. That doesn’t mean that there are none."
+  :held             => "At least one correction would erase part of a protected name, and is held for a rabbi."
+  :awaiting_rulings => "At least one fault has no ruling, so the work can’t be fully planned."
+  :work_proposed    => "Every fault has a ruling, and no correction would erase a protected name."
+  :all_left         => "The rulings leave every recorded fault as it is."
+}
+
+fn extent(plan: Plan) -> Text {
+  tally = plan.tally()
+  if tally.affected == 0 { return "No correction reaches any letter." }
+
+  counts = "The corrections reach {letters(tally.affected)}: {tally.touched_up} to touch up, {tally.rewritten} to rewrite and {tally.held} held."
+  separately = plan.findings.sum(finding => finding.reach?.size() else 0)
+  if separately == tally.affected { return counts }
+  "{counts} Taken one by one they come to {separately}, but where they overlap, a letter is counted once."
+}
+
+fn advice(steps: Int, asked: [Question]) -> Text {
+  if steps == 0 { return "None is proposed." }
+  if asked.all(it => it is :fitness) { return "This follows from the rulings that were entered." }
+  "Wait for the answers above before starting, since they may change this work or make it needless."
+}
+
+fn subject(finding: Finding, places: [Place]) -> Text {
+  fault = finding.fault
+  "Fault {fault.number} ({fault.kind.label.lower_ascii()}, {describe(places, fault.span)})"
+}
+
+fn word_question(question: Question, inspection: Inspection, places: [Place]) -> Text {
+  match question {
+    :held(finding) => "{subject(finding, places)}. {wording.obstacle(finding, places)} Is there a remedy that erases no name, and if not, what should be done with the parchment?"
+    :unruled(finding) => "{subject(finding, places)} has no ruling. {if_rewritten(finding, inspection)} Should it be left, touched up or rewritten?"
+    :ink_on_name(finding) => "{subject(finding, places)} is on a protected name. The ruling on its kind is to add ink. Does that hold for a name too?"
+    :undecided(words) => "Words that are spelled like divine names haven’t been marked, and were treated as protected: {words.map(word => describe(places, word)).join("; ")}. Which of them are sacred?"
+    :erases_look_alike(word) => "The proposed work erases ink at {describe(places, word)}. That word is spelled like a divine name, and was marked as ordinary. Is that right?"
+    :fitness => "In light of this report, and of any work that’s done, may the parchment be used?"
+  }
+}
+
+fn if_rewritten(finding: Finding, inspection: Inspection) -> Text {
+  reach = Span { start: finding.fault.span.start, end: inspection.passage.size() }
+  reached = names_within(reach, inspection.names()).size
+  obstacles = if reached == 0 { "no protected name" } else { wording.names(reached) }
+  "Rewriting it would reach {letters(reach.size())} and {obstacles}."
+}
+
+fn word_step(step: Finding, places: [Place]) -> Text {
+  (fault, place) = (step.fault, describe(places, step.fault.span))
+  instruction = match step.remedy {
+    some(:add_ink) if not step.names.is_empty() =>
+      "Add ink at {place}. This is on a protected name, so take no ink away."
+    some(:add_ink) => "Add ink at {place}."
+    some(:scrape) => "Scrape at {place}."
+    some(:rewrite) => {
+      first = describe(places, Span { start: fault.span.start, end: fault.span.start + 1 })
+      "Erase from {first} to the end, which is {letters(places.size - fault.span.start)}, and write that again in order."
+    }
+    some(:leave) | none => panic("a step has a remedy")
+  }
+
+  "Fault {fault.number}: {instruction}"
+}
+
+fn word_fault(finding: Finding, plan: Plan, places: [Place]) -> Text {
+  line = "{subject(finding, places)}. {wording.ruling(finding)}. {wording.explanation(finding, plan, places)}"
+  if finding.fault.note.is_blank() { line } else { "{line} Examiner’s note: {finding.fault.note}" }
+}
+
+// The report as plain text, to paste into a message.
+pub fn Report.text(self) -> Text {
+  var lines: List<Text> = ["Parchment inspection: {@title}"]
+  for (label, said) in @details { lines.push("{label}: {said}") }
+  lines += ["", disclaimer, "", @conclusion, @extent, "", "QUESTIONS FOR A RABBI"]
+  for index, question in @questions { lines.push("{index + 1}. {question}") }
+  lines += ["", "PROPOSED WORK", @advice] + @steps.map(step => "- {step}")
+  if not @faults.is_empty() { lines += ["", "FAULTS"] + @faults.map(fault => "- {fault}") }
+  lines.join("\n")
+}

@@ -1,0 +1,109 @@
+import ./example
+import ./faults { Remedy }
+import ./helpers { add_ruled, inspect, span }
+
+fn report_on(inspection: Inspection) -> Report { Report.of(inspection, Plan.of(inspection)) }
+
+const last_question =
+  "In light of this report, and of any work that’s done, may the parchment be used?"
+
+test "the example's report asks about what's held or unruled, and proposes the rest" {
+  report = report_on(example.inspection())
+
+  // Lines 11 to 14 have 31, 32, 31 and 33 letters, and 248 follow them.
+  expect report.questions == [
+    "Fault 2 (touching letters, line 8, letters 27–28). Scraping would take ink from the protected name at line 8, letters 24–29. Is there a remedy that erases no name, and if not, what should be done with the parchment?",
+    "Fault 3 (hole or tear, line 11, letter 5) has no ruling. Rewriting it would reach 371 letters and 3 protected names. Should it be left, touched up or rewritten?",
+    "Fault 4 (misshapen letter, line 15, letter 4). Rewriting in order would reach 245 letters and 2 protected names, the first at line 15, letters 25–28. Is there a remedy that erases no name, and if not, what should be done with the parchment?",
+    last_question,
+  ]
+  expect report.steps == [
+    "Fault 1: Add ink at line 3, letter 13.",
+    "Fault 5: Erase from line 21, letter 25 to the end, which is 15 letters, and write that again in order.",
+  ]
+  expect report.advice.starts_with("Wait for the answers")
+  expect report.extent
+    == "The corrections reach 248 letters: 1 to touch up, 15 to rewrite and 232 held. Taken one by one they come to 265, but where they overlap, a letter is counted once."
+}
+
+test "a report with no faults still leaves fitness to a rabbi" {
+  expect report_on(inspect("אב")).text() == """
+    Parchment inspection: Untitled parchment
+    Text: 2 letters in 1 line, with 0 protected names
+
+    This report doesn’t say whether the parchment may be used. Only a rabbi can.
+
+    No faults have been recorded. That doesn’t mean that there are none.
+    No correction reaches any letter.
+
+    QUESTIONS FOR A RABBI
+    1. {last_question}
+
+    PROPOSED WORK
+    None is proposed.
+    """
+}
+
+fn conclusion_after(rulings: [Remedy?]) -> Text {
+  var inspection = inspect("אב גד")
+  for ruling in rulings { add_ruled(edit inspection, span(1, 2), ruling) }
+  report_on(inspection).conclusion
+}
+
+test "the conclusion goes by the fault that's furthest from being settled" {
+  expect conclusion_after([:leave]) == word_conclusion(:all_left)
+  expect conclusion_after([:leave, :scrape]) == word_conclusion(:work_proposed)
+  expect conclusion_after([:scrape, none]) == word_conclusion(:awaiting_rulings)
+}
+
+test "adding ink to a name is questioned until it's ruled for that very fault" {
+  var inspection = inspect("אב יהוה")
+  inspection.protect(span(2, 6))
+  inspection.rulings[:faded] = :add_ink
+  number = inspection.record(span(3, 4), :faded)
+  expect report_on(inspection).questions[0].ends_with("Does that hold for a name too?")
+
+  inspection.amend(number, :faded, "", :add_ink)
+  report = report_on(inspection)
+  expect report.questions == [last_question]
+  expect report.advice == "This follows from the rulings that were entered."
+  expect report.steps
+    == ["Fault 1: Add ink at line 1, letter 4. This is on a protected name, so take no ink away."]
+}
+
+test "a look-alike is questioned if it's undecided, or if it's ordinary and would be erased" {
+  var inspection = inspect("אב אל גד")
+  add_ruled(edit inspection, span(3, 4), :rewrite)
+  expect report_on(inspection).questions[1]
+    .ends_with("protected: line 1, letters 3–4. Which of them are sacred?")
+  inspection.declare_ordinary(span(2, 4))
+  expect report_on(inspection).questions[0]
+    .starts_with("The proposed work erases ink at line 1, letters 3–4.")
+}
+
+type Position = Int where 0 <= it < 12
+
+test "no report spells a word, approves the parchment or has a step that erases a name" (
+  faults: List<(Position, Remedy?)>,
+) {
+  var inspection = inspect("אבגד יהוה טכלמ")
+  inspection.protect(span(4, 8))
+  for (at, ruling) in faults[..min(faults.size, 6)] {
+    add_ruled(edit inspection, span(at, at + 1), ruling)
+  }
+
+  report = report_on(inspection)
+  text = report.text().lower_ascii()
+  expect not text.chars.list().any(char => char is 'א'..='ת')
+  for word in ["kosher", " fit", "valid", "approved", "passed"] { expect not text.contains(word) }
+  expect report.questions.last() == last_question
+  for step in report.steps {
+    for letter in 1..=8 {
+      expect not step.contains("Erase from line 1, letter {letter} ")
+    }
+
+    for letter in 5..=8 {
+      expect not step.contains("Scrape at line 1, letter {letter}.")
+    }
+  }
+}
