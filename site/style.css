@@ -68,3 +68,8 @@ body { background: var(--desk); }
 .app > main, .app [role="tabpanel"] { margin: 0; padding: 0; }
 
 dialog.text-dialog { width: min(40rem, 100% - 1.5rem); max-width: none; }
+
+@media print {
+  body { background: none; }
+  .top { display: none; }
+}

@@ -11,6 +11,7 @@ import ./views/faults_panel { FaultsPanel }
 import ./views/library { Library }
 import ./views/names_panel { NamesPanel }
 import ./views/reach { Totals }
+import ./views/report_page { ReportPage }
 import ./views/rulings_panel { RulingsPanel }
 import ./views/sheet { Legend, Sheet }
 import ./views/text_editor { TextTools }
@@ -22,6 +23,7 @@ table Part | label: Str {
   faults   | "Faults"
   names    | "Names"
   rulings  | "Rulings"
+  report   | "Report"
 }
 
 var part = Part.faults
@@ -48,7 +50,7 @@ view Page() {
         </p>
       }
       if not desk.is_loading {
-        <tabs.Panel id="parts"><Workspace key={desk.id}/></tabs.Panel>
+        <tabs.Panel id="parts">if @part == :report { <ReportPage key={desk.id}/> } else { <Workspace key={desk.id}/> }</tabs.Panel>
       }
     </main>
     <dialog.ConfirmDialog/>
@@ -71,6 +73,7 @@ view Workspace() {
         :faults => <FaultsPanel/>
         :names => <NamesPanel/>
         :rulings => <RulingsPanel/>
+        :report => {}
       }
     </div>
   </div>

@@ -25,8 +25,12 @@ fn color_of(finding: Finding) -> Work {
   }
 }
 
+fn is_covered(finding: Finding) -> Bool {
+  finding.status == :proposed and desk.plan.covered_by(finding) is not none
+}
+
 pub view Outcome(finding: Finding) {
-  <span class="badge outcome" data-work={color_of(finding)}>
+  <span class="badge outcome" data-work={if is_covered(finding) { Work.rewrite } else { color_of(finding) }}>
     {wording.outcome(finding, desk.plan)}
   </span>
 }

@@ -1,0 +1,108 @@
+// The report, as a document to print or to copy.
+import icons { Icon }
+import time
+import widgets/toasts
+import ../rules/inspection { Heading }
+import ../rules/report { Report, disclaimer }
+import ../state/desk
+import ./fault_table { FaultTable }
+import ./line_map { LineMap }
+import ./reach { Totals }
+
+action copy_report(text: Text) {
+  skip if running
+
+  if await Clipboard.write(text) {
+    toasts.show("The report was copied.", kind: :success)
+  } else {
+    toasts.show("This browser wouldn’t copy it.", kind: :error)
+  }
+}
+
+pub view ReportPage() {
+  live report = Report.of(desk.inspection, desk.plan)
+
+  <div class="report-page">
+    <aside class="card stack" aria-label="Report details">
+      <HeadingFields/>
+      <button class="primary" on.click={Window.print()}><Icon name={icons.printer}/>"Print"</button>
+      <button on.click={copy_report(@report.text())}>
+        <Icon name={icons.clipboard}/>"Copy as text"
+      </button>
+      <small class="muted">
+        "The report gives names by their places, and doesn’t spell them out. What you type is printed as it is."
+      </small>
+    </aside>
+    <Document report={@report}/>
+  </div>
+}
+
+view HeadingFields() {
+  live heading = desk.inspection.heading
+  live date: time.Date? = @heading.date
+
+  <label>
+    "Parchment"
+    <input
+      dir="auto"
+      value={@heading.title}
+      on.input={desk.set_heading(Heading { ..@heading, title: value }, "title")}
+    />
+  </label>
+  <label>
+    "Examiner"
+    <input
+      dir="auto"
+      value={@heading.examiner}
+      on.input={desk.set_heading(Heading { ..@heading, examiner: value }, "examiner")}
+    />
+  </label>
+  <label>
+    "Date"
+    <input
+      type="date"
+      value={@date}
+      on.change={desk.set_heading(Heading { ..@heading, date: value }, "date")}
+    />
+  </label>
+}
+
+view Document(report: Report) {
+  <article class="paper">
+    <header>
+      <p class="kicker">"Report of a parchment inspection"</p>
+      <h2><bdi>{report.title}</bdi></h2>
+      <dl class="details">
+        for (label, said) in report.details key label {
+          <div><dt>{label}</dt><dd><bdi>{said}</bdi></dd></div>
+        }
+      </dl>
+    </header>
+    <p class="disclaimer">{disclaimer}</p>
+    <section class="overview">
+      <div>
+        <h3>"What was found"</h3>
+        <p class="conclusion">{report.conclusion}</p>
+        <p class="extent">{report.extent}</p>
+        <Totals/>
+      </div>
+      <LineMap/>
+    </section>
+    <section>
+      <h3>"Questions for a rabbi"</h3>
+      <ol class="questions">
+        for index, question in report.questions key index { <li>{question}</li> }
+      </ol>
+    </section>
+    <section>
+      <h3>"Proposed work"</h3>
+      <p class="advice">{report.advice}</p>
+      <ul class="steps">
+        for index, step in report.steps key index { <li>{step}</li> }
+      </ul>
+    </section>
+    if not report.faults.is_empty() {
+      <section><h3>"Faults"</h3><FaultTable/></section>
+    }
+  </article>
+}

@@ -1,0 +1,77 @@
+import json
+import test_tabs { css, open_tab }
+import ../rules/helpers { inspect, span }
+import ./steps { open_fault, start, text_of, totals }
+
+with test_tabs
+
+test "the report lists the questions, the work and the faults, and spells out no name" {
+  tab = open_tab("/")
+  tab.click("Report")
+  expect text_of(tab, ".conclusion")
+    .starts_with("At least one correction would erase part of a protected name")
+  expect totals(tab) == "1 | 15 | 232 | 248 of 713"
+  expect tab.texts(css(".questions li")).map(it => it.first_bytes(7))
+    == ["Fault 2", "Fault 3", "Fault 4", "In ligh"]
+  expect tab.texts(css(".steps li")).map(it => it.first_bytes(14))
+    == ["Fault 1: Add i", "Fault 5: Erase"]
+  expect text_of(tab, "td .reach:not(rect)")
+    == "1 letter | 2 letters | None | 245 letters | 15 letters | 2 letters"
+  expect tab.texts(css("td .place"))[1] == "Line 8, letters 27–28"
+  expect not text_of(tab, ".paper").chars.list().any(char => char is 'א'..='ת')
+}
+
+test "the map has a block for each letter" {
+  tab = open_tab("/")
+  tab.click("Report")
+  for (selector, count) in [("", 713), (".name", 45), (".faulty", 8), ("[data-work=held]", 232)] {
+    expect tab.count(css(".blocks i{selector}")) == count
+  }
+
+  expect tab.count(css(".blocks > :nth-child(15) > .faulty:nth-child(4)")) == 1
+}
+
+test "a rabbi's answer, entered as a ruling, takes its question off the report" {
+  tab = open_tab("/")
+  for number in [2, 3, 4] {
+    open_fault(tab, number)
+    tab.type("Ruling on this fault", "Touch up: add ink")
+  }
+
+  tab.click("Report")
+  expect text_of(tab, ".questions li")
+    == "In light of this report, and of any work that’s done, may the parchment be used?"
+  expect tab.count(css(".steps li")) == 5
+}
+
+test "a parchment with no faults isn't pronounced fit" {
+  tab = open_tab("/")
+  start(tab, "Kitchen", text: "אב")
+  tab.click("Report")
+  expect tab.is_visible("No faults have been recorded. That doesn’t mean that there are none.")
+  expect tab.is_visible(disclaimer) and tab.count(css(".questions li")) == 1
+}
+
+test "the heading that's typed is in the report that's copied" {
+  tab = open_tab("/")
+  tab.click("Report")
+  tab.type("Parchment", "Study")
+  tab.type("Examiner", "R. Adler")
+  tab.type("Date", "2027-01-08")
+  tab.click("Copy as text")
+  copied = tab.copied() else ""
+  expect copied.starts_with("Parchment inspection: Study\nExaminer: R. Adler\nDate: 2027-01-08\n")
+  expect copied.contains(
+    "- Fault 6 (faded ink, line 22, letters 3–4). Ruled for its kind: “Touch up: add ink”. The rewriting for fault 5 takes this in, so it needs no work of its own. Examiner’s note: The ink has turned brown."
+  )
+}
+
+test "the table has every fault, however many there are" {
+  var worn = inspect("א".repeat(150))
+  for at in 0..150 { worn.record(span(at, at + 1), :faded) }
+
+  tab = open_tab("/")
+  tab.store_file("inspections/example", json.encode(worn).bytes)
+  tab.click("Report")
+  expect tab.count(css("td .place")) == 150
+}
