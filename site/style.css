@@ -5,6 +5,7 @@
 :root {
   --font-heading: "Iowan Old Style", "Palatino Linotype", Palatino, Georgia, "Liberation Serif", serif;
   --radius: 8px;
+  --background: var(--card);
 
   --desk: light-dark(#f4f0e8, #171512);
   --parchment: light-dark(#faf1d9, #e9dcbb);
@@ -23,17 +24,25 @@ body { background: var(--desk); }
 [data-work="rewrite"] { background-color: #b3cdf5; }
 [data-work="held"] { background-color: #f5d3c6; }
 
+/* A mezuzah is sized to fit the window's height. */
 .workspace {
+  --sheet-width: max(34rem, 92dvh - 8.5rem);
   display: grid;
-  grid-template-columns: minmax(0, 1fr) 26rem;
+  grid-template-columns: minmax(0, var(--sheet-width)) 27rem;
+  justify-content: center;
   align-items: start;
-  gap: 1.5rem;
+  gap: 0.6rem 1.5rem;
   max-width: 78rem;
   margin: 0 auto;
-  padding: 1rem 1.5rem 2rem;
+  padding: 0.9rem 1.5rem 1rem;
 }
 
+.welcome { grid-column: 1 / -1; margin: 0; color: var(--muted-foreground); }
+.welcome strong { display: block; color: var(--foreground); font: 600 1.1rem / 1.35 var(--font-heading); }
+.reminder { font-size: 0.8rem; text-align: center; }
+
 .bench, .panel { display: grid; grid-template-columns: minmax(0, 1fr); gap: 0.75rem; }
+.bench { gap: 0.5rem; }
 .panel .card { --gap: 0.7rem; padding: 1rem; }
 .panel h2 { margin: 0; font-size: 1.15rem; }
 .panel p { margin: 0; }
@@ -68,6 +77,23 @@ body { background: var(--desk); }
 .app > main, .app [role="tabpanel"] { margin: 0; padding: 0; }
 
 dialog.text-dialog { width: min(40rem, 100% - 1.5rem); max-width: none; }
+
+@media (min-width: 56.01rem) {
+  .bench { position: sticky; top: 0.5rem; }
+}
+
+@media (max-width: 56rem) {
+  .workspace { grid-template-columns: minmax(0, 1fr); padding: 0.75rem; }
+  .welcome strong { font-size: 1rem; }
+  .panel .summary { order: 1; }
+  .reminder { order: 2; }
+  .top { gap: 0 0.5rem; padding: 0 0.75rem; }
+  .top [role="tablist"] { flex: 1 0 100%; justify-content: space-around; }
+}
+
+@media (max-width: 36rem) {
+  .brand-name { position: absolute; overflow: hidden; width: 1px; height: 1px; clip-path: inset(50%); }
+}
 
 @media print {
   body { background: none; }

@@ -31,7 +31,10 @@ var part = Part.faults
 view Page() {
   <div class="app" on.keydown={commands.hear(event)}>
     <header class="top">
-      <h1><span class="emblem"><Glyph letter={'ש'}/></span>"Parchment Inspection"</h1>
+      <h1>
+        <span class="emblem"><Glyph letter={'ש'}/></span>
+        <span class="brand-name">"Parchment Inspection"</span>
+      </h1>
       <div class="row tools"><Library on.start={@part = :faults}/><UndoButtons/></div>
       <tabs.Tabs
         id="parts"
@@ -50,7 +53,9 @@ view Page() {
         </p>
       }
       if not desk.is_loading {
-        <tabs.Panel id="parts">if @part == :report { <ReportPage key={desk.id}/> } else { <Workspace key={desk.id}/> }</tabs.Panel>
+        <tabs.Panel id="parts">
+          if @part == :report { <ReportPage key={desk.id}/> } else { <Workspace key={desk.id}/> }
+        </tabs.Panel>
       }
     </main>
     <dialog.ConfirmDialog/>
@@ -61,13 +66,14 @@ view Page() {
 
 view Workspace() {
   <div class="workspace">
+    if desk.id == desk.example_id { <Welcome/> }
     <div class="bench">
       <TextTools/>
       <Sheet/>
       <Legend/>
     </div>
     <div class="panel">
-      <section class="card" aria-label="Letters affected"><Totals/></section>
+      <section class="card summary" aria-label="Letters affected"><Totals/></section>
       if @part != :names and not desk.undecided.is_empty() { <UndecidedNotice/> }
       match @part {
         :faults => <FaultsPanel/>
@@ -75,8 +81,20 @@ view Workspace() {
         :rulings => <RulingsPanel/>
         :report => {}
       }
+      <p class="reminder muted">
+        "This form never says that a parchment may be used. Only a rabbi can."
+      </p>
     </div>
   </div>
+}
+
+view Welcome() {
+  <p class="welcome">
+    <strong>
+      "A mezuzah is written in order, so rewriting one letter means erasing all that follow, and a divine name may never be erased."
+    </strong>
+    " Pick any letter of this made-up example to see how far its correction would reach, or press New to inspect your own."
+  </p>
 }
 
 view UndecidedNotice() {

@@ -7,7 +7,7 @@ pub table Kind | label: Str         | hint: Str {
   cracked      | "Cracked ink"      | "A break or a flake in a stroke."
   faded        | "Faded ink"        | "The ink has thinned or changed color."
   crowns       | "Missing crowns"   | "The tagin are absent or incomplete."
-  touching     | "Touching letters" | "Select both letters. If they're on two lines, record each."
+  touching     | "Touching letters" | "Select both letters. If they’re on two lines, record each."
   stray_ink    | "Stray ink"        | "A blot or a smear. Select every letter that it touches."
   misshapen    | "Misshapen letter" | "It has lost its form, or reads as another letter."
   missing      | "Missing letter"   | "Select the letter that should be there."

@@ -1,4 +1,3 @@
 small { display: block; color: var(--muted-foreground); }
-.place { text-align: start; }
-.reach { min-width: 8rem; }
-.fault-table { --background: var(--card); }
+.place { min-width: 8.75rem; white-space: normal; }
+.reach { width: 8.5rem; margin-inline-start: auto; }

@@ -32,7 +32,14 @@ pub view FaultTable() {
     data_table.column("reach", "Reach"),
   ]
   live rows = desk.plan.findings.map(it => row_for(it))
-  live table = data_table.table(@rows, row => "{row.number}", @columns, @query, default_sort: "position", on.query: @query = value)
+  live table = data_table.table(
+    @rows,
+    row => "{row.number}",
+    @columns,
+    @query,
+    default_sort: "position",
+    on.query: @query = value,
+  )
 
   <data_table.Table table={@table} label="Faults" class="fault-table">
     view cell(row, field) { <Cell number={row.number} field={field}/> }
@@ -42,6 +49,7 @@ pub view FaultTable() {
 view Cell(number: Int, field: Str) {
   finding = desk.plan.findings.first_where(it => it.fault.number == number) else return
   fault = finding.fault
+
   match field {
     "number" => "{number}"
     "kind" => <div><strong>{fault.kind.label}</strong><small dir="auto">{fault.note}</small></div>

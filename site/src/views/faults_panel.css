@@ -1,4 +1,6 @@
-.fault-title { display: flex; align-items: center; gap: 0.6rem; }
+#inspector { scroll-margin: 0.75rem; outline: none; }
+
+.fault-title { display: flex; margin: 0; align-items: center; gap: 0.6rem; }
 .fault-title h2, .what { flex: 1; min-width: 0; }
 .what { display: grid; line-height: 1.25; }
 .what small { color: var(--muted-foreground); }

@@ -29,11 +29,12 @@ view NewFault() {
     (some(span), some(chosen)) = (cursor.selection, @kind) else return
     desk.record(span, chosen, @note.trim())
     cursor.open(desk.inspection.faults.last()?.number else return)
+    Window.focus("inspector")
   }
 
   if cursor.selection is none {
     <p class="muted">
-      "Pick a letter on the parchment, or type its line and letter, to record a fault there."
+      "Pick a letter on the parchment, or type its line and letter, to record a fault there. Hold Shift to pick several."
     </p>
     return
   }
@@ -108,6 +109,11 @@ view FaultList() {
     <ul class="fault-list">
       for finding in desk.plan.findings key finding.fault.number { <FaultRow finding={finding}/> }
     </ul>
+    if not desk.plan.findings.is_empty() {
+      <small class="muted">
+        "Each strip is the whole text. The dot is the fault, the band is its reach, and the ticks are names."
+      </small>
+    }
   </section>
 }
 

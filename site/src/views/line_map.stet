@@ -6,7 +6,13 @@ pub view LineMap() {
   live longest = @lines.map(line => line.size()).max() else 1
 
   <figure class="line-map">
-    <div class="blocks" dir={desk.direction} style.--columns={@longest} role="img" aria-label="Map of the faults and their reach">
+    <div
+      class="blocks"
+      dir={desk.direction}
+      style.--columns={@longest}
+      role="img"
+      aria-label="Map of the faults and their reach"
+    >
       for index, line in @lines key index {
         <div>
           for at in line.start..line.end { <Block at={at}/> }

@@ -21,4 +21,4 @@ figcaption { display: flex; justify-content: space-between; gap: 1rem; margin: 0
 figcaption strong { color: var(--foreground); }
 
 .outlook { margin: 0; font-size: 0.9rem; }
-.outlook strong { color: var(--destructive); }
+.outlook strong { white-space: nowrap; color: var(--destructive); }

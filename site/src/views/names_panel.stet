@@ -19,7 +19,7 @@ fn is_protected(word: Span) -> Bool {
 action declare_ordinary(word: Span) {
   skip if running
 
-  asked_about = desk.inspection
+  (id, asked_about) = (desk.id, desk.inspection)
   if asked_about.protected.any(name => name.overlaps(word)) {
     is_sure = await dialog.confirm(
       "Stop protecting this word?",
@@ -29,7 +29,7 @@ action declare_ordinary(word: Span) {
     )
 
     // Another tab may have changed the text while the question was up.
-    if not is_sure or desk.passage != asked_about.passage { return }
+    if not is_sure or desk.id != id or desk.passage != asked_about.passage { return }
   }
 
   desk.declare_ordinary(word)

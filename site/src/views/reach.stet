@@ -30,7 +30,10 @@ fn is_covered(finding: Finding) -> Bool {
 }
 
 pub view Outcome(finding: Finding) {
-  <span class="badge outcome" data-work={if is_covered(finding) { Work.rewrite } else { color_of(finding) }}>
+  <span
+    class="badge outcome"
+    data-work={if is_covered(finding) { Work.rewrite } else { color_of(finding) }}
+  >
     {wording.outcome(finding, desk.plan)}
   </span>
 }

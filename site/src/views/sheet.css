@@ -51,7 +51,7 @@
   content: "";
   position: absolute;
   inset: auto 0 0.16em;
-  height: max(1px, 0.08em);
+  height: 1px;
   background: var(--trace);
 }
 
@@ -78,7 +78,7 @@
   display: flex;
   flex-wrap: wrap;
   justify-content: center;
-  gap: 0.25rem 1rem;
+  gap: 0.2rem 0.75rem;
   margin: 0;
   padding: 0;
   color: var(--muted-foreground);
@@ -90,4 +90,5 @@
 .legend i { width: 0.9rem; height: 0.9rem; border-radius: 3px; box-shadow: inset 0 0 0 1px #0002; }
 .legend .traced { background: linear-gradient(var(--parchment) 78%, var(--trace) 78%); }
 .legend .name { background: var(--gold); }
+.legend .undecided { background: var(--gilding-undecided), var(--parchment); }
 .legend .faulty { background: var(--parchment); box-shadow: inset 0 0 0 1.5px var(--fault); }

@@ -120,7 +120,10 @@ pub view Letter(at: Size) {
     class.traced={is_within(cursor.traced, at)}
     data-at={at}
     data-work={mark.work}
-    on.click={cursor.click(at, event.shift)}
+    on.click={
+      cursor.click(at, event.shift)
+      Window.scroll_into_view("inspector")
+    }
   >
     <Glyph letter={desk.passage.letters[at]}/>
     if not mark.numbers.is_empty() {
@@ -132,10 +135,11 @@ pub view Letter(at: Size) {
 pub view Legend() {
   <ul class="legend" aria-label="Key to the colors">
     <li><i class="name"></i>"Protected name"</li>
+    if not desk.undecided.is_empty() { <li><i class="undecided"></i>"Undecided"</li> }
     <li><i class="faulty"></i>"Fault"</li>
     <li><i data-work="add_ink"></i>"Touch-up"</li>
     <li><i data-work="rewrite"></i>"Rewriting"</li>
-    <li><i data-work="held"></i>"Held for a rabbi"</li>
-    <li><i class="traced"></i>"Reach of the selection"</li>
+    <li><i data-work="held"></i>"Held"</li>
+    <li><i class="traced"></i>"Reach"</li>
   </ul>
 }
