@@ -81,11 +81,11 @@ test "marks follow their words through an edit of the wording, or go with them" 
 }
 
 test "a name that's joined to its neighbor stays protected, and one that's half protected is undecided" {
-  var inspection = inspect("יה וה אחד")
+  var inspection = inspect("אד ני אחד")
   inspection.protect(span(0, 2))
-  inspection.revise(Passage.read("יהוהאחד"))
+  inspection.revise(Passage.read("אדניאחד"))
   expect inspection.names() == [span(0, 2)]
-  inspection.revise(Passage.read("יהוה אחד"))
+  inspection.revise(Passage.read("אדני אחד"))
   expect inspection.undecided() == [span(0, 4)]
 }
 

@@ -51,8 +51,9 @@ fn is_letter(char: Char) -> Bool { not ends_line(char) and unicode.is_letter(cha
 
 fn ends_line(char: Char) -> Bool { char is '\n' | '\r' | '\u{2028}' | '\u{2029}' }
 
-// The last three are the Hebrew hyphen, the upright stroke between words, and the end of a verse.
-fn ends_word(char: Char) -> Bool { char is ' ' | '\t' | '\u{5be}' | '\u{5c0}' | '\u{5c3}' }
+// Editions join words with hyphens of several kinds, but a scribe leaves a space. The last three
+// here are the Hebrew hyphen, the upright stroke between words, and the end of a verse.
+fn ends_word(char: Char) -> Bool { " \t,.:;|-‐–—\u{5be}\u{5c0}\u{5c3}".contains("{char}") }
 
 pub fn Passage.size(self) -> Size { @letters.size }
 

@@ -12,6 +12,10 @@ test "points, accents, verse numbers and blank lines are left out" {
   expect Passage.read("\u{fb2a}מע").text() == "שמע"
 }
 
+test "a hyphen or a comma ends a word, so that it can't hide a name" {
+  expect Passage.read("אף-יהוה,בכם").text() == "אף יהוה בכם"
+}
+
 test "a letter is placed by its line, and by its count in that line without the spaces" {
   places = Passage.read("ab c\nde").places()
   expect places.map(it => (it.line, it.letter)) == [(1, 1), (1, 2), (1, 3), (2, 1), (2, 2)]

@@ -11,6 +11,8 @@ pub type Question =
   | unruled(Finding)
   // The ruling on the fault's kind is to add ink, but it may not have had names in mind.
   | ink_on_name(Finding)
+  // The ink that's to be scraped may touch the name, though the fault wasn't recorded on it.
+  | scrapes_beside_name(Finding)
   | undecided(List<Span>)
   // A proposed correction erases a word that looks like a name, and was declared ordinary.
   | erases_look_alike(Span)
@@ -34,6 +36,14 @@ pub fn ask(inspection: Inspection, plan: Plan) -> List<Question> {
   }
 
   var questions = plan.findings.filter_map(about_finding)
+  names = inspection.names()
+  for step in plan.steps() {
+    span = step.fault.span
+    if step.remedy is some(:scrape) and names.any(it => it.end == span.start or it.start == span.end) {
+      questions.push(:scrapes_beside_name(step))
+    }
+  }
+
   for word in inspection.ordinary.sorted_by(it => it.start) {
     if plan.work[word.start..word.end].any(it => it is :scrape | :rewrite) {
       questions.push(:erases_look_alike(word))

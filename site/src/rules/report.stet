@@ -88,6 +88,7 @@ fn word_question(question: Question, inspection: Inspection, places: [Place]) ->
     :held(finding) => "{subject(finding, places)}. {wording.obstacle(finding, places)} Is there a remedy that erases no name, and if not, what should be done with the parchment?"
     :unruled(finding) => "{subject(finding, places)} has no ruling. {if_rewritten(finding, inspection)} Should it be left, touched up or rewritten?"
     :ink_on_name(finding) => "{subject(finding, places)} is on a protected name. The ruling on its kind is to add ink. Does that hold for a name too?"
+    :scrapes_beside_name(finding) => "{subject(finding, places)} is right next to a protected name. Can it be scraped without taking any ink from the name?"
     :undecided(words) => "Words that are spelled like divine names haven’t been marked, and were treated as protected: {words.map(word => describe(places, word)).join("; ")}. Which of them are sacred?"
     :erases_look_alike(word) => "The proposed work erases ink at {describe(places, word)}. That word is spelled like a divine name, and was marked as ordinary. Is that right?"
     :fitness => "In light of this report, and of any work that’s done, may the parchment be used?"

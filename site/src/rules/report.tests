@@ -71,6 +71,15 @@ test "adding ink to a name is questioned until it's ruled for that very fault" {
     == ["Fault 1: Add ink at line 1, letter 4. This is on a protected name, so take no ink away."]
 }
 
+test "scraping is questioned on either side of a name, and not further off" {
+  for (at, is_asked) in [(0, false), (1, true), (6, true), (7, false)] {
+    var inspection = inspect("אב יהוה גד")
+    inspection.protect(span(2, 6))
+    add_ruled(edit inspection, span(at, at + 1), :scrape)
+    expect report_on(inspection).questions[0].contains("right next to a protected name") == is_asked
+  }
+}
+
 test "a look-alike is questioned if it's undecided, or if it's ordinary and would be erased" {
   var inspection = inspect("אב אל גד")
   add_ruled(edit inspection, span(3, 4), :rewrite)

@@ -19,6 +19,9 @@ const prefixes = ["ו", "ה", "ב", "כ", "ל", "מ", "ש"]
 pub fn looks_like_name(word: Str) -> Bool {
   if bare_names.has(unicode.lower(word)) { return true }
 
+  // No other word has these four letters in a row, so this finds the name where a space is missing.
+  if word.contains("יהוה") { return true }
+
   var rest = word
   while not names.has(rest) and not stems.any(stem => rest.starts_with(stem)) {
     prefix = prefixes.first_where(it => rest.starts_with(it)) else return false
@@ -32,4 +35,5 @@ expect looks_like_name(
   each("יהוה", "ליהוה", "ובאלהיכם", "אלהים", "אל", "שדי", "יה", "אלקינו", "Lord")
 )
 
+expect looks_like_name("אתיהוהאחד")
 expect not looks_like_name(each("והיה", "יהיה", "ישראל", "האלה", "אלה", "בשדך", "מה", "ו", ""))
