@@ -62,6 +62,9 @@ pub fn Inspection.record(edit self, span: Span, kind: Kind, note: Str = "") -> i
 
 // Changes what's said about a fault, and leaves it on its letters.
 pub fn Inspection.amend(edit self, number: Int, kind: Kind, note: Str, ruling: Remedy?) {
+  claim @faults.size == old @faults.size
+  claim every index, fault in old @faults { @faults[index].span == fault.span }
+
   at = @faults.find_where(fault => fault.number == number) else return
   @faults[at] = Fault { number, span: @faults[at].span, kind, note, ruling }
 }
@@ -113,6 +116,7 @@ pub fn Inspection.undecided(self) -> List<Span> {
 pub fn Inspection.names(self) -> List<Span> {
   claim every name in @protected { result.has(name) }
   claim every word in @undecided() { result.has(word) }
+  claim every name in result { @protected.has(name) or @undecided().has(name) }
 
   (@protected + @undecided()).sorted_by(name => name.start)
 }

@@ -77,7 +77,19 @@ pub fn Plan.of(inspection: Inspection) -> Plan {
 
   // A letter is affected just when some correction reaches it.
   claim every at in 0..size {
-    (result.work[at] != :untouched) == result.findings.any(it => it.reaches(at))
+    (result.work[at] != :untouched) == any finding in result.findings { takes_in(finding, at) }
+  }
+
+  // There's work to do on it just when one of those is proposed, and rewriting comes first.
+  claim every at in 0..size {
+    (result.work[at] is :add_ink | :scrape | :rewrite)
+      == any finding in result.findings { finding.status == :proposed and takes_in(finding, at) }
+  }
+
+  claim every at in 0..size {
+    (result.work[at] == :rewrite) == any finding in result.findings {
+      finding.status == :proposed and finding.remedy == Remedy.rewrite and takes_in(finding, at)
+    }
   }
 
   (names, text_size) = (inspection.names(), inspection.passage.size())
@@ -86,6 +98,10 @@ pub fn Plan.of(inspection: Inspection) -> Plan {
   })
 
   Plan { findings, work: List.filled_by(text_size, at => work_at(findings, at)) }
+}
+
+spec fn takes_in(finding: Finding, at: Int) -> Bool {
+  finding.reach is some(reach) and reach.start <= at < reach.end
 }
 
 // Neither the marks on the letters nor any proposed correction takes ink from this name.
@@ -129,6 +145,8 @@ pub fn Plan.tally(self) -> Tally {
   // Each affected letter is counted once, under one heading.
   claim result.affected == @work.count(it => it != :untouched)
   claim result.affected == result.rewritten + result.touched_up + result.held
+  claim result.rewritten == @work.count(it => it == :rewrite)
+  claim result.held == @work.count(it => it == :held)
 
   rewritten = @work.count(it => it == :rewrite)
   touched_up = @work.count(it => it is :add_ink | :scrape)

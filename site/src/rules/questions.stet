@@ -39,7 +39,8 @@ pub fn ask(inspection: Inspection, plan: Plan) -> List<Question> {
   names = inspection.names()
   for step in plan.steps() {
     span = step.fault.span
-    if step.remedy is some(:scrape) and names.any(it => it.end == span.start or it.start == span.end) {
+    if step.remedy is some(:scrape)
+        and names.any(it => it.end == span.start or it.start == span.end) {
       questions.push(:scrapes_beside_name(step))
     }
   }

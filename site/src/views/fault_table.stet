@@ -59,7 +59,13 @@ view Cell(number: Int, field: Str) {
       if finding.remedy is not none { <small>{wording.ruling(finding)}</small> }
     </div>
     else => <div class="reach">
-      if finding.reach is some(reach) { {wording.letters(reach.size())} } else { "None" }
+      if finding.reach is some(reach) {
+        {wording.letters(reach.size())}
+      } else if finding.status == :unruled {
+        "Not known"
+      } else {
+        "None"
+      }
       <ReachBar finding={finding}/>
     </div>
   }

@@ -16,7 +16,7 @@ test "the report lists the questions, the work and the faults, and spells out no
   expect tab.texts(css(".steps li")).map(it => it.first_bytes(14))
     == ["Fault 1: Add i", "Fault 5: Erase"]
   expect text_of(tab, "td .reach:not(rect)")
-    == "1 letter | 2 letters | None | 245 letters | 15 letters | 2 letters"
+    == "1 letter | 2 letters | Not known | 245 letters | 15 letters | 2 letters"
   expect tab.texts(css("td .place"))[1] == "Line 8, letters 27–28"
   expect not text_of(tab, ".paper").chars.list().any(char => char is 'א'..='ת')
 }
