@@ -26,7 +26,8 @@ test "a held fault says which name is in the way, and draws its reach" {
 
   bar = css("[data-fault='4'] .reach")
   expect tab.attribute(bar, "x") == "468" and tab.attribute(bar, "width") == "245"
-  expect tab.count(css("[data-fault='4'] .reached")) == 2
+  expect tab.count(css("[data-fault='4'] .mirrored .reached")) == 2
+  expect tab.attribute(css("[data-fault='4'] .origin"), "d") == "M468 7h0.01"
 }
 
 test "a recorded fault follows the ruling on its kind, and takes its place in the list" {

@@ -23,6 +23,16 @@ test "a new mezuzah has no rulings, and its names are guarded before they're mar
   expect text_of(tab, ".panel h2") == "12 protected names" and count_letters(tab, ".undecided") == 0
 }
 
+test "a new inspection is dated, and the example isn't" {
+  tab = open_tab("/")
+  tab.click("Report")
+  expect tab.value("Date") == ""
+  tab.click("Faults")
+  start(tab, "Kitchen", text: "אב")
+  tab.click("Report")
+  expect tab.value("Date") != ""
+}
+
 test "each inspection keeps its own faults, and Undo doesn't cross between them" {
   tab = open_tab("/")
   start(tab, "Kitchen", text: "אבג דה")

@@ -52,3 +52,11 @@ test "the arrows follow the Hebrew, and Shift extends the selection" {
   tab.press_in(css(".sheet"), "right")
   expect text_of(tab, ".loupe strong") == "Line 1, letter 1"
 }
+
+test "a click with Shift held extends the selection, backward too" {
+  tab = open_tab("/")
+  click_letter(tab, 5)
+  tab.key_down("shift")
+  click_letter(tab, 3)
+  expect text_of(tab, ".loupe figcaption > *") == "Line 1, letters 4–6 | yod, shin, resh"
+}
