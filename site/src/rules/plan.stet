@@ -34,6 +34,8 @@ pub fn names_within(reach: Span, names: [Span]) -> List<Span> {
 
 fn trace_fault(fault: Fault, remedy: Remedy?, names: [Span], text_size: Size) -> Finding {
   require fault.span.end <= text_size
+  claim if remedy == Remedy.scrape { is_erasure(result, fault.span.start, fault.span.end, names) }
+  claim if remedy == Remedy.rewrite { is_erasure(result, fault.span.start, text_size, names) }
 
   reach = reach_of(fault.span, remedy, text_size)
   reached = if reach is some(span) { names_within(span, names) } else { List<Span>() }
