@@ -64,14 +64,27 @@ pub fn Inspection.record(edit self, span: Span, kind: Kind, note: Str = "") -> i
 pub fn Inspection.amend(edit self, number: Int, kind: Kind, note: Str, ruling: Remedy?) {
   claim @faults.size == old @faults.size
   claim every index, fault in old @faults { @faults[index].span == fault.span }
+  claim every index, fault in old @faults {
+    @faults[index]
+      == if fault.number == number { Fault { ..fault, kind, note, ruling } } else { fault }
+  }
+
+  claim identical(self, Inspection { ..old self, faults: @faults })
 
   at = @faults.find_where(fault => fault.number == number) else return
   @faults[at] = Fault { number, span: @faults[at].span, kind, note, ruling }
 }
 
 pub fn Inspection.remove(edit self, number: Int) {
-  at = @faults.find_where(fault => fault.number == number) else return
-  _ = @faults.remove(at)
+  // The other faults stay as they were, and so does everything else.
+  claim @faults == (old @faults).filter(fault => fault.number != number)
+  claim identical(self, Inspection { ..old self, faults: @faults })
+
+  prove every later in 0..@faults.size {
+    every earlier in 0..later { @faults[earlier].number < @faults[later].number }
+  }
+
+  @faults.retain(fault => fault.number != number)
 }
 
 pub fn Inspection.ruling_for(self, fault: Fault) -> Remedy? {

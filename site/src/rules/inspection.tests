@@ -43,6 +43,14 @@ test "a removed fault's number isn't used again" {
   expect inspection.faults.map(fault => fault.number) == [1, 3]
 }
 
+test "removing a fault leaves the others, even one of the same kind on the same letter" {
+  var inspection = inspect("abc")
+  for at in [2, 0, 0, 1] { inspection.record(span(at, at + 1), :faded) }
+  inspection.remove(2)
+  inspection.remove(9)
+  expect inspection.faults.map(it => (it.number, it.span.start)) == [(1, 2), (3, 0), (4, 1)]
+}
+
 test "an inspection reads back from JSON, unless a fault is outside its text" {
   var inspection = inspect("ab\ncd")
   inspection.record(span(3, 4), :hole, "Small")
