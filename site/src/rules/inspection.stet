@@ -119,10 +119,19 @@ fn Inspection.looks_like_name(self, word: Span) -> Bool {
 
 // The words that look like names, and that the examiner hasn't decided on.
 pub fn Inspection.undecided(self) -> List<Span> {
+  claim every word: Span { result.has(word) == @awaits_decision(word) }
+
   @passage.words().filter(word => {
     is_decided = @ordinary.has(word) or @protected.any(name => name.covers(word))
     not is_decided and @looks_like_name(word)
   })
+}
+
+pub spec fn Inspection.awaits_decision(self, word: Span) -> Bool {
+  @passage.is_word(word)
+    and @looks_like_name(word)
+    and not @ordinary.has(word)
+    and not any name in @protected { name.start <= word.start and word.end <= name.end }
 }
 
 // What mustn't be erased, in the order of the text. An undecided word counts as a name.

@@ -108,7 +108,22 @@ spec fn follows(before: Place, gap: Gap, place: Place) -> Bool {
 
 pub fn Passage.lines(self) -> List<Span> { @split(gap => gap == :new_line) }
 
-pub fn Passage.words(self) -> List<Span> { @split(gap => gap != :joined) }
+pub fn Passage.words(self) -> List<Span> {
+  claim every span: Span { result.has(span) == @is_word(span) }
+
+  @split(gap => gap != :joined)
+}
+
+pub spec fn Passage.is_word(self, span: Span) -> Bool {
+  @is_edge(span.start)
+    and @is_edge(span.end)
+    and every at in span.start + 1..span.end { @gaps.get(at) == Gap.joined }
+}
+
+// Whether a word begins at this position, or the text ends there.
+pub fn Passage.is_edge(self, at: Int) -> Bool {
+  at == @size() or (0 <= at < @size() and @gaps[at] != :joined)
+}
 
 pub fn Passage.line_at(self, at: Size) -> Span {
   @lines().first_where(line => line.has(at)) else panic("the text has no such letter")
@@ -119,8 +134,17 @@ pub fn Passage.word_at(self, at: Size) -> Span {
 }
 
 fn Passage.split(self, divides: fn(Gap) -> Bool) -> List<Span> {
+  claim every span: Span { result.has(span) == @is_piece(span, divides) }
+
   var spans = List<Span>(), start: Size = 0
-  for end in 1..=@size() {
+  for end in 1..@size() + 1 {
+    invariant start < end and (start == 0 or start == @size() or divides(@gaps[start]))
+    invariant every at in start + 1..end { at < @size() and not divides(@gaps[at]) }
+    invariant if end > @size() { start == @size() }
+    invariant every span: Span {
+      spans.has(span) == (span.end <= start and @is_piece(span, divides))
+    }
+
     if end == @size() or divides(@gaps[end]) {
       spans.push(Span { start, end })
       start = end
@@ -128,6 +152,13 @@ fn Passage.split(self, divides: fn(Gap) -> Bool) -> List<Span> {
   }
 
   spans
+}
+
+spec fn Passage.is_piece(self, span: Span, divides: fn(Gap) -> Bool) -> Bool {
+  span.end <= @size()
+    and (span.start == 0 or divides(@gaps[span.start]))
+    and (span.end == @size() or divides(@gaps[span.end]))
+    and every at in span.start + 1..span.end { not divides(@gaps[at]) }
 }
 
 // Moves a word, and the rest of its line, to the start of the next line.

@@ -17,6 +17,9 @@ const stems = ["אלהי", "אלוהי", "אלקי", "אלוקי"]
 const prefixes = ["ו", "ה", "ב", "כ", "ל", "מ", "ש"]
 
 pub fn looks_like_name(word: Str) -> Bool {
+  claim result
+    == (bare_names.has(unicode.lower(word)) or word.contains("יהוה") or is_prefixed_name(word))
+
   if bare_names.has(unicode.lower(word)) { return true }
 
   // No other word has these four letters in a row, so this finds the name where a space is missing.
@@ -29,6 +32,15 @@ pub fn looks_like_name(word: Str) -> Bool {
   }
 
   true
+}
+
+// A name or a stem, after any number of prefixes.
+spec fn is_prefixed_name(word: Str) -> Bool {
+  decreases word.size
+
+  names.has(word) or (any stem in stems { word.starts_with(stem) }) or any prefix in prefixes {
+    word.starts_with(prefix) and is_prefixed_name(word[prefix.size..])
+  }
 }
 
 expect looks_like_name(
