@@ -4,7 +4,7 @@ import time
 import ./alignment { Alignment }
 import ./faults { Fault, Kind, Remedy }
 import ./passage { Passage }
-import ./span { Span }
+import ./span { Span, outermost }
 import ./spelling
 
 // The words at the head of the report. No rule depends on them.
@@ -27,6 +27,9 @@ pub type Inspection {
   pub readonly protected: List<Span> = [],
   // The words that look like names, but that the examiner has said are ordinary.
   pub readonly ordinary: List<Span> = [],
+  // The words that were undecided when the text was last replaced. They're remembered because a
+  // line break or a lost space can hide a word's spelling.
+  pub readonly pending: List<Span> = [],
   // These are in the order in which they were recorded.
   pub readonly faults: List<Fault> = [],
   // A number isn't used again, since a report that has been sent may refer to it.
@@ -34,6 +37,7 @@ pub type Inspection {
 }
   claim every name in @protected { name.end <= @passage.letters.size }
   claim every word in @ordinary { word.end <= @passage.letters.size }
+  claim every word in @pending { word.end <= @passage.letters.size }
   claim every fault in @faults {
     fault.span.end <= @passage.letters.size and fault.number <= @last_number
   }
@@ -97,41 +101,66 @@ pub fn Inspection.protect(edit self, word: Span) {
 
   // No letter loses its protection.
   claim every name in old @protected { @protected.has(name) or word.covers(name) }
+  claim every span: Span {
+    if (old self).guards(span) { @guards(span) }
+  }
 
   @ordinary.retain(other => not other.overlaps(word))
   @protected.retain(name => not word.covers(name))
   @protected.push(word)
 }
 
-// A name that runs on past the word, as after a line break inside it, loses all of its protection.
+// A name that runs on past the word becomes undecided, since nothing was said about the rest of it.
 pub fn Inspection.declare_ordinary(edit self, word: Span) {
   require word.end <= @passage.size()
   claim every name in old @protected { @protected.has(name) == not name.overlaps(word) }
+  claim not @awaits_decision(word)
 
+  // No letter outside the word loses its protection.
+  claim every span: Span {
+    if (old self).guards(span) and not word.covers(span) { @guards(span) }
+  }
+
+  is_look_alike = @pending.has(word) or @looks_like_name(word)
+  if is_look_alike and not @ordinary.has(word) { @ordinary.push(word) }
+  @pending += @protected.filter(name => name.overlaps(word) and not word.covers(name))
+  @pending.retain(other => other != word)
   @protected.retain(name => not name.overlaps(word))
-  @ordinary.retain(other => not other.overlaps(word))
-  if @looks_like_name(word) { @ordinary.push(word) }
 }
 
 fn Inspection.looks_like_name(self, word: Span) -> Bool {
   spelling.looks_like_name(@passage.spell(word))
 }
 
-// The words that look like names, and that the examiner hasn't decided on.
+// The words that look like names, or did before the text was replaced, and that the examiner hasn't
+// decided on. They're in the order of the text. One that's inside another isn't listed beside it.
 pub fn Inspection.undecided(self) -> List<Span> {
-  claim every word: Span { result.has(word) == @awaits_decision(word) }
+  claim every word in result { @awaits_decision(word) }
+  claim every word: Span {
+    if @awaits_decision(word) {
+      any listed in result { listed.covers(word) }
+    }
+  }
 
-  @passage.words().filter(word => {
-    is_decided = @ordinary.has(word) or @protected.any(name => name.covers(word))
-    not is_decided and @looks_like_name(word)
-  })
+  spotted = @passage.words().filter(word => not @ordinary.has(word) and @looks_like_name(word))
+  outermost((@pending + spotted).filter(word => not @is_marked(word)))
 }
 
 pub spec fn Inspection.awaits_decision(self, word: Span) -> Bool {
-  @passage.is_word(word)
-    and @looks_like_name(word)
-    and not @ordinary.has(word)
-    and not any name in @protected { name.start <= word.start and word.end <= name.end }
+  is_spotted = @passage.is_word(word) and @looks_like_name(word) and not @ordinary.has(word)
+  (is_spotted or @pending.has(word)) and not @is_marked(word)
+}
+
+// Whether these letters are within a name that the examiner has protected.
+pub fn Inspection.is_marked(self, span: Span) -> Bool {
+  claim result == any name in @protected { name.start <= span.start and span.end <= name.end }
+
+  @protected.any(name => name.covers(span))
+}
+
+// Whether these letters are within a protected name or an undecided word.
+pub spec fn Inspection.guards(self, span: Span) -> Bool {
+  @is_marked(span) or any word: Span { @awaits_decision(word) and word.covers(span) }
 }
 
 // What mustn't be erased, in the order of the text. An undecided word counts as a name.
@@ -147,12 +176,18 @@ pub fn Inspection.names(self) -> List<Span> {
 pub fn Inspection.revise(edit self, passage: Passage) {
   claim @passage == passage
 
-  // Correcting line breaks or spaces leaves every fault and protected name on the same letters.
+  // Correcting line breaks or spaces leaves every fault and protected name on the same letters, and
+  // every undecided word undecided.
   claim if passage.letters == old @passage.letters {
-    identical(self, Inspection { ..old self, passage })
+    identical(self, Inspection { ..old self, passage, pending: @pending })
+      and every word in (old self).undecided() { @awaits_decision(word) }
   }
 
+  if passage == @passage { return }
+
+  undecided = @undecided()
   if passage.letters == @passage.letters {
+    @pending = undecided
     @passage = passage
     return
   }
@@ -167,5 +202,6 @@ pub fn Inspection.revise(edit self, passage: Passage) {
   @faults = faults
   @protected = @protected.filter_map(name => alignment.carry(name, size))
   @ordinary = @ordinary.filter_map(word => alignment.carry(word, size))
+  @pending = undecided.filter_map(word => alignment.carry(word, size))
   @passage = passage
 }

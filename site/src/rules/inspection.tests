@@ -97,6 +97,25 @@ test "a name that's joined to its neighbor stays protected, and one that's half 
   expect inspection.undecided() == [span(0, 4)]
 }
 
+test "declaring half of a broken name ordinary leaves the name undecided" {
+  var inspection = inspect("אב אלהינו")
+  inspection.protect(span(2, 8))
+  inspection.revise(Passage.read("אב אלה ינו"))
+  inspection.declare_ordinary(span(5, 8))
+  expect inspection.protected.is_empty() and inspection.undecided() == [span(2, 8)]
+}
+
+test "a look-alike inside another is asked about next, and both answers stand" {
+  var inspection = inspect("אלהים")
+  inspection.revise(Passage.read("אל הים"))
+  for word in [span(0, 5), span(0, 2)] {
+    expect inspection.undecided() == [word]
+    inspection.declare_ordinary(word)
+  }
+
+  expect inspection.names().is_empty()
+}
+
 type Word = a | ab | ba | abc
 
 test "no edit puts a fault on different letters" (before: List<Word>, after: List<Word>) {

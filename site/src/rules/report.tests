@@ -1,6 +1,7 @@
 import ./example
 import ./faults { Remedy }
 import ./helpers { add_ruled, inspect, span }
+import ./passage { Passage }
 
 fn report_on(inspection: Inspection) -> Report { Report.of(inspection, Plan.of(inspection)) }
 
@@ -88,6 +89,18 @@ test "a look-alike is questioned if it's undecided, or if it's ordinary and woul
   inspection.declare_ordinary(span(2, 4))
   expect report_on(inspection).questions[0]
     .starts_with("The proposed work erases ink at line 1, letters 3–4.")
+}
+
+test "an undecided word still holds a rewriting once it's broken, or has lost a space" {
+  var inspection = inspect("אשר נשבע אלהינו לאבתיכם")
+  add_ruled(edit inspection, span(1, 2), :rewrite)
+  respaced = each("נשבע אלה\nינו", "נשבעאלהינו", "נשבע אל\nהינו", "נשבעא להי נו")
+  inspection.revise(Passage.read("אשר {respaced} לאבתיכם"))
+
+  report = report_on(inspection)
+  expect report.steps.is_empty()
+  expect report.questions[0].contains("would reach 19 letters and 1 protected name,")
+  expect report.questions[1].ends_with("Which of them are sacred?")
 }
 
 type Position = Int where 0 <= it < 12

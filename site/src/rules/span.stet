@@ -14,6 +14,26 @@ pub fn Span.overlaps(self, other: Span) -> Bool { @start < other.end and other.s
 
 pub fn Span.covers(self, other: Span) -> Bool { @start <= other.start and other.end <= @end }
 
+// The spans that aren't inside another, once each and in the order of the text.
+pub fn outermost(spans: [Span]) -> List<Span> {
+  claim every span in result { spans.has(span) }
+  claim every span in spans {
+    any outer in result { outer.covers(span) }
+  }
+
+  var kept = List<Span>()
+  for span in spans.sorted_by(it => (it.start, -it.end)) {
+    if not (kept.last() is some(last) and last.covers(span)) { kept.push(span) }
+  }
+
+  kept
+}
+
+test "spans that only overlap are both outermost" {
+  spans = [(4, 7), (0, 2), (0, 5), (3, 5), (4, 7)].map(((start, end)) => Span { start, end })
+  expect outermost(spans) == [Span { start: 0, end: 5 }, Span { start: 4, end: 7 }]
+}
+
 test "spans that only meet at an edge share no letter" {
   span = Span { start: 2, end: 5 }
   expect span.size() == 3 and span.has(2) and not span.has(5)

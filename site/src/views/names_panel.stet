@@ -7,14 +7,20 @@ import ../rules/wording
 import ../state/cursor
 import ../state/desk
 
-// Each word that's protected, undecided or declared ordinary, in the order of the text.
-live listed = desk.passage.words().filter(word => {
-  desk.names.any(name => name.overlaps(word)) or desk.inspection.ordinary.has(word)
-})
+// Each word that's protected, undecided or declared ordinary, in the order of the text. It has one
+// row, even if a line break or a space has since been put inside it.
+live listed = list_words()
 
-fn is_protected(word: Span) -> Bool {
-  not desk.undecided.has(word) and desk.inspection.protected.any(name => name.overlaps(word))
+fn list_words() -> List<Span> {
+  var words = List<Span>()
+  for word in (desk.names + desk.inspection.ordinary).sorted_by(it => (it.start, it.end)) {
+    if words.last() != word { words.push(word) }
+  }
+
+  words
 }
+
+fn is_protected(word: Span) -> Bool { desk.inspection.is_marked(word) }
 
 action declare_ordinary(word: Span) {
   skip if running
@@ -55,7 +61,7 @@ pub view NamesPanel() {
       </button>
     }
     <ul class="names" tabindex="-1">
-      for word in @listed key word.start { <NameRow word={word}/> }
+      for word in @listed key (word.start, word.end) { <NameRow word={word}/> }
     </ul>
   </section>
 }

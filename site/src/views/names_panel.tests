@@ -1,5 +1,5 @@
 import test_tabs { css, open_tab }
-import ./steps { click_letter, count_letters, outcomes, text_of, totals }
+import ./steps { click_letter, count_letters, outcomes, record_fault, start, text_of, totals }
 
 with test_tabs
 
@@ -35,4 +35,23 @@ test "a name loses its protection only once the examiner has confirmed it" {
   expect count_letters(tab, ".name") == 41
   tab.click(css("[data-word='681'] .protect"))
   expect count_letters(tab, ".name") == 45
+}
+
+test "an undecided word that's broken across lines is held until it's decided, as one word" {
+  tab = open_tab("/")
+  start(tab, "Kitchen", text: "אשר נשבע אלהינו לאבתיכם")
+  record_fault(tab, 1, 2, "Misshapen letter")
+  tab.type("Ruling on this fault", "Rewrite, in order")
+  tab.click("Edit text")
+  tab.type("Text", "אשר נשבעאלה\nינו לאבתיכם")
+  tab.click("Save text")
+  tab.reload()
+  expect outcomes(tab) == "Held" and count_letters(tab, ".undecided") == 6
+
+  tab.click("Names")
+  expect text_of(tab, ".names small") == "Line 1, letter 8 to line 2, letter 3 · undecided"
+  (choice, expected) = each(("Protected", "0 | 0 | 19"), ("Ordinary", "0 | 19 | 0"))
+  tab.click(choice)
+  expect totals(tab) == "{expected} | 19 of 20" and count_letters(tab, ".undecided") == 0
+  expect text_of(tab, ".names [aria-pressed=true]") == choice
 }
