@@ -105,7 +105,7 @@ pub fn Inspection.protect(edit self, word: Span) {
     if (old self).guards(span) { @guards(span) }
   }
 
-  @ordinary.retain(other => not other.overlaps(word))
+  @ordinary.retain(other => not word.covers(other))
   @protected.retain(name => not word.covers(name))
   @protected.push(word)
 }
@@ -129,7 +129,13 @@ pub fn Inspection.declare_ordinary(edit self, word: Span) {
 }
 
 fn Inspection.looks_like_name(self, word: Span) -> Bool {
-  spelling.looks_like_name(@passage.spell(word))
+  spelling.looks_like_name(@passage.spell_joined(word))
+}
+
+// Two words are only taken for one if they spell a name exactly, or a name would take in its
+// neighbor on the next line.
+fn Inspection.is_broken_name(self, seam: Span) -> Bool {
+  spelling.is_whole_name(@passage.spell_joined(seam))
 }
 
 // The words that look like names, or did before the text was replaced, and that the examiner hasn't
@@ -142,13 +148,16 @@ pub fn Inspection.undecided(self) -> List<Span> {
     }
   }
 
-  spotted = @passage.words().filter(word => not @ordinary.has(word) and @looks_like_name(word))
-  outermost((@pending + spotted).filter(word => not @is_marked(word)))
+  spotted = @passage.words().filter(word => @looks_like_name(word))
+    + @passage.seams().filter(seam => @is_broken_name(seam))
+  open = @pending + spotted.filter(word => not @ordinary.has(word))
+  outermost(open.filter(word => not @is_marked(word)))
 }
 
 pub spec fn Inspection.awaits_decision(self, word: Span) -> Bool {
-  is_spotted = @passage.is_word(word) and @looks_like_name(word) and not @ordinary.has(word)
-  (is_spotted or @pending.has(word)) and not @is_marked(word)
+  is_spotted = (@passage.is_word(word) and @looks_like_name(word))
+    or (@passage.is_seam(word) and @is_broken_name(word))
+  (@pending.has(word) or (is_spotted and not @ordinary.has(word))) and not @is_marked(word)
 }
 
 // Whether these letters are within a name that the examiner has protected.

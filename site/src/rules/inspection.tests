@@ -8,6 +8,24 @@ test "twelve words of the mezuzah look like names, and none is protected for the
   expect inspection.protected.is_empty()
 }
 
+test "a name is spotted even if it's first typed across two lines, or without its space" {
+  expect inspect("אשר נשבע {each("אלה\nינו", "אל\nהינו", "אלהי\nנו")} לאבתיכם").undecided()
+    == [span(7, 13)]
+  expect inspect("אשר נשבעאלהינו לאבתיכם").undecided() == [span(3, 13)]
+  expect inspect("אף יהו\nה בכם").undecided() == [span(2, 6)]
+}
+
+test "no line break between two of the mezuzah's words makes a name of them" {
+  expect inspect(mezuzah.text.replace(" ", "\n")).undecided() == inspect(mezuzah.text).undecided()
+}
+
+test "two words that only look like a broken name can be ordinary while one is protected" {
+  var inspection = inspect("כל\nאלהים")
+  inspection.declare_ordinary(span(0, 7))
+  inspection.protect(span(2, 7))
+  expect inspection.names() == [span(2, 7)]
+}
+
 test "a word that looks like a name counts as one until it's declared ordinary" {
   var inspection = inspect("אל שמע יהוה")
   expect inspection.names() == [span(0, 2), span(5, 9)]

@@ -75,6 +75,14 @@ pub fn Passage.spell(self, span: Span) -> Text {
   text
 }
 
+// A span's letters, without any space or line break that's among them.
+pub fn Passage.spell_joined(self, span: Span) -> Text {
+  var text = ""
+  for letter in @letters[span.start..span.end] { text.push_char(letter) }
+
+  text
+}
+
 // A passage is saved as its text.
 pub Passage is StandIn {
   fn stand_in(self) -> Text { @text() }
@@ -118,6 +126,40 @@ pub spec fn Passage.is_word(self, span: Span) -> Bool {
   @is_edge(span.start)
     and @is_edge(span.end)
     and every at in span.start + 1..span.end { @gaps.get(at) == Gap.joined }
+}
+
+// The last word of each line, together with the first of the next. They may really be one word.
+pub fn Passage.seams(self) -> List<Span> {
+  claim every span: Span { result.has(span) == @is_seam(span) }
+
+  words = @words()
+  var seams = List<Span>()
+  for at in 1..@size() {
+    invariant every span: Span {
+      seams.has(span) == any done in 1..at { @is_seam_at(span, done) }
+    }
+
+    if @gaps[at] != :new_line { continue }
+    first = words.first_where(word => word.end == at) else continue
+    second = words.first_where(word => word.start == at) else continue
+    seams.push(Span { start: first.start, end: second.end })
+  }
+
+  seams
+}
+
+pub spec fn Passage.is_seam(self, span: Span) -> Bool {
+  any at in 1..@size() { @is_seam_at(span, at) }
+}
+
+spec fn Passage.is_seam_at(self, span: Span, at: Int) -> Bool {
+  @gaps.get(at) == Gap.new_line
+    and (any first: Span {
+      @is_word(first) and first.start == span.start and first.end == at
+    })
+    and any second: Span {
+      @is_word(second) and second.start == at and second.end == span.end
+    }
 }
 
 // Whether a word begins at this position, or the text ends there.

@@ -13,20 +13,26 @@ const bare_names = ["יה", "ה", "ד", "god", "lord"]
 
 // These take endings, as in אלהים and אלהיכם.
 const stems = ["אלהי", "אלוהי", "אלקי", "אלוקי"]
+const endings = ["", "ם", "ך", "ו", "ה", "נו", "כם", "כן", "הם", "הן"]
 
 const prefixes = ["ו", "ה", "ב", "כ", "ל", "מ", "ש"]
 
 pub fn looks_like_name(word: Str) -> Bool {
   claim result
-    == (bare_names.has(unicode.lower(word)) or word.contains("יהוה") or is_prefixed_name(word))
+    == (is_whole_name(word) or word.contains("יהוה") or any stem in stems { word.contains(stem) })
+
+  // No everyday word has these letters in a row, so this finds a name where a space is missing.
+  is_whole_name(word) or word.contains("יהוה") or stems.any(stem => word.contains(stem))
+}
+
+// Whether these letters spell a name, with its prefixes and its ending, and nothing more.
+pub fn is_whole_name(word: Str) -> Bool {
+  claim result == (bare_names.has(unicode.lower(word)) or is_prefixed_name(word))
 
   if bare_names.has(unicode.lower(word)) { return true }
 
-  // No other word has these four letters in a row, so this finds the name where a space is missing.
-  if word.contains("יהוה") { return true }
-
   var rest = word
-  while not names.has(rest) and not stems.any(stem => rest.starts_with(stem)) {
+  while not is_listed(rest) {
     prefix = prefixes.first_where(it => rest.starts_with(it)) else return false
     rest = rest[prefix.size..]
   }
@@ -34,11 +40,15 @@ pub fn looks_like_name(word: Str) -> Bool {
   true
 }
 
-// A name or a stem, after any number of prefixes.
+fn is_listed(word: Str) -> Bool {
+  names.has(word) or stems.any(stem => word.strip_prefix(stem) is some(rest) and endings.has(rest))
+}
+
+// A listed spelling, after any number of prefixes.
 spec fn is_prefixed_name(word: Str) -> Bool {
   decreases word.size
 
-  names.has(word) or (any stem in stems { word.starts_with(stem) }) or any prefix in prefixes {
+  is_listed(word) or any prefix in prefixes {
     word.starts_with(prefix) and is_prefixed_name(word[prefix.size..])
   }
 }
@@ -47,5 +57,5 @@ expect looks_like_name(
   each("יהוה", "ליהוה", "ובאלהיכם", "אלהים", "אל", "שדי", "יה", "אלקינו", "Lord")
 )
 
-expect looks_like_name("אתיהוהאחד")
+expect looks_like_name(each("אתיהוהאחד", "נשבעאלהינו", "אלהיךבכל"))
 expect not looks_like_name(each("והיה", "יהיה", "ישראל", "האלה", "אלה", "בשדך", "מה", "ו", ""))
