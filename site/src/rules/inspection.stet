@@ -201,16 +201,16 @@ pub fn Inspection.revise(edit self, passage: Passage) {
     return
   }
 
-  (alignment, size) = (Alignment.between(@passage, passage), passage.size())
+  alignment = Alignment.between(@passage, passage)
   var faults = List<Fault>()
   for fault in @faults {
-    span = alignment.carry(fault.span, size) else continue
+    span = alignment.carry(fault.span) else continue
     faults.push(Fault { ..fault, span })
   }
 
   @faults = faults
-  @protected = @protected.filter_map(name => alignment.carry(name, size))
-  @ordinary = @ordinary.filter_map(word => alignment.carry(word, size))
-  @pending = undecided.filter_map(word => alignment.carry(word, size))
+  @protected = @protected.filter_map(name => alignment.carry(name))
+  @ordinary = @ordinary.filter_map(word => alignment.carry(word))
+  @pending = undecided.filter_map(word => alignment.carry(word))
   @passage = passage
 }

@@ -167,6 +167,33 @@ pub fn Passage.is_edge(self, at: Int) -> Bool {
   at == @size() or (0 <= at < @size() and @gaps[at] != :joined)
 }
 
+// Whether `span` is whole words here, and has the letters that `original` has in `source`.
+pub fn Passage.has_copy(self, span: Span, source: Passage, original: Span) -> Bool {
+  @is_edge(span.start)
+    and @is_edge(span.end)
+    and original.end <= source.size()
+    and @letters[span.start..span.end] == source.letters[original.start..original.end]
+}
+
+// All such copies between two positions.
+pub fn Passage.copies(self, source: Passage, original: Span, low: Size, high: Size) -> List<Span> {
+  claim every span: Span {
+    result.has(span) == (low <= span.start and span.end <= high and @has_copy(span, source, original))
+  }
+
+  var found = List<Span>()
+  for start in low..high - original.size() + 1 {
+    invariant every span: Span {
+      found.has(span) == (low <= span.start < start and span.end <= high and @has_copy(span, source, original))
+    }
+
+    span = Span { start, end: start + original.size() }
+    if @has_copy(span, source, original) { found.push(span) }
+  }
+
+  found
+}
+
 pub fn Passage.line_at(self, at: Size) -> Span {
   @lines().first_where(line => line.has(at)) else panic("the text has no such letter")
 }
