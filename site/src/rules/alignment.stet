@@ -148,6 +148,34 @@ pub fn Alignment.carry(self, span: Span) -> Span? {
   Span { start, end: start + span.size() }
 }
 
+// It's also none unless the span still has the same words on both sides of it.
+pub fn Alignment.carry_with_neighbors(self, span: Span) -> Span? {
+  claim if result is some(moved) {
+    @carry(span) == moved
+      and (if span.start == 0 { moved.start == 0 } else { @moves(span.start - 1, moved.start - 1) })
+      and if span.end == @before.size() { moved.end == @after.size() } else { @moves(span.end, moved.end) }
+  }
+
+  moved = try @carry(span)
+  left = if span.start == 0 { -1 } else { try @position(span.start - 1) }
+  right = if span.end == @before.size() { @after.size() } else { try @position(span.end) }
+  if left == moved.start - 1 and right == moved.end { moved } else { none }
+}
+
+// Every place in the new text that might be one of these words, for those that can't be followed.
+pub fn Alignment.candidates(self, words: [Span]) -> List<Span> {
+  claim every place: Span {
+    result.has(place) == any word in words { @carry(word) is none and @after.has_copy(place, @before, word) }
+  }
+
+  var places = List<Span>()
+  for word in words {
+    if @carry(word) is none { places += @after.copies(@before, word, 0, @after.size()) }
+  }
+
+  places
+}
+
 proof fn pairs_are_in_order(alignment: Alignment) {
   spec pairs = alignment.pairs
   claim every later in 0..pairs.size {

@@ -181,7 +181,7 @@ pub fn Inspection.names(self) -> List<Span> {
   (@protected + @undecided()).sorted_by(name => name.start)
 }
 
-// Replaces the text. If its wording has changed, the marks on the changed words are dropped.
+// Replaces the text. If its wording has changed, the marks that can't be followed are dropped.
 pub fn Inspection.revise(edit self, passage: Passage) {
   claim @passage == passage
 
@@ -192,25 +192,71 @@ pub fn Inspection.revise(edit self, passage: Passage) {
       and every word in (old self).undecided() { @awaits_decision(word) }
   }
 
-  if passage == @passage { return }
-
-  undecided = @undecided()
-  if passage.letters == @passage.letters {
-    @pending = undecided
-    @passage = passage
-    return
+  claim if passage.letters != old @passage.letters {
+    is_reworded(old self, self, Alignment.between(old @passage, passage))
   }
 
-  alignment = Alignment.between(@passage, passage)
+  // Whatever the edit, no fault is made up, or put on letters that are spelled differently.
+  claim every fault in @faults {
+    any was in old @faults {
+      fault == Fault { ..was, span: fault.span }
+        and passage.letters[fault.span.start..fault.span.end]
+          == (old @passage).letters[was.span.start..was.span.end]
+    }
+  }
+
+  if passage == @passage { return }
+
+  if passage.letters == @passage.letters {
+    @pending = @undecided()
+    @passage = passage
+  } else {
+    @reword(Alignment.between(@passage, passage))
+  }
+}
+
+fn Inspection.reword(edit self, alignment: Alignment) {
+  proved require alignment.before == @passage
+  claim @passage == alignment.after and is_reworded(old self, self, alignment)
+
   var faults = List<Fault>()
   for fault in @faults {
     span = alignment.carry(fault.span) else continue
     faults.push(Fault { ..fault, span })
   }
 
+  pending = @undecided().filter_map(word => alignment.carry(word)) + alignment.candidates(@names())
   @faults = faults
   @protected = @protected.filter_map(name => alignment.carry(name))
-  @ordinary = @ordinary.filter_map(word => alignment.carry(word))
-  @pending = undecided.filter_map(word => alignment.carry(word))
-  @passage = passage
+  @ordinary = @ordinary.filter_map(word => alignment.carry_with_neighbors(word))
+  @pending = pending
+  @passage = alignment.after
+}
+
+spec fn is_reworded(was: Inspection, now: Inspection, alignment: Alignment) -> Bool {
+  marks_follow = now.protected == was.protected.filter_map(name => alignment.carry(name))
+    and now.faults
+      == was.faults.filter_map(it => Fault { ..it, span: try alignment.carry(it.span) })
+
+  // A name that can't be followed may be any of the words that are spelled like it.
+  names_are_guarded = every name in was.names() {
+    match alignment.carry(name) {
+      some(moved) => now.guards(moved)
+      none => every word: Span {
+        if now.passage.has_copy(word, was.passage, name) { now.guards(word) }
+      }
+    }
+  }
+
+  // It's the words around a look-alike that make it ordinary, as in "other gods".
+  ordinary_is_as_it_was = every word in now.ordinary {
+    any earlier in was.ordinary { alignment.carry_with_neighbors(earlier) == word }
+  }
+
+  marks_follow
+    and names_are_guarded
+    and ordinary_is_as_it_was
+    and now.heading == was.heading
+    and identical(now.rulings, was.rulings)
+    and now.last_number == was.last_number
 }

@@ -134,6 +134,43 @@ test "a look-alike inside another is asked about next, and both answers stand" {
   expect inspection.names().is_empty()
 }
 
+test "when it's unclear which copy is the protected one, every copy is undecided" {
+  var inspection = inspect("a name b")
+  inspection.protect(span(1, 5))
+  inspection.record(span(2, 3), :cracked)
+  inspection.revise(Passage.read("a name c name b"))
+  expect inspection.undecided() == [span(1, 5), span(6, 10)]
+  expect inspection.protected.is_empty() and inspection.faults.is_empty()
+}
+
+test "a name stays guarded when its words are moved past others" {
+  var inspection = inspect("name a b c")
+  inspection.protect(span(0, 4))
+  inspection.revise(Passage.read("a b c na\nme"))
+  expect inspection.names() == [span(3, 7)]
+}
+
+test "a name keeps its standing if it's spaced differently while another word changes" {
+  var inspection = inspect("אשר נשבע אדני לאבתיכם")
+  is_marked = each(false, true)
+  if is_marked { inspection.protect(span(7, 11)) }
+  inspection.revise(Passage.read("כאשר נשבע אד נילאבתיכם"))
+  expect inspection.names() == [span(8, 12)] and inspection.is_marked(span(8, 12)) == is_marked
+}
+
+test "an ordinary look-alike is undecided again once a word beside it changes" {
+  for (text, undecided) in [
+    ("אז ועבדתם אלהים אחרים", 0),
+    ("ועבדתם אלהים", 1),
+    ("ברא אלהים את", 1),
+  ] {
+    var inspection = inspect("ועבדתם אלהים אחרים")
+    inspection.declare_ordinary(span(6, 11))
+    inspection.revise(Passage.read(text))
+    expect inspection.undecided().size == undecided
+  }
+}
+
 type Word = a | ab | ba | abc
 
 test "no edit puts a fault on different letters" (before: List<Word>, after: List<Word>) {
