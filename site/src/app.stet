@@ -4,7 +4,11 @@ import widgets/dialog
 import widgets/tabs
 import widgets/toasts
 import widgets/tooltips
+import ./rules/example
+import ./rules/inspection { Inspection }
+import ./rules/protection
 import ./state/desk
+import ./state/shelf
 import ./views/alphabet { Glyph }
 import ./views/commands { UndoButtons }
 import ./views/faults_panel { FaultsPanel }
@@ -18,6 +22,21 @@ import ./views/text_editor { TextTools }
 
 // Deleting an inspection can't be undone, so it's only done once the examiner has agreed.
 claim before desk.delete(_) { dialog.confirm returned true }
+
+// No handler takes away a name's protection, unless the examiner was asked about it and agreed.
+claim before desk.save(was, now) {
+  protection.keeps_names(was, now) or any desk.agrees_to_lose(lost, text) returned true {
+    text == was.passage
+      and every name in was.names() { lost.has(name) or protection.is_kept(name, was, now) }
+  }
+}
+
+// There's no other way to change what's saved.
+claim never uses shelf.put except [desk.save, desk.add]
+claim never uses shelf.remove except [desk.delete]
+
+// An undecided word needs no confirmation to become ordinary, but only its own row can do that.
+claim never uses Inspection.declare_ordinary except [names_panel.NameRow, example.inspection]
 
 table Part | label: Str {
   faults   | "Faults"
@@ -47,12 +66,12 @@ view Page() {
       </tabs.Tabs>
     </header>
     <main>
-      if desk.unreadable_count > 0 {
+      if shelf.unreadable_count > 0 {
         <p class="alert warning">
-          "{desk.unreadable_count.with_noun("saved inspection", "saved inspections")} couldn’t be read, and can’t be shown."
+          "{shelf.unreadable_count.with_noun("saved inspection", "saved inspections")} couldn’t be read, and can’t be shown."
         </p>
       }
-      if not desk.is_loading {
+      if not shelf.is_loading {
         <tabs.Panel id="parts">
           if @part == :report { <ReportPage key={desk.id}/> } else { <Workspace key={desk.id}/> }
         </tabs.Panel>

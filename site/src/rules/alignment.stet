@@ -153,7 +153,11 @@ pub fn Alignment.carry_with_neighbors(self, span: Span) -> Span? {
   claim if result is some(moved) {
     @carry(span) == moved
       and (if span.start == 0 { moved.start == 0 } else { @moves(span.start - 1, moved.start - 1) })
-      and if span.end == @before.size() { moved.end == @after.size() } else { @moves(span.end, moved.end) }
+      and if span.end == @before.size() {
+        moved.end == @after.size()
+      } else {
+        @moves(span.end, moved.end)
+      }
   }
 
   moved = try @carry(span)
@@ -165,7 +169,9 @@ pub fn Alignment.carry_with_neighbors(self, span: Span) -> Span? {
 // Every place in the new text that might be one of these words, for those that can't be followed.
 pub fn Alignment.candidates(self, words: [Span]) -> List<Span> {
   claim every place: Span {
-    result.has(place) == any word in words { @carry(word) is none and @after.has_copy(place, @before, word) }
+    result.has(place) == any word in words {
+      @carry(word) is none and @after.has_copy(place, @before, word)
+    }
   }
 
   var places = List<Span>()

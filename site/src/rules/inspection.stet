@@ -45,6 +45,15 @@ pub type Inspection {
 
 pub Inspection is Json
 
+pub spec fn only_adds_protection(was: Inspection, now: Inspection) -> Bool {
+  now.passage == was.passage
+    and now.pending == was.pending
+    and (every name in was.protected {
+      any kept in now.protected { kept.covers(name) }
+    })
+    and every word in now.ordinary { was.ordinary.has(word) }
+}
+
 pub fn Inspection.new(take heading: Heading, take passage: Passage) -> Inspection {
   Inspection { heading, passage }
 }
@@ -105,9 +114,22 @@ pub fn Inspection.protect(edit self, word: Span) {
     if (old self).guards(span) { @guards(span) }
   }
 
+  claim only_adds_protection(old self, self)
+
   @ordinary.retain(other => not word.covers(other))
   @protected.retain(name => not word.covers(name))
   @protected.push(word)
+}
+
+pub fn Inspection.protect_all(edit self, words: [Span]) {
+  claim only_adds_protection(old self, self)
+  claim every word in words { @is_marked(word) }
+
+  for word in words {
+    invariant only_adds_protection(old self, self)
+
+    @protect(word)
+  }
 }
 
 // A name that runs on past the word becomes undecided, since nothing was said about the rest of it.
@@ -155,6 +177,8 @@ pub fn Inspection.undecided(self) -> List<Span> {
 }
 
 pub spec fn Inspection.awaits_decision(self, word: Span) -> Bool {
+  opaque
+
   is_spotted = (@passage.is_word(word) and @looks_like_name(word))
     or (@passage.is_seam(word) and @is_broken_name(word))
   (@pending.has(word) or (is_spotted and not @ordinary.has(word))) and not @is_marked(word)
@@ -177,6 +201,9 @@ pub fn Inspection.names(self) -> List<Span> {
   claim every name in @protected { result.has(name) }
   claim every word in @undecided() { result.has(word) }
   claim every name in result { @protected.has(name) or @undecided().has(name) }
+  claim every span: Span {
+    @guards(span) == any name in result { name.covers(span) }
+  }
 
   (@protected + @undecided()).sorted_by(name => name.start)
 }

@@ -178,13 +178,15 @@ pub fn Passage.has_copy(self, span: Span, source: Passage, original: Span) -> Bo
 // All such copies between two positions.
 pub fn Passage.copies(self, source: Passage, original: Span, low: Size, high: Size) -> List<Span> {
   claim every span: Span {
-    result.has(span) == (low <= span.start and span.end <= high and @has_copy(span, source, original))
+    result.has(span)
+      == (low <= span.start and span.end <= high and @has_copy(span, source, original))
   }
 
   var found = List<Span>()
   for start in low..high - original.size() + 1 {
     invariant every span: Span {
-      found.has(span) == (low <= span.start < start and span.end <= high and @has_copy(span, source, original))
+      found.has(span)
+        == (low <= span.start < start and span.end <= high and @has_copy(span, source, original))
     }
 
     span = Span { start, end: start + original.size() }

@@ -1,21 +1,23 @@
-// The inspections that are saved in this browser, the one that's open, and what follows from it.
+// The inspection that's open, what follows from it, and the ways to change it.
 import locale
 import page
-import storage
 import extra/undo
+import widgets/dialog
+import widgets/toasts
 import ../rules/example
 import ../rules/faults { Fault, Kind, Remedy }
 import ../rules/inspection { Heading, Inspection }
+import ../rules/locating
 import ../rules/passage { Passage }
 import ../rules/plan { Plan }
+import ../rules/protection
 import ../rules/span { Span }
+import ./shelf
 
 // The example is always there, and is only saved once it has been changed.
 pub const example_id = "example"
 
 const open_key = "open-inspection"
-
-live saved = storage.records<Inspection>("inspections", on.outside_change: forget_history())
 
 // Each tab keeps to its own inspection, and a new tab starts at the one that was opened last.
 var chosen_id: Text? = Storage.get(:session, open_key) else Storage.get(:local, open_key)
@@ -25,10 +27,8 @@ var history = undo.History<Inspection>.new(max_steps: 200)
 // The field that the last change was typed in. A run of typing is one step to undo.
 var typing_in: Text? = none
 
-pub live is_loading = @saved.is_loading
-pub live unreadable_count = @saved.unreadable.size
-pub live id: Text = if @chosen_id is some(it) and @saved.all.has(it) { it } else { example_id }
-pub live inspection: Inspection = @saved.all.get(@id) else example.inspection()
+pub live id: Text = if @chosen_id is some(it) and shelf.all.has(it) { it } else { example_id }
+pub live inspection: Inspection = shelf.all.get(@id) else example.inspection()
 pub live can_undo = @history.can_undo()
 pub live can_redo = @history.can_redo()
 
@@ -46,7 +46,7 @@ pub live listed: List<Listed> = list_saved()
 
 fn list_saved() -> List<Listed> {
   var found = List<Listed>()
-  for key, kept in @saved.all {
+  for key, kept in shelf.all {
     if key != example_id {
       found.push(Listed { id: key, title: kept.heading.shown_title() })
     }
@@ -65,46 +65,96 @@ pub fn open(wanted: Str) {
 
 pub fn add(added: Inspection) {
   new_id = page.uuid()
-  @saved.set(new_id, added)
+  shelf.put(new_id, added)
   open(new_id)
 }
 
 // Deleting the example puts it back as it first was.
 pub fn delete(unwanted: Str) {
   forget_history()
-  @saved.remove(unwanted)
+  shelf.remove(unwanted)
 }
 
 // Undo would otherwise erase another tab's work, or put one inspection in another's place.
-fn forget_history() {
+internal fn forget_history() {
   @history.clear()
   @typing_in = none
 }
 
-// Every change to the open inspection comes through here.
-fn change(make_change: fn(edit Inspection), field: Text? = none) {
-  var changed = @inspection
-  make_change(edit changed)
-  if changed == @inspection { return }
+// Every change to the open inspection ends here, and app.stet claims when that may be.
+fn save(was: Inspection, now: Inspection) {
+  if was != @inspection { panic("a change starts from the open inspection") }
+  shelf.put(@id, now)
+}
 
-  if field is none or field != @typing_in { @history.record(@inspection) }
+fn save_as_step(was: Inspection, now: Inspection, field: Text? = none) {
+  if now == was { return }
+
+  if field is none or field != @typing_in { @history.record(was) }
   @typing_in = field
-  @saved.set(@id, changed)
+  save(was, now)
 }
 
-pub fn step_back() {
-  var shown = copy @inspection
-  if @history.undo(edit shown) { restore(shown) }
+// This is for a change that can't take away a name's protection.
+fn change(make_change: fn(edit Inspection), field: Text? = none) {
+  was = copy @inspection
+  var now = copy was
+  make_change(edit now)
+  save_as_step(was, now, field)
 }
 
-pub fn step_forward() {
-  var shown = copy @inspection
-  if @history.redo(edit shown) { restore(shown) }
+// Asks the examiner first, if the change would take away any name's protection.
+fn may_change(was: Inspection, now: Inspection) -> Bool {
+  lost = protection.lost_names(was, now)
+  if lost.is_empty() { return true }
+
+  asked_id = copy @id
+  if not await agrees_to_lose(lost, was.passage) { return false }
+  if @id == asked_id and @inspection == was { return true }
+
+  toasts.show("The inspection has changed since you were asked, so nothing was done.", kind: :error)
+  false
 }
 
-fn restore(version: Inspection) {
+fn agrees_to_lose(lost: [Span], text: Passage) -> Bool {
+  claim if result { dialog.confirm returned true }
+
+  all_places = text.places()
+  where_lost = lost.map(name => locating.describe(all_places, name)).join("; ")
+  await dialog.confirm(
+    if lost.size == 1 {
+      "Stop protecting this word?"
+    } else {
+      "Stop protecting {lost.size} words?"
+    },
+    detail: "The form may then propose erasing {where_lost}.",
+    accept: "Stop protecting",
+    is_destructive: true,
+  )
+}
+
+pub type Direction = back | forward
+
+// Undo or Redo.
+pub action step(way: Direction) {
+  skip if running
+
+  was = copy @inspection
+  var now = copy was
+  if not turn_history(way, edit now) { return }
+
+  // The history is put back until the step is agreed to.
+  var shown = copy now
+  _ = turn_history(if way == :back { :forward } else { :back }, edit shown)
+  if not await may_change(was, now) { return }
+
+  _ = turn_history(way, edit shown)
   @typing_in = none
-  @saved.set(@id, version)
+  save(was, now)
+}
+
+fn turn_history(way: Direction, edit version: Inspection) -> Bool {
+  if way == :back { @history.undo(edit version) } else { @history.redo(edit version) }
 }
 
 pub fn record(span: Span, kind: Kind, note: Str) { change(it => it.record(span, kind, note)) }
@@ -115,11 +165,16 @@ pub fn amend(fault: Fault, field: Text? = none) {
 
 pub fn remove(number: Int) { change(it => it.remove(number)) }
 
-pub fn protect(words: [Span]) {
-  change(it => for word in words { it.protect(word) })
-}
+pub fn protect(words: [Span]) { change(it => it.protect_all(words)) }
 
-pub fn declare_ordinary(word: Span) { change(it => it.declare_ordinary(word)) }
+pub action declare_ordinary(word: Span) {
+  skip if running
+
+  was = copy @inspection
+  var now = copy was
+  now.declare_ordinary(word)
+  if await may_change(was, now) { save_as_step(was, now) }
+}
 
 pub fn rule(kind: Kind, ruling: Remedy?) {
   change(it => match ruling {
@@ -130,4 +185,13 @@ pub fn rule(kind: Kind, ruling: Remedy?) {
 
 pub fn set_heading(heading: Heading, field: Text) { change(it => it.heading = heading, field) }
 
-pub fn revise(passage: Passage) { change(it => it.revise(passage)) }
+// Returns false if the text was left as it was, for the sake of a name.
+pub fn revise(passage: Passage) -> ignorable Bool {
+  was = copy @inspection
+  var now = copy was
+  now.revise(passage)
+  if not await may_change(was, now) { return false }
+
+  save_as_step(was, now)
+  true
+}

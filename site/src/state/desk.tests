@@ -1,6 +1,6 @@
 import test_tabs { css, open_tab }
 import ../rules/mezuzah
-import ../views/steps { count_letters, open_fault, record_fault, text_of, totals }
+import ../views/steps { click_letter, count_letters, open_fault, record_fault, text_of, totals }
 
 with test_tabs
 
@@ -36,6 +36,47 @@ test "keys undo a removal and clear the selection" {
   expect totals(tab) == example_totals and count_letters(tab, ".selected") == 1
   tab.press("escape")
   expect count_letters(tab, ".selected") == 0
+}
+
+test "Undo asks before it unmarks a name, and a no leaves the history as it was" {
+  tab = open_tab("/")
+  tab.click("Names")
+  click_letter(tab, 707)
+  tab.click("Protect על")
+  tab.press_in(css(".sheet"), "ctrl+z")
+  expect tab.is_visible("The form may then propose erasing line 22, letters 1–2.")
+  tab.click("Cancel")
+  expect count_letters(tab, ".name") == 47 and tab.is_disabled("Redo")
+  tab.click("Undo")
+  tab.click("Stop protecting")
+  expect count_letters(tab, ".name") == 45 and tab.is_disabled("Undo")
+  tab.click("Redo")
+  expect count_letters(tab, ".name") == 47
+}
+
+test "Redo asks again before it unmarks a name" {
+  tab = open_tab("/")
+  tab.click("Names")
+  tab.click(css("[data-word='681'] .ordinary"))
+  tab.click("Stop protecting")
+  tab.click("Undo")
+  tab.click("Redo")
+  (answer, letters) = each(("Cancel", 45), ("Stop protecting", 41))
+  tab.click(answer)
+  expect count_letters(tab, ".name") == letters
+}
+
+test "a yes doesn't cover a name that another tab protects while the question is up" {
+  (first, second) = (open_tab("/"), open_tab("/"))
+  first.click("Edit text")
+  first.type("Text", "אב")
+  first.click("Save and remove marks")
+  second.click("Names")
+  click_letter(second, 707)
+  second.click("Protect על")
+  first.click("Stop protecting")
+  expect first.is_visible("The inspection has changed since you were asked, so nothing was done.")
+  expect text_of(second, ".panel h2") == "11 protected names"
 }
 
 test "two tabs share an inspection, and neither can undo the other's work" {

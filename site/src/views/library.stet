@@ -10,6 +10,7 @@ import widgets/toasts
 import ../rules/inspection { Heading, Inspection }
 import ../rules/mezuzah
 import ../state/desk
+import ../state/shelf
 import ./text_editor { TextField, try_read }
 
 action ask_to_delete() {
@@ -35,11 +36,11 @@ fn save_file() {
 pub view Library(on.start) {
   var is_starting = false
 
-  <menus.Menu class="ghost library" aria-label="Inspections" disabled={desk.is_loading}>
+  <menus.Menu class="ghost library" aria-label="Inspections" disabled={shelf.is_loading}>
     view label() {
       <Icon name={icons.scroll_text}/>
       <span class="open-title">
-        if not desk.is_loading { {desk.inspection.heading.shown_title()} }
+        if not shelf.is_loading { {desk.inspection.heading.shown_title()} }
       </span>
       <Icon name={icons.chevron_down}/>
     }
@@ -60,7 +61,7 @@ pub view Library(on.start) {
   <button
     class="small"
     aria-label="New inspection"
-    disabled={desk.is_loading}
+    disabled={shelf.is_loading}
     on.click={@is_starting = true}
   >
     <Icon name={icons.plus}/>"New"

@@ -1,7 +1,5 @@
 // Marking which words are protected names.
 import icons { Icon }
-import widgets/dialog
-import ../rules/locating
 import ../rules/span { Span }
 import ../rules/wording
 import ../state/cursor
@@ -21,25 +19,6 @@ fn list_words() -> List<Span> {
 }
 
 fn is_protected(word: Span) -> Bool { desk.inspection.is_marked(word) }
-
-action declare_ordinary(word: Span) {
-  skip if running
-
-  (id, asked_about) = (desk.id, desk.inspection)
-  if asked_about.protected.any(name => name.overlaps(word)) {
-    is_sure = await dialog.confirm(
-      "Stop protecting this word?",
-      detail: "The form may then propose erasing {locating.describe(desk.places, word)}.",
-      accept: "Stop protecting",
-      is_destructive: true,
-    )
-
-    // Another tab may have changed the text while the question was up.
-    if not is_sure or desk.id != id or desk.passage != asked_about.passage { return }
-  }
-
-  desk.declare_ordinary(word)
-}
 
 pub view NamesPanel() {
   <section class="card stack">
@@ -91,7 +70,7 @@ view NameRow(word: Span) {
       <button
         class="small ordinary"
         aria-pressed={not @is_undecided and not is_protected(word)}
-        on.click={declare_ordinary(word)}
+        on.click={desk.declare_ordinary(word)}
       >
         "Ordinary"
       </button>

@@ -4,6 +4,7 @@ import widgets/dialog
 import ../rules/inspection { Inspection }
 import ../rules/locating
 import ../rules/passage { Passage, max_letters }
+import ../rules/protection
 import ../rules/wording
 import ../state/cursor
 import ../state/desk
@@ -39,7 +40,7 @@ view Move(passage: Passage?, children: view(), ...button) {
   <button
     class="small ghost"
     disabled={passage is none or passage == desk.passage}
-    on.click={desk.revise(passage else return)}
+    on.click={await desk.revise(passage else return)}
     ...
   >
     children()
@@ -99,7 +100,7 @@ fn losses(revised: Inspection) -> List<Text> {
     .filter(fault => not revised.faults.any(it => it.number == fault.number))
     .map(fault => "Fault {fault.number} will be removed, since its words have changed.")
 
-  unmarked = desk.inspection.protected.size - revised.protected.size
+  unmarked = protection.lost_names(desk.inspection, revised).size
   if unmarked > 0 {
     lost.push(
       "{wording.names(unmarked)} will be unmarked, since the words have changed. Review the names afterward."
@@ -116,9 +117,10 @@ view EditText(on.close) {
   live lost: List<Text> = @revised.map(it => losses(it)) else []
   live moved: List<Text> = @revised.map(it => moves(it)) else []
 
-  fn save() {
-    desk.revise(try_read(@text) else return)
-    on.close()
+  action save() {
+    skip if running
+
+    if await desk.revise(try_read(@text) else return) { await on.close() }
   }
 
   <dialog.AlertDialog class="text-dialog" aria-label="Edit the text" on.close={on.close()}>

@@ -1,6 +1,6 @@
 import test_tabs { BrowserTab, css, open_tab }
 import ../rules/mezuzah
-import ./steps { count_letters, go_to, open_fault, text_of, totals }
+import ./steps { count_letters, go_to, open_fault, start, text_of, totals }
 
 with test_tabs
 
@@ -57,7 +57,21 @@ test "changing words warns of the marks that would go, and Cancel keeps them" {
   go_to(tab, 2, 1)
   retype(tab, edited)
   tab.click("Save and remove marks")
+  tab.click("Stop protecting")
   expect totals(tab) == "1 | 15 | 2 | 18 of 712" and count_letters(tab, ".selected") == 0
+}
+
+test "misspelling an undecided word needs the examiner's agreement, and a no keeps what was typed" {
+  tab = open_tab("/")
+  start(tab, "Kitchen", text: "אשר אלהינו")
+  retype(tab, "אשר אלהנו")
+  expect text_of(tab, ".effects li").starts_with("1 protected name will be unmarked")
+  tab.click("Save and remove marks")
+  expect tab.is_visible("The form may then propose erasing line 1, letters 4–9.")
+  tab.press("escape")
+  expect tab.value("Text") == "אשר אלהנו"
+  tab.click("Cancel")
+  expect count_letters(tab, ".undecided") == 6
 }
 
 test "a text with no letters, or too many, can't be saved" {
@@ -75,6 +89,7 @@ test "a much shorter text can replace the one in which letters are selected" {
   open_fault(tab, 6)
   retype(tab, "The Lord is one")
   tab.click("Save and remove marks")
+  tab.click("Stop protecting")
   expect totals(tab) == "0 | 0 | 0 | 0 of 12" and tab.attribute(css(".sheet"), "dir") == "ltr"
   expect count_letters(tab, ".undecided") == 4
 }

@@ -1,0 +1,73 @@
+// Whether going from one version of an inspection to another takes away any name's protection.
+import ./alignment { Alignment }
+import ./inspection { Inspection, only_adds_protection }
+import ./span { Span }
+
+pub spec fn keeps_names(was: Inspection, now: Inspection) -> Bool {
+  opaque
+
+  every name in was.names() { is_kept(name, was, now) }
+}
+
+// A marked name has to stay marked. An undecided word may also be decided, either way.
+pub spec fn is_kept(name: Span, was: Inspection, now: Inspection) -> Bool {
+  opaque
+
+  place = if now.passage.letters == was.passage.letters {
+    some(name)
+  } else {
+    Alignment.between(was.passage, now.passage).carry(name)
+  }
+
+  place is some(moved)
+    and if was.protected.has(name) {
+      now.is_marked(moved)
+    } else {
+      now.guards(moved) or now.ordinary.has(moved)
+    }
+}
+
+pub proof fn adding_protection_keeps_names(was: Inspection, now: Inspection) {
+  about keeps_names(was, now)
+  claim if only_adds_protection(was, now) { keeps_names(was, now) }
+}
+
+// The names that would lose their protection, by their old positions and in the order of the text.
+pub fn lost_names(was: Inspection, now: Inspection) -> List<Span> {
+  claim every name: Span {
+    result.has(name) == (was.names().has(name) and not is_kept(name, was, now))
+  }
+
+  claim result.is_empty() == keeps_names(was, now)
+
+  is_reworded = now.passage.letters != was.passage.letters
+  alignment = if is_reworded { some(Alignment.between(was.passage, now.passage)) } else { none }
+  guarded = now.names()
+  lost = was.names().filter(name => is_lost(name, was, now, alignment, guarded))
+  prove if lost.first() is some(name) { was.names().has(name) and not is_kept(name, was, now) }
+  lost
+}
+
+fn is_lost(
+  name: Span,
+  was: Inspection,
+  now: Inspection,
+  alignment: Alignment?,
+  guarded: [Span],
+) -> Bool {
+  proved require every span: Span {
+    now.guards(span) == any it in guarded { it.covers(span) }
+  }
+
+  proved require if now.passage.letters == was.passage.letters {
+    alignment is none
+  } else {
+    alignment == Alignment.between(was.passage, now.passage)
+  }
+
+  claim result == not is_kept(name, was, now)
+
+  moved = (if alignment is some(it) { it.carry(name) } else { some(name) }) else return true
+  if was.protected.has(name) { return not now.is_marked(moved) }
+  not guarded.any(it => it.covers(moved)) and not now.ordinary.has(moved)
+}
