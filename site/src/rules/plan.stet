@@ -13,7 +13,43 @@ pub data Finding { fault: Fault, remedy: Remedy?, reach: Span?, names: List<Span
 pub type Work = untouched | held | add_ink | scrape | rewrite
 
 // The findings are in the order of the text, and `work` has an entry for each letter.
-pub data Plan { findings: List<Finding>, work: List<Work> }
+pub type Plan { pub readonly findings: List<Finding>, pub readonly work: List<Work> }
+  claim every later in 0..@findings.size {
+    every earlier in 0..later {
+      @findings[earlier].fault.span.start <= @findings[later].fault.span.start
+    }
+  }
+  claim every finding in @findings {
+    if finding.status == :proposed { is_correction(finding, @work.size) }
+  }
+  claim every at, work in @work {
+    work_done(@findings, at) == if work == :held { Work.untouched } else { work }
+  }
+
+// A touch-up reaches its fault's letters, and a rewriting goes on from them to the end.
+pub spec fn is_correction(finding: Finding, text_size: Int) -> Bool {
+  finding.reach is some(reach)
+    and reach.start == finding.fault.span.start
+    and reach.end <= text_size
+    and match finding.remedy {
+      some(:add_ink | :scrape) => reach.end == finding.fault.span.end
+      some(:rewrite) => reach.end == text_size
+      some(:leave) | none => false
+    }
+}
+
+// What happens to a letter if a scribe carries out those of these corrections that are proposed.
+pub spec fn work_done(corrections: [Finding], at: Int) -> Work {
+  if does(corrections, :rewrite, at) { return :rewrite }
+  if does(corrections, :scrape, at) { return :scrape }
+  if does(corrections, :add_ink, at) { :add_ink } else { :untouched }
+}
+
+spec fn does(corrections: [Finding], remedy: Remedy, at: Int) -> Bool {
+  any it in corrections {
+    it.status == :proposed and it.remedy == remedy and takes_in(it, at)
+  }
+}
 
 pub data Tally { rewritten: Int, touched_up: Int, held: Int, affected: Int }
 
@@ -172,6 +208,26 @@ pub fn Plan.covered_by(self, finding: Finding) -> Int? {
 // The corrections to carry out, in the order of the text.
 pub fn Plan.steps(self) -> List<Finding> {
   claim every step in result { step.status == :proposed and @findings.has(step) }
+
+  // The steps alone do all of the proposed work, and no other.
+  claim every at, work in @work {
+    work_done(result, at) == if work == :held { Work.untouched } else { work }
+  }
+
+  // They're in the order of the text, and none begins among the letters that another rewrites.
+  claim every later in 0..result.size {
+    every earlier in 0..later {
+      result[earlier].fault.span.start <= result[later].fault.span.start
+    }
+  }
+
+  claim every step in result {
+    every other in result {
+      if other.remedy == Remedy.rewrite and takes_in(other, step.fault.span.start) {
+        other.fault.number == step.fault.number
+      }
+    }
+  }
 
   @findings.filter(it => it.status == :proposed and @covered_by(it) is none)
 }
