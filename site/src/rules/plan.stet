@@ -72,6 +72,7 @@ fn trace_fault(fault: Fault, remedy: Remedy?, names: [Span], text_size: Size) ->
   require fault.span.end <= text_size
   claim if remedy == Remedy.scrape { is_erasure(result, fault.span.start, fault.span.end, names) }
   claim if remedy == Remedy.rewrite { is_erasure(result, fault.span.start, text_size, names) }
+  claim lists_names(result, names)
 
   reach = reach_of(fault.span, remedy, text_size)
   reached = if reach is some(span) { names_within(span, names) } else { List<Span>() }
@@ -103,6 +104,7 @@ pub fn Plan.of(inspection: Inspection) -> Plan {
   claim result.work.size == size
   claim is_permutation(result.findings.map(it => it.fault), inspection.faults)
   claim every finding in result.findings { follows_ruling(finding, inspection) }
+  claim every finding in result.findings { lists_names(finding, inspection.names()) }
 
   // No letter of a protected name, or of a word that may be one, is ever to be erased.
   claim every name in inspection.protected { is_spared(name, result) }
@@ -140,6 +142,12 @@ pub fn Plan.of(inspection: Inspection) -> Plan {
 
 spec fn takes_in(finding: Finding, at: Int) -> Bool {
   finding.reach is some(reach) and reach.start <= at < reach.end
+}
+
+spec fn lists_names(finding: Finding, names: [Span]) -> Bool {
+  every name: Span {
+    finding.names.has(name) == (names.has(name) and finding.reach is some(reach) and name.start < reach.end and reach.start < name.end)
+  }
 }
 
 // Neither the marks on the letters nor any proposed correction takes ink from this name.

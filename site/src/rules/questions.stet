@@ -2,6 +2,7 @@
 import ./inspection { Inspection }
 import ./plan { Finding, Plan }
 import ./span { Span }
+import ./faults { Remedy }
 
 // There's no case for a parchment that's fit for use, nor for one that isn't.
 pub type Conclusion = nothing_recorded | held | awaiting_rulings | work_proposed | all_left
@@ -35,26 +36,70 @@ pub fn ask(inspection: Inspection, plan: Plan) -> List<Question> {
       and (if finding.status == :unruled { result.has(:unruled(finding)) })
   }
 
+  // It asks all that the plan calls for, and nothing else.
+  claim every question: Question {
+    result.has(question) == is_called_for(question, inspection, plan)
+  }
+
   var questions = plan.findings.filter_map(about_finding)
-  names = inspection.names()
-  for step in plan.steps() {
-    span = step.fault.span
-    if step.remedy is some(:scrape)
-        and names.any(it => it.end == span.start or it.start == span.end) {
-      questions.push(:scrapes_beside_name(step))
-    }
-  }
-
-  for word in inspection.ordinary.sorted_by(it => it.start) {
-    if plan.work[word.start..word.end].any(it => it is :scrape | :rewrite) {
-      questions.push(:erases_look_alike(word))
-    }
-  }
-
+  questions += about_scraping(inspection, plan) + about_look_alikes(inspection, plan)
   undecided = inspection.undecided()
   if not undecided.is_empty() { questions.push(:undecided(undecided)) }
   questions.push(:fitness)
   questions
+}
+
+pub spec fn is_called_for(question: Question, inspection: Inspection, plan: Plan) -> Bool {
+  match question {
+    :held(it) => plan.findings.has(it) and it.status == :held
+    :unruled(it) => plan.findings.has(it) and it.status == :unruled
+    :ink_on_name(it) => plan.findings.has(it)
+      and it.status == :proposed
+      and it.names.size > 0
+      and it.fault.ruling is none
+    :scrapes_beside_name(it) => plan.steps().has(it)
+      and it.remedy == Remedy.scrape
+      and any name in inspection.names() {
+        name.end == it.fault.span.start or name.start == it.fault.span.end
+      }
+    :undecided(words) => words.size > 0 and words == inspection.undecided()
+    :erases_look_alike(word) => inspection.ordinary.has(word)
+      and any at in word.start..word.end { plan.work.get(at) is some(:scrape | :rewrite) }
+    :fitness => true
+  }
+}
+
+fn about_scraping(inspection: Inspection, plan: Plan) -> List<Question> {
+  claim every it: Question {
+    result.has(it) == (it is :scrapes_beside_name(_) and is_called_for(it, inspection, plan))
+  }
+
+  names = inspection.names()
+  plan.steps().filter_map(step => {
+    span = step.fault.span
+    is_beside = names.any(it => it.end == span.start or it.start == span.end)
+    if step.remedy is some(:scrape) and is_beside { Question.scrapes_beside_name(step) } else { none }
+  })
+}
+
+fn about_look_alikes(inspection: Inspection, plan: Plan) -> List<Question> {
+  claim every it: Question {
+    result.has(it) == (it is :erases_look_alike(_) and is_called_for(it, inspection, plan))
+  }
+
+  inspection.ordinary.sorted_by(it => it.start).filter_map(word => {
+    if is_erased(word, plan) { Question.erases_look_alike(word) } else { none }
+  })
+}
+
+fn is_erased(word: Span, plan: Plan) -> Bool {
+  claim result == any at in word.start..word.end { plan.work.get(at) is some(:scrape | :rewrite) }
+
+  for at in word.start..word.end {
+    if plan.work[at] is :scrape | :rewrite { return true }
+  }
+
+  false
 }
 
 fn about_finding(finding: Finding) -> Question? {

@@ -3,13 +3,16 @@
 import ./inspection { Inspection }
 import ./locating { describe }
 import ./passage { Place }
-import ./plan { Finding, Plan, names_within }
+import ./plan { Finding, Plan, is_correction, names_within }
 import ./questions { Conclusion, Question }
 import ./span { Span }
 import ./wording { letters }
 
 pub const disclaimer =
   "This report doesn’t say whether the parchment may be used. Only a rabbi can."
+
+const fitness_question =
+  "In light of this report, and of any work that’s done, may the parchment be used?"
 
 pub data Report {
   title: Text,
@@ -24,6 +27,19 @@ pub data Report {
 }
 
 pub fn Report.of(inspection: Inspection, plan: Plan) -> Report {
+  // Each of the plan's steps and questions is there, in order, and there are no others.
+  claim result.steps.size == plan.steps().size
+  claim every index, step in plan.steps() {
+    tells(result.steps[index], step, inspection.passage.places())
+  }
+
+  claim result.questions.size == questions.ask(inspection, plan).size
+  claim every index, question in questions.ask(inspection, plan) {
+    asks(result.questions[index], question)
+  }
+
+  claim result.questions.last() == fitness_question
+
   places = inspection.passage.places()
   asked = questions.ask(inspection, plan)
   steps = plan.steps().map(step => word_step(step, places))
@@ -37,6 +53,37 @@ pub fn Report.of(inspection: Inspection, plan: Plan) -> Report {
     steps,
     faults: plan.findings.map(finding => word_fault(finding, plan, places)),
   }
+}
+
+// A step gives its fault, its remedy, and the place of just the letters that it reaches.
+spec fn tells(said: Str, step: Finding, places: [Place]) -> Bool {
+  reach = step.reach else return false
+  (number, first) = (step.fault.number, places[reach.start])
+  match step.remedy {
+    some(:add_ink) => said.starts_with("Fault {number}: Add ink at {describe(places, reach)}.")
+    some(:scrape) => said == "Fault {number}: Scrape at {describe(places, reach)}."
+    some(:rewrite) => said.starts_with(
+      "Fault {number}: Erase from line {first.line}, letter {first.letter} to the end,"
+    )
+    some(:leave) | none => false
+  }
+}
+
+// A question names its fault, if it has one, and ends by asking what's open about it.
+spec fn asks(said: Str, question: Question) -> Bool {
+  match question {
+    :held(it) => is_about(said, it) and said.ends_with("what should be done with the parchment?")
+    :unruled(it) => is_about(said, it) and said.ends_with("left, touched up or rewritten?")
+    :ink_on_name(it) => is_about(said, it) and said.ends_with("Does that hold for a name too?")
+    :scrapes_beside_name(it) => is_about(said, it) and said.ends_with("any ink from the name?")
+    :undecided(_) => said.ends_with("Which of them are sacred?")
+    :erases_look_alike(_) => said.ends_with("marked as ordinary. Is that right?")
+    :fitness => said == fitness_question
+  }
+}
+
+spec fn is_about(said: Str, finding: Finding) -> Bool {
+  said.starts_with("Fault {finding.fault.number} (")
 }
 
 fn details(inspection: Inspection) -> List<(Text, Text)> {
@@ -84,6 +131,8 @@ fn subject(finding: Finding, places: [Place]) -> Text {
 }
 
 fn word_question(question: Question, inspection: Inspection, places: [Place]) -> Text {
+  claim asks(result, question)
+
   match question {
     :held(finding) => "{subject(finding, places)}. {wording.obstacle(finding, places)} Is there a remedy that erases no name, and if not, what should be done with the parchment?"
     :unruled(finding) => "{subject(finding, places)} has no ruling. {if_rewritten(finding, inspection)} Should it be left, touched up or rewritten?"
@@ -91,7 +140,7 @@ fn word_question(question: Question, inspection: Inspection, places: [Place]) ->
     :scrapes_beside_name(finding) => "{subject(finding, places)} is right next to a protected name. Can it be scraped without taking any ink from the name?"
     :undecided(words) => "Words that are spelled like divine names haven’t been marked, and were treated as protected: {words.map(word => describe(places, word)).join("; ")}. Which of them are sacred?"
     :erases_look_alike(word) => "The proposed work erases ink at {describe(places, word)}. That word is spelled like a divine name, and was marked as ordinary. Is that right?"
-    :fitness => "In light of this report, and of any work that’s done, may the parchment be used?"
+    :fitness => fitness_question
   }
 }
 
@@ -103,6 +152,8 @@ fn if_rewritten(finding: Finding, inspection: Inspection) -> Text {
 }
 
 fn word_step(step: Finding, places: [Place]) -> Text {
+  claim if any size: Int { is_correction(step, size) } { tells(result, step, places) }
+
   (fault, place) = (step.fault, describe(places, step.fault.span))
   instruction = match step.remedy {
     some(:add_ink) if not step.names.is_empty() =>
@@ -125,12 +176,18 @@ fn word_fault(finding: Finding, plan: Plan, places: [Place]) -> Text {
 }
 
 // The report as plain text, to paste into a message.
-pub fn Report.text(self) -> Text {
+pub fn Report.text(self) -> Text { @lines().join("\n") }
+
+fn Report.lines(self) -> List<Text> {
+  claim result.has(disclaimer)
+  claim every index, question in @questions { result.has("{index + 1}. {question}") }
+  claim every step in @steps { result.has("- {step}") }
+
   var lines: List<Text> = ["Parchment inspection: {@title}"]
   for (label, said) in @details { lines.push("{label}: {said}") }
   lines += ["", disclaimer, "", @conclusion, @extent, "", "QUESTIONS FOR A RABBI"]
   for index, question in @questions { lines.push("{index + 1}. {question}") }
   lines += ["", "PROPOSED WORK", @advice] + @steps.map(step => "- {step}")
   if not @faults.is_empty() { lines += ["", "FAULTS"] + @faults.map(fault => "- {fault}") }
-  lines.join("\n")
+  lines
 }
