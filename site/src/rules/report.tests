@@ -1,12 +1,11 @@
+import ./approval { last_question, unexpected_words, warning }
 import ./example
 import ./faults { Remedy }
 import ./helpers { add_ruled, inspect, span }
 import ./passage { Passage }
+import ./sessions { Acts, Break, Words, play, respaced }
 
 fn report_on(inspection: Inspection) -> Report { Report.of(inspection, Plan.of(inspection)) }
-
-const last_question =
-  "In light of this report, and of any work that’s done, may the parchment be used?"
 
 test "the example's report asks about what's held or unruled, and proposes the rest" {
   report = report_on(example.inspection())
@@ -127,5 +126,32 @@ test "no report spells a word, approves the parchment or has a step that erases 
     for letter in 5..=8 {
       expect not step.contains("Scrape at line 1, letter {letter}.")
     }
+  }
+}
+
+test "no report approves the parchment, whatever its text, names and rulings" (
+  words: Words,
+  acts: Acts,
+) {
+  text = report_on(play(words, acts)).text()
+  expect unexpected_words(text) == []
+  expect text.contains(warning) and text.contains(last_question)
+}
+
+test "correcting a space or a line break never frees a correction that was held" (
+  words: Words,
+  acts: Acts,
+  at: u8,
+  gap: Break,
+) {
+  var inspection = play(words, acts)
+  for letter in 0..inspection.passage.size() {
+    add_ruled(edit inspection, span(letter, letter + 1), :scrape)
+  }
+
+  before = Plan.of(inspection)
+  inspection.revise(respaced(inspection.passage, at, gap))
+  for index, finding in Plan.of(inspection).findings {
+    expect finding.status == :held or before.findings[index].status != :held
   }
 }

@@ -1,6 +1,10 @@
 import json
-import test_tabs { css, open_tab }
-import ../rules/helpers { inspect, span }
+import test_tabs { BrowserTab, css, open_tab }
+import ../rules/approval { last_question, unexpected_words, warning }
+import ../rules/helpers { add_ruled, inspect, span }
+import ../rules/inspection { Inspection }
+import ../rules/plan { Plan }
+import ../rules/sessions { Acts, Words, play }
 import ./steps { open_fault, start, text_of, totals }
 
 with test_tabs
@@ -74,4 +78,59 @@ test "the table has every fault, however many there are" {
   tab.store_file("inspections/example", json.encode(worn).bytes)
   tab.click("Report")
   expect tab.count(css("td .place")) == 150
+}
+
+// Has the tab show this inspection, and compares its page with the report that the rules give.
+fn expect_report(tab: BrowserTab, inspection: Inspection) {
+  tab.store_file("inspections/example", json.encode(inspection).bytes)
+  report = Report.of(inspection, Plan.of(inspection))
+  expect tab.texts(css(".steps li")) == report.steps
+  expect tab.texts(css(".questions li")) == report.questions
+  expect text_of(tab, ".conclusion, .advice") == "{report.conclusion} | {report.advice}"
+  expect tab.is_visible(warning) and tab.is_visible(last_question)
+}
+
+test "the page gives any report's steps and questions, and adds no approval" (
+  words: Words,
+  acts: Acts,
+) {
+  set_time_limit(300s)
+  tab = open_tab("/")
+  tab.click("Report")
+  expect_report(tab, play(words, acts))
+  expect unexpected_words(text_of(tab, ".paper")) == []
+}
+
+fn with_every_question() -> Inspection {
+  var inspection = inspect("אב יהוה שדי\nאל גד")
+  inspection.protect(span(2, 6))
+  inspection.declare_ordinary(span(9, 11))
+  inspection.rulings[:faded] = :add_ink
+  inspection.record(span(3, 4), :faded)
+  inspection.record(span(0, 1), :hole)
+  add_ruled(edit inspection, span(1, 2), :scrape)
+  add_ruled(edit inspection, span(7, 8), :rewrite)
+  add_ruled(edit inspection, span(10, 11), :rewrite)
+  add_ruled(edit inspection, span(12, 13), :add_ink)
+  inspection
+}
+
+test "the printout has the warning and every question, and nothing on it approves" {
+  set_time_limit(120s)
+  tab = open_tab("/")
+  tab.click("Report")
+  tab.set_printing(true)
+
+  // These are the ones that come closest to being fit.
+  var settled = inspect("אב"), mended = inspect("אב")
+  add_ruled(edit settled, span(0, 1), :leave)
+  add_ruled(edit mended, span(0, 1), :add_ink)
+  for inspection in [inspect("אב"), settled, mended, with_every_question()] {
+    expect_report(tab, inspection)
+    printed = text_of(tab, "body")
+    expect unexpected_words(printed) == []
+    expect tab.texts(css(".questions li, .steps li")).all(said => printed.contains(said))
+  }
+
+  expect tab.count(css(".questions li")) == 7
 }

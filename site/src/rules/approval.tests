@@ -1,0 +1,49 @@
+// Finds anything in a report that might approve the parchment. A list of forbidden words would miss
+// the next way to say it, so this lists what a report may say. Think before you add to it.
+
+pub const warning = "This report doesn’t say whether the parchment may be used. Only a rabbi can."
+
+pub const last_question =
+  "In light of this report, and of any work that’s done, may the parchment be used?"
+
+// These are the only times that it may speak of the parchment, or of what's allowed or right.
+const phrases = [
+  warning,
+  last_question,
+  "parchment inspection",
+  "Untitled parchment",
+  "what should be done with the parchment?",
+  "since they may change this work",
+  "is right next to a protected name",
+  "marked as ordinary. Is that right?",
+  "No faults have been recorded. That doesn’t mean that there are none.",
+]
+
+const vocabulary = """
+  a above add adds affected again and answers any are as at away be been before block but by can
+  come correction corrections counted covered cracked crowns divine does dot each end entered
+  erase erases every extra faded fault faults faulty first follows for found from fully goes gold
+  has have haven held here hold hole if in ink is isn it its kind known least leave left letter
+  letters like line lines make map marked misshapen missing name names needless needs no none not
+  nothing of on once one only or order ordinary other outcome overlap own part place planned
+  proposed protected questions rabbi reach reaches recorded remedy report rewrite rewriting
+  rewritten ruled ruling rulings runs s sacred scrape scraped scraping should so spacing spelled
+  starting stays stray t take taken takes taking tear text that the their them there they this to
+  too touch touched touching treated up wait was were what where which with without word words
+  work would write yet
+  """
+
+// What the report says beyond that. A word of the text itself would be here too.
+pub fn unexpected_words(report: Str) -> List<Text> {
+  var rest = report.lower_ascii()
+  for phrase in phrases { rest = rest.replace(phrase.lower_ascii(), " ") }
+  for mark in "0123456789.,:;?()“”’–-".chars { rest = rest.replace("{mark}", " ") }
+
+  allowed = vocabulary.words().list()
+  rest.words().list().filter(word => not allowed.has(word)).map(word => "{word}")
+}
+
+test "an approval is found, even one that's made of the report's own words" {
+  approval = each("The parchment may be used.", "It is kosher.", "It is right.", "כשר", "✓")
+  expect not unexpected_words("{warning} {approval} {last_question}").is_empty()
+}
