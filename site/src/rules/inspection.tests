@@ -1,5 +1,6 @@
 import ./helpers { inspect, span }
 import ./mezuzah
+import ./sessions { Acts, Words, play }
 
 test "twelve words of the mezuzah look like names, and none is protected for the examiner" {
   inspection = inspect(mezuzah.text)
@@ -76,6 +77,38 @@ test "an inspection reads back from JSON, unless a fault is outside its text" {
   saved = json.encode(inspection)
   expect json.try_decode<Inspection>(saved) == inspection
   expect json.try_decode<Inspection>(saved.replace("cd", "c")) is none
+}
+
+test "any inspection reads back as it was saved" (
+  words: Words,
+  acts: Acts,
+  heading: Heading,
+  note: Text,
+) {
+  var inspection = play(words, acts, note)
+  inspection.heading = heading
+  expect json.try_decode<Inspection>(json.encode(inspection)) == inspection
+}
+
+test "a file from before undecided words were remembered has its marks on the same letters" {
+  saved = [
+    `{"heading":{"title":"Kitchen","examiner":"R. Adler","ruled_by":"","date":"2027-01-08"},`,
+    `"rulings":[["faded","add_ink"]],"passage":"אל יהוה\nאלהינו אחד",`,
+    `"protected":[{"start":2,"end":6}],"ordinary":[{"start":0,"end":2}],"faults":[{"number":2,`,
+    `"span":{"start":13,"end":15},"kind":"touching","note":"Faint","ruling":"scrape"}],`,
+    `"last_number":2}`,
+  ]
+  inspection = json.decode<Inspection>(saved.join(""))
+  expect inspection.names().map(name => inspection.passage.spell(name)) == ["יהוה", "אלהינו"]
+  expect faulty_letters(inspection) == ["חד"]
+}
+
+test "a saved inspection is refused if any kind of mark on a word is outside its text" {
+  (marks, end) = (each("protected", "ordinary", "pending"), each(2, 3))
+  saved = `{"heading":{},"passage":"ab","MARKS":[{"start":0,"end":END}]}`
+    .replace("MARKS", marks)
+    .replace("END", "{end}")
+  expect (json.try_decode<Inspection>(saved) is none) == (end == 3)
 }
 
 fn faulty_letters(inspection: Inspection) -> List<Text> {

@@ -63,8 +63,18 @@ pub fn Passage.is_hebrew(self) -> Bool { @letters.any(letter => letter is 'א'..
 pub fn Passage.text(self) -> Text { @spell(Span { start: 0, end: @size() }) }
 
 pub fn Passage.spell(self, span: Span) -> Text {
+  // Reading this finds the same letters, since only spaces and line breaks are put between them.
+  claim if span.end <= @size() {
+    result.chars.list().filter(is_letter) == @letters[span.start..span.end].filter(is_letter)
+  }
+
   var text = ""
   for at in span.start..span.end {
+    invariant at <= @size() or at == span.start
+    invariant if span.end <= @size() {
+      text.chars.list().filter(is_letter) == @letters[span.start..at].filter(is_letter)
+    }
+
     if at > span.start and @gaps[at] != :joined {
       text.add(if @gaps[at] == :space { " " } else { "\n" })
     }

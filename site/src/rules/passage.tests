@@ -43,6 +43,17 @@ test "a passage reads back from its saved text" (text: Text) {
   expect Passage.from_stand_in(passage.stand_in()) == passage
 }
 
+test "every character in Unicode gives letters that read back as themselves" {
+  set_time_limit(120s)
+  for block in 0..0x110000 by 128 {
+    var text = "א"
+    for code in block..block + 128 { text.push_char(Char.of(code) else continue) }
+
+    passage = Passage.read(text)
+    expect Passage.from_stand_in(passage.stand_in()) == passage
+  }
+}
+
 test "a word moves to the next line with those after it" {
   passage = Passage.read("a bc d\ne f")
   expect passage.with_word_down(2).text() == "a\nbc d e f"

@@ -146,7 +146,11 @@ spec fn takes_in(finding: Finding, at: Int) -> Bool {
 
 spec fn lists_names(finding: Finding, names: [Span]) -> Bool {
   every name: Span {
-    finding.names.has(name) == (names.has(name) and finding.reach is some(reach) and name.start < reach.end and reach.start < name.end)
+    finding.names.has(name)
+      == (names.has(name)
+        and finding.reach is some(reach)
+        and name.start < reach.end
+        and reach.start < name.end)
   }
 }
 

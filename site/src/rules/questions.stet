@@ -78,7 +78,11 @@ fn about_scraping(inspection: Inspection, plan: Plan) -> List<Question> {
   plan.steps().filter_map(step => {
     span = step.fault.span
     is_beside = names.any(it => it.end == span.start or it.start == span.end)
-    if step.remedy is some(:scrape) and is_beside { Question.scrapes_beside_name(step) } else { none }
+    if step.remedy is some(:scrape) and is_beside {
+      Question.scrapes_beside_name(step)
+    } else {
+      none
+    }
   })
 }
 

@@ -1,5 +1,5 @@
 import test_tabs { BrowserTab, css, open_tab, role }
-import ./steps { count_letters, outcomes, record_fault, start, text_of, totals }
+import ./steps { count_letters, open_fault, outcomes, record_fault, start, text_of, totals }
 
 with test_tabs
 
@@ -94,6 +94,16 @@ test "a saved file opens as a new inspection, and a damaged one is refused" {
   expect totals(tab) == "1 | 15 | 232 | 248 of 713"
   tab.click("Inspections")
   expect tab.texts(role(:menuitemradio)) == ["Example mezuzah", "The example"]
+}
+
+test "a fault is on the same letter after a reload, in a text that was normalized" {
+  tab = open_tab("/")
+  start(tab, "Kitchen", text: "4 שְׁמַ֖ע \u{10900}ﬁé \u{fb4f}־דג")
+  record_fault(tab, 1, 10, "Faded ink")
+  tab.reload()
+  open_fault(tab, 1)
+  expect text_of(tab, ".loupe figcaption > *") == "Line 1, letter 10 | dalet"
+  expect count_letters(tab, ".undecided") == 2
 }
 
 test "a saved inspection that can't be read is reported" {
