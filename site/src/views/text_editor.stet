@@ -5,6 +5,7 @@ import ../rules/inspection { Inspection }
 import ../rules/locating
 import ../rules/passage { Passage, max_letters }
 import ../rules/protection
+import ../rules/span { Span }
 import ../rules/wording
 import ../state/cursor
 import ../state/desk
@@ -95,10 +96,22 @@ fn moves(revised: Inspection) -> List<Text> {
   })
 }
 
+fn why_lost(letters: Span, revised: Passage) -> Str {
+  (first, last) = (desk.passage.word_at(letters.start), desk.passage.word_at(letters.end - 1))
+  words = Span { start: first.start, end: last.end }
+  if revised.copies(desk.passage, words, 0, revised.size()).is_empty() {
+    "its words have changed"
+  } else {
+    "it isn’t certain where its words have gone"
+  }
+}
+
 fn losses(revised: Inspection) -> List<Text> {
   var lost = desk.inspection.faults
     .filter(fault => not revised.faults.any(it => it.number == fault.number))
-    .map(fault => "Fault {fault.number} will be removed, since its words have changed.")
+    .map(
+      fault => "Fault {fault.number} will be removed, since {why_lost(fault.span, revised.passage)}."
+    )
 
   unmarked = protection.lost_names(desk.inspection, revised).size
   if unmarked > 0 {

@@ -1,6 +1,6 @@
 import test_tabs { BrowserTab, css, open_tab }
 import ../rules/mezuzah
-import ./steps { count_letters, go_to, open_fault, start, text_of, totals }
+import ./steps { count_letters, go_to, open_fault, record_fault, start, text_of, totals }
 
 with test_tabs
 
@@ -72,6 +72,15 @@ test "misspelling an undecided word needs the examiner's agreement, and a no kee
   expect tab.value("Text") == "אשר אלהנו"
   tab.click("Cancel")
   expect count_letters(tab, ".undecided") == 6
+}
+
+test "the editor says so when a fault could be on either copy of a word" {
+  tab = open_tab("/")
+  start(tab, "Kitchen", text: "לבבך ובכל מאדך")
+  record_fault(tab, 1, 5, "Faded ink")
+  retype(tab, "לבבך ובכל נפשך ובכל מאדך")
+  expect text_of(tab, ".effects li")
+    == "Fault 1 will be removed, since it isn’t certain where its words have gone."
 }
 
 test "a text with no letters, or too many, can't be saved" {
