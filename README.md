@@ -23,13 +23,20 @@ Inspections are kept in the browser, and can be saved to files. Ctrl+Z undoes a 
 
 | Rule | What's proved | What's only tested |
 |-|-|-|
-| It never proposes erasing a protected name. | No proposed scraping or rewriting touches a letter of a protected name or an undecided word, whatever the rulings. Such a correction is held, and gets a question. | Spotting words that look like names, which goes by a short list of spellings. Wording the report's steps. |
-| It follows the examiner's rulings. | Each fault gets its own ruling, or else its kind's. With none, nothing is proposed for it, and it gets a question. A touch-up reaches its own letters, and rewriting reaches to the end. A correction that erases no name is proposed. | Leaving out the steps that a rewriting covers. Counting the names that a correction reaches. |
-| It never pronounces a parchment fit. | The last question is always whether it may be used. | That the report's words give no approval. Its type for conclusions has no case for one. |
-| Faults stay on their letters when line breaks are corrected. | Replacing a text by one with the same letters changes no fault and no protected name. Word up and Word down keep the letters, and so does reading the text with other line breaks. | Normalizing Unicode before the text is read. Following words through a change of wording. |
+| It never proposes erasing a protected name. | No proposed scraping or rewriting touches a letter of a protected name or an undecided word, whatever the rulings. Such a correction is held, and gets a question. | |
+| A word that's spelled like a name is protected until you decide. | Every word with a listed spelling is undecided, with any prefixes and even across one line break, until it's marked or declared ordinary. It stays so however the spaces and line breaks are corrected. | The list of spellings, which is short. Turning typed gaps into words, and a word's letters into the text that's looked up. |
+| A name loses its protection only if you agree. | No handler, Undo and Redo included, unmarks a name or loses an undecided word without a yes to a confirmation about it. The exception is declaring an undecided word ordinary, which takes one click in its own row, and which Undo or Redo can bring back. That frees no letter outside the word. | The confirmation's wording. That a change starts from the open inspection is checked on every save. |
+| It follows the examiner's rulings. | Each fault gets its own ruling, or else its kind's. With none, nothing is proposed for it, and it gets a question. A touch-up reaches its own letters, and rewriting reaches to the end. A correction that erases no name is proposed. | The number of names that a correction is said to reach. |
+| The report says what the plan does. | The steps do all of the proposed work and no other, and none begins inside another's rewriting. The report has just those steps, each with its fault, remedy and place, and just the questions that the plan calls for. Its plain text has them all. | Putting a place into words, and the details within a question. That the page and the printout show that report. |
+| It never pronounces a parchment fit. | The last question is always whether it may be used, and the plain text always says that only a rabbi can tell. | That a report uses only words from a list that has no approval in it: on generated inspections as copied and on the page, and on four with the print styles. What you type isn't checked. |
+| Faults stay on their letters when line breaks are corrected. | Replacing a text by one with the same letters changes no fault and no protected name. Word up and Word down keep the letters, and so does reading the text with other line breaks. | Normalizing Unicode before the text is read. |
+| Marks follow their words through a change of wording. | A mark is kept if its words can be followed (see below), and then it's on the same spelling, and in the same order. If a name can't be followed, every word that's spelled like it is protected or undecided. | That words are followed at all. The proof would allow giving up on every one. |
 | Overlapping corrections count each letter once. | The total is the number of letters that some correction reaches, and each is counted under one heading. | The report's sum of the corrections taken one by one. |
+| A saved inspection reads back the same. | Writing out the text adds and loses no letter. | The whole round trip, on generated inspections and on every character in Unicode. Each read checks that the marks are inside the text, but wouldn't notice a text that was edited by hand. |
 
-It's also proved that lines and letters are numbered in order, that a typed place finds the letter with that place, and that an inspection is only deleted after a confirmation. All that the page draws, and its saving and Undo, are only tested.
+It's also proved that removing or amending a fault leaves the others alone, that lines and letters are numbered in order, that a typed place finds the letter with that place, and that an inspection is only deleted after a confirmation.
+
+The proofs are about calls that return, and those about handlers rely on Stet's experimental model of a page, and on a new inspection getting an unused id. All that the page draws, the browser's storage and Undo's history are only tested. If two tabs save one inspection at the same moment, the later one wins.
 
 ## Where the brief was silent
 
@@ -37,7 +44,10 @@ It's also proved that lines and letters are numbered in order, that a typed plac
 - A rewriting runs to the end of the whole text, across both passages.
 - A name is a whole word, with any prefix. The report also asks about scraping right beside one, and about erasing a look-alike that was marked ordinary.
 - The text is entered as it should read. So a missing letter is recorded on the letter that should be there, and it's included in the counts.
-- Changing a word's spelling removes the faults and the protection on it. The editor says so before you save.
+- Changing a word's spelling removes the faults and the protection on it. The editor says so before you save, and asks again if that includes a name.
+- The form compares the old text with the new, and doesn't see your keystrokes. So it follows a repeated word only if a neighbor comes with it, and there's no other copy between the followed words around it. Otherwise the word's marks go, with the same warning.
+- A look-alike that was declared ordinary is undecided again if a word beside it changes.
+- If a text is first entered with a space missing, only the four-letter name and the forms of אלהים are spotted inside the longer word.
 - The report never spells out a name, so that a printout needn't be treated as sacred. Notes are printed as they were typed.
 - The letters on the page are drawn after a scribe's hand, and aren't a model of correct forms.
 
