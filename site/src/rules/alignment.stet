@@ -46,7 +46,6 @@ pub fn Alignment.between(before: Passage, after: Passage) -> Alignment {
 
   var pairs = propose(before, after), checked: Size = 0
   while checked < pairs.size {
-    invariant checked <= pairs.size
     invariant every index in 0..checked {
       is_certain(before, after, pairs.get(index - 1), pairs[index], pairs.get(index + 1))
     }
@@ -189,10 +188,6 @@ proof fn pairs_are_in_order(alignment: Alignment) {
       pairs[earlier].from.end <= pairs[later].from.start
         and pairs[earlier].to.end <= pairs[later].to.start
     }
-  }
-
-  prove every at in 1..pairs.size {
-    pairs[at - 1].from.end <= pairs[at].from.start and pairs[at - 1].to.end <= pairs[at].to.start
   }
 }
 

@@ -125,11 +125,7 @@ pub fn Inspection.protect_all(edit self, words: [Span]) {
   claim only_adds_protection(old self, self)
   claim every word in words { @is_marked(word) }
 
-  for word in words {
-    invariant only_adds_protection(old self, self)
-
-    @protect(word)
-  }
+  for word in words { @protect(word) }
 }
 
 // A name that runs on past the word becomes undecided, since nothing was said about the rest of it.

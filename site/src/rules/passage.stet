@@ -70,7 +70,6 @@ pub fn Passage.spell(self, span: Span) -> Text {
 
   var text = ""
   for at in span.start..span.end {
-    invariant at <= @size() or at == span.start
     invariant if span.end <= @size() {
       text.chars.list().filter(is_letter) == @letters[span.start..at].filter(is_letter)
     }
@@ -194,11 +193,6 @@ pub fn Passage.copies(self, source: Passage, original: Span, low: Size, high: Si
 
   var found = List<Span>()
   for start in low..high - original.size() + 1 {
-    invariant every span: Span {
-      found.has(span)
-        == (low <= span.start < start and span.end <= high and @has_copy(span, source, original))
-    }
-
     span = Span { start, end: start + original.size() }
     if @has_copy(span, source, original) { found.push(span) }
   }
@@ -221,7 +215,6 @@ fn Passage.split(self, divides: fn(Gap) -> Bool) -> List<Span> {
   for end in 1..@size() + 1 {
     invariant start < end and (start == 0 or start == @size() or divides(@gaps[start]))
     invariant every at in start + 1..end { at < @size() and not divides(@gaps[at]) }
-    invariant if end > @size() { start == @size() }
     invariant every span: Span {
       spans.has(span) == (span.end <= start and @is_piece(span, divides))
     }
