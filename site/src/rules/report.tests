@@ -102,6 +102,16 @@ test "an undecided word still holds a rewriting once it's broken, or has lost a 
   expect report.questions[1].ends_with("Which of them are sacred?")
 }
 
+test "a name that's typed with a hyphen in it holds a rewriting" {
+  name = each("אֱ-לֹהֶיךָ", "י-הוה", "ש-די", "לא-להיכם", "G-d")
+  var inspection = inspect("ואהבת {name} בכל")
+  add_ruled(edit inspection, span(0, 1), :rewrite)
+
+  report = report_on(inspection)
+  expect report.steps == []
+  expect report.questions[1].ends_with("Which of them are sacred?")
+}
+
 type Position = Int where 0 <= it < 12
 
 test "no report spells a word, approves the parchment or has a step that erases a name" (
