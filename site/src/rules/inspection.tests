@@ -16,6 +16,28 @@ test "a name is spotted even if it's first typed across two lines, or without it
   expect inspect("אף יהו\nה בכם").undecided() == [span(2, 6)]
 }
 
+// The word, with this mark after each letter whose bit is set in `cuts`.
+fn cut_up(word: Str, cuts: Int, mark: Str) -> Text {
+  var typed = ""
+  for at, letter in word.chars.list() {
+    typed.push_char(letter)
+    if (cuts >> at) & 1 == 1 { typed.add(mark) }
+  }
+
+  typed
+}
+
+test "a name is guarded whole, wherever it's cut up when it's first typed" {
+  name = each("יהוה", "אדני", "אהיה", "שדי", "צבאות", "אל", "אלהיך", "אלוהינו", "יקוק", "ייי")
+  (prefix, mark) = (each("", "ול"), each("-", " ", ".", "\n"))
+  start = 3 + prefix.char_count()
+  letters = span(start, start + name.char_count())
+  for cuts in 0..1 << letters.size() {
+    inspection = inspect("אשר {prefix}{cut_up(name, cuts, mark)} נתן")
+    expect inspection.names().any(it => it.covers(letters))
+  }
+}
+
 test "no line break between two of the mezuzah's words makes a name of them" {
   expect inspect(mezuzah.text.replace(" ", "\n")).undecided() == inspect(mezuzah.text).undecided()
 }
