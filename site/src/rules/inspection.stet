@@ -5,7 +5,7 @@ import ./alignment { Alignment }
 import ./faults { Fault, Kind, Remedy }
 import ./passage { Passage }
 import ./span { Span, outermost }
-import ./spelling
+import ./spelling { most_cut_letters }
 
 // The words at the head of the report. No rule depends on them.
 pub data Heading {
@@ -139,7 +139,7 @@ pub fn Inspection.declare_ordinary(edit self, word: Span) {
     if (old self).guards(span) and not word.covers(span) { @guards(span) }
   }
 
-  is_look_alike = @pending.has(word) or @looks_like_name(word)
+  is_look_alike = @pending.has(word) or @looks_like_name(word) or @is_cut_name(word)
   if is_look_alike and not @ordinary.has(word) { @ordinary.push(word) }
   @pending += @protected.filter(name => name.overlaps(word) and not word.covers(name))
   @pending.retain(other => other != word)
@@ -156,6 +156,8 @@ fn Inspection.is_broken_name(self, seam: Span) -> Bool {
   spelling.is_whole_name(@passage.spell_joined(seam))
 }
 
+fn Inspection.is_cut_name(self, run: Span) -> Bool { spelling.is_cut_name(@passage.spell(run)) }
+
 // The words that look like names, or did before the text was replaced, and that the examiner hasn't
 // decided on. They're in the order of the text. One that's inside another isn't listed beside it.
 pub fn Inspection.undecided(self) -> List<Span> {
@@ -168,6 +170,7 @@ pub fn Inspection.undecided(self) -> List<Span> {
 
   spotted = @passage.words().filter(word => @looks_like_name(word))
     + @passage.seams().filter(seam => @is_broken_name(seam))
+    + @passage.runs(most_cut_letters).filter(run => @is_cut_name(run))
   open = @pending + spotted.filter(word => not @ordinary.has(word))
   outermost(open.filter(word => not @is_marked(word)))
 }
@@ -177,6 +180,7 @@ pub spec fn Inspection.awaits_decision(self, word: Span) -> Bool {
 
   is_spotted = (@passage.is_word(word) and @looks_like_name(word))
     or (@passage.is_seam(word) and @is_broken_name(word))
+    or (@passage.is_run(word, most_cut_letters) and @is_cut_name(word))
   (@pending.has(word) or (is_spotted and not @ordinary.has(word))) and not @is_marked(word)
 }
 

@@ -162,7 +162,7 @@ test "marks follow their words through an edit of the wording, or go with them" 
 }
 
 test "a name that's joined to its neighbor stays protected, and one that's half protected is undecided" {
-  var inspection = inspect("אד ני אחד")
+  var inspection = inspect("אד ניאחד")
   inspection.protect(span(0, 2))
   inspection.revise(Passage.read("אדניאחד"))
   expect inspection.names() == [span(0, 2)]

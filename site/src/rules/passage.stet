@@ -171,6 +171,35 @@ spec fn Passage.is_seam_at(self, span: Span, at: Int) -> Bool {
     }
 }
 
+// Every run of whole words that has no more than `most` letters.
+pub fn Passage.runs(self, most: Size) -> List<Span> {
+  claim every span: Span { result.has(span) == @is_run(span, most) }
+
+  var runs = List<Span>()
+  for start in 0..@size() {
+    invariant every span: Span {
+      runs.has(span) == (span.start < start and @is_run(span, most))
+    }
+
+    if not @is_edge(start) { continue }
+    for end in start + 1..min(start + most, @size()) + 1 {
+      invariant every span: Span {
+        runs.has(span)
+          == ((span.start < start or (span.start == start and span.end < end))
+            and @is_run(span, most))
+      }
+
+      if @is_edge(end) { runs.push(Span { start, end }) }
+    }
+  }
+
+  runs
+}
+
+pub spec fn Passage.is_run(self, span: Span, most: Size) -> Bool {
+  @is_edge(span.start) and @is_edge(span.end) and span.size() <= most
+}
+
 // Whether a word begins at this position, or the text ends there.
 pub fn Passage.is_edge(self, at: Int) -> Bool {
   at == @size() or (0 <= at < @size() and @gaps[at] != :joined)

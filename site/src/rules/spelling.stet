@@ -9,13 +9,17 @@ const names = [
 ]
 
 // After any prefix, these would be everyday words, such as היה.
-const bare_names = ["יה", "ה", "ד", "god", "lord"]
+const bare_names = ["יה", "ה", "ד", "god", "lord", "gd", "lrd"]
 
 // These take endings, as in אלהים and אלהיכם.
 const stems = ["אלהי", "אלוהי", "אלקי", "אלוקי"]
 const endings = ["", "ם", "ך", "ו", "ה", "נו", "כם", "כן", "הם", "הן"]
 
 const prefixes = ["ו", "ה", "ב", "כ", "ל", "מ", "ש"]
+
+// A name that's cut up is looked for among this many letters, which is the longest spelling with
+// five prefixes.
+pub const most_cut_letters = 12
 
 pub fn looks_like_name(word: Str) -> Bool {
   claim result
@@ -40,6 +44,17 @@ pub fn is_whole_name(word: Str) -> Bool {
   true
 }
 
+// Whether these words spell one name between them. People type א-להים to avoid writing a name out,
+// and the hyphen is read as a space.
+pub fn is_cut_name(words: Str) -> Bool {
+  (first, some(others)) = words.replace("\n", " ").cut(' ') else return false
+  rest = others.replace(" ", "")
+
+  // In לו יהוה, the first word is no part of the name, though it has only the letters of prefixes.
+  is_neighbor = first.chars.list().all(char => prefixes.has("{char}")) and is_whole_name(rest)
+  is_whole_name("{first}{rest}") and not is_neighbor
+}
+
 fn is_listed(word: Str) -> Bool {
   names.has(word) or stems.any(stem => word.strip_prefix(stem) is some(rest) and endings.has(rest))
 }
@@ -59,3 +74,6 @@ expect looks_like_name(
 
 expect looks_like_name(each("אתיהוהאחד", "נשבעאלהינו", "אלהיךבכל"))
 expect not looks_like_name(each("והיה", "יהיה", "ישראל", "האלה", "אלה", "בשדך", "מה", "ו", ""))
+
+expect is_cut_name(each("א להים", "לא להים", "אה יה", "וש די", "י ה\nו ה", "L rd"))
+expect not is_cut_name(each("לו יהוה", "משה אל", "ה אלקינו", "יהוה אחד", "יהוה"))
