@@ -16,6 +16,14 @@ test "a hyphen or a comma ends a word, so that it can't hide a name" {
   expect Passage.read("אף-יהוה,בכם").text() == "אף יהוה בכם"
 }
 
+test "so does a slash, a verse number or a space that has no width" {
+  expect Passage.read("את{each("/", "5", "!", "\u{200b}", "\u{2015}")}שדי").text() == "את שדי"
+}
+
+test "a word processor's line break or page break ends a line" {
+  expect Passage.read("את{each("\u{b}", "\u{c}", "\u{85}")}שדי").text() == "את\nשדי"
+}
+
 test "a letter is placed by its line, and by its count in that line without the spaces" {
   places = Passage.read("ab c\nde").places()
   expect places.map(it => (it.line, it.letter)) == [(1, 1), (1, 2), (1, 3), (2, 1), (2, 2)]
