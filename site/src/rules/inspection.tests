@@ -1,3 +1,4 @@
+import unicode
 import ./helpers { inspect, span }
 import ./mezuzah
 import ./sessions { Acts, Words, play }
@@ -35,6 +36,23 @@ test "a name is guarded whole, wherever it's cut up when it's first typed" {
   for cuts in 0..1 << letters.size() {
     inspection = inspect("אשר {prefix}{cut_up(name, cuts, mark)} נתן")
     expect inspection.names().any(it => it.covers(letters))
+  }
+}
+
+test "no space, number or sign in Unicode hides a name, whether it's beside the name or in it" {
+  set_time_limit(120s)
+  for code in 0..0x110000 {
+    char = Char.of(code) else continue
+    is_space = unicode.trim("{char}").is_empty()
+    if not (is_space or unicode.is_digit(char) or unicode.is_punctuation_or_symbol(char)) {
+      continue
+    }
+
+    // A sign such as ™ is read as its letters, and a quote belongs to the word that it's in.
+    if unicode.nfkd("{char}").chars.list().any(unicode.is_letter) { continue }
+    gap = if "'\"’”׳\u{05f4}＇\u{ff02}".contains("{char}") { " " } else { "{char}" }
+    inspection = inspect("את{gap}ש{char}די{gap}נתן")
+    expect inspection.names() == [span(2, 5)]
   }
 }
 
