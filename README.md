@@ -47,7 +47,7 @@ The proofs are about calls that return, and those about handlers rely on Stet's 
 - Changing a word's spelling removes the faults and the protection on it. The editor says so before you save, and asks again if that includes a name.
 - The form compares the old text with the new, and doesn't see your keystrokes. So it follows a repeated word only if a neighbor, or an end of the text, is still beside it, and there's no other copy between the followed words around it. Otherwise the word's marks go, with the same warning.
 - A look-alike that was declared ordinary is undecided again if a word beside it changes.
-- A hyphen is read as a space, so neighboring words that spell a name between them, as א-להים does, are undecided too.
+- A hyphen, or any other sign but a quote, is read as a space. So neighboring words that spell a name between them, as א-להים does, are undecided too.
 - If a text is first entered with a space missing, only the four-letter name and the forms of אלהים are spotted inside the longer word.
 - The report never spells out a name, so that a printout needn't be treated as sacred. Notes are printed as they were typed.
 - The letters on the page are drawn after a scribe's hand, and aren't a model of correct forms.

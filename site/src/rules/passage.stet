@@ -49,11 +49,22 @@ fn Passage.of(typed: [Char]) -> Passage {
 
 fn is_letter(char: Char) -> Bool { not ends_line(char) and unicode.is_letter(char) }
 
-fn ends_line(char: Char) -> Bool { char is '\n' | '\r' | '\u{2028}' | '\u{2029}' }
+fn ends_line(char: Char) -> Bool { char is '\n'..='\r' | '\u{85}' | '\u{2028}' | '\u{2029}' }
 
-// Editions join words with hyphens of several kinds, but a scribe leaves a space. The last three
-// here are the Hebrew hyphen, the upright stroke between words, and the end of a verse.
-fn ends_word(char: Char) -> Bool { " \t,.:;|-‐–—\u{5be}\u{5c0}\u{5c3}".contains("{char}") }
+// These are apostrophes and quotes, with their Hebrew forms last.
+const quotes = "'\"’”\u{5f3}\u{5f4}"
+
+const zero_width_spaces = "\u{200b}\u{feff}"
+
+// Editions put hyphens, strokes and numbers between words, where a scribe leaves a space. Joining
+// two words could hide a name, so anything ends a word unless it belongs inside one.
+fn ends_word(char: Char) -> Bool {
+  match unicode.category(char) {
+    :nonspacing_mark | :spacing_mark | :enclosing_mark => false
+    :format => zero_width_spaces.contains("{char}")
+    else => not quotes.contains("{char}")
+  }
+}
 
 pub fn Passage.size(self) -> Size { @letters.size }
 

@@ -24,6 +24,10 @@ test "a word processor's line break or page break ends a line" {
   expect Passage.read("את{each("\u{b}", "\u{c}", "\u{85}")}שדי").text() == "את\nשדי"
 }
 
+test "a quote, or a mark of direction, doesn't end a word" {
+  expect Passage.read("של{each("\"", "\u{5f4}", "\u{200f}", "\u{34f}")}ם").text() == "שלם"
+}
+
 test "a letter is placed by its line, and by its count in that line without the spaces" {
   places = Passage.read("ab c\nde").places()
   expect places.map(it => (it.line, it.letter)) == [(1, 1), (1, 2), (1, 3), (2, 1), (2, 2)]
