@@ -207,6 +207,14 @@ test "a look-alike inside another is asked about next, and both answers stand" {
   expect inspection.names().is_empty()
 }
 
+test "a look-alike inside another is still asked about after an edit somewhere else" {
+  var inspection = inspect("אב שדי יהוה גד")
+  inspection.revise(Passage.read("אב שדייהוה גד"))
+  inspection.revise(Passage.read(each("אב שדייהוה\nגד", "אב שדייהוה גז")))
+  inspection.declare_ordinary(span(2, 9))
+  expect inspection.undecided() == [span(2, 5), span(5, 9)]
+}
+
 test "when it's unclear which copy is the protected one, every copy is undecided" {
   var inspection = inspect("a name b")
   inspection.protect(span(1, 5))
