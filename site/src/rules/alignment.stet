@@ -165,6 +165,14 @@ pub fn Alignment.carry_with_neighbors(self, span: Span) -> Span? {
   if left == moved.start - 1 and right == moved.end { moved } else { none }
 }
 
+// A word is where it was followed to, or if it couldn't be, at any copy of it.
+pub spec fn Alignment.may_be_at(self, word: Span, place: Span) -> Bool {
+  match @carry(word) {
+    some(moved) => moved == place
+    none => @after.has_copy(place, @before, word)
+  }
+}
+
 // Every place in the new text that might be one of these words, for those that can't be followed.
 pub fn Alignment.candidates(self, words: [Span]) -> List<Span> {
   claim every place: Span {

@@ -215,8 +215,9 @@ pub fn Inspection.revise(edit self, passage: Passage) {
   // Correcting line breaks or spaces leaves every fault and protected name on the same letters, and
   // every undecided word undecided.
   claim if passage.letters == old @passage.letters {
-    identical(self, Inspection { ..old self, passage, pending: @pending })
-      and every word in (old self).undecided() { @awaits_decision(word) }
+    identical(self, Inspection { ..old self, passage, pending: @pending }) and every word: Span {
+      if (old self).awaits_decision(word) { @awaits_decision(word) }
+    }
   }
 
   claim if passage.letters != old @passage.letters {
@@ -275,6 +276,15 @@ spec fn is_reworded(was: Inspection, now: Inspection, alignment: Alignment) -> B
     }
   }
 
+  // That goes for each undecided word on its own, even one that's inside another.
+  questions_stay_open = every word: Span {
+    every place: Span {
+      if was.awaits_decision(word) and alignment.may_be_at(word, place) {
+        now.awaits_decision(place) or now.is_marked(place)
+      }
+    }
+  }
+
   // It's the words around a look-alike that make it ordinary, as in "other gods".
   ordinary_is_as_it_was = every word in now.ordinary {
     any earlier in was.ordinary { alignment.carry_with_neighbors(earlier) == word }
@@ -282,6 +292,7 @@ spec fn is_reworded(was: Inspection, now: Inspection, alignment: Alignment) -> B
 
   marks_follow
     and names_are_guarded
+    and questions_stay_open
     and ordinary_is_as_it_was
     and now.heading == was.heading
     and identical(now.rulings, was.rulings)
