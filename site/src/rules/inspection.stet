@@ -4,7 +4,7 @@ import time
 import ./alignment { Alignment }
 import ./faults { Fault, Kind, Remedy }
 import ./passage { Passage }
-import ./span { Span, outermost }
+import ./span { Span, once_each, outermost }
 import ./spelling { most_cut_letters }
 
 // The words at the head of the report. No rule depends on them.
@@ -168,20 +168,38 @@ pub fn Inspection.undecided(self) -> List<Span> {
     }
   }
 
-  spotted = @passage.words().filter(word => @looks_like_name(word))
-    + @passage.seams().filter(seam => @is_broken_name(seam))
-    + @passage.runs(most_cut_letters).filter(run => @is_cut_name(run))
-  open = @pending + spotted.filter(word => not @ordinary.has(word))
-  outermost(open.filter(word => not @is_marked(word)))
+  outermost(@awaiting())
+}
+
+// Every undecided word, even one that's inside another.
+fn Inspection.awaiting(self) -> List<Span> {
+  claim every word: Span { result.has(word) == @awaits_decision(word) }
+
+  open = @pending + @spotted().filter(word => not @ordinary.has(word))
+  once_each(open.filter(word => not @is_marked(word)))
 }
 
 pub spec fn Inspection.awaits_decision(self, word: Span) -> Bool {
   opaque
 
-  is_spotted = (@passage.is_word(word) and @looks_like_name(word))
+  (@pending.has(word) or (@is_spotted(word) and not @ordinary.has(word))) and not @is_marked(word)
+}
+
+// The words that are spelled like names in the text as it's now spaced.
+fn Inspection.spotted(self) -> List<Span> {
+  claim every word: Span { result.has(word) == @is_spotted(word) }
+
+  @passage.words().filter(word => @looks_like_name(word))
+    + @passage.seams().filter(seam => @is_broken_name(seam))
+    + @passage.runs(most_cut_letters).filter(run => @is_cut_name(run))
+}
+
+spec fn Inspection.is_spotted(self, word: Span) -> Bool {
+  opaque
+
+  (@passage.is_word(word) and @looks_like_name(word))
     or (@passage.is_seam(word) and @is_broken_name(word))
     or (@passage.is_run(word, most_cut_letters) and @is_cut_name(word))
-  (@pending.has(word) or (is_spotted and not @ordinary.has(word))) and not @is_marked(word)
 }
 
 // Whether these letters are within a name that the examiner has protected.
@@ -236,7 +254,7 @@ pub fn Inspection.revise(edit self, passage: Passage) {
   if passage == @passage { return }
 
   if passage.letters == @passage.letters {
-    @pending = @undecided()
+    @pending = @awaiting()
     @passage = passage
   } else {
     @reword(Alignment.between(@passage, passage))
@@ -253,7 +271,10 @@ fn Inspection.reword(edit self, alignment: Alignment) {
     faults.push(Fault { ..fault, span })
   }
 
-  pending = @undecided().filter_map(word => alignment.carry(word)) + alignment.candidates(@names())
+  open = @awaiting()
+  pending = once_each(
+    open.filter_map(word => alignment.carry(word)) + alignment.candidates(@protected + open)
+  )
   @faults = faults
   @protected = @protected.filter_map(name => alignment.carry(name))
   @ordinary = @ordinary.filter_map(word => alignment.carry_with_neighbors(word))
@@ -267,16 +288,13 @@ spec fn is_reworded(was: Inspection, now: Inspection, alignment: Alignment) -> B
       == was.faults.filter_map(it => Fault { ..it, span: try alignment.carry(it.span) })
 
   // A name that can't be followed may be any of the words that are spelled like it.
-  names_are_guarded = every name in was.names() {
-    match alignment.carry(name) {
-      some(moved) => now.guards(moved)
-      none => every word: Span {
-        if now.passage.has_copy(word, was.passage, name) { now.guards(word) }
-      }
+  names_are_guarded = every name in was.protected {
+    every place: Span {
+      if alignment.may_be_at(name, place) { now.guards(place) }
     }
   }
 
-  // That goes for each undecided word on its own, even one that's inside another.
+  // That goes for each undecided word too, even one that's inside another.
   questions_stay_open = every word: Span {
     every place: Span {
       if was.awaits_decision(word) and alignment.may_be_at(word, place) {

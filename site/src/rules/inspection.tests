@@ -224,6 +224,12 @@ test "when it's unclear which copy is the protected one, every copy is undecided
   expect inspection.protected.is_empty() and inspection.faults.is_empty()
 }
 
+test "copies that can't be told apart are remembered once each" {
+  var inspection = inspect("שדי ".repeat(20))
+  inspection.revise(Passage.read("שדי ".repeat(21)))
+  expect inspection.pending.size == 21
+}
+
 test "a name stays guarded when its words are moved past others" {
   var inspection = inspect("name a b c")
   inspection.protect(span(0, 4))

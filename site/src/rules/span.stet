@@ -14,6 +14,21 @@ pub fn Span.overlaps(self, other: Span) -> Bool { @start < other.end and other.s
 
 pub fn Span.covers(self, other: Span) -> Bool { @start <= other.start and other.end <= @end }
 
+// Each of the spans once, in the order of the text.
+pub fn once_each(spans: [Span]) -> List<Span> {
+  claim every span: Span { result.has(span) == spans.has(span) }
+
+  sorted = spans.sorted_by(it => (it.start, it.end))
+  var kept = List<Span>()
+  for at, span in sorted {
+    invariant every it: Span { kept.has(it) == sorted[..at].has(it) }
+
+    if kept.last() != span { kept.push(span) }
+  }
+
+  kept
+}
+
 // The spans that aren't inside another, once each and in the order of the text.
 pub fn outermost(spans: [Span]) -> List<Span> {
   claim every span in result { spans.has(span) }

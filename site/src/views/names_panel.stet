@@ -1,22 +1,13 @@
 // Marking which words are protected names.
 import icons { Icon }
-import ../rules/span { Span }
+import ../rules/span { Span, once_each }
 import ../rules/wording
 import ../state/cursor
 import ../state/desk
 
 // Each word that's protected, undecided or declared ordinary, in the order of the text. It has one
 // row, even if a line break or a space has since been put inside it.
-live listed = list_words()
-
-fn list_words() -> List<Span> {
-  var words = List<Span>()
-  for word in (desk.names + desk.inspection.ordinary).sorted_by(it => (it.start, it.end)) {
-    if words.last() != word { words.push(word) }
-  }
-
-  words
-}
+live listed = once_each(desk.names + desk.inspection.ordinary)
 
 fn is_protected(word: Span) -> Bool { desk.inspection.is_marked(word) }
 
