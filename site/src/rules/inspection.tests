@@ -258,6 +258,15 @@ test "an ordinary look-alike is undecided again once a word beside it changes" {
   }
 }
 
+test "so is one that has lost its space since it was declared ordinary" {
+  var inspection = inspect("תשמעו אל מצותי")
+  inspection.declare_ordinary(span(5, 7))
+  inspection.revise(Passage.read("תשמעואל מצותי"))
+  expect inspection.undecided() == []
+  inspection.revise(Passage.read("תשמעואל רחום"))
+  expect inspection.undecided() == [span(5, 7)]
+}
+
 type Word = a | ab | ba | abc
 
 test "no edit puts a fault on different letters" (before: List<Word>, after: List<Word>) {
