@@ -308,10 +308,18 @@ spec fn is_reworded(was: Inspection, now: Inspection, alignment: Alignment) -> B
     any earlier in was.ordinary { alignment.carry_with_neighbors(earlier) == word }
   }
 
+  // One that doesn't stay ordinary is asked about again.
+  none_is_forgotten = every word in was.ordinary {
+    every place: Span {
+      if alignment.may_be_at(word, place) { now.ordinary.has(place) or now.guards(place) }
+    }
+  }
+
   marks_follow
     and names_are_guarded
     and questions_stay_open
     and ordinary_is_as_it_was
+    and none_is_forgotten
     and now.heading == was.heading
     and identical(now.rulings, was.rulings)
     and now.last_number == was.last_number
