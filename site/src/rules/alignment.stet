@@ -173,6 +173,15 @@ pub spec fn Alignment.may_be_at(self, word: Span, place: Span) -> Bool {
   }
 }
 
+// Every place in the new text where one of these words may be.
+pub fn Alignment.whereabouts(self, words: [Span]) -> List<Span> {
+  claim every place: Span {
+    result.has(place) == any word in words { @may_be_at(word, place) }
+  }
+
+  words.filter_map(word => @carry(word)) + @candidates(words)
+}
+
 // Every place in the new text that might be one of these words, for those that can't be followed.
 pub fn Alignment.candidates(self, words: [Span]) -> List<Span> {
   claim every place: Span {

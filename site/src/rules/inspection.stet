@@ -271,14 +271,14 @@ fn Inspection.reword(edit self, alignment: Alignment) {
     faults.push(Fault { ..fault, span })
   }
 
-  open = @awaiting()
-  pending = once_each(
-    open.filter_map(word => alignment.carry(word)) + alignment.candidates(@protected + open)
-  )
+  ordinary = @ordinary.filter_map(word => alignment.carry_with_neighbors(word))
+  pending = alignment.whereabouts(@awaiting())
+    + alignment.candidates(@protected)
+    + alignment.whereabouts(@ordinary).filter(word => not ordinary.has(word))
   @faults = faults
   @protected = @protected.filter_map(name => alignment.carry(name))
-  @ordinary = @ordinary.filter_map(word => alignment.carry_with_neighbors(word))
-  @pending = pending
+  @ordinary = ordinary
+  @pending = once_each(pending)
   @passage = alignment.after
 }
 
