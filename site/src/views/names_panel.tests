@@ -55,3 +55,13 @@ test "an undecided word that's broken across lines is held until it's decided, a
   expect totals(tab) == "{expected} | 19 of 20" and count_letters(tab, ".undecided") == 0
   expect text_of(tab, ".names [aria-pressed=true]") == choice
 }
+
+test "a word under a wide blot can be clicked and protected" {
+  tab = open_tab("/")
+  start(tab, "Kitchen", text: "אבג דהו זחט")
+  record_fault(tab, 1, 3, "Stray ink", count: 5)
+  tab.click("Names")
+  click_letter(tab, 4)
+  tab.click(css(".panel button", showing: "Protect"))
+  expect text_of(tab, ".names small") == "Line 1, letters 4–6"
+}
