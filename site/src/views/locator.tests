@@ -1,5 +1,5 @@
 import test_tabs { css, open_tab }
-import ./steps { click_letter, count_letters, go_to, text_of }
+import ./steps { click_letter, count_letters, go_to, record_fault, start, text_of }
 
 with test_tabs
 
@@ -59,4 +59,24 @@ test "a click with Shift held extends the selection, backward too" {
   tab.key_down("shift")
   click_letter(tab, 3)
   expect text_of(tab, ".loupe figcaption > *") == "Line 1, letters 4–6 | yod, shin, resh"
+}
+
+test "each tool for a word takes the one that was clicked, whatever fault lies over it" {
+  set_time_limit(120s)
+  (letter, count) = each((1, 8), (2, 2), (3, 4), (4, 1))
+  tab = open_tab("/")
+  start(tab, "Practice", text: "ab cd ef gh")
+  record_fault(tab, 1, letter, "Stray ink", count: count)
+  tab.click("Names")
+  for at in 2..8 {
+    word = ["ab", "cd", "ef", "gh"][at / 2]
+    click_letter(tab, at)
+    expect text_of(tab, ".panel .script-word") == word
+    tab.click("Word down")
+    expect tab.texts(css(".line:last-child text")).join("").starts_with(word)
+    tab.click("Undo")
+    tab.click("Faults")
+    expect tab.texts(css(".loupe text")).join("") == word
+    tab.click("Names")
+  }
 }
