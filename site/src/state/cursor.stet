@@ -14,6 +14,7 @@ data Ends { anchor: Size, head: Size }
 var ends: Ends? = none
 var typed: Entry? = none
 var open_number: Int? = none
+var clicked: Size? = none
 
 pub var problem: Text? = none
 
@@ -22,6 +23,12 @@ pub live finding: Finding? = desk.plan.findings.first_where(it => it.fault.numbe
 
 pub live selection: Span? = if @finding is some(it) { it.fault.span } else { selected_span() }
 pub live entry: Entry = @typed else entry_for(@selection)
+
+// The letter whose word is enlarged, moved or protected. It's the first that's selected, unless a
+// click on another opened their fault.
+pub live picked: Size? = @selection.map(span => {
+  if @clicked is some(at) and span.has(at) { at } else { span.start }
+})
 
 // The reach of the open fault's correction, or else of a rewriting from the selection.
 pub live traced: Span? = if @finding is some(it) {
@@ -43,7 +50,7 @@ fn entry_for(selected: Span?) -> Entry {
 }
 
 pub fn clear() {
-  (@ends, @typed, @problem, @open_number) = (none, none, none, none)
+  (@ends, @typed, @problem, @open_number, @clicked) = (none, none, none, none, none)
 }
 
 pub fn select(span: Span) {
@@ -62,6 +69,7 @@ pub fn click(at: Size, extends: Bool) {
   point_at(at, extends)
   if not extends and desk.inspection.faults.first_where(it => it.span.has(at)) is some(fault) {
     open(fault.number)
+    @clicked = at
   }
 }
 

@@ -27,7 +27,9 @@ pub view Locator() {
     />
   </div>
   if cursor.problem is some(problem) { <p class="alert danger" role="alert">{problem}</p> }
-  if cursor.selection is some(span) { <Loupe span={span}/> }
+  if (cursor.selection, cursor.picked) is (some(span), some(picked)) {
+    <Loupe span={span} picked={picked}/>
+  }
 }
 
 view Field(label: Str, text: Text, on.type: Text, ...input) {
@@ -38,8 +40,8 @@ view Field(label: Str, text: Text, on.type: Text, ...input) {
 }
 
 // The letters are large enough here for a finger to pick one.
-view Loupe(span: Span) {
-  live word = desk.passage.word_at(span.start)
+view Loupe(span: Span, picked: Size) {
+  live word = desk.passage.word_at(picked)
 
   <figure class="loupe">
     <div class="glass" dir={desk.direction}>

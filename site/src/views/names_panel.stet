@@ -17,8 +17,8 @@ pub view NamesPanel() {
     <p class="muted">
       "Words that are spelled like a divine name are listed here, and count as protected until you decide. To protect any other word, pick it on the parchment."
     </p>
-    if cursor.selection is some(span) and not @listed.any(word => word.has(span.start)) {
-      word = desk.passage.word_at(span.start)
+    if cursor.picked is some(at) and not @listed.any(word => word.has(at)) {
+      word = desk.passage.word_at(at)
       <button on.click={desk.protect([word])}>
         <Icon name={icons.shield}/>
         "Protect "
@@ -42,7 +42,7 @@ view NameRow(word: Span) {
 
   <li
     data-word={word.start}
-    aria-current={if cursor.selection is some(span) and word.has(span.start) { "true" }}
+    aria-current={if cursor.picked is some(at) and word.has(at) { "true" }}
   >
     <button class="plain word" on.click={cursor.select(word)}>
       <bdi class="script-word">{desk.passage.spell(word)}</bdi>

@@ -13,9 +13,8 @@ import ../state/desk
 pub view TextTools() {
   var is_editing = false
 
-  live at: Size? = cursor.selection?.start
-  live moved_up: Passage? = @at.map(it => desk.passage.with_word_up(it))
-  live moved_down: Passage? = @at.map(it => desk.passage.with_word_down(it))
+  live moved_up: Passage? = cursor.picked.map(it => desk.passage.with_word_up(it))
+  live moved_down: Passage? = cursor.picked.map(it => desk.passage.with_word_down(it))
 
   <div class="row text-tools">
     <button class="small ghost" on.click={@is_editing = true}>
