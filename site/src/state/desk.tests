@@ -28,6 +28,14 @@ test "Undo takes back a run of typing at once, and then the fault" {
   expect totals(tab) == "2 | 15 | 232 | 249 of 713"
 }
 
+test "an undone fault's number isn't given to another" {
+  tab = open_tab("/")
+  record_fault(tab, 4, 1, "Cracked ink")
+  tab.click("Undo")
+  record_fault(tab, 5, 1, "Hole or tear")
+  expect text_of(tab, ".fault-list .fault-number") == "1 | 8 | 2 | 3 | 4 | 5 | 6"
+}
+
 test "keys undo a removal and clear the selection" {
   tab = open_tab("/")
   open_fault(tab, 4)
