@@ -31,6 +31,9 @@ claim before desk.save(was, now) {
   }
 }
 
+// No handler frees a fault's number for another fault.
+claim before desk.save(was, now) { now.last_number >= was.last_number }
+
 // There's no other way to change what's saved.
 claim never uses shelf.put except [desk.save, desk.add]
 claim never uses shelf.remove except [desk.delete]

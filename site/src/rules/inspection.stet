@@ -33,7 +33,7 @@ pub type Inspection {
   // These are in the order in which they were recorded.
   pub readonly faults: List<Fault> = [],
   // A number isn't used again, since a report that has been sent may refer to it.
-  last_number: Int = 0,
+  pub readonly last_number: Int = 0,
 }
   claim every name in @protected { name.end <= @passage.letters.size }
   claim every word in @ordinary { word.end <= @passage.letters.size }
@@ -67,6 +67,7 @@ pub fn Inspection.without_faults(self) -> Inspection {
 pub fn Inspection.record(edit self, span: Span, kind: Kind, note: Str = "") -> ignorable Int {
   require span.end <= @passage.size()
   claim @faults == old @faults + [Fault { number: result, span, kind, note }]
+  claim result > old @last_number
 
   @last_number += 1
   @faults.push(Fault { number: @last_number, span, kind, note })
