@@ -63,6 +63,14 @@ pub fn Inspection.without_faults(self) -> Inspection {
   Inspection { ..self, faults: [], last_number: 0 }
 }
 
+// Keeps the numbers that another version has used from being given out again.
+pub fn Inspection.retire_numbers(edit self, other: Inspection) {
+  claim identical(self, Inspection { ..old self, last_number: @last_number })
+  claim @last_number >= other.last_number
+
+  @last_number = max(@last_number, other.last_number)
+}
+
 // Returns the new fault's number.
 pub fn Inspection.record(edit self, span: Span, kind: Kind, note: Str = "") -> ignorable Int {
   require span.end <= @passage.size()

@@ -146,6 +146,7 @@ pub action step(way: Direction) {
   // The history is put back until the step is agreed to.
   var shown = copy now
   _ = turn_history(if way == :back { :forward } else { :back }, edit shown)
+  now.retire_numbers(was)
   if not await may_change(was, now) { return }
 
   _ = turn_history(way, edit shown)
