@@ -1,6 +1,8 @@
 import test_tabs { css, open_tab }
 import ../rules/mezuzah
-import ../views/steps { click_letter, count_letters, open_fault, record_fault, text_of, totals }
+import ../views/steps {
+  click_letter, count_letters, open_fault, record_fault, start, text_of, totals,
+}
 
 with test_tabs
 
@@ -104,4 +106,23 @@ test "a name isn't unprotected if another tab changes the text while the questio
   second.click("Save text")
   first.click("Stop protecting")
   expect text_of(first, ".panel h2") == "10 protected names"
+}
+
+test "a removed fault can be brought back after another tab has saved another inspection" {
+  (first, second) = (open_tab("/"), open_tab("/"))
+  open_fault(first, 4)
+  first.click("Remove fault")
+  start(second, "Kitchen", text: "אב")
+  expect not first.is_disabled("Undo")
+  first.click("Undo")
+  expect totals(first) == example_totals
+}
+
+test "a reload keeps to this tab's inspection, though another tab has opened another" {
+  first = open_tab("/")
+  start(first, "Kitchen", text: "אב")
+  second = open_tab("/")
+  start(first, "Study", text: "אב")
+  second.reload()
+  expect text_of(second, ".open-title") == "Kitchen"
 }
