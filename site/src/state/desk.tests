@@ -1,7 +1,7 @@
-import test_tabs { css, open_tab }
+import test_tabs { BrowserTab, css, open_tab }
 import ../rules/mezuzah
 import ../views/steps {
-  click_letter, count_letters, open_fault, record_fault, start, text_of, totals,
+  choose, click_letter, count_letters, open_fault, record_fault, start, text_of, totals,
 }
 
 with test_tabs
@@ -125,4 +125,45 @@ test "a reload keeps to this tab's inspection, though another tab has opened ano
   start(first, "Study", text: "אב")
   second.reload()
   expect text_of(second, ".open-title") == "Kitchen"
+}
+
+type Chore = record | rename | delete | start_another | reload
+
+fn do_chore(tab: BrowserTab, chore: Chore) {
+  match chore {
+    :record => record_fault(tab, 1, 1, "Faded ink")
+    :rename => {
+      tab.click("Report")
+      tab.type("Parchment", "Porch")
+    }
+    :delete => {
+      choose(tab, "Delete this inspection…")
+      tab.click("Delete")
+    }
+    :start_another => start(tab, "Hall", text: "אב")
+    :reload => tab.reload()
+  }
+}
+
+test "nothing that another tab does to another inspection shows in this one" {
+  set_time_limit(120s)
+  other = open_tab("/")
+  start(other, "Kitchen", text: "גד")
+  tab = open_tab("/")
+  record_fault(tab, 1, 2, "Cracked ink")
+  screen = tab.screen()
+
+  start(other, "Study", text: "אב")
+  do_chore(other, each(Chore.all))
+  expect tab.screen() == screen
+  tab.reload()
+  expect text_of(tab, ".open-title, .fault-list small") == "Kitchen | Line 1, letter 2"
+}
+
+test "Undo can't put an inspection that another tab has deleted in the example's place" {
+  tab = open_tab("/")
+  start(tab, "Kitchen", text: "אב")
+  record_fault(tab, 1, 2, "Cracked ink")
+  do_chore(open_tab("/"), :delete)
+  expect totals(tab) == example_totals and tab.is_disabled("Undo")
 }

@@ -1,12 +1,7 @@
-import test_tabs { BrowserTab, css, open_tab, role }
-import ./steps { count_letters, open_fault, outcomes, record_fault, start, text_of, totals }
+import test_tabs { css, open_tab, role }
+import ./steps { choose, count_letters, open_fault, outcomes, record_fault, start, text_of, totals }
 
 with test_tabs
-
-fn choose(tab: BrowserTab, item: Str) {
-  tab.click("Inspections")
-  tab.click(css("[role^=menuitem]", text: item))
-}
 
 test "a new mezuzah has no rulings, and its names are guarded before they're marked" {
   tab = open_tab("/")

@@ -35,3 +35,9 @@ pub fn start(tab: BrowserTab, title: Str, text: Str? = none) {
   if text is some(own) { tab.type("Text", own) }
   tab.click("Start")
 }
+
+// Picks an item from the menu of inspections.
+pub fn choose(tab: BrowserTab, item: Str) {
+  tab.click("Inspections")
+  tab.click(css("[role^=menuitem]", text: item))
+}
