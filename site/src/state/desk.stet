@@ -22,7 +22,14 @@ const open_key = "open-inspection"
 // Each tab keeps to its own inspection, and a new tab starts at the one that was opened last.
 var chosen_id: Text? = Storage.get(:session, open_key) else Storage.get(:local, open_key)
 
+task keep_to_first_choice {
+  _ = Storage.set(:session, open_key, @chosen_id else example_id)
+}
+
 var history = undo.History<Inspection>.new(max_steps: 200)
+
+// The id and the version that this tab last saved, which is where its history ends.
+var last_saved: (Text, Inspection)? = none
 
 // The field that the last change was typed in. A run of typing is one step to undo.
 var typing_in: Text? = none
@@ -75,8 +82,13 @@ pub fn delete(unwanted: Str) {
   shelf.remove(unwanted)
 }
 
+// Another tab has saved or deleted an inspection, which may be this one.
+internal fn hear_other_tab() {
+  if @last_saved != (@id, @inspection) { forget_history() }
+}
+
 // Undo would otherwise erase another tab's work, or put one inspection in another's place.
-internal fn forget_history() {
+fn forget_history() {
   @history.clear()
   @typing_in = none
 }
@@ -85,6 +97,7 @@ internal fn forget_history() {
 fn save(was: Inspection, now: Inspection) {
   if was != @inspection { panic("a change starts from the open inspection") }
   shelf.put(@id, now)
+  @last_saved = (@id, now)
 }
 
 fn save_as_step(was: Inspection, now: Inspection, field: Text? = none) {

@@ -4,7 +4,7 @@ import storage
 import ../rules/inspection { Inspection }
 import ./desk
 
-live saved = storage.records<Inspection>("inspections", on.outside_change: desk.forget_history())
+live saved = storage.records<Inspection>("inspections", on.outside_change: desk.hear_other_tab())
 
 pub live all = @saved.all
 pub live is_loading = @saved.is_loading
