@@ -102,3 +102,14 @@ test "a much shorter text can replace the one in which letters are selected" {
   expect totals(tab) == "0 | 0 | 0 | 0 of 12" and tab.attribute(css(".sheet"), "dir") == "ltr"
   expect count_letters(tab, ".undecided") == 4
 }
+
+const stale_warning =
+  "The text has been changed in another tab since you opened this. Saving will replace that change."
+
+test "the editor warns before it overwrites a text that another tab has corrected" {
+  (first, second) = (open_tab("/"), open_tab("/"))
+  first.click("Edit text")
+  retype(second, mezuzah.text.replace("לטטפת", "לטוטפת"))
+  second.click("Save text")
+  expect first.is_visible(stale_warning)
+}
