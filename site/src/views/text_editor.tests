@@ -113,3 +113,26 @@ test "the editor warns before it overwrites a text that another tab has correcte
   second.click("Save text")
   expect first.is_visible(stale_warning)
 }
+
+type Elsewhere = fault | line_break | wording | undone_line_break
+
+test "saving the editor's text either keeps all that another tab did, or it was warned of" {
+  (first, second) = (open_tab("/"), open_tab("/"))
+  first.click("Edit text")
+  go_to(second, 3, 8)
+  change = each(Elsewhere.all)
+  match change {
+    :fault => record_fault(second, 3, 8, "Faded ink")
+    :line_break | :undone_line_break => second.click("Word down")
+    :wording => {
+      retype(second, "אב {mezuzah.text}")
+      second.click("Save text")
+    }
+  }
+
+  if change == :undone_line_break { second.click("Undo") }
+
+  (work, was_warned) = (second.stored_file("inspections/example"), first.is_visible(stale_warning))
+  first.click("Save text")
+  expect was_warned == (second.stored_file("inspections/example") != work)
+}
