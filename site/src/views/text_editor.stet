@@ -123,6 +123,7 @@ fn losses(revised: Inspection) -> List<Text> {
 }
 
 view EditText(on.close) {
+  var original = desk.passage
   var text = desk.passage.text()
 
   live revised = revised_with(@text)
@@ -140,6 +141,11 @@ view EditText(on.close) {
       <h2>"Edit the text"</h2>
       <TextField text={edit @text}/>
       <ul class="effects">
+        if desk.passage != @original {
+          <li class="danger">
+            "The text has been changed in another tab since you opened this. Saving will replace that change."
+          </li>
+        }
         for effect in @lost { <li class="danger">{effect}</li> }
         for effect in @moved { <li>{effect}</li> }
       </ul>
