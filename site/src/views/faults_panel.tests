@@ -70,6 +70,16 @@ test "a half-filled form outlasts a wrong place, and can't be sent meanwhile" {
   expect tab.value("Note") == "Brown"
 }
 
+test "a half-filled form outlasts a click that lands on a faulty letter" {
+  tab = open_tab("/")
+  click_letter(tab, 467)
+  tab.type("Fault", "Faded ink")
+  tab.type("Note", "Brown")
+  click_letter(tab, 468)
+  click_letter(tab, 469)
+  expect (tab.value("Fault"), tab.value("Note")) == ("faded", "Brown")
+}
+
 test "a click on a faulty letter opens its fault, which can be removed or joined by another" {
   tab = open_tab("/")
   click_letter(tab, 468)
