@@ -1,6 +1,6 @@
 import test_tabs { css, open_tab }
 import ./steps {
-  click_letter, count_letters, go_to, open_fault, outcomes, record_fault, text_of, totals,
+  click_letter, count_letters, go_to, open_fault, outcomes, record_fault, start, text_of, totals,
 }
 
 with test_tabs
@@ -78,6 +78,25 @@ test "a half-filled form outlasts a click that lands on a faulty letter" {
   click_letter(tab, 468)
   click_letter(tab, 469)
   expect (tab.value("Fault"), tab.value("Note")) == ("faded", "Brown")
+}
+
+test "a half-filled form lasts until it's recorded, or another inspection is opened" {
+  tab = open_tab("/")
+  go_to(tab, 4, 1)
+  tab.type("Fault", "Faded ink")
+  tab.type("Note", "Brown")
+  for detour in [
+    "Names", "Rulings", "Report", "Faults", css("[data-fault='4']"), "Remove fault", "Undo",
+  ] {
+    tab.click(detour)
+  }
+
+  go_to(tab, 1, 1)
+  expect (tab.value("Fault"), tab.value("Note")) == ("faded", "Brown")
+
+  if each(true, false) { tab.click("Record fault") } else { start(tab, "Kitchen", text: "אב") }
+  go_to(tab, 1, 2)
+  expect (tab.value("Fault"), tab.value("Note")) == ("", "")
 }
 
 test "a click on a faulty letter opens its fault, which can be removed or joined by another" {
