@@ -20,14 +20,24 @@ pub view FaultsPanel() {
   <FaultList/>
 }
 
-// What's been filled in stays while the selection changes, since the first click may have missed.
-view NewFault() {
-  var kind: Kind? = none
-  var note = ""
+// What's been filled in stays until it's recorded, since the first click may have missed, or the
+// examiner may look at something else first.
+var new_kind: Kind? = none
+var new_note = ""
 
+fn empty_form() { (@new_kind, @new_note) = (none, "") }
+
+task empty_for_another_inspection {
+  restart on desk.id
+
+  empty_form()
+}
+
+view NewFault() {
   fn record() {
-    (some(span), some(chosen)) = (cursor.selection, @kind) else return
-    desk.record(span, chosen, @note.trim())
+    (some(span), some(chosen)) = (cursor.selection, @new_kind) else return
+    desk.record(span, chosen, @new_note.trim())
+    empty_form()
     cursor.open(desk.inspection.faults.last()?.number else return)
     Window.focus("inspector")
   }
@@ -43,16 +53,16 @@ view NewFault() {
   <form class="stack" on.submit={record()}>
     <label>
       "Fault"
-      <select value={edit @kind}>
+      <select value={edit @new_kind}>
         <option value="">"Choose what’s wrong…"</option>
         for choice in Kind.all { <option value={choice.name}>{choice.label}</option> }
       </select>
     </label>
-    if @kind is some(chosen) { <small class="muted">{chosen.hint}</small> }
+    if @new_kind is some(chosen) { <small class="muted">{chosen.hint}</small> }
     <label>
-      "Note" <input dir="auto" placeholder="What you saw (optional)" value={edit @note}/>
+      "Note" <input dir="auto" placeholder="What you saw (optional)" value={edit @new_note}/>
     </label>
-    <button class="primary" disabled={@kind is none}>"Record fault"</button>
+    <button class="primary" disabled={@new_kind is none}>"Record fault"</button>
   </form>
 }
 
