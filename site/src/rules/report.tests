@@ -112,6 +112,14 @@ test "a name that's typed with a hyphen in it holds a rewriting" {
   expect report.questions[1].ends_with("Which of them are sacred?")
 }
 
+test "a protected name that has lost its space is still one name" {
+  var inspection = inspect("אב גד יהוה")
+  inspection.protect(span(4, 8))
+  add_ruled(edit inspection, span(0, 1), each(none, some(Remedy.rewrite)))
+  inspection.revise(Passage.read("אב גדיהוה"))
+  expect report_on(inspection).questions[0].contains("8 letters and 1 protected name")
+}
+
 type Position = Int where 0 <= it < 12
 
 test "no report spells a word, approves the parchment or has a step that erases a name" (
