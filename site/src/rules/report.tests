@@ -173,3 +173,21 @@ test "correcting a space or a line break never frees a correction that was held"
     expect finding.status == :held or before.findings[index].status != :held
   }
 }
+
+test "marking the undecided words changes nothing that's said of a correction's reach" (
+  words: Words,
+  acts: Acts,
+  at: u8,
+) {
+  var inspection = play(words, acts)
+  inspection.protect(inspection.passage.word_at(Int(at) % inspection.passage.size()))
+  inspection.revise(respaced(inspection.passage, at, :lost))
+  for ruling in [none, some(Remedy.rewrite)] { add_ruled(edit inspection, span(0, 1), ruling) }
+
+  before = report_on(inspection)
+  inspection.protect_all(inspection.undecided())
+  after = report_on(inspection)
+  expect after.faults == before.faults
+  expect after.questions.filter(it => it.starts_with("Fault"))
+    == before.questions.filter(it => it.starts_with("Fault"))
+}
