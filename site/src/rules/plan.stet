@@ -1,7 +1,7 @@
 // Traces how far each correction would reach, and decides which of them the form may propose.
 import ./faults { Fault, Remedy }
 import ./inspection { Inspection }
-import ./span { Span }
+import ./span { Span, outermost }
 
 // A correction is `held` when it would erase some of a name. It's reported, and never proposed.
 pub type Status = unruled | left | proposed | held
@@ -64,15 +64,16 @@ pub fn reach_of(span: Span, remedy: Remedy?, text_size: Size) -> Span? {
   }
 }
 
+// A name that's inside an undecided word isn't listed beside it, or it would be counted twice.
 pub fn names_within(reach: Span, names: [Span]) -> List<Span> {
-  names.filter(name => name.overlaps(reach))
+  outermost(names.filter(name => name.overlaps(reach)))
 }
 
 fn trace_fault(fault: Fault, remedy: Remedy?, names: [Span], text_size: Size) -> Finding {
   require fault.span.end <= text_size
   claim if remedy == Remedy.scrape { is_erasure(result, fault.span.start, fault.span.end, names) }
   claim if remedy == Remedy.rewrite { is_erasure(result, fault.span.start, text_size, names) }
-  claim lists_names(result, names)
+  claim result.fault == fault and lists_names(result, names)
 
   reach = reach_of(fault.span, remedy, text_size)
   reached = if reach is some(span) { names_within(span, names) } else { List<Span>() }
@@ -144,14 +145,18 @@ spec fn takes_in(finding: Finding, at: Int) -> Bool {
   finding.reach is some(reach) and reach.start <= at < reach.end
 }
 
+// It lists only names that are in reach, and each of those is listed or inside one that is.
 spec fn lists_names(finding: Finding, names: [Span]) -> Bool {
-  every name: Span {
-    finding.names.has(name)
-      == (names.has(name)
-        and finding.reach is some(reach)
-        and name.start < reach.end
-        and reach.start < name.end)
-  }
+  (every listed in finding.names { names.has(listed) and meets(finding, listed) })
+    and every name in names {
+      if meets(finding, name) {
+        any listed in finding.names { listed.covers(name) }
+      }
+    }
+}
+
+spec fn meets(finding: Finding, name: Span) -> Bool {
+  finding.reach is some(reach) and name.start < reach.end and reach.start < name.end
 }
 
 // Neither the marks on the letters nor any proposed correction takes ink from this name.
