@@ -77,3 +77,6 @@ expect not looks_like_name(each("והיה", "יהיה", "ישראל", "האלה"
 
 expect is_cut_name(each("א להים", "לא להים", "אה יה", "וש די", "י ה\nו ה", "L rd"))
 expect not is_cut_name(each("לו יהוה", "משה אל", "ה אלקינו", "יהוה אחד", "יהוה"))
+
+// The full spelling of אדני, and the single characters for two yods and for three.
+expect looks_like_name(each("אדוני", "ל\u{5f2}", "\u{5ef}"))
