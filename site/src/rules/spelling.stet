@@ -5,7 +5,21 @@ import unicode
 
 // These include the stand-ins that people type to avoid writing a name out.
 const names = [
-  "יהוה", "אדני", "אהיה", "שדי", "צבאות", "אלוה", "אל", "אלי", "יקוק", "ידוד", "יי", "ייי",
+  "יהוה",
+  "אדני",
+  "אדוני",
+  "אהיה",
+  "שדי",
+  "צבאות",
+  "אלוה",
+  "אל",
+  "אלי",
+  "יקוק",
+  "ידוד",
+  "יי",
+  "ייי",
+  "\u{5f2}",
+  "\u{5ef}",
 ]
 
 // After any prefix, these would be everyday words, such as היה.
