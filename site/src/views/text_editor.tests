@@ -1,4 +1,6 @@
+import json
 import test_tabs { BrowserTab, css, open_tab }
+import ../rules/helpers { inspect }
 import ../rules/mezuzah
 import ./steps { count_letters, go_to, open_fault, record_fault, start, text_of, totals }
 
@@ -118,14 +120,15 @@ type Elsewhere = fault | line_break | wording | undone_line_break
 
 test "saving the editor's text either keeps all that another tab did, or it was warned of" {
   (first, second) = (open_tab("/"), open_tab("/"))
+  first.store_file("inspections/example", json.encode(inspect("אב גד")).bytes)
   first.click("Edit text")
-  go_to(second, 3, 8)
+  go_to(second, 1, 3)
   change = each(Elsewhere.all)
   match change {
-    :fault => record_fault(second, 3, 8, "Faded ink")
+    :fault => record_fault(second, 1, 3, "Faded ink")
     :line_break | :undone_line_break => second.click("Word down")
     :wording => {
-      retype(second, "אב {mezuzah.text}")
+      retype(second, "אב גד הו")
       second.click("Save text")
     }
   }
