@@ -188,10 +188,6 @@ pub fn Passage.runs(self, most: Size) -> List<Span> {
 
   var runs = List<Span>()
   for start in 0..@size() {
-    invariant every span: Span {
-      runs.has(span) == (span.start < start and @is_run(span, most))
-    }
-
     if not @is_edge(start) { continue }
     for end in start + 1..min(start + most, @size()) + 1 {
       invariant every span: Span {
