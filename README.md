@@ -8,6 +8,19 @@ It's a web page with no server, written in Stet, whose pages are experimental. I
     stet prove
     stet test
 
+## Questions for the owner
+
+Each of these could hurt a user, and the brief doesn't settle it.
+
+1. **Should the report ask about unmarked names before any erasing?** A name that's neither marked nor spotted isn't protected, and the report then says to erase it, with no question. The form doesn't spot לה׳, a transliteration, "God's", or most names that are first typed with a space missing, as in אתשדי. Spotting those would catch everyday words too.
+2. **Should a stand-in be refused, or written out?** ה׳ is protected, but counts as one letter where the parchment has four, so the later places in its line are three short.
+3. **Should a missing letter that's ruled "add ink" get a question?** The form follows the ruling, though that writes a letter out of order.
+4. **Should more work near a name get a question?** Scraping just before or after one does. Scraping on the line above or below it doesn't, and nor does a rewriting that starts just after it.
+5. **Should declaring an undecided word ordinary be confirmed?** It's one click, even for the four-letter name. The report does ask if the word is then to be erased.
+6. **Should a file that was edited by hand be refused?** If its text was changed, it opens with its marks on other letters, and no warning. A checksum would catch that.
+7. **Should a fault be kept when an edit changes its word, or leaves it unclear which copy is meant?** It's removed, after a warning, and Undo brings it back. It could wait to be placed again.
+8. **Should unsaved typing be kept?** Escape closes the text editor without asking, and a reload empties a half-filled fault.
+
 ## Using it
 
 The page opens on a made-up example. **New** starts your own, from the customary text or from any text of up to 5,000 letters.
@@ -24,19 +37,19 @@ Inspections are kept in the browser, and can be saved to files. Ctrl+Z undoes a 
 | Rule | What's proved | What's only tested |
 |-|-|-|
 | It never proposes erasing a protected name. | No proposed scraping or rewriting touches a letter of a protected name or an undecided word, whatever the rulings. Such a correction is held, and gets a question. | |
-| A word that's spelled like a name is protected until you decide. | Every word with a listed spelling is undecided, with any prefixes and even across one line break, until it's marked or declared ordinary. It stays so however the spaces and line breaks are corrected. | The list of spellings, which is short. Turning typed gaps into words, and a word's letters into the text that's looked up. |
+| A word that's spelled like a name is protected until you decide. | Every word with a listed spelling is undecided, with any prefixes and even across one line break, until it's marked or declared ordinary. It stays so however the spaces and line breaks are corrected, even inside another word. | The list of spellings, which is short. Spotting a name that's first typed in pieces, as א-להים is. Turning typed gaps into words, and a word's letters into the text that's looked up. |
 | A name loses its protection only if you agree. | No handler, Undo and Redo included, unmarks a name or loses an undecided word without a yes to a confirmation about it. The exception is declaring an undecided word ordinary, which takes one click in its own row, and which Undo or Redo can bring back. That frees no letter outside the word. | The confirmation's wording. That a change starts from the open inspection is checked on every save. |
 | It follows the examiner's rulings. | Each fault gets its own ruling, or else its kind's. With none, nothing is proposed for it, and it gets a question. A touch-up reaches its own letters, and rewriting reaches to the end. A correction that erases no name is proposed. | The number of names that a correction is said to reach. |
 | The report says what the plan does. | The steps do all of the proposed work and no other, and none begins inside another's rewriting. The report has just those steps, each with its fault, remedy and place, and just the questions that the plan calls for. Its plain text has them all. | Putting a place into words, and the details within a question. That the page and the printout show that report. |
 | It never pronounces a parchment fit. | The last question is always whether it may be used, and the plain text always says that only a rabbi can tell. | That a report uses only words from a list that has no approval in it: on generated inspections as copied and on the page, and on four with the print styles. What you type isn't checked. |
 | Faults stay on their letters when line breaks are corrected. | Replacing a text by one with the same letters changes no fault and no protected name. Word up and Word down keep the letters, and so does reading the text with other line breaks. | Normalizing Unicode before the text is read. |
-| Marks follow their words through a change of wording. | A mark is kept if its words can be followed (see below), and then it's on the same spelling, and in the same order. If a name can't be followed, every word that's spelled like it is protected or undecided. | That words are followed at all. The proof would allow giving up on every one. |
+| Marks follow their words through a change of wording. | A mark is kept if its words can be followed (see below), and then it's on the same spelling, and in the same order. If a name can't be followed, every word that's spelled like it is protected or undecided. A look-alike that doesn't stay ordinary is undecided again, unless it's protected or its spelling has gone. | That words are followed at all. The proof would allow giving up on every one. |
 | Overlapping corrections count each letter once. | The total is the number of letters that some correction reaches, and each is counted under one heading. | The report's sum of the corrections taken one by one. |
 | A saved inspection reads back the same. | Writing out the text adds and loses no letter. | The whole round trip, on generated inspections and on every character in Unicode. Each read checks that the marks are inside the text, but wouldn't notice a text that was edited by hand. |
 
-It's also proved that removing or amending a fault leaves the others alone, that lines and letters are numbered in order, that a typed place finds the letter with that place, and that an inspection is only deleted after a confirmation.
+It's also proved that removing or amending a fault leaves the others alone, that a new fault never gets an earlier one's number, even after Undo, that lines and letters are numbered in order, that a typed place finds the letter with that place, and that an inspection is only deleted after a confirmation.
 
-The proofs are about calls that return, and those about handlers rely on Stet's experimental model of a page, and on a new inspection getting an unused id. All that the page draws, the browser's storage and Undo's history are only tested. If two tabs save one inspection at the same moment, the later one wins.
+The proofs are about calls that return, and those about handlers rely on Stet's experimental model of a page, and on a new inspection getting an unused id. All that the page draws, the browser's storage and Undo's history are only tested. If two tabs save one inspection at the same moment, the later one wins. Undo is emptied when you open another inspection, or another tab changes this one.
 
 ## Where the brief was silent
 
