@@ -69,5 +69,6 @@ fn is_lost(
 
   moved = (if alignment is some(it) { it.carry(name) } else { some(name) }) else return true
   if was.protected.has(name) { return not now.is_marked(moved) }
+  prove now.guards(moved) == guarded.any(it => it.covers(moved))
   not guarded.any(it => it.covers(moved)) and not now.ordinary.has(moved)
 }
