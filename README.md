@@ -8,18 +8,16 @@ It's a web page with no server, written in Stet, whose pages are experimental. I
     stet prove
     stet test
 
-## Questions for the owner
+## Limits
 
-Each of these could hurt a user, and the brief doesn't settle it.
-
-1. **Should the report ask about unmarked names before any erasing?** A name that's neither marked nor spotted isn't protected, and the report then says to erase it, with no question. The form doesn't spot לה׳, a transliteration, "God's", or most names that are first typed with a space missing, as in אתשדי. Spotting those would catch everyday words too.
-2. **Should a stand-in be refused, or written out?** ה׳ is protected, but counts as one letter where the parchment has four, so the later places in its line are three short.
-3. **Should a missing letter that's ruled "add ink" get a question?** The form follows the ruling, though that writes a letter out of order.
-4. **Should more work near a name get a question?** Scraping just before or after one does. Scraping on the line above or below it doesn't, and nor does a rewriting that starts just after it.
-5. **Should declaring an undecided word ordinary be confirmed?** It's one click, even for the four-letter name. The report does ask if the word is then to be erased.
-6. **Should a file that was edited by hand be refused?** If its text was changed, it opens with its marks on other letters, and no warning. A checksum would catch that.
-7. **Should a fault be kept when an edit changes its word, or leaves it unclear which copy is meant?** It's removed, after a warning, and Undo brings it back. It could wait to be placed again.
-8. **Should unsaved typing be kept?** Escape closes the text editor without asking, and a reload empties a half-filled fault.
+- **It knows only the names that were marked or spotted.** It doesn't spot a transliteration, "God's", or most names that are first typed with a space missing, as in אתשדי. The report proposes erasing such a name, under a caution to check first.
+- **A short stand-in such as יי is counted as typed,** so the later places in its line are short. Only ה׳ and ד׳ are refused. An inspection that was saved with one of those has lost the geresh, so it opens, and can be edited, with one letter for the name. A bare ה or ד is undecided there, but לה isn't spotted, so type the name out in Edit text.
+- **It doesn't know what lies above or below a letter,** so work on the line above or below a name gets no question.
+- **Declaring an undecided word ordinary takes one click,** even for the four-letter name. The report does ask if the word is then to be erased.
+- **A file that was edited by hand isn't noticed.** If its text was changed, it opens with its marks on other letters.
+- **A fault is removed if an edit changes its word,** or leaves it unclear which copy is meant. The editor warns first, and Undo brings it back.
+- **A reload loses unsaved typing,** in a half-filled fault, in New or in Edit text.
+- **The list of spellings is short,** and nobody has reviewed it.
 
 ## Using it
 
@@ -55,8 +53,15 @@ The proofs are about calls that return, and those about handlers rely on Stet's 
 
 - Scraping counts as erasing, though it's a touch-up. Adding ink to a name is proposed, and questioned until it's ruled for that very fault.
 - A rewriting runs to the end of the whole text, across both passages.
-- A name is a whole word, with any prefix. The report also asks about scraping right beside one, and about erasing a look-alike that was marked ordinary.
+- A name is a whole word, with any prefix. The report also asks about erasing a look-alike that was marked ordinary.
+- The report asks about a step that scrapes the letter right before or after a name or an undecided word, or rewrites from the letter right after one. That goes by the order of writing, even across a line break.
+- Whenever a step scrapes or rewrites, a caution about unmarked names stands above the steps. It isn't a question for the rabbi.
+- The report's head counts the undecided words, if there are any, and says that they're treated as protected.
 - The text is entered as it should read. So a missing letter is recorded on the letter that should be there, and it's included in the counts.
+- A step that adds ink for a missing letter, by the ruling on its kind, gets a question about writing out of order, unless the fault ends at the text's last letter. On a name, it gets both questions.
+- New and Edit text refuse the word ה or ד, with any prefixes, followed by a geresh or an apostrophe, even if the space after that is missing. The refusal gives the first such line, and as everywhere, a line with no letters isn't counted.
+- In New and Edit text, Escape asks first if the Text field has been changed. Cancel closes at once.
+- Unmarking a name is always confirmed. The confirmation warns of erasing just the letters that would be left unprotected, and says which words stay protected until you decide. It warns of the whole of a name that an edit of the wording leaves it unable to follow.
 - Changing a word's spelling removes the faults and the protection on it. The editor says so before you save, and asks again if that includes a name.
 - The form compares the old text with the new, and doesn't see your keystrokes. So it follows a repeated word only if a neighbor, or an end of the text, is still beside it, and there's no other copy between the followed words around it. Otherwise the word's marks go, with the same warning.
 - A look-alike that was declared ordinary is undecided again if a word beside it changes.
