@@ -2,7 +2,7 @@ import json
 import test_tabs { BrowserTab, css, open_tab }
 import ../rules/helpers { inspect }
 import ../rules/mezuzah
-import ./steps { count_letters, go_to, open_fault, record_fault, start, text_of, totals }
+import ./steps { count_letters, go_to, open_fault, outcomes, record_fault, start, text_of, totals }
 
 with test_tabs
 
@@ -138,4 +138,47 @@ test "saving the editor's text either keeps all that another tab did, or it was 
   (work, was_warned) = (second.stored_file("inspections/example"), first.is_visible(stale_warning))
   first.click("Save text")
   expect was_warned == (second.stored_file("inspections/example") != work)
+}
+
+fn refusal_at(line: Int) -> Text {
+  "Line {line} has an abbreviated name. Type the name in full, or a four-letter stand-in such as יקוק."
+}
+
+test "New refuses an abbreviated name" {
+  tab = open_tab("/")
+  tab.click("New inspection")
+  tab.type("Text", "שירו לה{each("׳", "'", "’")} שיר חדש")
+  expect tab.is_disabled("Start") and tab.is_visible(refusal_at(1))
+  tab.press_in("Parchment", "enter")
+  expect text_of(tab, ".open-title") == "Example mezuzah"
+}
+
+test "Edit text refuses an abbreviated name, and leaves the inspection as it was" {
+  tab = open_tab("/")
+  start(tab, "Kitchen", text: "שמע ישראל")
+  retype(tab, "שמע ישראל\nאת ה׳ אלהיך")
+  expect tab.is_disabled("Save text") and tab.is_visible(refusal_at(2))
+  tab.click("Cancel")
+  expect totals(tab) == "0 | 0 | 0 | 0 of 8" and tab.is_disabled("Undo")
+}
+
+test "the same letters with no geresh are an everyday word" {
+  tab = open_tab("/")
+  start(tab, "Kitchen", text: "אמר לה שלום")
+  expect totals(tab) == "0 | 0 | 0 | 0 of 9" and count_letters(tab, ".undecided") == 0
+}
+
+test "a four-letter stand-in holds a rewriting" {
+  tab = open_tab("/")
+  start(tab, "Kitchen", text: "שירו ליקוק שיר חדש")
+  record_fault(tab, 1, 2, "Misshapen letter")
+  tab.type("Ruling on this fault", "Rewrite, in order")
+  expect outcomes(tab) == "Held" and totals(tab) == "0 | 0 | 14 | 14 of 15"
+}
+
+test "an inspection that was saved with an abbreviated name still opens" {
+  tab = open_tab("/")
+  saved = `{"heading":{},"passage":"TEXT"}`.replace("TEXT", "שירו לה{each("", "׳")} שיר חדש")
+  tab.store_file("inspections/example", saved.bytes)
+  expect totals(tab) == "0 | 0 | 0 | 0 of 12"
 }
