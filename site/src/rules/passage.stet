@@ -12,7 +12,7 @@ pub type Gap = joined | space | new_line
 // Where an examiner would say a letter is. Both count from 1, and spaces aren't counted.
 pub data Place { line: Int, letter: Int }
 
-pub type Refusal = no_letters | too_long
+pub type Refusal = no_letters | too_long | abbreviation(line: Int)
 
 pub type Passage { pub readonly letters: List<Char>, pub readonly gaps: List<Gap> }
   claim 1 <= @letters.size <= max_letters

@@ -80,3 +80,65 @@ test "a word moves to the line above with those before it" {
   expect passage.with_word_up(4).text() == "a bc d e"
   expect passage.with_word_up(0) == passage
 }
+
+table Prefix | typed: Str {
+  vav        | "וְ"
+  he         | "ה"
+  bet        | "\u{fb31}"
+  kaf        | "כ"
+  lamed      | "לַ"
+  mem        | "מ"
+  shin       | "ש"
+}
+
+// The others end in the same letters, or are only a prefix.
+table Stem | typed: Str  | can_abbreviate: Bool {
+  he       | "ה"         | true
+  dalet    | "ד"         | true
+  pointed  | "\u{fb34}"  | true
+  marked   | "ה\u{200f}" | true
+  you      | "אתה"       | false
+  one      | "אחד"       | false
+  name     | "יהוה"      | false
+  lamed    | "ל"         | false
+}
+
+table Sign   | typed: Str | is_geresh: Bool {
+  nothing    | ""         | false
+  gershayim  | "\u{5f4}"  | false
+  accent     | "\u{59c}"  | false
+  geresh     | "\u{5f3}"  | true
+  apostrophe | "'"        | true
+  closing    | "’"        | true
+  opening    | "‘"        | true
+  modifier   | "\u{2bc}"  | true
+  wide       | "\u{ff07}" | true
+}
+
+table Divider | typed: Str       | ends_line: Bool {
+  space       | " "              | false
+  hyphen      | "־"              | false
+  quotation   | ": '"            | false
+  line        | "\n"             | true
+  blank_lines | "\r\n\r\n12\r\n" | true
+}
+
+type Prefixes = List<Prefix> where it.size <= 3
+type Typing = List<(Prefixes, Stem, Sign, Divider)> where 1 <= it.size <= 6
+
+test "a text is refused just when it abbreviates a name, at the first line that does" (
+  typing: Typing,
+) {
+  var text = "", line = 1, lines = List<Int>()
+  for (prefixes, stem, sign, divider) in typing {
+    text.add("{prefixes.map(it => it.typed).join("")}{stem.typed}{sign.typed}{divider.typed}")
+    if stem.can_abbreviate and sign.is_geresh { lines.push(line) }
+    if divider.ends_line { line += 1 }
+  }
+
+  if lines.first() is some(first) {
+    expect Passage.read(text) fails :abbreviation(first)
+  } else {
+    expect Passage.read(text).size() > 0
+  }
+}

@@ -56,6 +56,7 @@ fn summary_of(text: Str) -> Text {
     return match refusal {
       :no_letters => "Type or paste the text. It needs at least one letter."
       :too_long => "That’s too long. The form takes up to {max_letters.with_commas()} letters."
+      :abbreviation(line) => "Line {line} has an abbreviated name. Type the name in full, or a four-letter stand-in such as יקוק."
     }
   }
 
