@@ -2,6 +2,7 @@
 // begin.
 import unicode
 import ./span { Span }
+import ./spelling
 
 // The page draws every letter. This is about three times the four passages of tefillin.
 pub const max_letters = 5000
@@ -19,10 +20,35 @@ pub type Passage { pub readonly letters: List<Char>, pub readonly gaps: List<Gap
   claim @gaps.size == @letters.size and @gaps[0] == :new_line
 
 // Reads typed or pasted text. Vowel points, accents, verse numbers and punctuation are left out,
-// since a scribe doesn't write them.
+// since a scribe doesn't write them. An abbreviated name is refused, since it has too few letters,
+// and without its geresh it may be an everyday word.
 pub fn Passage.read(text: Str) -> Passage {
-  // Unicode has single characters for some letters with their points, which this takes apart.
-  Passage.of(unicode.nfkd(text).chars.list())
+  typed = characters(text)
+  passage = Passage.of(typed)
+  if first_abbreviation(typed) is some(at) { fail Refusal.abbreviation(passage.places()[at].line) }
+  passage
+}
+
+// Unicode has single characters for some letters with their points, which this takes apart.
+fn characters(text: Str) -> List<Char> { unicode.nfkd(text).chars.list() }
+
+// This is the geresh, and the apostrophes that keyboards and word processors give for it.
+const geresh_signs = "\u{5f3}'’‘\u{2bc}"
+
+// The position of the last letter of the first name that's abbreviated with a geresh.
+fn first_abbreviation(typed: [Char]) -> Size? {
+  var word = "", letters: Size = 0
+  for char in typed {
+    if geresh_signs.contains("{char}") and spelling.is_abbreviation(word) { return letters - 1 }
+    if is_letter(char) {
+      word.push_char(char)
+      letters += 1
+    } else if ends_word(char) {
+      word = ""
+    }
+  }
+
+  none
 }
 
 fn Passage.of(typed: [Char]) -> Passage {
@@ -103,12 +129,12 @@ pub fn Passage.spell_joined(self, span: Span) -> Text {
   text
 }
 
-// A passage is saved as its text.
+// A passage is saved as its text. What was saved has to open, even if it abbreviates a name.
 pub Passage is StandIn {
   fn stand_in(self) -> Text { @text() }
 
   fn from_stand_in(take text: Text) -> Passage? {
-    Passage.read(text) catch _ { return none }
+    Passage.of(characters(text)) catch _ { return none }
   }
 }
 

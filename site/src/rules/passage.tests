@@ -47,7 +47,7 @@ test "a text needs a letter, and can't have too many" {
 }
 
 test "a passage reads back from its saved text" (text: Text) {
-  passage = Passage.read("א{text}") catch refusal {
+  passage = Passage.of(characters("א{text}")) catch refusal {
     expect refusal == :too_long and unicode.nfkd(text).char_count() >= max_letters
     return
   }
@@ -79,6 +79,10 @@ test "a word moves to the line above with those before it" {
   expect passage.with_word_up(1).text() == "a bc\nd e"
   expect passage.with_word_up(4).text() == "a bc d e"
   expect passage.with_word_up(0) == passage
+}
+
+test "an abbreviated name is refused even if the space after it is missing" {
+  expect Passage.read("שירו\nלה׳שיר") fails :abbreviation(2)
 }
 
 table Prefix | typed: Str {

@@ -65,9 +65,17 @@ pub fn is_cut_name(words: Str) -> Bool {
   rest = others.replace(" ", "")
 
   // In לו יהוה, the first word is no part of the name, though it has only the letters of prefixes.
-  is_neighbor = first.chars.list().all(char => prefixes.has("{char}")) and is_whole_name(rest)
+  is_neighbor = is_only_prefixes(first) and is_whole_name(rest)
   is_whole_name("{first}{rest}") and not is_neighbor
 }
+
+// Whether these letters stand for a name when a geresh follows them, as in לה׳.
+pub fn is_abbreviation(word: Str) -> Bool {
+  before = word.strip_suffix("ה") else word.strip_suffix("ד") else return false
+  is_only_prefixes(before)
+}
+
+fn is_only_prefixes(letters: Str) -> Bool { letters.chars.list().all(it => prefixes.has("{it}")) }
 
 fn is_listed(word: Str) -> Bool {
   names.has(word) or stems.any(stem => word.strip_prefix(stem) is some(rest) and endings.has(rest))
