@@ -64,6 +64,23 @@ test "Undo asks before it unmarks a name, and a no leaves the history as it was"
   expect count_letters(tab, ".name") == 47
 }
 
+test "Undo warns of erasing only if a word would be left unprotected" {
+  tab = open_tab("/")
+  start(tab, "Front door")
+  tab.click("Names")
+  tab.click("Protect the 12 undecided")
+  tab.click("Undo")
+  expect not text_of(tab, "dialog").contains("eras")
+  expect text_of(tab, "dialog").contains("stay protected until you decide")
+  tab.click("Unmark")
+  expect tab.is_visible("Protect the 12 undecided")
+
+  click_letter(tab, 0)
+  tab.click("Protect שמע")
+  tab.click("Undo")
+  expect tab.is_visible("The form may then propose erasing line 1, letters 1–3.")
+}
+
 test "Redo asks again before it unmarks a name" {
   tab = open_tab("/")
   tab.click("Names")
