@@ -13,18 +13,17 @@ pub spec fn keeps_names(was: Inspection, now: Inspection) -> Bool {
 pub spec fn is_kept(name: Span, was: Inspection, now: Inspection) -> Bool {
   opaque
 
-  place = if now.passage.letters == was.passage.letters {
-    some(name)
-  } else {
-    Alignment.between(was.passage, now.passage).carry(name)
-  }
-
-  place is some(moved)
+  place_of(name, was, now) is some(moved)
     and if was.protected.has(name) {
       now.is_marked(moved)
     } else {
       now.guards(moved) or now.ordinary.has(moved)
     }
+}
+
+spec fn place_of(name: Span, was: Inspection, now: Inspection) -> Span? {
+  if now.passage.letters == was.passage.letters { return name }
+  Alignment.between(was.passage, now.passage).carry(name)
 }
 
 pub proof fn adding_protection_keeps_names(was: Inspection, now: Inspection) {
@@ -71,4 +70,21 @@ fn is_lost(
   if was.protected.has(name) { return not now.is_marked(moved) }
   prove now.guards(moved) == guarded.any(it => it.covers(moved))
   not guarded.any(it => it.covers(moved)) and not now.ordinary.has(moved)
+}
+
+// The runs of these names' letters that could then be erased, by their old positions.
+pub fn exposed_parts(lost: [Span], was: Inspection, now: Inspection) -> List<Span> {
+  claim every at: Size {
+    (any part in result { part.has(at) }) == any name in lost { is_exposed(at, name, was, now) }
+  }
+
+  lost
+}
+
+// A name that can't be followed may have been misspelled, so none of it is known to be safe.
+spec fn is_exposed(at: Size, name: Span, was: Inspection, now: Inspection) -> Bool {
+  name.has(at) and match place_of(name, was, now) {
+    some(moved) => not any kept in now.names() { kept.has(moved.start + at - name.start) }
+    none => true
+  }
 }

@@ -122,18 +122,18 @@ fn may_change(was: Inspection, now: Inspection) -> Bool {
   if lost.is_empty() { return true }
 
   asked_id = copy @id
-  if not await agrees_to_lose(lost, was.passage) { return false }
+  if not await agrees_to_lose(lost, protection.exposed_parts(lost, was, now), was.passage) { return false }
   if @id == asked_id and @inspection == was { return true }
 
   toasts.show("The inspection has changed since you were asked, so nothing was done.", kind: :error)
   false
 }
 
-fn agrees_to_lose(lost: [Span], text: Passage) -> Bool {
+fn agrees_to_lose(lost: [Span], exposed: [Span], text: Passage) -> Bool {
   claim if result { dialog.confirm returned true }
 
   all_places = text.places()
-  where_lost = lost.map(name => locating.describe(all_places, name)).join("; ")
+  where_lost = exposed.map(name => locating.describe(all_places, name)).join("; ")
   await dialog.confirm(
     if lost.size == 1 {
       "Stop protecting this word?"
