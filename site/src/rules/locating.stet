@@ -41,6 +41,10 @@ pub fn describe(places: [Place], span: Span) -> Text {
   }
 }
 
+pub fn describe_all(places: [Place], spans: [Span]) -> Text {
+  spans.map(span => describe(places, span)).join("; ")
+}
+
 // The letter with the same count in another line, or that line's last if it's shorter.
 pub fn across_lines(places: [Place], at: Size, lines_down: Int) -> Size {
   from = places[at]

@@ -39,12 +39,20 @@ pub fn lost_names(was: Inspection, now: Inspection) -> List<Span> {
 
   claim result.is_empty() == keeps_names(was, now)
 
-  is_reworded = now.passage.letters != was.passage.letters
-  alignment = if is_reworded { some(Alignment.between(was.passage, now.passage)) } else { none }
-  guarded = now.names()
+  (alignment, guarded) = (rewording(was, now), now.names())
   lost = was.names().filter(name => is_lost(name, was, now, alignment, guarded))
   prove if lost.first() is some(name) { was.names().has(name) and not is_kept(name, was, now) }
   lost
+}
+
+// It's none if the letters are the same, and so haven't moved.
+fn rewording(was: Inspection, now: Inspection) -> Alignment? {
+  if now.passage.letters == was.passage.letters { return none }
+  Alignment.between(was.passage, now.passage)
+}
+
+fn follow(name: Span, alignment: Alignment?) -> Span? {
+  if alignment is some(it) { it.carry(name) } else { name }
 }
 
 fn is_lost(
@@ -66,7 +74,7 @@ fn is_lost(
 
   claim result == not is_kept(name, was, now)
 
-  moved = (if alignment is some(it) { it.carry(name) } else { some(name) }) else return true
+  moved = follow(name, alignment) else return true
   if was.protected.has(name) { return not now.is_marked(moved) }
   prove now.guards(moved) == guarded.any(it => it.covers(moved))
   not guarded.any(it => it.covers(moved)) and not now.ordinary.has(moved)
@@ -78,7 +86,11 @@ pub fn exposed_parts(lost: [Span], was: Inspection, now: Inspection) -> List<Spa
     (any part in result { part.has(at) }) == any name in lost { is_exposed(at, name, was, now) }
   }
 
-  lost
+  (alignment, guarded) = (rewording(was, now), now.names())
+  lost.flat_map(name => match follow(name, alignment) {
+    some(moved) => name.runs(at => not guarded.any(it => it.has(moved.start + at - name.start)))
+    none => [name]
+  })
 }
 
 // A name that can't be followed may have been misspelled, so none of it is known to be safe.

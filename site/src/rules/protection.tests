@@ -41,3 +41,11 @@ test "undoing a protection warns of just the letters that the form would newly p
     expect exposed.any(part => part.has(letter)) == is_freed
   }
 }
+
+test "a name that has moved is looked for at its new place, and one that's misspelled is exposed" {
+  var was = inspect("יהוה אחד אלהינו")
+  was.protect_all(was.undecided())
+  now = inspect("שמע יהוה אחד אלהנו")
+  expect lost_names(was, now) == [span(0, 4), span(7, 13)]
+  expect exposed_parts(lost_names(was, now), was, now) == [span(7, 13)]
+}

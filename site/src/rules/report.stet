@@ -1,7 +1,7 @@
 // The report, in words. It refers to names by their places and never spells one out, since a
 // printout that had one couldn't simply be thrown away.
 import ./inspection { Inspection }
-import ./locating { describe }
+import ./locating { describe, describe_all }
 import ./passage { Place }
 import ./plan { Finding, Plan, is_correction, names_within }
 import ./questions { Conclusion, Question }
@@ -138,7 +138,7 @@ fn word_question(question: Question, inspection: Inspection, places: [Place]) ->
     :unruled(finding) => "{subject(finding, places)} has no ruling. {if_rewritten(finding, inspection)} Should it be left, touched up or rewritten?"
     :ink_on_name(finding) => "{subject(finding, places)} is on a protected name. The ruling on its kind is to add ink. Does that hold for a name too?"
     :scrapes_beside_name(finding) => "{subject(finding, places)} is right next to a protected name. Can it be scraped without taking any ink from the name?"
-    :undecided(words) => "Words that are spelled like divine names haven’t been marked, and were treated as protected: {words.map(word => describe(places, word)).join("; ")}. Which of them are sacred?"
+    :undecided(words) => "Words that are spelled like divine names haven’t been marked, and were treated as protected: {describe_all(places, words)}. Which of them are sacred?"
     :erases_look_alike(word) => "The proposed work erases ink at {describe(places, word)}. That word is spelled like a divine name, and was marked as ordinary. Is that right?"
     :fitness => fitness_question
   }

@@ -14,6 +14,20 @@ pub fn Span.overlaps(self, other: Span) -> Bool { @start < other.end and other.s
 
 pub fn Span.covers(self, other: Span) -> Bool { @start <= other.start and other.end <= @end }
 
+// Those of its letters that are wanted, with neighbors joined into one span.
+pub fn Span.runs(self, is_wanted: fn(Size) -> Bool) -> List<Span> {
+  claim every at: Size { (any run in result { run.has(at) }) == (@has(at) and is_wanted(at)) }
+
+  var runs = List<Span>(), start = @start
+  for end in @start..@end + 1 {
+    if end < @end and is_wanted(end) { continue }
+    if start < end { runs.push(Span { start, end }) }
+    start = end + 1
+  }
+
+  runs
+}
+
 // Each of the spans once, in the order of the text.
 pub fn once_each(spans: [Span]) -> List<Span> {
   claim every span: Span { result.has(span) == spans.has(span) }

@@ -122,7 +122,8 @@ fn may_change(was: Inspection, now: Inspection) -> Bool {
   if lost.is_empty() { return true }
 
   asked_id = copy @id
-  if not await agrees_to_lose(lost, protection.exposed_parts(lost, was, now), was.passage) { return false }
+  exposed = protection.exposed_parts(lost, was, now)
+  if not await agrees_to_lose(lost, exposed, was.passage) { return false }
   if @id == asked_id and @inspection == was { return true }
 
   toasts.show("The inspection has changed since you were asked, so nothing was done.", kind: :error)
@@ -133,16 +134,29 @@ fn agrees_to_lose(lost: [Span], exposed: [Span], text: Passage) -> Bool {
   claim if result { dialog.confirm returned true }
 
   all_places = text.places()
-  where_lost = exposed.map(name => locating.describe(all_places, name)).join("; ")
+  undecided_again = lost.filter(name => not exposed.any(part => part.overlaps(name)))
+  var detail = List<Text>()
+  if not exposed.is_empty() {
+    detail.push("The form may then propose erasing {locating.describe_all(all_places, exposed)}.")
+  }
+
+  if not undecided_again.is_empty() {
+    detail.push(
+      "Words that go back to undecided stay protected until you decide: {locating.describe_all(all_places, undecided_again)}."
+    )
+  }
+
+  (verb, count) = if exposed.is_empty() {
+    ("Unmark", lost.size)
+  } else {
+    ("Stop protecting", lost.size - undecided_again.size)
+  }
+
   await dialog.confirm(
-    if lost.size == 1 {
-      "Stop protecting this word?"
-    } else {
-      "Stop protecting {lost.size} words?"
-    },
-    detail: "The form may then propose erasing {where_lost}.",
-    accept: "Stop protecting",
-    is_destructive: true,
+    if count == 1 { "{verb} this word?" } else { "{verb} {count} words?" },
+    detail: detail.join(" "),
+    accept: verb,
+    is_destructive: not exposed.is_empty(),
   )
 }
 

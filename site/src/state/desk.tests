@@ -81,6 +81,22 @@ test "Undo warns of erasing only if a word would be left unprotected" {
   expect tab.is_visible("The form may then propose erasing line 1, letters 1–3.")
 }
 
+test "Undo warns of just the part of a word that's outside an undecided one" {
+  tab = open_tab("/")
+  start(tab, "Kitchen", text: "אב שדי גד")
+  tab.click("Edit text")
+  tab.type("Text", "אבשדיגד")
+  tab.click("Save text")
+  tab.click("Names")
+  click_letter(tab, 0)
+  tab.click("Protect אבשדיגד")
+  tab.click("Undo")
+  expect tab.is_visible("Stop protecting this word?")
+  expect tab.is_visible(
+    "The form may then propose erasing line 1, letters 1–2; line 1, letters 6–7."
+  )
+}
+
 test "Redo asks again before it unmarks a name" {
   tab = open_tab("/")
   tab.click("Names")
