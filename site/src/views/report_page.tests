@@ -56,6 +56,19 @@ test "a parchment with no faults isn't pronounced fit" {
   expect tab.is_visible(disclaimer) and tab.count(css(".questions li")) == 1
 }
 
+test "the report's head counts the undecided words until they're decided" {
+  tab = open_tab("/")
+  start(tab, "Front door")
+  tab.click("Report")
+  expect tab.is_visible(
+    "713 letters in 22 lines, with 0 protected names and 12 undecided words that are treated as protected"
+  )
+  tab.click("Names")
+  tab.click("Protect the 12 undecided")
+  tab.click("Report")
+  expect tab.is_visible("713 letters in 22 lines, with 12 protected names")
+}
+
 test "the heading that's typed is in the report that's copied" {
   tab = open_tab("/")
   tab.click("Report")
