@@ -156,6 +156,29 @@ test "no report approves the parchment, whatever its text, names and rulings" (
   expect text.contains(warning) and text.contains(last_question)
 }
 
+// The number just before a phrase, or 0 if the phrase isn't there.
+fn number_before(phrase: Str, said: Str) -> Int {
+  (before, some(_)) = said.cut_text(" {phrase}") else return 0
+  before.words().list().last()?.to_int() else panic("there's no number")
+}
+
+test "the head accounts for every name that the questions speak of" (words: Words, acts: Acts) {
+  var inspection = play(words, acts)
+  add_ruled(edit inspection, span(0, 1), none)
+  report = report_on(inspection)
+  head = report.details[0].1
+  (marked, undecided) = (number_before("protected name", head), number_before("undecided", head))
+
+  asked = report.questions.first_where(it => it.ends_with("Which of them are sacred?"))
+  expect undecided == (asked.map(it => it.split(';').list().size) else 0)
+  expect head.ends_with("treated as protected") == (asked is not none)
+  expect marked == inspection.protected.size
+  for question in report.questions.filter(it => it.contains("would reach")) {
+    if question.contains("no protected name") { continue }
+    expect number_before("protected name", question) <= marked + undecided
+  }
+}
+
 test "correcting a space or a line break never frees a correction that was held" (
   words: Words,
   acts: Acts,
