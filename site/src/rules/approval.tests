@@ -29,8 +29,8 @@ const vocabulary = """
   proposed protected questions rabbi reach reaches recorded remedy report rewrite rewriting
   rewritten ruled ruling rulings runs s sacred scrape scraped scraping should so spacing spelled
   starting stays stray t take taken takes taking tear text that the their them there they this to
-  too touch touched touching treated up wait was were what where which with without word words
-  work would write yet
+  too touch touched touching treated undecided up wait was were what where which with without word
+  words work would write yet
   """
 
 // What the report says beyond that. A word of the text itself would be here too.

@@ -87,18 +87,22 @@ spec fn is_about(said: Str, finding: Finding) -> Bool {
 }
 
 fn details(inspection: Inspection) -> List<(Text, Text)> {
-  (heading, passage) = (inspection.heading, inspection.passage)
+  heading = inspection.heading
   all: List<(Text, Text)> = [
     ("Examiner", heading.examiner),
     ("Date", heading.date.map(date => "{date}") else ""),
     ("Rulings by", heading.ruled_by),
-    (
-      "Text",
-      "{letters(passage.size())} in {passage.lines().size.with_noun("line", "lines")}, with {wording.names(inspection.protected.size)}",
-    ),
+    ("Text", word_text(inspection)),
   ]
 
   all.filter(((_, said)) => not said.is_blank())
+}
+
+fn word_text(inspection: Inspection) -> Text {
+  (passage, undecided) = (inspection.passage, inspection.undecided().size)
+  counts = "{letters(passage.size())} in {passage.lines().size.with_noun("line", "lines")}, with {wording.names(inspection.protected.size)}"
+  if undecided == 0 { return counts }
+  "{counts} and {undecided.with_noun("undecided word that is", "undecided words that are")} treated as protected"
 }
 
 table word_conclusion(conclusion: Conclusion) -> Str {
