@@ -182,3 +182,18 @@ test "an inspection that was saved with an abbreviated name still opens" {
   tab.store_file("inspections/example", saved.bytes)
   expect totals(tab) == "0 | 0 | 0 | 0 of 12"
 }
+
+test "Escape asks before it throws away a word that was added" {
+  tab = open_tab("/")
+  start(tab, "Kitchen", text: "שמע")
+  retype(tab, "שמע ישראל")
+  tab.press("escape")
+  expect tab.is_visible("Discard your changes to the text?")
+  tab.click("Keep editing")
+  expect tab.value("Text") == "שמע ישראל"
+
+  tab.click("Cancel")
+  tab.click("Edit text")
+  tab.press("escape")
+  expect tab.count(css("dialog")) == 0
+}
