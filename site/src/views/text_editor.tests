@@ -1,5 +1,5 @@
 import json
-import test_tabs { BrowserTab, css, open_tab }
+import test_tabs { BrowserTab, browser_only, css, open_tab }
 import ../rules/helpers { inspect }
 import ../rules/mezuzah
 import ./steps { count_letters, go_to, open_fault, outcomes, record_fault, start, text_of, totals }
@@ -195,5 +195,47 @@ test "Escape asks before it throws away a word that was added" {
   tab.click("Cancel")
   tab.click("Edit text")
   tab.press("escape")
+  expect tab.count(css("dialog")) == 0
+}
+
+fn open_editor(button: Str) -> BrowserTab {
+  tab = open_tab("/")
+  tab.store_file("inspections/example", json.encode(inspect("אב גד")).bytes)
+  tab.click(button)
+  tab
+}
+
+test "either editor asks on Escape just when its text has changed, even to one it can't save" {
+  set_time_limit(120s)
+  tab = open_editor(each("New inspection", "Edit text"))
+  (first, saved) = (tab.value("Text"), tab.stored_file("inspections/example"))
+  typed = each(first, "{first} הו", "{first} 12", "{first} ה׳", "")
+  tab.paste("Text", "א")
+  tab.type("Text", typed)
+  tab.press("escape")
+  if typed != first {
+    tab.click("Keep editing")
+    expect tab.value("Text") == typed
+    tab.press("escape")
+    tab.click("Discard")
+  }
+
+  expect tab.count(css("dialog")) == 0 and tab.stored_file("inspections/example") == saved
+}
+
+// A browser may close a dialog by itself if Escape is pressed again and again.
+test "no run of Escapes loses a changed text, and Cancel closes at once" {
+  set_time_limit(120s)
+  browser_only()
+  tab = open_editor(each("New inspection", "Edit text"))
+  tab.type("Text", "הו")
+  for _ in 0..4 {
+    tab.press("escape")
+    expect tab.is_visible("Keep editing")
+    tab.press("escape")
+    expect tab.is_visible("Text") and tab.value("Text") == "הו"
+  }
+
+  tab.click("Cancel")
   expect tab.count(css("dialog")) == 0
 }
