@@ -16,7 +16,9 @@ pub fn Span.covers(self, other: Span) -> Bool { @start <= other.start and other.
 
 // Those of its letters that are wanted, with neighbors joined into one span.
 pub fn Span.runs(self, is_wanted: fn(Size) -> Bool) -> List<Span> {
-  claim every at: Size { (any run in result { run.has(at) }) == (@has(at) and is_wanted(at)) }
+  claim every at: Size {
+    (any run in result { run.has(at) }) == (@has(at) and is_wanted(at))
+  }
 
   var runs = List<Span>(), start = @start
   for end in @start..@end + 1 {
