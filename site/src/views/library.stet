@@ -11,7 +11,7 @@ import ../rules/inspection { Heading, Inspection }
 import ../rules/mezuzah
 import ../state/desk
 import ../state/shelf
-import ./text_editor { TextField, try_read }
+import ./text_editor { TextDialog, TextField, try_read }
 
 action ask_to_delete() {
   skip if running
@@ -110,7 +110,7 @@ view NewInspection(on.create: Inspection, on.close) {
     }
   }
 
-  <dialog.AlertDialog class="text-dialog" aria-label="Start an inspection" on.close={on.close()}>
+  <TextDialog label="Start an inspection" is_changed={@text != mezuzah.text} on.close={on.close()}>
     <form on.submit={create()}>
       <h2>"Start an inspection"</h2>
       <label>
@@ -149,5 +149,5 @@ view NewInspection(on.create: Inspection, on.close) {
         <button class="primary" disabled={not @is_copy and try_read(@text) is none}>"Start"</button>
       </footer>
     </form>
-  </dialog.AlertDialog>
+  </TextDialog>
 }

@@ -76,6 +76,34 @@ pub view TextField(edit text: Text) {
   </p>
 }
 
+// Escape is easily pressed by mistake, so it asks before it throws away a changed text.
+pub view TextDialog(label: Str, is_changed: Bool, on.close, children: view()) {
+  action escape() {
+    skip if running
+
+    if is_changed {
+      is_sure = await dialog.confirm(
+        "Discard your changes to the text?",
+        accept: "Discard",
+        decline: "Keep editing",
+        is_destructive: true,
+      )
+
+      if not is_sure {
+        // Chromium may pass the Escape that declined on to this dialog. Waiting has it skipped.
+        await sleep(0ms)
+        return
+      }
+    }
+
+    await on.close()
+  }
+
+  <dialog.AlertDialog class="text-dialog" aria-label={label} on.close={escape()}>
+    children()
+  </dialog.AlertDialog>
+}
+
 fn revised_with(text: Str) -> Inspection? {
   var revised = desk.inspection
   revised.revise(try try_read(text))
@@ -137,7 +165,7 @@ view EditText(on.close) {
     if await desk.revise(try_read(@text) else return) { await on.close() }
   }
 
-  <dialog.AlertDialog class="text-dialog" aria-label="Edit the text" on.close={on.close()}>
+  <TextDialog label="Edit the text" is_changed={@text != @original.text()} on.close={on.close()}>
     <form on.submit={save()}>
       <h2>"Edit the text"</h2>
       <TextField text={edit @text}/>
@@ -159,5 +187,5 @@ view EditText(on.close) {
         }
       </footer>
     </form>
-  </dialog.AlertDialog>
+  </TextDialog>
 }

@@ -1,5 +1,5 @@
 import json
-import test_tabs { BrowserTab, browser_only, css, open_tab }
+import test_tabs { BrowserTab, css, open_tab }
 import ../rules/helpers { inspect }
 import ../rules/mezuzah
 import ./steps { count_letters, go_to, open_fault, outcomes, record_fault, start, text_of, totals }
@@ -223,17 +223,17 @@ test "either editor asks on Escape just when its text has changed, even to one i
   expect tab.count(css("dialog")) == 0 and tab.stored_file("inspections/example") == saved
 }
 
-// A browser may close a dialog by itself if Escape is pressed again and again.
+// When Escape is pressed again and again, Chromium sends it to both dialogs. Measuring the page
+// makes this test run there.
 test "no run of Escapes loses a changed text, and Cancel closes at once" {
   set_time_limit(120s)
-  browser_only()
   tab = open_editor(each("New inspection", "Edit text"))
   tab.type("Text", "הו")
   for _ in 0..4 {
     tab.press("escape")
-    expect tab.is_visible("Keep editing")
+    expect tab.bounding_box("Keep editing").width > 0.0
     tab.press("escape")
-    expect tab.is_visible("Text") and tab.value("Text") == "הו"
+    expect tab.count(css("dialog")) == 1 and tab.value("Text") == "הו"
   }
 
   tab.click("Cancel")
