@@ -1,5 +1,6 @@
 // The report, in words. It refers to names by their places and never spells one out, since a
 // printout that had one couldn't simply be thrown away.
+import ./faults { Remedy }
 import ./inspection { Inspection }
 import ./locating { describe, describe_all }
 import ./passage { Place }
@@ -11,6 +12,8 @@ import ./wording { letters }
 pub const disclaimer =
   "This report doesn’t say whether the parchment may be used. Only a rabbi can."
 
+const unmarked_names_caution = "Before erasing anything, check that it holds no divine name. The form knows only the names that were marked or spotted."
+
 const fitness_question =
   "In light of this report, and of any work that’s done, may the parchment be used?"
 
@@ -20,8 +23,9 @@ pub data Report {
   conclusion: Text,
   extent: Text,
   questions: List<Text>,
-  // This goes above the steps.
+  // These two go above the steps.
   advice: Text,
+  caution: Text?,
   steps: List<Text>,
   faults: List<Text>,
 }
@@ -40,7 +44,14 @@ pub fn Report.of(inspection: Inspection, plan: Plan) -> Report {
 
   claim result.questions.last() == fitness_question
 
+  // The caution is there just when a step scrapes or rewrites, so no letter is erased without it.
+  claim (result.caution is none) == every step in plan.steps() { step.remedy == Remedy.add_ink }
+  claim every work in plan.work {
+    if work is :scrape | :rewrite { result.caution == unmarked_names_caution }
+  }
+
   places = inspection.passage.places()
+  erases = plan.steps().any(step => step.remedy is some(remedy) and remedy.erases)
   asked = questions.ask(inspection, plan)
   steps = plan.steps().map(step => word_step(step, places))
   Report {
@@ -50,6 +61,7 @@ pub fn Report.of(inspection: Inspection, plan: Plan) -> Report {
     extent: extent(plan),
     questions: asked.map(question => word_question(question, inspection, places)),
     advice: advice(steps.size, asked),
+    caution: if erases { unmarked_names_caution } else { none },
     steps,
     faults: plan.findings.map(finding => word_fault(finding, plan, places)),
   }
@@ -186,12 +198,20 @@ fn Report.lines(self) -> List<Text> {
   claim result.has(disclaimer)
   claim every index, question in @questions { result.has("{index + 1}. {question}") }
   claim every step in @steps { result.has("- {step}") }
+  claim if @caution is some(caution) {
+    any at in 0..result.size {
+      result[at] == caution
+        and every index, step in @steps { result.get(at + 1 + index) == "- {step}" }
+    }
+  }
 
   var lines: List<Text> = ["Parchment inspection: {@title}"]
   for (label, said) in @details { lines.push("{label}: {said}") }
   lines += ["", disclaimer, "", @conclusion, @extent, "", "QUESTIONS FOR A RABBI"]
   for index, question in @questions { lines.push("{index + 1}. {question}") }
-  lines += ["", "PROPOSED WORK", @advice] + @steps.map(step => "- {step}")
+  lines += ["", "PROPOSED WORK", @advice]
+  if @caution is some(caution) { lines.push(caution) }
+  lines += @steps.map(step => "- {step}")
   if not @faults.is_empty() { lines += ["", "FAULTS"] + @faults.map(fault => "- {fault}") }
   lines
 }

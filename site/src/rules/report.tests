@@ -1,4 +1,4 @@
-import ./approval { last_question, unexpected_words, warning }
+import ./approval { caution, last_question, unexpected_words, warning }
 import ./example
 import ./faults { Remedy }
 import ./helpers { add_ruled, inspect, span }
@@ -118,6 +118,36 @@ test "a protected name that has lost its space is still one name" {
   add_ruled(edit inspection, span(0, 1), each(none, some(Remedy.rewrite)))
   inspection.revise(Passage.read("אב גדיהוה"))
   expect report_on(inspection).questions[0].contains("8 letters and 1 protected name")
+}
+
+test "a name that isn't spotted is proposed for erasing, under a caution that isn't a question" {
+  var inspection = inspect("ברכו אתשדי תמיד")
+  (ruling, work) = each(
+    (
+      Remedy.rewrite,
+      "{caution}\n- Fault 1: Erase from line 1, letter 2 to the end, which is 12 letters,",
+    ),
+    (Remedy.scrape, "{caution}\n- Fault 1: Scrape at line 1, letter 2."),
+    (Remedy.add_ink, "- Fault 1: Add ink at line 1, letter 2."),
+  )
+  add_ruled(edit inspection, span(1, 2), ruling)
+
+  report = report_on(inspection)
+  expect report.text().contains("This follows from the rulings that were entered.\n{work}")
+  expect report.questions == [last_question]
+}
+
+test "a copied report has the caution just when it says to erase, and before it does" (
+  words: Words,
+  acts: Acts,
+) {
+  text = report_on(play(words, acts)).text()
+  (above, below) = text.cut_text(caution)
+  expect not says_to_erase(above) and (below is none or says_to_erase(text))
+}
+
+fn says_to_erase(text: Str) -> Bool {
+  text.contains(": Erase from") or text.contains(": Scrape at")
 }
 
 type Position = Int where 0 <= it < 12

@@ -43,6 +43,7 @@ p { margin: 0 0 0.6rem; }
 
 .overview { display: grid; grid-template-columns: minmax(0, 1fr) 15rem; gap: 1rem 2.5rem; break-inside: avoid; }
 .conclusion { font-weight: 600; }
+.caution { padding-inline-start: 0.7rem; border-inline-start: 3px solid var(--fault); font-weight: 600; break-inside: avoid; break-after: avoid; }
 .extent { margin-bottom: 1.2rem; }
 
 .questions, .steps { margin: 0; padding-inline-start: 1.5rem; }

@@ -97,6 +97,7 @@ view Document(report: Report) {
     <section>
       <h3>"Proposed work"</h3>
       <p class="advice">{report.advice}</p>
+      if report.caution is some(caution) { <p class="caution">{caution}</p> }
       <ul class="steps">
         for index, step in report.steps key index { <li>{step}</li> }
       </ul>

@@ -1,6 +1,6 @@
 import json
 import test_tabs { BrowserTab, css, open_tab }
-import ../rules/approval { last_question, unexpected_words, warning }
+import ../rules/approval { caution, last_question, unexpected_words, warning }
 import ../rules/helpers { add_ruled, inspect, span }
 import ../rules/inspection { Inspection }
 import ../rules/plan { Plan }
@@ -78,6 +78,7 @@ test "the heading that's typed is in the report that's copied" {
   tab.click("Copy as text")
   copied = tab.copied() else ""
   expect copied.starts_with("Parchment inspection: Study\nExaminer: R. Adler\nDate: 2027-01-08\n")
+  expect copied.contains("{caution}\n- Fault 1: Add ink")
   expect copied.contains(
     "- Fault 6 (faded ink, line 22, letters 3–4). Ruled for its kind: “Touch up: add ink”. The rewriting for fault 5 takes this in, so it needs no work of its own. Examiner’s note: The ink has turned brown."
   )
@@ -97,7 +98,9 @@ test "the table has every fault, however many there are" {
 fn expect_report(tab: BrowserTab, inspection: Inspection) {
   tab.store_file("inspections/example", json.encode(inspection).bytes)
   report = Report.of(inspection, Plan.of(inspection))
-  expect tab.texts(css(".steps li")) == report.steps
+  erases = report.steps.any(step => not step.contains(": Add ink at"))
+  above: List<Text> = if erases { [caution] } else { [] }
+  expect tab.texts(css(".caution, .steps li")) == above + report.steps
   expect tab.texts(css(".questions li")) == report.questions
   expect text_of(tab, ".conclusion, .advice") == "{report.conclusion} | {report.advice}"
   expect tab.is_visible(warning) and tab.is_visible(last_question)
@@ -145,5 +148,6 @@ test "the printout has the warning and every question, and nothing on it approve
     expect tab.texts(css(".questions li, .steps li")).all(said => printed.contains(said))
   }
 
+  expect tab.is_visible(caution)
   expect tab.count(css(".questions li")) == 7
 }
