@@ -17,6 +17,7 @@ const phrases = [
   "parchment inspection",
   "Untitled parchment",
   "what should be done with the parchment?",
+  "May the letter be added when those after it are already written?",
   "since they may change this work",
   "is right next to a protected name",
   "marked as ordinary. Is that right?",

@@ -12,6 +12,8 @@ pub type Question =
   | unruled(Finding)
   // The ruling on the fault's kind is to add ink, but it may not have had names in mind.
   | ink_on_name(Finding)
+  // Nor may it have had the order of writing in mind, which adding a missing letter breaks.
+  | adds_out_of_order(Finding)
   // The ink that's to be scraped may touch the name, though the fault wasn't recorded on it.
   | scrapes_beside_name(Finding)
   | undecided(List<Span>)
@@ -42,6 +44,7 @@ pub fn ask(inspection: Inspection, plan: Plan) -> List<Question> {
   }
 
   var questions = plan.findings.filter_map(about_finding)
+  questions += about_missing_letters(inspection, plan)
   questions += about_scraping(inspection, plan) + about_look_alikes(inspection, plan)
   undecided = inspection.undecided()
   if not undecided.is_empty() { questions.push(:undecided(undecided)) }
@@ -57,6 +60,11 @@ pub spec fn is_called_for(question: Question, inspection: Inspection, plan: Plan
       and it.status == :proposed
       and it.names.size > 0
       and it.fault.ruling is none
+    :adds_out_of_order(it) => plan.steps().has(it)
+      and it.fault.kind == :missing
+      and it.remedy == Remedy.add_ink
+      and it.fault.ruling is none
+      and it.fault.span.end < inspection.passage.letters.size
     :scrapes_beside_name(it) => plan.steps().has(it)
       and it.remedy == Remedy.scrape
       and any name in inspection.names() {
@@ -67,6 +75,22 @@ pub spec fn is_called_for(question: Question, inspection: Inspection, plan: Plan
       and any at in word.start..word.end { plan.work.get(at) is some(:scrape | :rewrite) }
     :fitness => true
   }
+}
+
+fn about_missing_letters(inspection: Inspection, plan: Plan) -> List<Question> {
+  claim every it: Question {
+    result.has(it) == (it is :adds_out_of_order(_) and is_called_for(it, inspection, plan))
+  }
+
+  plan.steps().filter_map(step => {
+    fault = step.fault
+    is_added = fault.kind == :missing and step.remedy is some(:add_ink)
+    if is_added and fault.ruling is none and fault.span.end < inspection.passage.size() {
+      Question.adds_out_of_order(step)
+    } else {
+      none
+    }
+  })
 }
 
 fn about_scraping(inspection: Inspection, plan: Plan) -> List<Question> {

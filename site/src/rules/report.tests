@@ -2,7 +2,9 @@ import ./approval { caution, last_question, unexpected_words, warning }
 import ./example
 import ./faults { Remedy }
 import ./helpers { add_ruled, inspect, span }
-import ./passage { Passage }
+import ./locating { locate }
+import ./mezuzah
+import ./passage { Passage, Place }
 import ./sessions { Acts, Break, Words, play, respaced }
 
 fn report_on(inspection: Inspection) -> Report { Report.of(inspection, Plan.of(inspection)) }
@@ -69,6 +71,46 @@ test "adding ink to a name is questioned until it's ruled for that very fault" {
   expect report.advice == "This follows from the rulings that were entered."
   expect report.steps
     == ["Fault 1: Add ink at line 1, letter 4. This is on a protected name, so take no ink away."]
+}
+
+// Letters of the customary text.
+fn letters_at(line: Int, letter: Int, count: Int = 1) -> Span {
+  locate(Passage.read(mezuzah.text).places(), Place { line, letter }, count)
+}
+
+fn with_missing(missing: Span) -> Inspection {
+  var inspection = inspect(mezuzah.text)
+  inspection.rulings[:missing] = :add_ink
+  inspection.record(missing, :missing)
+  inspection
+}
+
+fn fault_questions(inspection: Inspection) -> List<Text> {
+  report_on(inspection).questions.filter(it => it.starts_with("Fault"))
+}
+
+test "adding a missing letter is proposed, and questioned until it's ruled for that very fault" {
+  var inspection = with_missing(letters_at(3, 13))
+  expect report_on(inspection).steps == ["Fault 1: Add ink at line 3, letter 13."]
+  expect fault_questions(inspection) == [
+    "Fault 1 (missing letter, line 3, letter 13). The ruling on its kind is to add ink. May the letter be added when those after it are already written?",
+  ]
+  inspection.amend(1, :missing, "", :add_ink)
+  expect fault_questions(inspection) == []
+}
+
+test "it isn't questioned if no letter follows, or if a rewriting takes it in" {
+  expect fault_questions(with_missing(each(letters_at(22, 6), letters_at(22, 5, count: 2)))) == []
+  var inspection = with_missing(letters_at(22, each(1, 5)))
+  expect fault_questions(inspection).size == 1
+  add_ruled(edit inspection, letters_at(21, 25), :rewrite)
+  expect fault_questions(inspection) == []
+}
+
+test "a letter that's missing from a name gets both questions" {
+  asked = fault_questions(with_missing(letters_at(1, 10)))
+  expect asked.size == 2
+  expect asked[0].ends_with("for a name too?") and asked[1].ends_with("are already written?")
 }
 
 test "scraping is questioned on either side of a name, and not further off" {

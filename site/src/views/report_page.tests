@@ -123,6 +123,8 @@ fn with_every_question() -> Inspection {
   inspection.declare_ordinary(span(9, 11))
   inspection.rulings[:faded] = :add_ink
   inspection.record(span(3, 4), :faded)
+  inspection.rulings[:missing] = :add_ink
+  inspection.record(span(0, 1), :missing)
   inspection.record(span(0, 1), :hole)
   add_ruled(edit inspection, span(1, 2), :scrape)
   add_ruled(edit inspection, span(7, 8), :rewrite)
@@ -149,5 +151,5 @@ test "the printout has the warning and every question, and nothing on it approve
   }
 
   expect tab.is_visible(caution)
-  expect tab.count(css(".questions li")) == 7
+  expect tab.count(css(".questions li")) == 8
 }
