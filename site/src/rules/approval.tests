@@ -27,8 +27,8 @@ const phrases = [
 const vocabulary = """
   a above add adds affected again and answers any are as at away be been before block but by can
   come correction corrections counted covered cracked crowns divine does dot each end entered
-  erase erases every extra faded fault faults faulty first follows for found from fully goes gold
-  has have haven held here hold hole if in ink is isn it its kind known least leave left letter
+  erase erased erases every extra faded fault faults faulty first follows for found from fully goes
+  gold has have haven held here hold hole if in ink is isn it its kind known least leave left letter
   letters like line lines make map marked misshapen missing name names needless needs no none not
   nothing of on once one only or order ordinary other outcome overlap own part place planned
   proposed protected questions rabbi reach reaches recorded remedy report rewrite rewriting

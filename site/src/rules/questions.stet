@@ -14,8 +14,8 @@ pub type Question =
   | ink_on_name(Finding)
   // Nor may it have had the order of writing in mind, which adding a missing letter breaks.
   | adds_out_of_order(Finding)
-  // The ink that's to be scraped may touch the name, though the fault wasn't recorded on it.
-  | scrapes_beside_name(Finding)
+  // The ink that's to be erased may touch the name, though the fault wasn't recorded on it.
+  | erases_beside_name(Finding)
   | undecided(List<Span>)
   // A proposed correction erases a word that looks like a name, and was declared ordinary.
   | erases_look_alike(Span)
@@ -45,7 +45,7 @@ pub fn ask(inspection: Inspection, plan: Plan) -> List<Question> {
 
   var questions = plan.findings.filter_map(about_finding)
   questions += about_missing_letters(inspection, plan)
-  questions += about_scraping(inspection, plan) + about_look_alikes(inspection, plan)
+  questions += about_neighbors(inspection, plan) + about_look_alikes(inspection, plan)
   undecided = inspection.undecided()
   if not undecided.is_empty() { questions.push(:undecided(undecided)) }
   questions.push(:fitness)
@@ -65,10 +65,13 @@ pub spec fn is_called_for(question: Question, inspection: Inspection, plan: Plan
       and it.remedy == Remedy.add_ink
       and it.fault.ruling is none
       and it.fault.span.end < inspection.passage.letters.size
-    :scrapes_beside_name(it) => plan.steps().has(it)
-      and it.remedy == Remedy.scrape
+    :erases_beside_name(it) => plan.steps().has(it)
       and any name in inspection.names() {
-        name.end == it.fault.span.start or name.start == it.fault.span.end
+        match it.remedy {
+          some(:scrape) => name.end == it.fault.span.start or name.start == it.fault.span.end
+          some(:rewrite) => name.end == it.fault.span.start
+          some(:leave | :add_ink) | none => false
+        }
       }
     :undecided(words) => words.size > 0 and words == inspection.undecided()
     :erases_look_alike(word) => inspection.ordinary.has(word)
@@ -93,17 +96,17 @@ fn about_missing_letters(inspection: Inspection, plan: Plan) -> List<Question> {
   })
 }
 
-fn about_scraping(inspection: Inspection, plan: Plan) -> List<Question> {
+fn about_neighbors(inspection: Inspection, plan: Plan) -> List<Question> {
   claim every it: Question {
-    result.has(it) == (it is :scrapes_beside_name(_) and is_called_for(it, inspection, plan))
+    result.has(it) == (it is :erases_beside_name(_) and is_called_for(it, inspection, plan))
   }
 
   names = inspection.names()
   plan.steps().filter_map(step => {
-    span = step.fault.span
-    is_beside = names.any(it => it.end == span.start or it.start == span.end)
-    if step.remedy is some(:scrape) and is_beside {
-      Question.scrapes_beside_name(step)
+    reach = try step.reach
+    is_beside = names.any(it => it.end == reach.start or it.start == reach.end)
+    if step.remedy is some(:scrape | :rewrite) and is_beside {
+      Question.erases_beside_name(step)
     } else {
       none
     }

@@ -122,6 +122,37 @@ test "scraping is questioned on either side of a name, and not further off" {
   }
 }
 
+fn rewriting_from(line: Int, letter: Int, is_marked: Bool = false) -> Report {
+  var inspection = inspect(mezuzah.text)
+  if is_marked { inspection.protect_all(inspection.undecided()) }
+  add_ruled(edit inspection, letters_at(line, letter), :rewrite)
+  report_on(inspection)
+}
+
+test "rewriting is proposed and questioned right after a name, and not questioned further off" {
+  is_marked = each(false, true)
+  beside = rewriting_from(21, 12, is_marked)
+  expect beside.steps[0].contains("which is 28 letters")
+  expect beside.questions[0]
+    == "Fault 1 (other fault, line 21, letter 12) is right next to a protected name. Can it be erased without taking any ink from the name?"
+
+  further = rewriting_from(21, 13, is_marked)
+  expect further.steps[0].contains("which is 27 letters")
+  expect further.questions == beside.questions[1..]
+  expect rewriting_from(22, 1, is_marked).questions == further.questions
+
+  within = rewriting_from(21, 11, is_marked)
+  expect within.steps == [] and within.questions[0].contains("would reach 29 letters")
+  expect within.questions[1..] == further.questions
+}
+
+test "the letter after a name is questioned once, even if it begins the next line" {
+  var inspection = inspect("אב יהוה\nגד")
+  add_ruled(edit inspection, span(6, 7), each(Remedy.scrape, Remedy.rewrite))
+  add_ruled(edit inspection, span(6, 7), each(Remedy.leave, Remedy.rewrite))
+  expect fault_questions(inspection).map(it => it.ends_with("any ink from the name?")) == [true]
+}
+
 test "a look-alike is questioned if it's undecided, or if it's ordinary and would be erased" {
   var inspection = inspect("אב אל גד")
   add_ruled(edit inspection, span(3, 4), :rewrite)
