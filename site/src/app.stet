@@ -25,8 +25,9 @@ claim before desk.delete(_) { dialog.confirm returned true }
 
 // No handler takes away a name's protection, unless the examiner was asked about it and agreed.
 claim before desk.save(was, now) {
-  protection.keeps_names(was, now) or any desk.agrees_to_lose(lost, _, text) returned true {
+  protection.keeps_names(was, now) or any desk.agrees_to_lose(lost, exposed, text) returned true {
     text == was.passage
+      and exposed == protection.exposed_parts(lost, was, now)
       and every name in was.names() { lost.has(name) or protection.is_kept(name, was, now) }
   }
 }

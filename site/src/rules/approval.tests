@@ -6,8 +6,7 @@ pub const warning = "This report doesn’t say whether the parchment may be used
 pub const last_question =
   "In light of this report, and of any work that’s done, may the parchment be used?"
 
-pub const caution =
-  "Before erasing anything, check that it holds no divine name. The form knows only the names that were marked or spotted."
+pub const caution = "Before erasing anything, check that it holds no divine name. The form knows only the names that were marked or spotted."
 
 // These are the only times that it may speak of the parchment, or of what's allowed or right.
 const phrases = [

@@ -1,7 +1,7 @@
 // Traces how far each correction would reach, and decides which of them the form may propose.
 import ./faults { Fault, Remedy }
 import ./inspection { Inspection }
-import ./span { Span, outermost }
+import ./span { Span, are_staggered, outermost }
 
 // A correction is `held` when it would erase some of a name. It's reported, and never proposed.
 pub type Status = unruled | left | proposed | held
@@ -145,14 +145,16 @@ spec fn takes_in(finding: Finding, at: Int) -> Bool {
   finding.reach is some(reach) and reach.start <= at < reach.end
 }
 
-// It lists only names that are in reach, and each of those is listed or inside one that is.
+// It lists only names that are in reach, and each of those is listed or inside one that is. They're
+// in the order of the text, and none is the same as another or inside it, so none is counted twice.
 spec fn lists_names(finding: Finding, names: [Span]) -> Bool {
   (every listed in finding.names { names.has(listed) and meets(finding, listed) })
-    and every name in names {
+    and (every name in names {
       if meets(finding, name) {
         any listed in finding.names { listed.covers(name) }
       }
-    }
+    })
+    and are_staggered(finding.names)
 }
 
 spec fn meets(finding: Finding, name: Span) -> Bool {

@@ -1,4 +1,5 @@
 import ./helpers { add_ruled, inspect, span }
+import ./passage { Passage }
 
 // Twelve letters, of which NAME is the fourth to the seventh.
 fn with_name() -> Inspection {
@@ -41,6 +42,14 @@ test "a name that the examiner overlooked holds a rewriting too" {
   var inspection = inspect("שמע יהוה")
   add_ruled(edit inspection, span(0, 1), :rewrite)
   expect picture(inspection) == "hhhhhhh"
+}
+
+test "a protected name inside an undecided word holds a rewriting, and is listed once" {
+  var inspection = inspect("אב גד יהוה")
+  inspection.protect(span(4, 8))
+  add_ruled(edit inspection, span(0, 1), :rewrite)
+  inspection.revise(Passage.read("אב גדיהוה"))
+  expect picture(inspection) == "hhhhhhhh" and Plan.of(inspection).findings[0].names == [span(2, 8)]
 }
 
 test "overlapping corrections count each letter once, and a rewriting covers those within it" {

@@ -40,7 +40,16 @@ pub fn lost_names(was: Inspection, now: Inspection) -> List<Span> {
   claim result.is_empty() == keeps_names(was, now)
 
   (alignment, guarded) = (rewording(was, now), now.names())
-  lost = was.names().filter(name => is_lost(name, was, now, alignment, guarded))
+  names = was.names()
+  var lost = List<Span>()
+  for at, name in names {
+    invariant every it: Span {
+      lost.has(it) == (names[..at].has(it) and not is_kept(it, was, now))
+    }
+
+    if is_lost(name, was, now, alignment, guarded) { lost.push(name) }
+  }
+
   prove if lost.first() is some(name) { was.names().has(name) and not is_kept(name, was, now) }
   lost
 }

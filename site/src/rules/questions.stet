@@ -65,14 +65,13 @@ pub spec fn is_called_for(question: Question, inspection: Inspection, plan: Plan
       and it.remedy == Remedy.add_ink
       and it.fault.ruling is none
       and it.fault.span.end < inspection.passage.letters.size
-    :erases_beside_name(it) => plan.steps().has(it)
-      and any name in inspection.names() {
-        match it.remedy {
-          some(:scrape) => name.end == it.fault.span.start or name.start == it.fault.span.end
-          some(:rewrite) => name.end == it.fault.span.start
-          some(:leave | :add_ink) | none => false
-        }
+    :erases_beside_name(it) => plan.steps().has(it) and any name in inspection.names() {
+      match it.remedy {
+        some(:scrape) => name.end == it.fault.span.start or name.start == it.fault.span.end
+        some(:rewrite) => name.end == it.fault.span.start
+        some(:leave | :add_ink) | none => false
       }
+    }
     :undecided(words) => words.size > 0 and words == inspection.undecided()
     :erases_look_alike(word) => inspection.ordinary.has(word)
       and any at in word.start..word.end { plan.work.get(at) is some(:scrape | :rewrite) }
@@ -103,8 +102,8 @@ fn about_neighbors(inspection: Inspection, plan: Plan) -> List<Question> {
 
   names = inspection.names()
   plan.steps().filter_map(step => {
-    reach = try step.reach
-    is_beside = names.any(it => it.end == reach.start or it.start == reach.end)
+    (span, is_scraping) = (step.fault.span, step.remedy is some(:scrape))
+    is_beside = names.any(it => it.end == span.start or (is_scraping and it.start == span.end))
     if step.remedy is some(:scrape | :rewrite) and is_beside {
       Question.erases_beside_name(step)
     } else {

@@ -22,6 +22,11 @@ pub fn Span.runs(self, is_wanted: fn(Size) -> Bool) -> List<Span> {
 
   var runs = List<Span>(), start = @start
   for end in @start..@end + 1 {
+    invariant @start <= start <= end and every at in start..end { @has(at) and is_wanted(at) }
+    invariant every at: Size {
+      (any run in runs { run.has(at) }) == (at < start and @has(at) and is_wanted(at))
+    }
+
     if end < @end and is_wanted(end) { continue }
     if start < end { runs.push(Span { start, end }) }
     start = end + 1
@@ -52,12 +57,23 @@ pub fn outermost(spans: [Span]) -> List<Span> {
     any outer in result { outer.covers(span) }
   }
 
+  claim are_staggered(result)
+
   var kept = List<Span>()
   for span in spans.sorted_by(it => (it.start, -it.end)) {
     if not (kept.last() is some(last) and last.covers(span)) { kept.push(span) }
   }
 
   kept
+}
+
+// Each begins after those before it begin, and ends after they end.
+pub spec fn are_staggered(spans: [Span]) -> Bool {
+  every later in 0..spans.size {
+    every earlier in 0..later {
+      spans[earlier].start < spans[later].start and spans[earlier].end < spans[later].end
+    }
+  }
 }
 
 test "spans that only overlap are both outermost" {
