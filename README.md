@@ -11,12 +11,13 @@ It's a web page with no server, written in Stet, whose pages are experimental. I
 ## Limits
 
 - **It knows only the names that were marked or spotted.** It doesn't spot a transliteration, "God's", or most names that are first typed with a space missing, as in אתשדי. The report proposes erasing such a name, under a caution to check first.
-- **A short stand-in such as יי is counted as typed,** so the later places in its line are short. Only ה׳ and ד׳ are refused. An inspection that was saved with one of those has lost the geresh, so it opens, and can be edited, with one letter for the name. A bare ה or ד is undecided there, but לה isn't spotted, so type the name out in Edit text.
+- **A short stand-in such as יי is counted as typed,** so the later places in its line are short. Only ה׳ and ד׳ are refused, and not if another sign, such as a backtick, is typed for the geresh.
+- **An older inspection may hide an abbreviated name,** since the geresh was never saved. It opens with one letter for the name. A bare ה or ד is undecided there, but לה isn't spotted, so type the name out in Edit text.
 - **It doesn't know what lies above or below a letter,** so work on the line above or below a name gets no question.
 - **Declaring an undecided word ordinary takes one click,** even for the four-letter name. The report does ask if the word is then to be erased.
 - **A file that was edited by hand isn't noticed.** If its text was changed, it opens with its marks on other letters.
 - **A fault is removed if an edit changes its word,** or leaves it unclear which copy is meant. The editor warns first, and Undo brings it back.
-- **A reload loses unsaved typing,** in a half-filled fault, in New or in Edit text.
+- **A reload loses unsaved typing,** in a half-filled fault, in New or in Edit text. Escape doesn't ask if only New's title was typed.
 - **The list of spellings is short,** and nobody has reviewed it.
 
 ## Using it
@@ -35,10 +36,12 @@ Inspections are kept in the browser, and can be saved to files. Ctrl+Z undoes a 
 | Rule | What's proved | What's only tested |
 |-|-|-|
 | It never proposes erasing a protected name. | No proposed scraping or rewriting touches a letter of a protected name or an undecided word, whatever the rulings. Such a correction is held, and gets a question. | |
+| It proposes no erasing without a caution about unmarked names. | A report has the caution whenever any letter is to be scraped or rewritten, and not if its steps only add ink. Its plain text has it right above the steps. | That the page and the printout show it. |
+| A name that's abbreviated with a geresh is refused. | | All of it, on generated texts and in both editors. |
 | A word that's spelled like a name is protected until you decide. | Every word with a listed spelling is undecided, with any prefixes and even across one line break, until it's marked or declared ordinary. It stays so however the spaces and line breaks are corrected, even inside another word. | The list of spellings, which is short. Spotting a name that's first typed in pieces, as א-להים is. Turning typed gaps into words, and a word's letters into the text that's looked up. |
-| A name loses its protection only if you agree. | No handler, Undo and Redo included, unmarks a name or loses an undecided word without a yes to a confirmation about it. The exception is declaring an undecided word ordinary, which takes one click in its own row, and which Undo or Redo can bring back. That frees no letter outside the word. | The confirmation's wording. That a change starts from the open inspection is checked on every save. |
-| It follows the examiner's rulings. | Each fault gets its own ruling, or else its kind's. With none, nothing is proposed for it, and it gets a question. A touch-up reaches its own letters, and rewriting reaches to the end. A correction that erases no name is proposed. | The number of names that a correction is said to reach. |
-| The report says what the plan does. | The steps do all of the proposed work and no other, and none begins inside another's rewriting. The report has just those steps, each with its fault, remedy and place, and just the questions that the plan calls for. Its plain text has them all. | Putting a place into words, and the details within a question. That the page and the printout show that report. |
+| A name loses its protection only if you agree. | No handler, Undo and Redo included, unmarks a name or loses an undecided word without a yes to a confirmation about it. The exception is declaring an undecided word ordinary, which takes one click in its own row, and which Undo or Redo can bring back. That frees no letter outside the word. The letters that the confirmation is given to warn of are just those that would be left unprotected, and all of a name that can't be followed. | The confirmation's wording, and its list of the words that stay protected. That a change starts from the open inspection is checked on every save. |
+| It follows the examiner's rulings. | Each fault gets its own ruling, or else its kind's. With none, nothing is proposed for it, and it gets a question. A touch-up reaches its own letters, and rewriting reaches to the end. A correction that erases no name is proposed. It lists just the names in its reach, in order and once each, leaving out one that's inside another. | Putting the number of names into words, and the number that's given for a fault with no ruling or for a selected letter. |
+| The report says what the plan does. | The steps do all of the proposed work and no other, and none begins inside another's rewriting. The report has just those steps, each with its fault, remedy and place, and just the questions that the plan calls for. Its plain text has them all. | Putting a place into words, the details within a question, and the counts in the report's head. That the page and the printout show that report. |
 | It never pronounces a parchment fit. | The last question is always whether it may be used, and the plain text always says that only a rabbi can tell. | That a report uses only words from a list that has no approval in it: on generated inspections as copied and on the page, and on four with the print styles. What you type isn't checked. |
 | Faults stay on their letters when line breaks are corrected. | Replacing a text by one with the same letters changes no fault and no protected name. Word up and Word down keep the letters, and so does reading the text with other line breaks. | Normalizing Unicode before the text is read. |
 | Marks follow their words through a change of wording. | A mark is kept if its words can be followed (see below), and then it's on the same spelling, and in the same order. If a name can't be followed, every word that's spelled like it is protected or undecided. A look-alike that doesn't stay ordinary is undecided again, unless it's protected or its spelling has gone. | That words are followed at all. The proof would allow giving up on every one. |
@@ -47,7 +50,7 @@ Inspections are kept in the browser, and can be saved to files. Ctrl+Z undoes a 
 
 It's also proved that removing or amending a fault leaves the others alone, that a new fault never gets an earlier one's number, even after Undo, that lines and letters are numbered in order, that a typed place finds the letter with that place, and that an inspection is only deleted after a confirmation.
 
-The proofs are about calls that return, and those about handlers rely on Stet's experimental model of a page, and on a new inspection getting an unused id. All that the page draws, the browser's storage and Undo's history are only tested. If two tabs save one inspection at the same moment, the later one wins. Undo is emptied when you open another inspection, or another tab changes this one.
+The proofs are about calls that return, and those about handlers rely on Stet's experimental model of a page, and on a new inspection getting an unused id. All that the page draws, the question on Escape, the browser's storage and Undo's history are only tested. If two tabs save one inspection at the same moment, the later one wins. Undo is emptied when you open another inspection, or another tab changes this one.
 
 ## Where the brief was silent
 
