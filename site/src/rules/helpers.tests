@@ -1,3 +1,5 @@
+import time
+import ./entries { Signature }
 import ./faults { Remedy }
 import ./inspection { Heading, Inspection }
 import ./passage { Passage }
@@ -9,4 +11,8 @@ pub fn span(start: Size, end: Size) -> Span { Span { start, end } }
 
 pub fn add_ruled(edit inspection: Inspection, letters: Span, ruling: Remedy?) {
   inspection.amend(inspection.record(letters, :other), :other, "", ruling)
+}
+
+pub fn signed(name: Str) -> Signature {
+  Signature { name, date: time.Date.parse("2027-01-08") else panic("it's a date") }
 }

@@ -2,6 +2,7 @@
 import json { Json }
 import time
 import ./alignment { Alignment }
+import ./entries { Entry }
 import ./faults { Fault, Kind, Remedy }
 import ./passage { Passage }
 import ./span { Span, once_each, outermost }
@@ -34,6 +35,8 @@ pub type Inspection {
   pub readonly faults: List<Fault> = [],
   // A number isn't used again, since a report that has been sent may refer to it.
   pub readonly last_number: Int = 0,
+  // The answers and repairs, in the order in which they were entered.
+  pub readonly entries: List<Entry> = [],
 }
   claim every name in @protected { name.end <= @passage.letters.size }
   claim every word in @ordinary { word.end <= @passage.letters.size }
@@ -42,6 +45,8 @@ pub type Inspection {
     fault.span.end <= @passage.letters.size and fault.number <= @last_number
   }
   claim every at in 1..@faults.size { @faults[at - 1].number < @faults[at].number }
+  // No entry is about a fault that has yet to be recorded.
+  claim every entry in @entries { entry.is_within(@last_number) }
 
 pub Inspection is Json
 
@@ -60,7 +65,7 @@ pub fn Inspection.new(take heading: Heading, take passage: Passage) -> Inspectio
 
 // A new inspection for another parchment, with this one's text, names and rulings.
 pub fn Inspection.without_faults(self) -> Inspection {
-  Inspection { ..self, faults: [], last_number: 0 }
+  Inspection { ..self, faults: [], last_number: 0, entries: [] }
 }
 
 // Keeps the numbers that another version has used from being given out again.
@@ -107,6 +112,22 @@ pub fn Inspection.remove(edit self, number: Int) {
   }
 
   @faults.retain(fault => fault.number != number)
+}
+
+pub fn Inspection.enter(edit self, entry: Entry) {
+  require entry.is_within(@last_number)
+  claim @entries == old @entries + [entry]
+  claim identical(self, Inspection { ..old self, entries: @entries })
+
+  @entries.push(entry)
+}
+
+pub fn Inspection.withdraw(edit self, index: Size) {
+  require index < @entries.size
+  claim @entries == (old @entries)[..index] + (old @entries)[index + 1..]
+  claim identical(self, Inspection { ..old self, entries: @entries })
+
+  _ = @entries.remove(index)
 }
 
 pub fn Inspection.ruling_for(self, fault: Fault) -> Remedy? {
@@ -332,4 +353,5 @@ spec fn is_reworded(was: Inspection, now: Inspection, alignment: Alignment) -> B
     and now.heading == was.heading
     and identical(now.rulings, was.rulings)
     and now.last_number == was.last_number
+    and now.entries == was.entries
 }
