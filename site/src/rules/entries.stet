@@ -2,7 +2,8 @@
 // its number, which no other fault ever gets, so it stays with that fault's letters.
 import json { Json }
 import time
-import ./faults { Kind, Remedy }
+import ./faults { Fault, Kind, Remedy }
+import ./span { Span }
 
 // Who gave an answer or made a repair, and when.
 pub data Signature { name: Text, date: time.Date } where not name.is_blank()
@@ -12,6 +13,24 @@ pub Signature is Json
 // from the one before the fault to the one after it.
 pub data Standing { number: Int, kind: Kind, protection: List<Bool> }
 pub Standing is Json
+
+// Past an end of the text, there's no letter to be protected.
+pub fn Standing.of(fault: Fault, names: [Span]) -> Standing {
+  claim is_standing(result, fault, names)
+
+  first: Int = fault.span.start - 1
+  protection = List.filled_by(fault.span.size() + 2, at => names.any(name => name.has(first + at)))
+  Standing { number: fault.number, kind: fault.kind, protection }
+}
+
+pub spec fn is_standing(standing: Standing, fault: Fault, names: [Span]) -> Bool {
+  standing.number == fault.number
+    and standing.kind == fault.kind
+    and standing.protection.size == fault.span.end - fault.span.start + 2
+    and every index, is_protected in standing.protection {
+      is_protected == any name in names { name.start <= fault.span.start - 1 + index < name.end }
+    }
+}
 
 // Which question was asked about a fault. Its wording isn't kept, since the places in it can
 // change.
@@ -39,6 +58,15 @@ pub data Answer { query: Query, decision: Decision, by: Signature, words: Text =
 
 pub Answer is Json
 
+pub fn Answer.remedy(self) -> Remedy? {
+  if @decision is :remedy(remedy) { remedy } else { none }
+}
+
+// Whether it gives a remedy for a fault that stands like this.
+pub fn Answer.applies_to(self, standing: Standing) -> Bool {
+  @decision is :remedy(_) and @query is :fault(_, asked) and asked == standing
+}
+
 // The step for fault `number`, and all the faults that it repairs, including that one.
 pub data Job { number: Int, remedy: Remedy, faults: List<Int> }
 pub Job is Json
@@ -55,4 +83,28 @@ pub fn Entry.is_within(self, last_number: Int) -> Bool {
     :answer(answer) => answer.query is not :fault(_, standing) or standing.number <= last_number
     :repair(repair) => repair.job.faults.all(number => number <= last_number)
   }
+}
+
+// Of the answers that apply to a fault, the last one that was entered.
+pub fn governing(entries: [Entry], standing: Standing) -> Answer? {
+  claim governs(result, entries, standing)
+
+  for index in reverse 0..entries.size {
+    if entries[index] is :answer(answer) and answer.applies_to(standing) { return answer }
+  }
+
+  none
+}
+
+pub spec fn governs(answer: Answer?, entries: [Entry], standing: Standing) -> Bool {
+  found = answer else return every entry in entries { not is_remedy_for(entry, standing) }
+  any index in 0..entries.size {
+    entries[index] == :answer(found)
+      and is_remedy_for(entries[index], standing)
+      and every later in index + 1..entries.size { not is_remedy_for(entries[later], standing) }
+  }
+}
+
+spec fn is_remedy_for(entry: Entry, standing: Standing) -> Bool {
+  entry is :answer(Answer { query: :fault(_, asked), decision: :remedy(_), .. }) and asked == standing
 }

@@ -2,12 +2,19 @@ import time
 import ./entries { Signature }
 import ./faults { Remedy }
 import ./inspection { Heading, Inspection }
-import ./passage { Passage }
+import ./locating { locate }
+import ./mezuzah
+import ./passage { Passage, Place }
 import ./span { Span }
 
 pub fn inspect(text: Str) -> Inspection { Inspection(Heading {}, Passage.read(text)) }
 
 pub fn span(start: Size, end: Size) -> Span { Span { start, end } }
+
+// Letters of the customary text.
+pub fn letters_at(line: Int, letter: Int, count: Int = 1) -> Span {
+  locate(Passage.read(mezuzah.text).places(), Place { line, letter }, count)
+}
 
 pub fn add_ruled(edit inspection: Inspection, letters: Span, ruling: Remedy?) {
   inspection.amend(inspection.record(letters, :other), :other, "", ruling)

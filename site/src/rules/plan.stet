@@ -1,4 +1,5 @@
 // Traces how far each correction would reach, and decides which of them the form may propose.
+import ./entries { Answer, Standing, governs, is_standing }
 import ./faults { Fault, Remedy }
 import ./inspection { Inspection }
 import ./span { Span, are_staggered, outermost }
@@ -6,8 +7,21 @@ import ./span { Span, are_staggered, outermost }
 // A correction is `held` when it would erase some of a name. It's reported, and never proposed.
 pub type Status = unruled | left | proposed | held
 
-// What follows from one fault. `names` are those within its reach, in the order of the text.
-pub data Finding { fault: Fault, remedy: Remedy?, reach: Span?, names: List<Span>, status: Status }
+// What follows from one fault.
+pub data Finding {
+  fault: Fault,
+  standing: Standing,
+  // The rabbi's answer that governs it.
+  answer: Answer?,
+  remedy: Remedy?,
+  reach: Span?,
+  // The names within its reach, in the order of the text.
+  names: List<Span>,
+  status: Status,
+}
+
+// Whether it has neither an answer nor a ruling of its own.
+pub fn Finding.follows_kind(self) -> Bool { @answer is none and @fault.ruling is none }
 
 // What the plan does to one letter. A `held` letter is reached only by corrections that are held.
 pub type Work = untouched | held | add_ink | scrape | rewrite
@@ -69,13 +83,15 @@ pub fn names_within(reach: Span, names: [Span]) -> List<Span> {
   outermost(names.filter(name => name.overlaps(reach)))
 }
 
-fn trace_fault(fault: Fault, remedy: Remedy?, names: [Span], text_size: Size) -> Finding {
-  require fault.span.end <= text_size
-  claim if remedy == Remedy.scrape { is_erasure(result, fault.span.start, fault.span.end, names) }
-  claim if remedy == Remedy.rewrite { is_erasure(result, fault.span.start, text_size, names) }
+fn trace_fault(fault: Fault, inspection: Inspection, names: [Span]) -> Finding {
+  require fault.span.end <= inspection.passage.size()
+  claim follows_answer(result, inspection, names) and follows_ruling(result, inspection, names)
   claim result.fault == fault and lists_names(result, names)
 
-  reach = reach_of(fault.span, remedy, text_size)
+  standing = Standing.of(fault, names)
+  answer = entries.governing(inspection.entries, standing)
+  remedy = if answer is some(given) { given.remedy() } else { inspection.ruling_for(fault) }
+  reach = reach_of(fault.span, remedy, inspection.passage.size())
   reached = if reach is some(span) { names_within(span, names) } else { List<Span>() }
   status: Status = match remedy {
     none => :unruled
@@ -83,7 +99,7 @@ fn trace_fault(fault: Fault, remedy: Remedy?, names: [Span], text_size: Size) ->
     some(ruled) => if ruled.erases and not reached.is_empty() { :held } else { :proposed }
   }
 
-  Finding { fault, remedy, reach, names: reached, status }
+  Finding { fault, standing, answer, remedy, reach, names: reached, status }
 }
 
 pub fn Finding.reaches(self, at: Int) -> Bool { @reach is some(span) and span.has(at) }
@@ -104,7 +120,8 @@ pub fn Plan.of(inspection: Inspection) -> Plan {
   spec size = inspection.passage.letters.size
   claim result.work.size == size
   claim is_permutation(result.findings.map(it => it.fault), inspection.faults)
-  claim every finding in result.findings { follows_ruling(finding, inspection) }
+  claim every finding in result.findings { follows_answer(finding, inspection, inspection.names()) }
+  claim every finding in result.findings { follows_ruling(finding, inspection, inspection.names()) }
   claim every finding in result.findings { lists_names(finding, inspection.names()) }
 
   // No letter of a protected name, or of a word that may be one, is ever to be erased.
@@ -134,9 +151,9 @@ pub fn Plan.of(inspection: Inspection) -> Plan {
   }
 
   (names, text_size) = (inspection.names(), inspection.passage.size())
-  findings = inspection.faults.sorted_by(fault => fault.span.start).map(fault => {
-    trace_fault(fault, inspection.ruling_for(fault), names, text_size)
-  })
+  findings = inspection.faults
+    .sorted_by(fault => fault.span.start)
+    .map(fault => { trace_fault(fault, inspection, names) })
 
   Plan { findings, work: List.filled_by(text_size, at => work_at(findings, at)) }
 }
@@ -171,10 +188,18 @@ spec fn is_spared(name: Span, plan: Plan) -> Bool {
     }
 }
 
+// An answer counts only for the fault that it was about, and only while that stands as it did.
+spec fn follows_answer(finding: Finding, inspection: Inspection, names: [Span]) -> Bool {
+  is_standing(finding.standing, finding.fault, names)
+    and governs(finding.answer, inspection.entries, finding.standing)
+}
+
 // This says what each ruling leads to, so that holding everything back wouldn't pass.
-spec fn follows_ruling(finding: Finding, inspection: Inspection) -> Bool {
+spec fn follows_ruling(finding: Finding, inspection: Inspection, names: [Span]) -> Bool {
   (start, end) = (finding.fault.span.start, finding.fault.span.end)
-  ruling = if finding.fault.ruling is none {
+  ruling: Remedy? = if finding.answer?.decision is some(:remedy(answered)) {
+    answered
+  } else if finding.fault.ruling is none {
     inspection.rulings.get(finding.fault.kind)
   } else {
     finding.fault.ruling
@@ -184,9 +209,8 @@ spec fn follows_ruling(finding: Finding, inspection: Inspection) -> Bool {
     none => finding.status == :unruled and finding.reach is none
     some(:leave) => finding.status == :left and finding.reach is none
     some(:add_ink) => finding.status == :proposed and finding.reach == finding.fault.span
-    some(:scrape) => is_erasure(finding, start, end, inspection.names())
-    some(:rewrite) =>
-      is_erasure(finding, start, inspection.passage.letters.size, inspection.names())
+    some(:scrape) => is_erasure(finding, start, end, names)
+    some(:rewrite) => is_erasure(finding, start, inspection.passage.letters.size, names)
   }
 }
 

@@ -60,12 +60,16 @@ pub spec fn is_called_for(question: Question, inspection: Inspection, plan: Plan
       and it.status == :proposed
       and it.names.size > 0
       and it.fault.ruling is none
+      and it.answer is none
     :adds_out_of_order(it) => plan.steps().has(it)
       and it.fault.kind == :missing
       and it.remedy == Remedy.add_ink
       and it.fault.ruling is none
+      and it.answer is none
       and it.fault.span.end < inspection.passage.letters.size
-    :erases_beside_name(it) => plan.steps().has(it) and any name in inspection.names() {
+    :erases_beside_name(it) => plan.steps().has(it)
+      and it.answer?.query is not some(:fault(:scrapes_beside_name | :rewrites_beside_name, _))
+      and any name in inspection.names() {
       match it.remedy {
         some(:scrape) => name.end == it.fault.span.start or name.start == it.fault.span.end
         some(:rewrite) => name.end == it.fault.span.start
@@ -87,7 +91,7 @@ fn about_missing_letters(inspection: Inspection, plan: Plan) -> List<Question> {
   plan.steps().filter_map(step => {
     fault = step.fault
     is_added = fault.kind == :missing and step.remedy is some(:add_ink)
-    if is_added and fault.ruling is none and fault.span.end < inspection.passage.size() {
+    if is_added and step.follows_kind() and fault.span.end < inspection.passage.size() {
       Question.adds_out_of_order(step)
     } else {
       none
@@ -104,7 +108,10 @@ fn about_neighbors(inspection: Inspection, plan: Plan) -> List<Question> {
   plan.steps().filter_map(step => {
     (span, is_scraping) = (step.fault.span, step.remedy is some(:scrape))
     is_beside = names.any(it => it.end == span.start or (is_scraping and it.start == span.end))
-    if step.remedy is some(:scrape | :rewrite) and is_beside {
+
+    // An answer to any other question may be what raised this one.
+    is_answered = step.answer?.query is some(:fault(:scrapes_beside_name | :rewrites_beside_name, _))
+    if step.remedy is some(:scrape | :rewrite) and is_beside and not is_answered {
       Question.erases_beside_name(step)
     } else {
       none
@@ -136,7 +143,7 @@ fn about_finding(finding: Finding) -> Question? {
   match finding.status {
     :held => :held(finding)
     :unruled => :unruled(finding)
-    :proposed if not finding.names.is_empty() and finding.fault.ruling is none =>
+    :proposed if not finding.names.is_empty() and finding.follows_kind() =>
       :ink_on_name(finding)
     :proposed | :left => none
   }

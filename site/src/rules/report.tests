@@ -1,10 +1,9 @@
 import ./approval { caution, last_question, unexpected_words, warning }
 import ./example
 import ./faults { Remedy }
-import ./helpers { add_ruled, inspect, span }
-import ./locating { locate }
+import ./helpers { add_ruled, inspect, letters_at, span }
 import ./mezuzah
-import ./passage { Passage, Place }
+import ./passage { Passage }
 import ./sessions { Acts, Break, Words, play, respaced }
 
 fn report_on(inspection: Inspection) -> Report { Report.of(inspection, Plan.of(inspection)) }
@@ -71,11 +70,6 @@ test "adding ink to a name is questioned until it's ruled for that very fault" {
   expect report.advice == "This follows from the rulings that were entered."
   expect report.steps
     == ["Fault 1: Add ink at line 1, letter 4. This is on a protected name, so take no ink away."]
-}
-
-// Letters of the customary text.
-fn letters_at(line: Int, letter: Int, count: Int = 1) -> Span {
-  locate(Passage.read(mezuzah.text).places(), Place { line, letter }, count)
 }
 
 fn with_missing(missing: Span) -> Inspection {

@@ -1,4 +1,5 @@
 // Puts findings into words, for the page and for the report.
+import ./entries { Signature }
 import ./locating { describe }
 import ./passage { Place }
 import ./plan { Finding, Plan }
@@ -54,9 +55,12 @@ pub fn obstacle(finding: Finding, places: [Place]) -> Text {
   "Rewriting in order would reach {reached} and {names(finding.names.size)}, {which} {first}."
 }
 
-// The ruling that a finding follows, and whether it was given for that fault alone.
+pub fn by(signature: Signature) -> Text { "by {signature.name} on {signature.date}" }
+
+// The ruling that a finding follows, and whether it's an answer or was given for that fault alone.
 pub fn ruling(finding: Finding) -> Text {
   remedy = finding.remedy else return "No ruling"
+  if finding.answer is some(answer) { return "Answered {by(answer.by)}: “{remedy.label}”" }
   scope = if finding.fault.ruling is none { "its kind" } else { "this fault" }
   "Ruled for {scope}: “{remedy.label}”"
 }

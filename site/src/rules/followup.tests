@@ -1,0 +1,143 @@
+import ./entries { Decision }
+import ./example
+import ./faults { Kind }
+import ./helpers { add_ruled, inspect, letters_at, signed, span }
+import ./mezuzah
+import ./passage { Passage }
+import ./report { Report }
+
+fn report_on(inspection: Inspection) -> Report { Report.of(inspection, Plan.of(inspection)) }
+
+// The letters to touch up, to rewrite, held, and affected in all.
+fn totals(inspection: Inspection) -> (Int, Int, Int, Int) {
+  tally = Plan.of(inspection).tally()
+  (tally.touched_up, tally.rewritten, tally.held, tally.affected)
+}
+
+fn steps(inspection: Inspection) -> List<Int> {
+  Plan.of(inspection).steps().map(step => step.fault.number)
+}
+
+fn queries(inspection: Inspection) -> List<Query> {
+  questions.ask(inspection, Plan.of(inspection)).filter_map(query_of)
+}
+
+// The open questions about faults.
+fn asked(inspection: Inspection) -> List<(Int, Topic)> {
+  queries(inspection).filter_map(query => {
+    if query is :fault(topic, standing) { (standing.number, topic) } else { none }
+  })
+}
+
+// Answers the first open question about a fault.
+fn decide(edit inspection: Inspection, number: Int, decision: Decision, words: Str = "") {
+  query = queries(inspection).first_where(it => it is :fault(_, about) and about.number == number)
+    else panic("there's no question about that fault")
+  expect answer(edit inspection, Answer { query, decision, by: signed("Rabbi Levi"), words })
+}
+
+fn answered_example() -> Inspection {
+  var inspection = example.inspection()
+  decide(edit inspection, 2, :remedy(:leave))
+  decide(edit inspection, 3, :remedy(:add_ink))
+  decide(edit inspection, 4, :remedy(:add_ink))
+  inspection
+}
+
+test "a remedy closes its question, and comes ahead of the examiner's rulings" {
+  var inspection = answered_example()
+  expect totals(inspection) == (3, 15, 0, 18) and steps(inspection) == [1, 3, 4, 5]
+  expect report_on(inspection).questions.size == 1 and inspection.entries.size == 3
+
+  inspection.rulings[:misshapen] = :leave
+  inspection.amend(4, :misshapen, "", each(none, some(:rewrite)))
+  expect totals(inspection) == (5, 0, 0, 5) and steps(inspection) == [1, 3, 4, 6]
+}
+
+test "a remedy that would erase a name is still held, and the last answer governs" {
+  var inspection = example.inspection()
+  decide(edit inspection, 4, :remedy(:rewrite))
+  expect totals(inspection) == (1, 15, 232, 248)
+  expect asked(inspection) == [(2, :held_scraping), (3, :unruled), (4, :held_rewriting)]
+
+  decide(edit inspection, 3, :remedy(:rewrite))
+  expect totals(inspection) == (1, 15, 358, 374) and asked(inspection).has((3, :held_rewriting))
+
+  decide(edit inspection, 4, :remedy(:add_ink))
+  expect steps(inspection) == [1, 4, 5]
+  expect asked(inspection) == [(2, :held_scraping), (3, :held_rewriting)]
+}
+
+// The hole is right after an undecided word.
+fn with_hole(answers: Int) -> Inspection {
+  var inspection = inspect(mezuzah.text)
+  inspection.record(letters_at(21, 12), :hole)
+  for _ in 0..answers { decide(edit inspection, 1, :remedy(:rewrite)) }
+  inspection
+}
+
+test "a question that a remedy raises is asked, and stays closed once it's answered" {
+  expect totals(with_hole(1)) == (0, 28, 0, 28)
+  expect asked(with_hole(1)) == [(1, :rewrites_beside_name)]
+
+  var inspection = with_hole(2)
+  expect asked(inspection) == []
+  inspection.protect_all(inspection.undecided())
+  expect asked(inspection) == [] and steps(inspection) == [1]
+}
+
+test "answers lapse while the fault has another kind" {
+  var inspection = with_hole(2)
+  inspection.amend(1, :other, "", none)
+  expect steps(inspection) == [] and asked(inspection) == [(1, :unruled)]
+  inspection.amend(1, :hole, "A new note", none)
+  expect steps(inspection) == [1] and asked(inspection) == []
+}
+
+test "answers lapse if the word beside the fault is declared ordinary, but not another word" {
+  var beside = with_hole(2), elsewhere = with_hole(2)
+  beside.declare_ordinary(letters_at(21, 8, count: 4))
+  expect steps(beside) == [] and asked(beside) == [(1, :unruled)]
+  elsewhere.declare_ordinary(letters_at(7, 15, count: 2))
+  expect steps(elsewhere) == [1] and asked(elsewhere) == []
+}
+
+test "an answer lapses just when a letter of its fault, or one beside it, is protected" {
+  (start, end) = each((0, 1), (2, 4), (5, 6))
+  at = each(0..6)
+  var inspection = inspect("abcdef")
+  inspection.record(span(start, end), :hole)
+  decide(edit inspection, 1, :remedy(:add_ink))
+  inspection.protect(span(at, at + 1))
+  expect steps(inspection).is_empty() == (start - 1 <= at <= end)
+}
+
+test "one answer closes both questions about a letter that's missing from a name" {
+  var inspection = inspect(mezuzah.text)
+  inspection.rulings[:missing] = :add_ink
+  inspection.record(letters_at(1, 10), :missing)
+  expect asked(inspection) == [(1, :ink_on_name), (1, :adds_out_of_order)]
+  query = queries(inspection)[each(0, 1)]
+  expect answer(edit inspection, Answer { query, decision: :remedy(:add_ink), by: signed("Levi") })
+  expect asked(inspection) == [] and steps(inspection) == [1]
+}
+
+test "an answer doesn't count for a fault like it, even on the same letters" {
+  var inspection = with_hole(2)
+  inspection.remove(1)
+  inspection.record(letters_at(21, 12), :hole)
+  expect steps(inspection) == [] and asked(inspection) == [(2, :unruled)]
+}
+
+test "an answer is refused if its fault has changed since the question was read" {
+  var inspection = with_hole(0)
+  given = Answer { query: queries(inspection)[0], decision: :remedy(:scrape), by: signed("Levi") }
+  match each(0..4) {
+    0 => inspection.amend(1, :other, "", none)
+    1 => inspection.amend(1, :hole, "", :leave)
+    2 => inspection.declare_ordinary(letters_at(21, 8, count: 4))
+    else => inspection.remove(1)
+  }
+
+  expect not answer(edit inspection, given) and inspection.entries == []
+}
