@@ -24,7 +24,7 @@ const phrases = [
 ]
 
 const vocabulary = """
-  a above add adds affected again and answers any are as at away be been before block but by can
+  a above add adds affected again and answer answers any are as at away be been before block but by can
   come correction corrections counted covered cracked crowns divine does dot each end entered
   erase erased erases every extra faded fault faults faulty first follows for found from fully goes
   gold has have haven held here hold hole if in ink is isn it its kind known least leave left letter

@@ -53,6 +53,10 @@ pub Query is Json
 pub type Decision = remedy(Remedy) | set_aside
 pub Decision is Json
 
+pub fn Decision.label(self) -> Text {
+  if self is :remedy(remedy) { remedy.label } else { "Set the parchment aside" }
+}
+
 pub data Answer { query: Query, decision: Decision, by: Signature, words: Text = "" }
   where query != :fitness or decision == :set_aside
 

@@ -1,6 +1,8 @@
 // The report, in words. It refers to names by their places and never spells one out, since a
 // printout that had one couldn't simply be thrown away.
+import ./entries { Query }
 import ./faults { Remedy }
+import ./followup
 import ./inspection { Inspection }
 import ./locating { describe, describe_all }
 import ./passage { Place }
@@ -23,6 +25,8 @@ pub data Report {
   conclusion: Text,
   extent: Text,
   questions: List<Text>,
+  // For each question, what an answer to it is about, if it takes one.
+  queries: List<Query?>,
   // These two go above the steps.
   advice: Text,
   caution: Text?,
@@ -39,7 +43,7 @@ pub fn Report.of(inspection: Inspection, plan: Plan) -> Report {
 
   claim result.questions.size == questions.ask(inspection, plan).size
   claim every index, question in questions.ask(inspection, plan) {
-    asks(result.questions[index], question)
+    asks(result.questions[index], question) and result.queries[index] == followup.query_of(question)
   }
 
   claim result.questions.last() == fitness_question
@@ -60,6 +64,7 @@ pub fn Report.of(inspection: Inspection, plan: Plan) -> Report {
     conclusion: word_conclusion(questions.conclude(plan)),
     extent: extent(plan),
     questions: asked.map(question => word_question(question, inspection, places)),
+    queries: asked.map(followup.query_of),
     advice: advice(steps.size, asked),
     caution: if erases { unmarked_names_caution } else { none },
     steps,

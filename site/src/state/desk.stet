@@ -4,8 +4,10 @@ import page
 import extra/undo
 import widgets/dialog
 import widgets/toasts
+import ../rules/entries { Answer }
 import ../rules/example
 import ../rules/faults { Fault, Kind, Remedy }
+import ../rules/followup
 import ../rules/inspection { Heading, Inspection }
 import ../rules/locating
 import ../rules/passage { Passage }
@@ -192,6 +194,13 @@ pub fn amend(fault: Fault, field: Text? = none) {
 }
 
 pub fn remove(number: Int) { change(it => it.remove(number)) }
+
+// Returns false if its question is no longer open.
+pub fn answer(given: Answer) -> Bool {
+  var is_entered = false
+  change(it => is_entered = followup.answer(edit it, given))
+  is_entered
+}
 
 pub fn protect(words: [Span]) { change(it => it.protect_all(words)) }
 

@@ -18,6 +18,7 @@
 }
 
 .explanation { margin: 0; }
+.governing { padding-inline-start: 0.6rem; border-inline-start: 3px solid var(--trace); overflow-wrap: anywhere; }
 .pair { display: grid; grid-template-columns: repeat(2, minmax(0, 1fr)); gap: 0.5rem; }
 .usual { margin-top: -0.4rem; }
 

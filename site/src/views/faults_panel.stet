@@ -76,6 +76,11 @@ view FaultDetail(finding: Finding) {
     <Outcome finding={finding}/>
   </header>
   <p class="explanation" role="status">{wording.explanation(finding, desk.plan, desk.places)}</p>
+  if finding.answer is some(answer) {
+    <p class="governing">
+      "The answer {wording.by(answer.by)} governs this fault, ahead of any ruling: “{answer.decision.label()}”."
+    </p>
+  }
   <div class="pair">
     <label>
       "Fault"

@@ -50,6 +50,9 @@ p { margin: 0 0 0.6rem; }
 li { break-inside: avoid; }
 .questions li { margin-bottom: 0.7rem; }
 .questions li::marker { font-weight: 700; }
+.item { display: flex; align-items: baseline; gap: 0.3rem 1rem; }
+.item p { flex: 1; min-width: 0; margin: 0; }
+.item button { flex: none; }
 
 @media screen and (max-width: 56rem) {
   .report-page, .overview { grid-template-columns: minmax(0, 1fr); }
@@ -57,9 +60,13 @@ li { break-inside: avoid; }
   aside { order: 0; }
 }
 
+@media screen and (max-width: 36rem) {
+  .item { flex-direction: column; }
+}
+
 @media print {
   .report-page { display: block; padding: 0; }
-  aside { display: none; }
+  aside, .item button { display: none; }
   .paper { display: block; padding: 0; box-shadow: none; print-color-adjust: exact; }
   .paper > * { margin-bottom: 1.2rem; }
 

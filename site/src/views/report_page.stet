@@ -2,9 +2,11 @@
 import icons { Icon }
 import time
 import widgets/toasts
+import ../rules/entries { Query }
 import ../rules/inspection { Heading }
 import ../rules/report { Report, disclaimer }
 import ../state/desk
+import ./entry_forms { AnswerForm }
 import ./fault_table { FaultTable }
 import ./line_map { LineMap }
 import ./reach { Totals }
@@ -20,6 +22,8 @@ action copy_report(text: Text) {
 }
 
 pub view ReportPage() {
+  var answering: (Query, Text)? = none
+
   live report = Report.of(desk.inspection, desk.plan)
 
   <div class="report-page">
@@ -33,8 +37,16 @@ pub view ReportPage() {
         "The report gives names by their places, and doesn’t spell them out. What you type is printed as it is."
       </small>
     </aside>
-    <Document report={@report}/>
+    <Document report={@report} on.answer={@answering = value}/>
   </div>
+  if @answering is some((query, question)) {
+    <AnswerForm
+      query={query}
+      question={question}
+      is_open={@report.queries.has(query)}
+      on.close={@answering = none}
+    />
+  }
 }
 
 view HeadingFields() {
@@ -67,7 +79,7 @@ view HeadingFields() {
   </label>
 }
 
-view Document(report: Report) {
+view Document(report: Report, on.answer: (Query, Text)) {
   <article class="paper">
     <header>
       <p class="kicker">"Report of a parchment inspection"</p>
@@ -91,7 +103,22 @@ view Document(report: Report) {
     <section>
       <h3>"Questions for a rabbi"</h3>
       <ol class="questions">
-        for index, question in report.questions key index { <li>{question}</li> }
+        for index, question in report.questions key index {
+          <li>
+            <div class="item">
+              <p>{question}</p>
+              if report.queries[index] is some(query) and query != :fitness {
+                <button
+                  class="small"
+                  aria-label="Answer question {index + 1}"
+                  on.click={on.answer((query, question))}
+                >
+                  "Answer"
+                </button>
+              }
+            </div>
+          </li>
+        }
       </ol>
     </section>
     <section>

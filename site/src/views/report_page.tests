@@ -15,7 +15,7 @@ test "the report lists the questions, the work and the faults, and spells out no
   expect text_of(tab, ".conclusion")
     .starts_with("At least one correction would erase part of a protected name")
   expect totals(tab) == "1 | 15 | 232 | 248 of 713"
-  expect tab.texts(css(".questions li")).map(it => it.first_bytes(7))
+  expect tab.texts(css(".questions p")).map(it => it.first_bytes(7))
     == ["Fault 2", "Fault 3", "Fault 4", "In ligh"]
   expect tab.texts(css(".steps li")).map(it => it.first_bytes(14))
     == ["Fault 1: Add i", "Fault 5: Erase"]
@@ -43,7 +43,7 @@ test "a rabbi's answer, entered as a ruling, takes its question off the report" 
   }
 
   tab.click("Report")
-  expect text_of(tab, ".questions li")
+  expect text_of(tab, ".questions p")
     == "In light of this report, and of any work that’s done, may the parchment be used?"
   expect tab.count(css(".steps li")) == 5
 }
@@ -101,7 +101,7 @@ fn expect_report(tab: BrowserTab, inspection: Inspection) {
   erases = report.steps.any(step => not step.contains(": Add ink at"))
   above: List<Text> = if erases { [caution] } else { [] }
   expect tab.texts(css(".caution, .steps li")) == above + report.steps
-  expect tab.texts(css(".questions li")) == report.questions
+  expect tab.texts(css(".questions p")) == report.questions
   expect text_of(tab, ".conclusion, .advice") == "{report.conclusion} | {report.advice}"
   expect tab.is_visible(warning) and tab.is_visible(last_question)
 }
@@ -147,7 +147,7 @@ test "the printout has the warning and every question, and nothing on it approve
     expect_report(tab, inspection)
     printed = text_of(tab, "body")
     expect unexpected_words(printed) == []
-    expect tab.texts(css(".questions li, .steps li")).all(said => printed.contains(said))
+    expect tab.texts(css(".questions p, .steps li")).all(said => printed.contains(said))
   }
 
   expect tab.is_visible(caution)

@@ -29,7 +29,7 @@ pub view RulingsPanel() {
 
 view Ruling(kind: Kind) {
   live ruling: Remedy? = desk.inspection.rulings.get(kind)
-  live governed = desk.inspection.faults.count(fault => fault.kind == kind and fault.ruling is none)
+  live governed = desk.plan.findings.count(it => it.fault.kind == kind and it.follows_kind())
 
   <label class.is-needed={@governed > 0 and @ruling is none}>
     <span>

@@ -41,3 +41,22 @@ pub fn choose(tab: BrowserTab, item: Str) {
   tab.click("Inspections")
   tab.click(css("[role^=menuitem]", text: item))
 }
+
+// Opens the form for one of the report's questions, and fills it in.
+pub fn fill_answer(tab: BrowserTab, question: Int, decision: Str) {
+  tab.click("Answer question {question}")
+  tab.type("Rabbi", "Rabbi Levi")
+  tab.type("On", "2027-01-08")
+  tab.type("Decision", decision)
+}
+
+pub fn answer(tab: BrowserTab, question: Int, decision: Str, words: Str = "") {
+  fill_answer(tab, question, decision)
+  if not words.is_empty() { tab.type("His words", words) }
+  tab.click("Enter answer")
+}
+
+// How each of the report's questions begins.
+pub fn questions(tab: BrowserTab) -> Text {
+  tab.texts(css(".questions p")).map(it => it.first_bytes(7)).join(" | ")
+}

@@ -1,0 +1,64 @@
+// The forms that add to the record.
+import time
+import ../rules/entries { Answer, Decision, Query, Signature }
+import ../rules/faults { Remedy }
+import ../state/desk
+import ./text_editor { TextDialog }
+
+fn signature(name: Str, date: time.Date?) -> Signature? {
+  if name.is_blank() { none } else { Signature { name: name.trim(), date: try date } }
+}
+
+// The date isn't filled in, since it's seldom today's, and an entry can't be edited.
+view SignatureFields(label: Str, edit name: Text, edit date: time.Date?) {
+  <div class="pair">
+    <label>{label} <input dir="auto" autofocus value={edit @name}/></label>
+    <label>"On" <input type="date" value={edit @date}/></label>
+  </div>
+}
+
+// Another tab may close the question, or change its fault, while this is being filled in.
+pub view AnswerForm(query: Query, question: Str, is_open: Bool, on.close) {
+  var name = ""
+  var date: time.Date? = none
+  var choice = ""
+  var words = ""
+
+  live decisions = Remedy.all.map(remedy => Decision.remedy(remedy))
+
+  fn filled_in() -> Answer? {
+    decision = try @decisions.first_where(it => it.label() == @choice)
+    Answer { query, decision, by: try signature(@name, @date), words: @words }
+  }
+
+  <TextDialog label="Enter an answer" is_changed={not @words.is_blank()} on.close={on.close()}>
+    <form on.submit={if desk.answer(filled_in() else return) { on.close() }}>
+      <h2>"Enter an answer"</h2>
+      <p class="muted">{question}</p>
+      <SignatureFields label="Rabbi" name={edit @name} date={edit @date}/>
+      <label>
+        "Decision"
+        <select value={edit @choice}>
+          <option value="">"Choose what he decided…"</option>
+          for decision in @decisions key decision.label() {
+            <option value={decision.label()}>{decision.label()}</option>
+          }
+        </select>
+      </label>
+      <label>
+        "His words" <textarea dir="auto" placeholder="Optional" value={edit @words}></textarea>
+      </label>
+      if not is_open {
+        <p class="alert danger" role="alert">
+          "The inspection has changed, and this question is no longer open as it was asked."
+        </p>
+      }
+      <footer>
+        <button type="button" on.click={on.close()}>"Cancel"</button>
+        <button class="primary" disabled={not is_open or filled_in() is none}>
+          "Enter answer"
+        </button>
+      </footer>
+    </form>
+  </TextDialog>
+}
