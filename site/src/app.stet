@@ -5,6 +5,7 @@ import widgets/tabs
 import widgets/toasts
 import widgets/tooltips
 import ./rules/example
+import ./rules/followup
 import ./rules/inspection { Inspection }
 import ./rules/protection
 import ./state/desk
@@ -31,6 +32,12 @@ claim before desk.save(was, now) {
       and every name in was.names() { lost.has(name) or protection.is_kept(name, was, now) }
   }
 }
+
+// An entry is only withdrawn once the examiner has agreed.
+claim before Inspection.withdraw(_, _) { dialog.confirm returned true }
+
+// The record takes only what the report has asked or proposed.
+claim never uses Inspection.enter except [followup.answer]
 
 // No handler frees a fault's number for another fault.
 claim before desk.save(was, now) { now.last_number >= was.last_number }

@@ -18,6 +18,15 @@ fn steps(inspection: Inspection) -> List<Int> {
   Plan.of(inspection).steps().map(step => step.fault.number)
 }
 
+fn record_of(inspection: Inspection) -> List<Text> {
+  report_on(inspection).entries.map(line => line.text())
+}
+
+// Whether each entry says this.
+fn says(inspection: Inspection, phrase: Str) -> List<Bool> {
+  record_of(inspection).map(line => line.contains(phrase))
+}
+
 fn queries(inspection: Inspection) -> List<Query> {
   questions.ask(inspection, Plan.of(inspection)).filter_map(query_of)
 }
@@ -64,7 +73,7 @@ test "a remedy that would erase a name is still held, and the last answer govern
   expect totals(inspection) == (1, 15, 358, 374) and asked(inspection).has((3, :held_rewriting))
 
   decide(edit inspection, 4, :remedy(:add_ink))
-  expect steps(inspection) == [1, 4, 5]
+  expect steps(inspection) == [1, 4, 5] and says(inspection, "overridden") == [true, false, false]
   expect asked(inspection) == [(2, :held_scraping), (3, :held_rewriting)]
 }
 
@@ -90,7 +99,9 @@ test "answers lapse while the fault has another kind" {
   var inspection = with_hole(2)
   inspection.amend(1, :other, "", none)
   expect steps(inspection) == [] and asked(inspection) == [(1, :unruled)]
+  expect says(inspection, "has lapsed, since the fault’s kind") == [true, true]
   inspection.amend(1, :hole, "A new note", none)
+  expect says(inspection, "lapsed") == [false, false]
   expect steps(inspection) == [1] and asked(inspection) == []
 }
 
@@ -98,7 +109,9 @@ test "answers lapse if the word beside the fault is declared ordinary, but not a
   var beside = with_hole(2), elsewhere = with_hole(2)
   beside.declare_ordinary(letters_at(21, 8, count: 4))
   expect steps(beside) == [] and asked(beside) == [(1, :unruled)]
+  expect says(beside, "has lapsed, since the protection") == [true, true]
   elsewhere.declare_ordinary(letters_at(7, 15, count: 2))
+  expect says(elsewhere, "lapsed") == [false, false]
   expect steps(elsewhere) == [1] and asked(elsewhere) == []
 }
 
@@ -140,4 +153,33 @@ test "an answer is refused if its fault has changed since the question was read"
   }
 
   expect not answer(edit inspection, given) and inspection.entries == []
+}
+
+test "the record gives an answer's present place, what was asked, and the words as typed" {
+  var inspection = example.inspection()
+  expect not report_on(inspection).text().contains("ANSWERS AND REPAIRS")
+  decide(edit inspection, 4, :remedy(:add_ink), words: " Square off\nthe corner ")
+  inspection.revise(inspection.passage.with_word_down(letters_at(14, 33).start))
+  expect steps(inspection) == [1, 4, 5]
+  expect report_on(inspection)
+    .text()
+    .ends_with(
+      "\n\nANSWERS AND REPAIRS\n- Fault 4 (misshapen letter, line 15, letter 9): answered by Rabbi Levi on 2027-01-08. Asked: “Misshapen letter. Rewriting in order would reach a protected name. Is there a remedy that erases no name, and if not, what should be done with the parchment?” Decision: “Touch up: add ink”. His words: “ Square off\nthe corner ”"
+    )
+}
+
+test "an answer that has lapsed overrides nothing, and an earlier one governs again" {
+  var inspection = with_hole(1)
+  inspection.amend(1, :other, "", none)
+  decide(edit inspection, 1, :remedy(:add_ink))
+  expect totals(inspection) == (1, 0, 0, 1) and says(inspection, "lapsed") == [true, false]
+  inspection.amend(1, :hole, "", none)
+  expect totals(inspection) == (0, 28, 0, 28) and says(inspection, "lapsed") == [false, true]
+  expect says(inspection, "overridden") == [false, false]
+}
+
+test "a fault's answers stay when it's removed, or lost to a change of wording" {
+  var inspection = with_hole(2)
+  if each(true, false) { inspection.remove(1) } else { inspection.revise(Passage.read("אב")) }
+  expect says(inspection, "Fault 1, which was removed: answered by Rabbi Levi") == [true, true]
 }

@@ -8,16 +8,14 @@ import ./locating { describe, describe_all }
 import ./passage { Place }
 import ./plan { Finding, Plan, is_correction, names_within }
 import ./questions { Conclusion, Question }
+import ./record
 import ./span { Span }
-import ./wording { letters }
+import ./wording { fitness_question, letters, subject }
 
 pub const disclaimer =
   "This report doesn’t say whether the parchment may be used. Only a rabbi can."
 
 const unmarked_names_caution = "Before erasing anything, check that it holds no divine name. The form knows only the names that were marked or spotted."
-
-const fitness_question =
-  "In light of this report, and of any work that’s done, may the parchment be used?"
 
 pub data Report {
   title: Text,
@@ -32,6 +30,7 @@ pub data Report {
   caution: Text?,
   steps: List<Text>,
   faults: List<Text>,
+  entries: List<record.Line>,
 }
 
 pub fn Report.of(inspection: Inspection, plan: Plan) -> Report {
@@ -69,6 +68,7 @@ pub fn Report.of(inspection: Inspection, plan: Plan) -> Report {
     caution: if erases { unmarked_names_caution } else { none },
     steps,
     faults: plan.findings.map(finding => word_fault(finding, plan, places)),
+    entries: record.lines(inspection.entries, plan, places),
   }
 }
 
@@ -147,11 +147,6 @@ fn advice(steps: Int, asked: [Question]) -> Text {
   "Wait for the answers above before starting, since they may change this work or make it needless."
 }
 
-fn subject(finding: Finding, places: [Place]) -> Text {
-  fault = finding.fault
-  "Fault {fault.number} ({fault.kind.label.lower_ascii()}, {describe(places, fault.span)})"
-}
-
 fn word_question(question: Question, inspection: Inspection, places: [Place]) -> Text {
   claim asks(result, question)
 
@@ -205,6 +200,7 @@ fn Report.lines(self) -> List<Text> {
   claim result.has(disclaimer)
   claim every index, question in @questions { result.has("{index + 1}. {question}") }
   claim every step in @steps { result.has("- {step}") }
+  claim every entry in @entries { result.has("- {entry.text()}") }
   claim if @caution is some(caution) {
     any at in 0..result.size {
       result[at] == caution
@@ -220,5 +216,9 @@ fn Report.lines(self) -> List<Text> {
   if @caution is some(caution) { lines.push(caution) }
   lines += @steps.map(step => "- {step}")
   if not @faults.is_empty() { lines += ["", "FAULTS"] + @faults.map(fault => "- {fault}") }
+  if not @entries.is_empty() {
+    lines += ["", "ANSWERS AND REPAIRS"] + @entries.map(entry => "- {entry.text()}")
+  }
+
   lines
 }

@@ -5,12 +5,20 @@ import ./passage { Place }
 import ./plan { Finding, Plan }
 import ./span { Span }
 
+pub const fitness_question =
+  "In light of this report, and of any work that’s done, may the parchment be used?"
+
 pub fn letters(count: Int) -> Text { count.with_noun("letter", "letters") }
 
 pub fn names(count: Int) -> Text { count.with_noun("protected name", "protected names") }
 
 // A span's place, for the start of a sentence or a heading.
 pub fn heading(places: [Place], span: Span) -> Text { "L{describe(places, span)[1..]}" }
+
+pub fn subject(finding: Finding, places: [Place]) -> Text {
+  fault = finding.fault
+  "Fault {fault.number} ({fault.kind.label.lower_ascii()}, {describe(places, fault.span)})"
+}
 
 pub fn outcome(finding: Finding, plan: Plan) -> Text {
   if finding.status == :proposed and plan.covered_by(finding) is some(number) {

@@ -126,6 +126,11 @@ fn may_change(was: Inspection, now: Inspection) -> Bool {
   asked_id = copy @id
   exposed = protection.exposed_parts(lost, was, now)
   if not await agrees_to_lose(lost, exposed, was.passage) { return false }
+  is_still_open(asked_id, was)
+}
+
+// A yes covers only the version that it was asked about.
+fn is_still_open(asked_id: Str, was: Inspection) -> Bool {
   if @id == asked_id and @inspection == was { return true }
 
   toasts.show("The inspection has changed since you were asked, so nothing was done.", kind: :error)
@@ -200,6 +205,21 @@ pub fn answer(given: Answer) -> Bool {
   var is_entered = false
   change(it => is_entered = followup.answer(edit it, given))
   is_entered
+}
+
+// `said` is how the record gives that entry.
+pub action withdraw(index: Size, said: Text) {
+  skip if running
+
+  (asked_id, was) = (copy @id, copy @inspection)
+  is_sure = await dialog.confirm(
+    "Withdraw this entry?",
+    detail: said,
+    accept: "Withdraw it",
+    is_destructive: true,
+  )
+
+  if is_sure and is_still_open(asked_id, was) { change(it => it.withdraw(index)) }
 }
 
 pub fn protect(words: [Span]) { change(it => it.protect_all(words)) }

@@ -1,5 +1,7 @@
 import test_tabs { BrowserTab, css, open_tab }
-import ./steps { answer, fill_answer, open_fault, questions, record_fault, start, text_of, totals }
+import ./steps {
+  answer, choose, go_to, fill_answer, open_fault, questions, record_fault, start, text_of, totals,
+}
 
 with test_tabs
 
@@ -69,4 +71,74 @@ test "an answer can't be entered once another tab has changed its fault" {
   second.click("Undo")
   first.click("Enter answer")
   expect totals(second) == "2 | 15 | 232 | 249 of 713"
+}
+
+fn record(tab: BrowserTab) -> List<Text> { tab.texts(css(".record p")) }
+
+fn expect_squared_off(tab: BrowserTab) {
+  tab.click("Report")
+  [entry] = record(tab) else panic("there's one entry")
+  expect entry.starts_with("Fault 4 (misshapen letter, line 15, letter 9): answered by Rabbi Levi")
+  expect entry.ends_with("Decision: “Touch up: add ink”. His words: “Square off the corner”")
+  expect totals(tab) == "2 | 15 | 2 | 19 of 713"
+}
+
+test "an answer outlasts a corrected line break, a reload and a file, but isn't in a new inspection" {
+  set_time_limit(120s)
+  tab = open_report()
+  expect not tab.is_visible("Answers and repairs")
+  answer(tab, 3, "Touch up: add ink", words: "Square off the corner")
+  expect tab.is_visible("Answers and repairs")
+  tab.click("Faults")
+  go_to(tab, 14, 33)
+  tab.click("Word down")
+  expect_squared_off(tab)
+  tab.reload()
+  expect_squared_off(tab)
+
+  choose(tab, "Save to a file")
+  tab.add_file("saved.json", "application/json", tab.downloads()[0].text().bytes)
+  tab.click("New inspection")
+  tab.type(css("input[type=file]"), "saved.json")
+  expect_squared_off(tab)
+  tab.click("Copy as text")
+  expect (tab.copied() else "").ends_with("ANSWERS AND REPAIRS\n- {record(tab)[0]}")
+
+  tab.click("New inspection")
+  if each(true, false) {
+    tab.click("Keep the open inspection’s text, names and rulings")
+  }
+
+  tab.click("Start")
+  tab.click("Report")
+  expect not tab.is_visible("Answers and repairs")
+}
+
+test "an entry is withdrawn only once that's confirmed, and Undo covers the record" {
+  set_time_limit(120s)
+  tab = open_report()
+  answer_all(tab)
+  all = record(tab)
+  tab.click("Withdraw entry 2")
+  tab.click("Cancel")
+  expect all.size == 3 and record(tab) == all
+  tab.click("Withdraw entry 2")
+  tab.click("Withdraw it")
+  expect record(tab) == [all[0], all[2]] and questions(tab) == "Fault 3 | In ligh"
+  tab.click("Undo")
+  expect record(tab) == all
+  tab.click("Undo")
+  expect record(tab) == all[..2]
+  tab.click("Redo")
+  expect record(tab) == all
+}
+
+test "two tabs that withdraw the same entry don't take the next one too" {
+  set_time_limit(120s)
+  (first, second) = (open_report(), open_report())
+  answer_all(first)
+  for tab in [first, second] { tab.click("Withdraw entry 1") }
+  for tab in [first, second] { tab.click("Withdraw it") }
+  expect second.is_visible("The inspection has changed since you were asked, so nothing was done.")
+  expect record(first).size == 2
 }

@@ -46,13 +46,14 @@ p { margin: 0 0 0.6rem; }
 .caution { padding-inline-start: 0.7rem; border-inline-start: 3px solid var(--fault); font-weight: 600; break-inside: avoid; break-after: avoid; }
 .extent { margin-bottom: 1.2rem; }
 
-.questions, .steps { margin: 0; padding-inline-start: 1.5rem; }
+.questions, .steps, .record { margin: 0; padding-inline-start: 1.5rem; }
 li { break-inside: avoid; }
-.questions li { margin-bottom: 0.7rem; }
+.questions li, .record li { margin-bottom: 0.7rem; }
 .questions li::marker { font-weight: 700; }
 .item { display: flex; align-items: baseline; gap: 0.3rem 1rem; }
 .item p { flex: 1; min-width: 0; margin: 0; }
 .item button { flex: none; }
+.words { white-space: pre-wrap; }
 
 @media screen and (max-width: 56rem) {
   .report-page, .overview { grid-template-columns: minmax(0, 1fr); }

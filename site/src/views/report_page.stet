@@ -4,6 +4,7 @@ import time
 import widgets/toasts
 import ../rules/entries { Query }
 import ../rules/inspection { Heading }
+import ../rules/record
 import ../rules/report { Report, disclaimer }
 import ../state/desk
 import ./entry_forms { AnswerForm }
@@ -132,5 +133,31 @@ view Document(report: Report, on.answer: (Query, Text)) {
     if not report.faults.is_empty() {
       <section><h3>"Faults"</h3><FaultTable/></section>
     }
+    if not report.entries.is_empty() { <Record lines={report.entries}/> }
   </article>
+}
+
+view Record(lines: List<record.Line>) {
+  <section>
+    <h3>"Answers and repairs"</h3>
+    <ul class="record">
+      for index, line in lines key index {
+        <li>
+          <div class="item">
+            <p>
+              {line.said}
+              if not line.words.is_blank() { " His words: “" <bdi class="words">{line.words}</bdi> "”" }
+            </p>
+            <button
+              class="small ghost"
+              aria-label="Withdraw entry {index + 1}"
+              on.click={desk.withdraw(index, line.said)}
+            >
+              "Withdraw"
+            </button>
+          </div>
+        </li>
+      }
+    </ul>
+  </section>
 }
