@@ -8,6 +8,7 @@ import ./rules/example
 import ./rules/followup
 import ./rules/inspection { Inspection }
 import ./rules/protection
+import ./rules/wording
 import ./state/desk
 import ./state/shelf
 import ./views/alphabet { Glyph }
@@ -103,6 +104,9 @@ view Workspace() {
       <Legend/>
     </div>
     <div class="panel">
+      if desk.plan.set_aside is some(by) {
+        <p class="alert danger set-aside">{wording.set_aside(by)}</p>
+      }
       <section class="card summary" aria-label="Letters affected"><Totals/></section>
       if @part != :names and not desk.undecided.is_empty() { <UndecidedNotice/> }
       match @part {

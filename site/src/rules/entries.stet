@@ -57,6 +57,11 @@ pub fn Decision.label(self) -> Text {
   if self is :remedy(remedy) { remedy.label } else { "Set the parchment aside" }
 }
 
+pub fn Query.decisions(self) -> List<Decision> {
+  if self == :fitness { return [:set_aside] }
+  Remedy.all.map(remedy => Decision.remedy(remedy)) + [:set_aside]
+}
+
 pub data Answer { query: Query, decision: Decision, by: Signature, words: Text = "" }
   where query != :fitness or decision == :set_aside
 

@@ -1,3 +1,4 @@
+import ./approval { warning }
 import ./entries { Decision }
 import ./example
 import ./faults { Kind }
@@ -182,4 +183,36 @@ test "a fault's answers stay when it's removed, or lost to a change of wording" 
   var inspection = with_hole(2)
   if each(true, false) { inspection.remove(1) } else { inspection.revise(Passage.read("אב")) }
   expect says(inspection, "Fault 1, which was removed: answered by Rabbi Levi") == [true, true]
+}
+
+test "a parchment stays set aside, with nothing asked or proposed, until that's withdrawn" {
+  var inspection = example.inspection()
+  decide(edit inspection, 4, :set_aside)
+  report = report_on(inspection)
+  expect report.text().starts_with("This parchment was set aside by Rabbi Levi on 2027-01-08.\n")
+  expect report.questions == [] and report.steps == [] and report.caution is none
+  expect report.text().contains(warning) and not report.text().contains("QUESTIONS")
+  expect report.faults.size == 6 and report.extent == "The corrections would reach 248 letters."
+  expect report.faults[4].contains("would reach 15 letters and no protected name. The parchment is")
+
+  inspection.amend(4, :other, "", none)
+  expect report_on(inspection).set_aside is not none and says(inspection, "lapsed") == [false]
+  inspection.remove(4)
+  expect report_on(inspection).set_aside is not none and totals(inspection).3 == 18
+  expect says(inspection, "Fault 4, which was removed") == [true]
+
+  inspection.withdraw(0)
+  expect totals(inspection) == (1, 15, 2, 18) and report_on(inspection).set_aside is none
+  expect asked(inspection) == [(2, :held_scraping), (3, :unruled)]
+  expect queries(inspection).last() == Query.fitness
+}
+
+test "a parchment is set aside on the question of fitness, once, and even with no faults" {
+  var inspection = inspect("אב יהוה")
+  given = Answer { query: :fitness, decision: :set_aside, by: signed("Rabbi Levi") }
+  expect answer(edit inspection, given) and not answer(edit inspection, given)
+  expect report_on(inspection).questions == []
+  expect record_of(inspection) == [
+    "On fitness: answered by Rabbi Levi on 2027-01-08. Asked: “In light of this report, and of any work that’s done, may the parchment be used?” Decision: “Set the parchment aside”.",
+  ]
 }

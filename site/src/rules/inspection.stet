@@ -2,7 +2,7 @@
 import json { Json }
 import time
 import ./alignment { Alignment }
-import ./entries { Entry }
+import ./entries { Entry, Signature }
 import ./faults { Fault, Kind, Remedy }
 import ./passage { Passage }
 import ./span { Span, once_each, outermost }
@@ -128,6 +128,22 @@ pub fn Inspection.withdraw(edit self, index: Size) {
   claim identical(self, Inspection { ..old self, entries: @entries })
 
   _ = @entries.remove(index)
+}
+
+// Who has set the parchment aside. That never lapses, whatever becomes of the fault.
+pub fn Inspection.set_aside(self) -> Signature? {
+  claim match result {
+    some(by) => any entry in @entries {
+      entry is :answer(answer) and answer.decision == :set_aside and answer.by == by
+    }
+    none => every entry in @entries { entry is not :answer(answer) or answer.decision != :set_aside }
+  }
+
+  for entry in @entries {
+    if entry is :answer(answer) and answer.decision == :set_aside { return answer.by }
+  }
+
+  none
 }
 
 pub fn Inspection.ruling_for(self, fault: Fault) -> Remedy? {

@@ -1,11 +1,12 @@
 // Traces how far each correction would reach, and decides which of them the form may propose.
-import ./entries { Answer, Standing, governs, is_standing }
+import ./entries { Answer, Signature, Standing, governs, is_standing }
 import ./faults { Fault, Remedy }
 import ./inspection { Inspection }
 import ./span { Span, are_staggered, outermost }
 
 // A correction is `held` when it would erase some of a name. It's reported, and never proposed.
-pub type Status = unruled | left | proposed | held
+// While the parchment is `set_aside`, so is every correction.
+pub type Status = unruled | left | proposed | held | set_aside
 
 // What follows from one fault.
 pub data Finding {
@@ -23,11 +24,20 @@ pub data Finding {
 // Whether it has neither an answer nor a ruling of its own.
 pub fn Finding.follows_kind(self) -> Bool { @answer is none and @fault.ruling is none }
 
-// What the plan does to one letter. A `held` letter is reached only by corrections that are held.
+// What the plan does to one letter. A `held` letter is reached only by corrections that are held or
+// set aside.
 pub type Work = untouched | held | add_ink | scrape | rewrite
 
 // The findings are in the order of the text, and `work` has an entry for each letter.
-pub type Plan { pub readonly findings: List<Finding>, pub readonly work: List<Work> }
+pub type Plan {
+  pub readonly findings: List<Finding>,
+  pub readonly work: List<Work>,
+  pub readonly set_aside: Signature?,
+}
+  // A parchment that's set aside has no work to do, and none that waits for a rabbi.
+  claim if @set_aside is not none {
+    every finding in @findings { finding.status is not :proposed | :held }
+  }
   claim every later in 0..@findings.size {
     every earlier in 0..later {
       @findings[earlier].fault.span.start <= @findings[later].fault.span.start
@@ -96,6 +106,7 @@ fn trace_fault(fault: Fault, inspection: Inspection, names: [Span]) -> Finding {
   status: Status = match remedy {
     none => :unruled
     some(:leave) => :left
+    some(_) if inspection.set_aside() is not none => :set_aside
     some(ruled) => if ruled.erases and not reached.is_empty() { :held } else { :proposed }
   }
 
@@ -118,7 +129,7 @@ fn work_at(findings: [Finding], at: Int) -> Work {
 
 pub fn Plan.of(inspection: Inspection) -> Plan {
   spec size = inspection.passage.letters.size
-  claim result.work.size == size
+  claim result.work.size == size and result.set_aside == inspection.set_aside()
   claim is_permutation(result.findings.map(it => it.fault), inspection.faults)
   claim every finding in result.findings { follows_answer(finding, inspection, inspection.names()) }
   claim every finding in result.findings { follows_ruling(finding, inspection, inspection.names()) }
@@ -155,7 +166,8 @@ pub fn Plan.of(inspection: Inspection) -> Plan {
     .sorted_by(fault => fault.span.start)
     .map(fault => { trace_fault(fault, inspection, names) })
 
-  Plan { findings, work: List.filled_by(text_size, at => work_at(findings, at)) }
+  work = List.filled_by(text_size, at => work_at(findings, at))
+  Plan { findings, work, set_aside: inspection.set_aside() }
 }
 
 spec fn takes_in(finding: Finding, at: Int) -> Bool {
@@ -205,21 +217,37 @@ spec fn follows_ruling(finding: Finding, inspection: Inspection, names: [Span]) 
     finding.fault.ruling
   }
 
+  is_set_aside = inspection.set_aside() is not none
   finding.remedy == ruling and match ruling {
     none => finding.status == :unruled and finding.reach is none
     some(:leave) => finding.status == :left and finding.reach is none
-    some(:add_ink) => finding.status == :proposed and finding.reach == finding.fault.span
-    some(:scrape) => is_erasure(finding, start, end, names)
-    some(:rewrite) => is_erasure(finding, start, inspection.passage.letters.size, names)
+    some(:add_ink) => finding.reach == finding.fault.span
+      and finding.status == if is_set_aside { Status.set_aside } else { Status.proposed }
+    some(:scrape) => is_erasure(finding, start, end, names, is_set_aside)
+    some(:rewrite) =>
+      is_erasure(finding, start, inspection.passage.letters.size, names, is_set_aside)
   }
 }
 
-spec fn is_erasure(finding: Finding, start: Int, end: Int, names: [Span]) -> Bool {
+spec fn is_erasure(
+  finding: Finding,
+  start: Int,
+  end: Int,
+  names: [Span],
+  is_set_aside: Bool,
+) -> Bool {
   meets_name = any name in names { name.start < end and start < name.end }
   finding.reach is some(reach)
     and reach.start == start
     and reach.end == end
-    and finding.status == if meets_name { Status.held } else { Status.proposed }
+    and finding.status
+      == if is_set_aside {
+        Status.set_aside
+      } else if meets_name {
+        Status.held
+      } else {
+        Status.proposed
+      }
 }
 
 pub fn Plan.tally(self) -> Tally {

@@ -5,7 +5,7 @@ import ./span { Span }
 import ./faults { Remedy }
 
 // There's no case for a parchment that's fit for use, nor for one that isn't.
-pub type Conclusion = nothing_recorded | held | awaiting_rulings | work_proposed | all_left
+pub type Conclusion = set_aside | nothing_recorded | held | awaiting_rulings | work_proposed | all_left
 
 pub type Question =
   | held(Finding)
@@ -24,6 +24,7 @@ pub type Question =
 pub fn conclude(plan: Plan) -> Conclusion {
   claim (result == :held) == plan.findings.any(it => it.status == :held)
 
+  if plan.set_aside is not none { return :set_aside }
   if plan.findings.is_empty() { return :nothing_recorded }
   if plan.findings.any(it => it.status == :held) { return :held }
   if plan.findings.any(it => it.status == :unruled) { return :awaiting_rulings }
@@ -31,17 +32,20 @@ pub fn conclude(plan: Plan) -> Conclusion {
 }
 
 pub fn ask(inspection: Inspection, plan: Plan) -> List<Question> {
-  // Whatever was found, and even if nothing was, fitness is left as a question.
-  claim result.last() == Question.fitness
+  // Whatever was found, and even if nothing was, fitness is left as a question, until a rabbi sets
+  // the parchment aside.
+  claim if plan.set_aside is none { result.last() == Question.fitness } else { result.is_empty() }
   claim every finding in plan.findings {
     (if finding.status == :held { result.has(:held(finding)) })
-      and (if finding.status == :unruled { result.has(:unruled(finding)) })
+      and (if finding.status == :unruled and plan.set_aside is none { result.has(:unruled(finding)) })
   }
 
   // It asks all that the plan calls for, and nothing else.
   claim every question: Question {
-    result.has(question) == is_called_for(question, inspection, plan)
+    result.has(question) == (plan.set_aside is none and is_called_for(question, inspection, plan))
   }
+
+  if plan.set_aside is not none { return [] }
 
   var questions = plan.findings.filter_map(about_finding)
   questions += about_missing_letters(inspection, plan)
@@ -145,6 +149,6 @@ fn about_finding(finding: Finding) -> Question? {
     :unruled => :unruled(finding)
     :proposed if not finding.names.is_empty() and finding.follows_kind() =>
       :ink_on_name(finding)
-    :proposed | :left => none
+    :proposed | :left | :set_aside => none
   }
 }

@@ -18,6 +18,8 @@ pub const disclaimer =
 const unmarked_names_caution = "Before erasing anything, check that it holds no divine name. The form knows only the names that were marked or spotted."
 
 pub data Report {
+  // This comes before everything else.
+  set_aside: Text?,
   title: Text,
   details: List<(Text, Text)>,
   conclusion: Text,
@@ -45,7 +47,12 @@ pub fn Report.of(inspection: Inspection, plan: Plan) -> Report {
     asks(result.questions[index], question) and result.queries[index] == followup.query_of(question)
   }
 
-  claim result.questions.last() == fitness_question
+  claim match plan.set_aside {
+    some(by) => result.set_aside == "This parchment was set aside by {by.name} on {by.date}."
+      and result.questions.is_empty()
+      and result.steps.is_empty()
+    none => result.set_aside is none and result.questions.last() == fitness_question
+  }
 
   // The caution is there just when a step scrapes or rewrites, so no letter is erased without it.
   claim (result.caution is none) == every step in plan.steps() { step.remedy == Remedy.add_ink }
@@ -58,6 +65,7 @@ pub fn Report.of(inspection: Inspection, plan: Plan) -> Report {
   asked = questions.ask(inspection, plan)
   steps = plan.steps().map(step => word_step(step, places))
   Report {
+    set_aside: plan.set_aside.map(wording.set_aside),
     title: inspection.heading.shown_title(),
     details: details(inspection),
     conclusion: word_conclusion(questions.conclude(plan)),
@@ -124,6 +132,7 @@ fn word_text(inspection: Inspection) -> Text {
 }
 
 table word_conclusion(conclusion: Conclusion) -> Str {
+  :set_aside        => "No work is proposed, and no question is asked, while it is set aside."
   :nothing_recorded => "No faults have been recorded. That doesn’t mean that there are none."
   :held             => "At least one correction would erase part of a protected name, and is held for a rabbi."
   :awaiting_rulings => "At least one fault has no ruling, so the work can’t be fully planned."
@@ -134,6 +143,9 @@ table word_conclusion(conclusion: Conclusion) -> Str {
 fn extent(plan: Plan) -> Text {
   tally = plan.tally()
   if tally.affected == 0 { return "No correction reaches any letter." }
+  if plan.set_aside is not none {
+    return "The corrections would reach {letters(tally.affected)}."
+  }
 
   counts = "The corrections reach {letters(tally.affected)}: {tally.touched_up} to touch up, {tally.rewritten} to rewrite and {tally.held} held."
   separately = plan.findings.sum(finding => finding.reach?.size() else 0)
@@ -165,8 +177,7 @@ fn word_question(question: Question, inspection: Inspection, places: [Place]) ->
 fn if_rewritten(finding: Finding, inspection: Inspection) -> Text {
   reach = Span { start: finding.fault.span.start, end: inspection.passage.size() }
   reached = names_within(reach, inspection.names()).size
-  obstacles = if reached == 0 { "no protected name" } else { wording.names(reached) }
-  "Rewriting it would reach {letters(reach.size())} and {obstacles}."
+  "Rewriting it would reach {letters(reach.size())} and {wording.names_or_none(reached)}."
 }
 
 fn word_step(step: Finding, places: [Place]) -> Text {
@@ -198,6 +209,7 @@ pub fn Report.text(self) -> Text { @lines().join("\n") }
 
 fn Report.lines(self) -> List<Text> {
   claim result.has(disclaimer)
+  claim if @set_aside is some(notice) { result.first() == notice }
   claim every index, question in @questions { result.has("{index + 1}. {question}") }
   claim every step in @steps { result.has("- {step}") }
   claim every entry in @entries { result.has("- {entry.text()}") }
@@ -208,9 +220,11 @@ fn Report.lines(self) -> List<Text> {
     }
   }
 
-  var lines: List<Text> = ["Parchment inspection: {@title}"]
+  var lines: List<Text> = if @set_aside is some(notice) { [notice, ""] } else { [] }
+  lines.push("Parchment inspection: {@title}")
   for (label, said) in @details { lines.push("{label}: {said}") }
-  lines += ["", disclaimer, "", @conclusion, @extent, "", "QUESTIONS FOR A RABBI"]
+  lines += ["", disclaimer, "", @conclusion, @extent]
+  if not @questions.is_empty() { lines += ["", "QUESTIONS FOR A RABBI"] }
   for index, question in @questions { lines.push("{index + 1}. {question}") }
   lines += ["", "PROPOSED WORK", @advice]
   if @caution is some(caution) { lines.push(caution) }

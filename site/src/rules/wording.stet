@@ -12,6 +12,10 @@ pub fn letters(count: Int) -> Text { count.with_noun("letter", "letters") }
 
 pub fn names(count: Int) -> Text { count.with_noun("protected name", "protected names") }
 
+pub fn names_or_none(count: Int) -> Text {
+  if count == 0 { "no protected name" } else { names(count) }
+}
+
 // A span's place, for the start of a sentence or a heading.
 pub fn heading(places: [Place], span: Span) -> Text { "L{describe(places, span)[1..]}" }
 
@@ -29,6 +33,7 @@ pub fn outcome(finding: Finding, plan: Plan) -> Text {
     :unruled => "No ruling"
     :left => "Left as it is"
     :held => "Held"
+    :set_aside => "Set aside"
     :proposed => if finding.remedy is some(:rewrite) { "Rewriting" } else { "Touch-up" }
   }
 }
@@ -39,6 +44,7 @@ pub fn explanation(finding: Finding, plan: Plan, places: [Place]) -> Text {
     :unruled => "There’s no ruling on this yet, so nothing is proposed."
     :left => "The ruling is to leave this as it is."
     :held => "{obstacle(finding, places)} This isn’t proposed, and goes to a rabbi."
+    :set_aside => "Its correction would reach {reached} and {names_or_none(finding.names.size)}. The parchment is set aside, so nothing is proposed."
     :proposed => if plan.covered_by(finding) is some(number) {
       "The rewriting for fault {number} takes this in, so it needs no work of its own."
     } else if finding.remedy is some(:rewrite) {
@@ -64,6 +70,8 @@ pub fn obstacle(finding: Finding, places: [Place]) -> Text {
 }
 
 pub fn by(signature: Signature) -> Text { "by {signature.name} on {signature.date}" }
+
+pub fn set_aside(signature: Signature) -> Text { "This parchment was set aside {by(signature)}." }
 
 // The ruling that a finding follows, and whether it's an answer or was given for that fault alone.
 pub fn ruling(finding: Finding) -> Text {

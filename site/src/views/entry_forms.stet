@@ -1,7 +1,6 @@
 // The forms that add to the record.
 import time
-import ../rules/entries { Answer, Decision, Query, Signature }
-import ../rules/faults { Remedy }
+import ../rules/entries { Answer, Query, Signature }
 import ../state/desk
 import ./text_editor { TextDialog }
 
@@ -24,7 +23,7 @@ pub view AnswerForm(query: Query, question: Str, is_open: Bool, on.close) {
   var choice = ""
   var words = ""
 
-  live decisions = Remedy.all.map(remedy => Decision.remedy(remedy))
+  live decisions = query.decisions()
 
   fn filled_in() -> Answer? {
     decision = try @decisions.first_where(it => it.label() == @choice)

@@ -1,6 +1,7 @@
-import test_tabs { BrowserTab, css, open_tab }
+import test_tabs { BrowserTab, css, open_tab, role }
 import ./steps {
-  answer, choose, go_to, fill_answer, open_fault, questions, record_fault, start, text_of, totals,
+  answer, choose, count_letters, outcomes, go_to, fill_answer, open_fault, questions, record_fault,
+  start, text_of, totals,
 }
 
 with test_tabs
@@ -141,4 +142,49 @@ test "two tabs that withdraw the same entry don't take the next one too" {
   for tab in [first, second] { tab.click("Withdraw it") }
   expect second.is_visible("The inspection has changed since you were asked, so nothing was done.")
   expect record(first).size == 2
+}
+
+test "a parchment that's set aside has no question or work on any tab, and one total" {
+  set_time_limit(120s)
+  tab = open_report()
+  answer(tab, 3, "Set the parchment aside")
+  expect text_of(tab, ".paper > :first-child")
+    == "This parchment was set aside by Rabbi Levi on 2027-01-08."
+  expect tab.count(css(".questions, .steps li, .caution")) == 0
+  expect text_of(tab, ".disclaimer").ends_with("Only a rabbi can.")
+  expect text_of(tab, "td .reach:not(rect)")
+    == "1 letter | 2 letters | Not known | 245 letters | 15 letters | 2 letters"
+  for part in ["Report", "Names", "Rulings", "Faults"] {
+    tab.click(part)
+    expect totals(tab) == "248 of 713" and tab.is_visible(css(".set-aside"))
+    expect tab.count(css("[data-work=add_ink], [data-work=scrape], [data-work=rewrite]")) == 0
+    expect tab.count(css(".reach.add_ink, .reach.rewrite")) == 0
+  }
+
+  open_fault(tab, 4)
+  tab.click("Remove fault")
+  expect totals(tab) == "18 of 713"
+  record_fault(tab, 1, 1, "Faded ink")
+  expect totals(tab) == "19 of 713" and count_letters(tab, "[data-work=held]") == 19
+  expect outcomes(tab) == "Set aside | Set aside | Set aside | No ruling | Set aside | Set aside"
+  tab.click("Undo")
+
+  tab.click("Report")
+  expect record(tab)[0].starts_with("Fault 4, which was removed")
+  tab.click("Withdraw entry 1")
+  tab.click("Withdraw it")
+  expect totals(tab) == "1 | 15 | 2 | 18 of 713" and questions(tab) == "Fault 2 | Fault 3 | In ligh"
+}
+
+test "fitness can only be answered by setting aside, which the list of inspections marks" {
+  set_time_limit(120s)
+  tab = open_report()
+  answer(tab, 3, "Set the parchment aside")
+  for title in ["Kitchen", "Study"] { start(tab, title, text: "אב") }
+  tab.click("Report")
+  fill_answer(tab, 1, "Set the parchment aside")
+  expect text_of(tab, "dialog option") == "Choose what he decided… | Set the parchment aside"
+  tab.click("Enter answer")
+  tab.click("Inspections")
+  expect tab.texts(role(:menuitemradio)) == ["Kitchen", "Study Set aside", "The example Set aside"]
 }

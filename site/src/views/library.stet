@@ -46,11 +46,11 @@ pub view Library(on.start) {
     }
     for item in desk.listed {
       <menus.RadioItem checked={item.id == desk.id} on.click={desk.open(item.id)}>
-        {item.title}
+        {item.title} <SetAsideMark id={item.id}/>
       </menus.RadioItem>
     }
     <menus.RadioItem checked={desk.id == desk.example_id} on.click={desk.open(desk.example_id)}>
-      "The example"
+      "The example" <SetAsideMark id={desk.example_id}/>
     </menus.RadioItem>
     <hr/>
     <menus.MenuItem on.click={save_file()}>"Save to a file"</menus.MenuItem>
@@ -75,6 +75,12 @@ pub view Library(on.start) {
         on.start()
       }
     />
+  }
+}
+
+view SetAsideMark(id: Str) {
+  if shelf.all.get(id) is some(kept) and kept.set_aside() is not none {
+    " " <span class="badge danger">"Set aside"</span>
   }
 }
 

@@ -7,9 +7,11 @@ pub view Totals() {
   live tally = desk.plan.tally()
 
   <dl class="totals">
-    <div><dt><i data-work="add_ink"></i>"To touch up"</dt><dd>"{@tally.touched_up}"</dd></div>
-    <div><dt><i data-work="rewrite"></i>"To rewrite"</dt><dd>"{@tally.rewritten}"</dd></div>
-    <div><dt><i data-work="held"></i>"Held for a rabbi"</dt><dd>"{@tally.held}"</dd></div>
+    if not desk.is_set_aside {
+      <div><dt><i data-work="add_ink"></i>"To touch up"</dt><dd>"{@tally.touched_up}"</dd></div>
+      <div><dt><i data-work="rewrite"></i>"To rewrite"</dt><dd>"{@tally.rewritten}"</dd></div>
+      <div><dt><i data-work="held"></i>"Held for a rabbi"</dt><dd>"{@tally.held}"</dd></div>
+    }
     <div>
       <dt>"Letters affected"</dt>
       <dd>"{@tally.affected}" <small>" of {desk.passage.size()}"</small></dd>
@@ -20,7 +22,7 @@ pub view Totals() {
 fn color_of(finding: Finding) -> Work {
   match finding.status {
     :unruled | :left => :untouched
-    :held => :held
+    :held | :set_aside => :held
     :proposed => if finding.remedy is some(:rewrite) { :rewrite } else { :add_ink }
   }
 }

@@ -26,6 +26,8 @@ h2 { margin: 0.1rem 0 0.8rem; font: 600 2rem / 1.15 var(--font-heading); }
 h3 { margin: 0 0 0.6rem; font: 600 1.25rem var(--font-heading); break-after: avoid; }
 p { margin: 0 0 0.6rem; }
 
+.set-aside { margin: 0; padding: 0.7rem 1rem; border: 2px solid var(--destructive); font: 600 1.2rem var(--font-heading); }
+
 .kicker { margin: 0; color: var(--muted-foreground); font-size: 0.78rem; letter-spacing: 0.08em; text-transform: uppercase; }
 
 .details { display: flex; flex-wrap: wrap; gap: 0.5rem 2rem; margin: 0; }

@@ -82,6 +82,7 @@ view HeadingFields() {
 
 view Document(report: Report, on.answer: (Query, Text)) {
   <article class="paper">
+    if report.set_aside is some(notice) { <p class="set-aside">{notice}</p> }
     <header>
       <p class="kicker">"Report of a parchment inspection"</p>
       <h2><bdi>{report.title}</bdi></h2>
@@ -101,27 +102,7 @@ view Document(report: Report, on.answer: (Query, Text)) {
       </div>
       <LineMap/>
     </section>
-    <section>
-      <h3>"Questions for a rabbi"</h3>
-      <ol class="questions">
-        for index, question in report.questions key index {
-          <li>
-            <div class="item">
-              <p>{question}</p>
-              if report.queries[index] is some(query) and query != :fitness {
-                <button
-                  class="small"
-                  aria-label="Answer question {index + 1}"
-                  on.click={on.answer((query, question))}
-                >
-                  "Answer"
-                </button>
-              }
-            </div>
-          </li>
-        }
-      </ol>
-    </section>
+    if not report.questions.is_empty() { <Questions report={report} on.answer={on.answer(value)}/> }
     <section>
       <h3>"Proposed work"</h3>
       <p class="advice">{report.advice}</p>
@@ -135,6 +116,30 @@ view Document(report: Report, on.answer: (Query, Text)) {
     }
     if not report.entries.is_empty() { <Record lines={report.entries}/> }
   </article>
+}
+
+view Questions(report: Report, on.answer: (Query, Text)) {
+  <section>
+    <h3>"Questions for a rabbi"</h3>
+    <ol class="questions">
+      for index, question in report.questions key index {
+        <li>
+          <div class="item">
+            <p>{question}</p>
+            if report.queries[index] is some(query) {
+              <button
+                class="small"
+                aria-label="Answer question {index + 1}"
+                on.click={on.answer((query, question))}
+              >
+                "Answer"
+              </button>
+            }
+          </div>
+        </li>
+      }
+    </ol>
+  </section>
 }
 
 view Record(lines: List<record.Line>) {

@@ -137,9 +137,13 @@ pub view Legend() {
     <li><i class="name"></i>"Protected name"</li>
     if not desk.undecided.is_empty() { <li><i class="undecided"></i>"Undecided"</li> }
     <li><i class="faulty"></i>"Fault"</li>
-    <li><i data-work="add_ink"></i>"Touch-up"</li>
-    <li><i data-work="rewrite"></i>"Rewriting"</li>
-    <li><i data-work="held"></i>"Held"</li>
+    if desk.is_set_aside {
+      <li><i data-work="held"></i>"Affected"</li>
+    } else {
+      <li><i data-work="add_ink"></i>"Touch-up"</li>
+      <li><i data-work="rewrite"></i>"Rewriting"</li>
+      <li><i data-work="held"></i>"Held"</li>
+    }
     <li><i class="traced"></i>"Reach"</li>
   </ul>
 }
