@@ -38,7 +38,7 @@ claim before desk.save(was, now) {
 claim before Inspection.withdraw(_, _) { dialog.confirm returned true }
 
 // The record takes only what the report has asked or proposed.
-claim never uses Inspection.enter except [followup.answer]
+claim never uses Inspection.enter except [followup.answer, followup.mark_done]
 
 // No handler frees a fault's number for another fault.
 claim before desk.save(was, now) { now.last_number >= was.last_number }

@@ -25,12 +25,12 @@ const phrases = [
 
 const vocabulary = """
   a above add adds affected again and answer answers any are as at away be been before block but by can
-  come correction corrections counted covered cracked crowns divine does dot each end entered
+  come correction corrections counted covered cracked crowns divine does done dot each end entered
   erase erased erases every extra faded fault faults faulty first follows for found from fully goes
   gold has have haven held here hold hole if in ink is isn it its kind known least leave left letter
-  letters like line lines make map marked misshapen missing name names needless needs no none not
+  letters like line lines make map mark marked misshapen missing name names needless needs no none not
   nothing of on once one only or order ordinary other outcome overlap own part place planned
-  proposed protected questions rabbi reach reaches recorded remedy report rewrite rewriting
+  proposed protected question questions rabbi reach reaches recorded remedy report rewrite rewriting
   rewritten ruled ruling rulings runs s sacred scrape scraped scraping should so spacing spelled
   starting stays stray t take taken takes taking tear text that the their them there they this to
   too touch touched touching treated undecided up wait was were what where which with without word

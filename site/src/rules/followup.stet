@@ -1,7 +1,8 @@
 // What may be added to the record, given what the report now asks and proposes.
-import ./entries { Answer, Query, Topic }
+import ./entries { Answer, Job, Query, Repair, Topic }
+import ./faults { Remedy }
 import ./inspection { Inspection }
-import ./plan { Plan }
+import ./plan { Finding, Plan }
 import ./questions { Question }
 
 // It's none for a question about words, since those are settled by marking them.
@@ -36,4 +37,61 @@ pub fn answer(edit inspection: Inspection, given: Answer) -> Bool {
   is_open = questions.ask(inspection, Plan.of(inspection)).any(it => query_of(it) == given.query)
   if is_open { inspection.enter(:answer(given)) }
   is_open
+}
+
+// What marking a step done would record. It's none while the step's fault has an open question.
+pub fn job_for(step: Finding, plan: Plan, asked: [Question]) -> Job? {
+  claim (result is none)
+    == (step.remedy is none or any it in asked { is_about(it, step.fault.number) })
+  claim if result is some(job) {
+    job.number == step.fault.number and job.remedy == step.remedy and every number: Int {
+      job.faults.has(number)
+        == any it in plan.findings { it.fault.number == number and repairs(step, it) }
+    }
+  }
+
+  (number, remedy) = (step.fault.number, try step.remedy)
+  if asked.any(it => it.fault_number() == number) { return none }
+
+  repaired = plan.findings.filter(it => {
+    it.fault.number == number or (remedy == :rewrite and step.reaches(it.fault.span.start))
+  })
+
+  Job { number, remedy, faults: repaired.map(it => it.fault.number) }
+}
+
+spec fn is_about(question: Question, number: Int) -> Bool {
+  match question {
+    :held(it)
+      | :unruled(it)
+      | :ink_on_name(it)
+      | :adds_out_of_order(it)
+      | :erases_beside_name(it) => it.fault.number == number
+    :undecided(_) | :erases_look_alike(_) | :fitness => false
+  }
+}
+
+// A step repairs its own fault, and a rewriting also repairs those that start within it.
+spec fn repairs(step: Finding, other: Finding) -> Bool {
+  other.fault.number == step.fault.number
+    or (step.remedy == Remedy.rewrite
+      and step.reach is some(reach)
+      and reach.start <= other.fault.span.start < reach.end)
+}
+
+// Enters a repair, unless its step can no longer be marked done as it was.
+pub fn mark_done(edit inspection: Inspection, repair: Repair) -> Bool {
+  spec was = old inspection
+  spec plan_then = Plan.of(was)
+  claim result == any step in plan_then.steps() {
+    job_for(step, plan_then, questions.ask(was, plan_then)) == repair.job
+  }
+
+  claim inspection.entries == if result { was.entries + [:repair(repair)] } else { was.entries }
+
+  current = Plan.of(inspection)
+  asked = questions.ask(inspection, current)
+  is_ready = current.steps().any(step => job_for(step, current, asked) == repair.job)
+  if is_ready { inspection.enter(:repair(repair)) }
+  is_ready
 }

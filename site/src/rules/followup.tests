@@ -1,4 +1,4 @@
-import ./approval { warning }
+import ./approval { last_question, warning }
 import ./entries { Decision }
 import ./example
 import ./faults { Kind }
@@ -44,6 +44,17 @@ fn decide(edit inspection: Inspection, number: Int, decision: Decision, words: S
   query = queries(inspection).first_where(it => it is :fault(_, about) and about.number == number)
     else panic("there's no question about that fault")
   expect answer(edit inspection, Answer { query, decision, by: signed("Rabbi Levi"), words })
+}
+
+// Marks a fault's step done, if it can be.
+fn repair(edit inspection: Inspection, number: Int) -> Bool {
+  job = report_on(inspection).jobs.filter_map(it => it).first_where(it => it.number == number)
+    else return false
+  mark_done(edit inspection, Repair { job, by: signed("Ezra") })
+}
+
+fn repaired(inspection: Inspection) -> List<Int> {
+  Plan.of(inspection).findings.filter(it => it.status == :repaired).map(it => it.fault.number)
 }
 
 fn answered_example() -> Inspection {
@@ -215,4 +226,63 @@ test "a parchment is set aside on the question of fitness, once, and even with n
   expect record_of(inspection) == [
     "On fitness: answered by Rabbi Levi on 2027-01-08. Asked: “In light of this report, and of any work that’s done, may the parchment be used?” Decision: “Set the parchment aside”.",
   ]
+}
+
+test "a step can't be marked done while its fault has an open question" {
+  var questioned = with_hole(1), settled = with_hole(2)
+  expect not repair(edit questioned, 1) and repair(edit settled, 1)
+  job = Job { number: 1, remedy: :rewrite, faults: [1] }
+  expect not mark_done(edit questioned, Repair { job, by: signed("Ezra") })
+}
+
+test "a rewriting repairs the faults that start within it, and none that's recorded later" {
+  var inspection = example.inspection()
+  for number in [2, 3, 4, 6] { expect not repair(edit inspection, number) }
+  expect repair(edit inspection, 5)
+  expect repaired(inspection) == [5, 6] and totals(inspection) == (1, 0, 247, 248)
+  expect report_on(inspection).caution is none
+
+  expect inspection.record(letters_at(22, 3), :faded) == 7
+  expect steps(inspection) == [1, 7] and totals(inspection) == (2, 0, 246, 248)
+  inspection.remove(6)
+  expect record_of(inspection) == [
+    "Fault 5 (misshapen letter, line 21, letter 25): repaired by Ezra on 2027-01-08. Remedy: “Rewrite, in order”. This also repaired: Fault 6, which was removed.",
+  ]
+}
+
+test "a rewriting repairs a fault whatever its ruling, but not one that starts before it" {
+  var inspection = inspect("abcdef")
+  add_ruled(edit inspection, span(1, 4), :add_ink)
+  add_ruled(edit inspection, span(2, 3), none)
+  add_ruled(edit inspection, span(2, 3), :rewrite)
+  add_ruled(edit inspection, span(5, 6), :leave)
+  expect repair(edit inspection, 3) and repaired(inspection) == [2, 3, 4]
+  expect steps(inspection) == [1] and asked(inspection) == []
+  expect report_on(inspection).conclusion.starts_with("Every fault is repaired or has a ruling")
+}
+
+test "a touch-up repairs only its own fault, which a later rewriting repairs too" {
+  var inspection = inspect("abcdef")
+  for _ in 0..2 { add_ruled(edit inspection, span(2, 4), :scrape) }
+  expect repair(edit inspection, 1) and repaired(inspection) == [1]
+  add_ruled(edit inspection, span(0, 1), :rewrite)
+  expect repair(edit inspection, 3)
+  inspection.withdraw(0)
+  expect repaired(inspection) == [3, 1, 2]
+}
+
+test "repaired faults stay so whatever is ruled, and the report still doesn't approve" {
+  var inspection = answered_example()
+  for number in [1, 3, 4, 5] { expect repair(edit inspection, number) }
+  inspection.rulings[:cracked] = each(:add_ink, :rewrite)
+  report = report_on(inspection)
+  expect totals(inspection) == (0, 0, 0, 0) and report.entries.size == 7
+  expect report.questions == [last_question] and report.faults.size == 6
+  expect report.conclusion
+    == "Every recorded fault is repaired, or left as it is. There may be others."
+
+  inspection.withdraw(6)
+  expect steps(inspection) == [5] and totals(inspection) == (0, 15, 0, 15)
+  expect report_on(inspection).caution is not none
+  expect report_on(inspection).faults[5].contains("The rewriting for fault 5 takes this in")
 }

@@ -82,6 +82,9 @@ pub fn Inspection.record(edit self, span: Span, kind: Kind, note: Str = "") -> i
   claim @faults == old @faults + [Fault { number: result, span, kind, note }]
   claim result > old @last_number
 
+  // No repair covers a fault that's recorded after it.
+  claim not @is_repaired(result)
+
   @last_number += 1
   @faults.push(Fault { number: @last_number, span, kind, note })
   @last_number
@@ -128,6 +131,12 @@ pub fn Inspection.withdraw(edit self, index: Size) {
   claim identical(self, Inspection { ..old self, entries: @entries })
 
   _ = @entries.remove(index)
+}
+
+pub fn Inspection.is_repaired(self, number: Int) -> Bool {
+  claim result == any entry in @entries { entry is :repair(repair) and repair.job.faults.has(number) }
+
+  @entries.any(entry => entry is :repair(repair) and repair.job.faults.has(number))
 }
 
 // Who has set the parchment aside. That never lapses, whatever becomes of the fault.

@@ -6,7 +6,7 @@ import ./span { Span, are_staggered, outermost }
 
 // A correction is `held` when it would erase some of a name. It's reported, and never proposed.
 // While the parchment is `set_aside`, so is every correction.
-pub type Status = unruled | left | proposed | held | set_aside
+pub type Status = unruled | left | proposed | held | set_aside | repaired
 
 // What follows from one fault.
 pub data Finding {
@@ -21,8 +21,10 @@ pub data Finding {
   status: Status,
 }
 
-// Whether it has neither an answer nor a ruling of its own.
-pub fn Finding.follows_kind(self) -> Bool { @answer is none and @fault.ruling is none }
+// Whether the ruling on its kind decides what's done about it.
+pub fn Finding.follows_kind(self) -> Bool {
+  @answer is none and @fault.ruling is none and @status != :repaired
+}
 
 // What the plan does to one letter. A `held` letter is reached only by corrections that are held or
 // set aside.
@@ -35,8 +37,12 @@ pub type Plan {
   pub readonly set_aside: Signature?,
 }
   // A parchment that's set aside has no work to do, and none that waits for a rabbi.
-  claim if @set_aside is not none {
-    every finding in @findings { finding.status is not :proposed | :held }
+  claim every finding in @findings {
+    if @set_aside is none {
+      finding.status != :set_aside
+    } else {
+      finding.status is not :proposed | :held
+    }
   }
   claim every later in 0..@findings.size {
     every earlier in 0..later {
@@ -101,6 +107,10 @@ fn trace_fault(fault: Fault, inspection: Inspection, names: [Span]) -> Finding {
   standing = Standing.of(fault, names)
   answer = entries.governing(inspection.entries, standing)
   remedy = if answer is some(given) { given.remedy() } else { inspection.ruling_for(fault) }
+  if inspection.is_repaired(fault.number) {
+    return Finding { fault, standing, answer, remedy, reach: none, names: [], status: :repaired }
+  }
+
   reach = reach_of(fault.span, remedy, inspection.passage.size())
   reached = if reach is some(span) { names_within(span, names) } else { List<Span>() }
   status: Status = match remedy {
@@ -208,6 +218,10 @@ spec fn follows_answer(finding: Finding, inspection: Inspection, names: [Span]) 
 
 // This says what each ruling leads to, so that holding everything back wouldn't pass.
 spec fn follows_ruling(finding: Finding, inspection: Inspection, names: [Span]) -> Bool {
+  if inspection.is_repaired(finding.fault.number) {
+    return finding.status == :repaired and finding.reach is none
+  }
+
   (start, end) = (finding.fault.span.start, finding.fault.span.end)
   ruling: Remedy? = if finding.answer?.decision is some(:remedy(answered)) {
     answered

@@ -5,7 +5,7 @@ import ./span { Span }
 import ./faults { Remedy }
 
 // There's no case for a parchment that's fit for use, nor for one that isn't.
-pub type Conclusion = set_aside | nothing_recorded | held | awaiting_rulings | work_proposed | all_left
+pub type Conclusion = set_aside | nothing_recorded | held | awaiting_rulings | work_proposed | work_remains | all_left | repaired_or_left
 
 pub type Question =
   | held(Finding)
@@ -21,14 +21,31 @@ pub type Question =
   | erases_look_alike(Span)
   | fitness
 
+pub fn Question.fault_number(self) -> Int? {
+  match self {
+    :held(it) | :unruled(it) | :ink_on_name(it) | :adds_out_of_order(it) | :erases_beside_name(it) => it.fault.number
+    :undecided(_) | :erases_look_alike(_) | :fitness => none
+  }
+}
+
 pub fn conclude(plan: Plan) -> Conclusion {
   claim (result == :held) == plan.findings.any(it => it.status == :held)
+  claim (result == :repaired_or_left) == (plan.set_aside is none
+    and plan.findings.any(it => it.status == :repaired)
+    and plan.findings.all(it => it.status is :repaired | :left))
 
   if plan.set_aside is not none { return :set_aside }
   if plan.findings.is_empty() { return :nothing_recorded }
   if plan.findings.any(it => it.status == :held) { return :held }
   if plan.findings.any(it => it.status == :unruled) { return :awaiting_rulings }
-  if plan.findings.any(it => it.status == :proposed) { :work_proposed } else { :all_left }
+
+  // A rewriting may have repaired a fault that never had a ruling.
+  has_repairs = plan.findings.any(it => it.status == :repaired)
+  if plan.findings.any(it => it.status == :proposed) {
+    return if has_repairs { :work_remains } else { :work_proposed }
+  }
+
+  if has_repairs { :repaired_or_left } else { :all_left }
 }
 
 pub fn ask(inspection: Inspection, plan: Plan) -> List<Question> {
@@ -149,6 +166,6 @@ fn about_finding(finding: Finding) -> Question? {
     :unruled => :unruled(finding)
     :proposed if not finding.names.is_empty() and finding.follows_kind() =>
       :ink_on_name(finding)
-    :proposed | :left | :set_aside => none
+    :proposed | :left | :set_aside | :repaired => none
   }
 }

@@ -1,6 +1,6 @@
 // The report, in words. It refers to names by their places and never spells one out, since a
 // printout that had one couldn't simply be thrown away.
-import ./entries { Query }
+import ./entries { Job, Query }
 import ./faults { Remedy }
 import ./followup
 import ./inspection { Inspection }
@@ -31,6 +31,8 @@ pub data Report {
   advice: Text,
   caution: Text?,
   steps: List<Text>,
+  // For each step, what marking it done would record, if it can be marked.
+  jobs: List<Job?>,
   faults: List<Text>,
   entries: List<record.Line>,
 }
@@ -75,6 +77,7 @@ pub fn Report.of(inspection: Inspection, plan: Plan) -> Report {
     advice: advice(steps.size, asked),
     caution: if erases { unmarked_names_caution } else { none },
     steps,
+    jobs: plan.steps().map(step => followup.job_for(step, plan, asked)),
     faults: plan.findings.map(finding => word_fault(finding, plan, places)),
     entries: record.lines(inspection.entries, plan, places),
   }
@@ -138,6 +141,8 @@ table word_conclusion(conclusion: Conclusion) -> Str {
   :awaiting_rulings => "At least one fault has no ruling, so the work can’t be fully planned."
   :work_proposed    => "Every fault has a ruling, and no correction would erase a protected name."
   :all_left         => "The rulings leave every recorded fault as it is."
+  :work_remains     => "Every fault is repaired or has a ruling, and no correction would erase a protected name."
+  :repaired_or_left => "Every recorded fault is repaired, or left as it is. There may be others."
 }
 
 fn extent(plan: Plan) -> Text {
@@ -200,7 +205,9 @@ fn word_step(step: Finding, places: [Place]) -> Text {
 }
 
 fn word_fault(finding: Finding, plan: Plan, places: [Place]) -> Text {
-  line = "{subject(finding, places)}. {wording.ruling(finding)}. {wording.explanation(finding, plan, places)}"
+  // The ruling on a repaired fault may have changed since, so the record gives its remedy instead.
+  ruling = if finding.status == :repaired { "Repaired" } else { wording.ruling(finding) }
+  line = "{subject(finding, places)}. {ruling}. {wording.explanation(finding, plan, places)}"
   if finding.fault.note.is_blank() { line } else { "{line} Examiner’s note: {finding.fault.note}" }
 }
 

@@ -34,6 +34,7 @@ pub fn outcome(finding: Finding, plan: Plan) -> Text {
     :left => "Left as it is"
     :held => "Held"
     :set_aside => "Set aside"
+    :repaired => "Repaired"
     :proposed => if finding.remedy is some(:rewrite) { "Rewriting" } else { "Touch-up" }
   }
 }
@@ -45,6 +46,7 @@ pub fn explanation(finding: Finding, plan: Plan, places: [Place]) -> Text {
     :left => "The ruling is to leave this as it is."
     :held => "{obstacle(finding, places)} This isn’t proposed, and goes to a rabbi."
     :set_aside => "Its correction would reach {reached} and {names_or_none(finding.names.size)}. The parchment is set aside, so nothing is proposed."
+    :repaired => "Its repair is in the record, so it has no reach or step."
     :proposed => if plan.covered_by(finding) is some(number) {
       "The rewriting for fault {number} takes this in, so it needs no work of its own."
     } else if finding.remedy is some(:rewrite) {

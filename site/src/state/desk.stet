@@ -4,7 +4,7 @@ import page
 import extra/undo
 import widgets/dialog
 import widgets/toasts
-import ../rules/entries { Answer }
+import ../rules/entries { Answer, Repair }
 import ../rules/example
 import ../rules/faults { Fault, Kind, Remedy }
 import ../rules/followup
@@ -205,6 +205,13 @@ pub fn remove(number: Int) { change(it => it.remove(number)) }
 pub fn answer(given: Answer) -> Bool {
   var is_entered = false
   change(it => is_entered = followup.answer(edit it, given))
+  is_entered
+}
+
+// Returns false if its step can no longer be marked done.
+pub fn mark_done(repair: Repair) -> Bool {
+  var is_entered = false
+  change(it => is_entered = followup.mark_done(edit it, repair))
   is_entered
 }
 

@@ -1,6 +1,7 @@
 // The forms that add to the record.
 import time
-import ../rules/entries { Answer, Query, Signature }
+import widgets/dialog
+import ../rules/entries { Answer, Job, Query, Repair, Signature }
 import ../state/desk
 import ./text_editor { TextDialog }
 
@@ -60,4 +61,34 @@ pub view AnswerForm(query: Query, question: Str, is_open: Bool, on.close) {
       </footer>
     </form>
   </TextDialog>
+}
+
+pub view RepairForm(job: Job, step: Str, is_ready: Bool, on.close) {
+  var name = ""
+  var date: time.Date? = none
+
+  live repair: Repair? = signature(@name, @date).map(by => Repair { job, by })
+  live others = job.faults.filter(number => number != job.number).map(number => "{number}")
+
+  <dialog.AlertDialog class="text-dialog" aria-label="Mark a step done" on.close={on.close()}>
+    <form on.submit={if desk.mark_done(@repair else return) { on.close() }}>
+      <h2>"Mark a step done"</h2>
+      <p class="muted">
+        {step}
+        if not @others.is_empty() {
+          " This also repairs {if @others.size == 1 { "fault" } else { "faults" }} {@others.join(", ")}."
+        }
+      </p>
+      <SignatureFields label="Scribe" name={edit @name} date={edit @date}/>
+      if not is_ready {
+        <p class="alert danger" role="alert">
+          "The inspection has changed, and this step can no longer be marked done as it was."
+        </p>
+      }
+      <footer>
+        <button type="button" on.click={on.close()}>"Cancel"</button>
+        <button class="primary" disabled={not is_ready or @repair is none}>"Enter repair"</button>
+      </footer>
+    </form>
+  </dialog.AlertDialog>
 }

@@ -1,7 +1,7 @@
 import test_tabs { BrowserTab, css, open_tab, role }
 import ./steps {
-  answer, choose, count_letters, outcomes, go_to, fill_answer, open_fault, questions, record_fault,
-  start, text_of, totals,
+  answer, choose, count_letters, fill_repair, mark_done, outcomes, go_to, fill_answer, open_fault,
+  questions, record_fault, start, text_of, totals,
 }
 
 with test_tabs
@@ -187,4 +187,51 @@ test "fitness can only be answered by setting aside, which the list of inspectio
   tab.click("Enter answer")
   tab.click("Inspections")
   expect tab.texts(role(:menuitemradio)) == ["Kitchen", "Study Set aside", "The example Set aside"]
+}
+
+test "a step that's marked done is gone, and its faults are listed as repaired" {
+  set_time_limit(120s)
+  tab = open_report()
+  expect tab.count(css(".steps button")) == 2 and tab.is_visible(css(".caution"))
+  fill_repair(tab, 5)
+  expect tab.has_text(css("dialog"), "This also repairs fault 6.")
+  for (field, good) in [("Scribe", "Ezra"), ("On", "2027-01-09")] {
+    tab.type(field, "")
+    expect tab.is_disabled("Enter repair")
+    tab.type(field, good)
+  }
+
+  tab.click("Enter repair")
+  expect totals(tab) == "1 | 0 | 247 | 248 of 713" and not tab.is_visible(css(".caution"))
+  expect text_of(tab, "td .reach:not(rect)").ends_with("245 letters | None | None")
+  expect record(tab) == [
+    "Fault 5 (misshapen letter, line 21, letter 25): repaired by Ezra on 2027-01-09. Remedy: “Rewrite, in order”. This also repaired: Fault 6 (faded ink, line 22, letters 3–4).",
+  ]
+
+  tab.click("Faults")
+  record_fault(tab, 22, 3, "Faded ink")
+  expect outcomes(tab) == "Touch-up | Held | No ruling | Held | Repaired | Repaired | Touch-up"
+  expect totals(tab) == "2 | 0 | 246 | 248 of 713"
+}
+
+test "a step waits for its fault's question to be answered" {
+  set_time_limit(120s)
+  tab = open_tab("/")
+  start(tab, "Front door")
+  record_fault(tab, 21, 12, "Hole or tear")
+  tab.click("Report")
+  answer(tab, 1, "Rewrite, in order")
+  expect tab.is_visible("Answer its question first") and tab.count(css(".steps button")) == 0
+  answer(tab, 1, "Rewrite, in order")
+  mark_done(tab, 1)
+  expect text_of(tab, ".conclusion").ends_with("There may be others.")
+  expect questions(tab) == "Words t | In ligh"
+}
+
+test "a repair can't take in a fault that another tab records while it's being entered" {
+  set_time_limit(120s)
+  (first, second) = (open_report(), open_tab("/"))
+  fill_repair(first, 5)
+  record_fault(second, 22, 1, "Faded ink")
+  expect first.is_disabled("Enter repair") and first.has_text(css("dialog"), "can no longer")
 }

@@ -21,7 +21,7 @@ pub view Totals() {
 
 fn color_of(finding: Finding) -> Work {
   match finding.status {
-    :unruled | :left => :untouched
+    :unruled | :left | :repaired => :untouched
     :held | :set_aside => :held
     :proposed => if finding.remedy is some(:rewrite) { :rewrite } else { :add_ink }
   }

@@ -50,11 +50,11 @@ p { margin: 0 0 0.6rem; }
 
 .questions, .steps, .record { margin: 0; padding-inline-start: 1.5rem; }
 li { break-inside: avoid; }
-.questions li, .record li { margin-bottom: 0.7rem; }
+.questions li, .steps li, .record li { margin-bottom: 0.7rem; }
 .questions li::marker { font-weight: 700; }
 .item { display: flex; align-items: baseline; gap: 0.3rem 1rem; }
 .item p { flex: 1; min-width: 0; margin: 0; }
-.item button { flex: none; }
+.item button, .item small { flex: none; }
 .words { white-space: pre-wrap; }
 
 @media screen and (max-width: 56rem) {
@@ -69,7 +69,7 @@ li { break-inside: avoid; }
 
 @media print {
   .report-page { display: block; padding: 0; }
-  aside, .item button { display: none; }
+  aside, .item button, .item small { display: none; }
   .paper { display: block; padding: 0; box-shadow: none; print-color-adjust: exact; }
   .paper > * { margin-bottom: 1.2rem; }
 

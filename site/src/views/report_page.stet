@@ -2,12 +2,12 @@
 import icons { Icon }
 import time
 import widgets/toasts
-import ../rules/entries { Query }
+import ../rules/entries { Job, Query }
 import ../rules/inspection { Heading }
 import ../rules/record
 import ../rules/report { Report, disclaimer }
 import ../state/desk
-import ./entry_forms { AnswerForm }
+import ./entry_forms { AnswerForm, RepairForm }
 import ./fault_table { FaultTable }
 import ./line_map { LineMap }
 import ./reach { Totals }
@@ -24,6 +24,7 @@ action copy_report(text: Text) {
 
 pub view ReportPage() {
   var answering: (Query, Text)? = none
+  var marking: (Job, Text)? = none
 
   live report = Report.of(desk.inspection, desk.plan)
 
@@ -38,7 +39,7 @@ pub view ReportPage() {
         "The report gives names by their places, and doesn’t spell them out. What you type is printed as it is."
       </small>
     </aside>
-    <Document report={@report} on.answer={@answering = value}/>
+    <Document report={@report} on.answer={@answering = value} on.mark={@marking = value}/>
   </div>
   if @answering is some((query, question)) {
     <AnswerForm
@@ -47,6 +48,9 @@ pub view ReportPage() {
       is_open={@report.queries.has(query)}
       on.close={@answering = none}
     />
+  }
+  if @marking is some((job, step)) {
+    <RepairForm job={job} step={step} is_ready={@report.jobs.has(job)} on.close={@marking = none}/>
   }
 }
 
@@ -80,7 +84,7 @@ view HeadingFields() {
   </label>
 }
 
-view Document(report: Report, on.answer: (Query, Text)) {
+view Document(report: Report, on.answer: (Query, Text), on.mark: (Job, Text)) {
   <article class="paper">
     if report.set_aside is some(notice) { <p class="set-aside">{notice}</p> }
     <header>
@@ -102,15 +106,10 @@ view Document(report: Report, on.answer: (Query, Text)) {
       </div>
       <LineMap/>
     </section>
-    if not report.questions.is_empty() { <Questions report={report} on.answer={on.answer(value)}/> }
-    <section>
-      <h3>"Proposed work"</h3>
-      <p class="advice">{report.advice}</p>
-      if report.caution is some(caution) { <p class="caution">{caution}</p> }
-      <ul class="steps">
-        for index, step in report.steps key index { <li>{step}</li> }
-      </ul>
-    </section>
+    if not report.questions.is_empty() {
+      <Questions report={report} on.answer={on.answer(value)}/>
+    }
+    <Steps report={report} on.mark={on.mark(value)}/>
     if not report.faults.is_empty() {
       <section><h3>"Faults"</h3><FaultTable/></section>
     }
@@ -142,6 +141,34 @@ view Questions(report: Report, on.answer: (Query, Text)) {
   </section>
 }
 
+view Steps(report: Report, on.mark: (Job, Text)) {
+  <section>
+    <h3>"Proposed work"</h3>
+    <p class="advice">{report.advice}</p>
+    if report.caution is some(caution) { <p class="caution">{caution}</p> }
+    <ul class="steps">
+      for index, step in report.steps key index {
+        <li>
+          <div class="item">
+            <p>{step}</p>
+            if report.jobs[index] is some(job) {
+              <button
+                class="small"
+                aria-label="Mark done for fault {job.number}"
+                on.click={on.mark((job, step))}
+              >
+                "Mark done"
+              </button>
+            } else {
+              <small class="muted">"Answer its question first"</small>
+            }
+          </div>
+        </li>
+      }
+    </ul>
+  </section>
+}
+
 view Record(lines: List<record.Line>) {
   <section>
     <h3>"Answers and repairs"</h3>
@@ -151,7 +178,9 @@ view Record(lines: List<record.Line>) {
           <div class="item">
             <p>
               {line.said}
-              if not line.words.is_blank() { " His words: “" <bdi class="words">{line.words}</bdi> "”" }
+              if not line.words.is_blank() {
+                " His words: “" <bdi class="words">{line.words}</bdi> "”"
+              }
             </p>
             <button
               class="small ghost"

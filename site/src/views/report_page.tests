@@ -17,7 +17,7 @@ test "the report lists the questions, the work and the faults, and spells out no
   expect totals(tab) == "1 | 15 | 232 | 248 of 713"
   expect tab.texts(css(".questions p")).map(it => it.first_bytes(7))
     == ["Fault 2", "Fault 3", "Fault 4", "In ligh"]
-  expect tab.texts(css(".steps li")).map(it => it.first_bytes(14))
+  expect tab.texts(css(".steps p")).map(it => it.first_bytes(14))
     == ["Fault 1: Add i", "Fault 5: Erase"]
   expect text_of(tab, "td .reach:not(rect)")
     == "1 letter | 2 letters | Not known | 245 letters | 15 letters | 2 letters"
@@ -100,7 +100,7 @@ fn expect_report(tab: BrowserTab, inspection: Inspection) {
   report = Report.of(inspection, Plan.of(inspection))
   erases = report.steps.any(step => not step.contains(": Add ink at"))
   above: List<Text> = if erases { [caution] } else { [] }
-  expect tab.texts(css(".caution, .steps li")) == above + report.steps
+  expect tab.texts(css(".caution, .steps p")) == above + report.steps
   expect tab.texts(css(".questions p")) == report.questions
   expect text_of(tab, ".conclusion, .advice") == "{report.conclusion} | {report.advice}"
   expect tab.is_visible(warning) and tab.is_visible(last_question)
@@ -147,7 +147,7 @@ test "the printout has the warning and every question, and nothing on it approve
     expect_report(tab, inspection)
     printed = text_of(tab, "body")
     expect unexpected_words(printed) == []
-    expect tab.texts(css(".questions p, .steps li")).all(said => printed.contains(said))
+    expect tab.texts(css(".questions p, .steps p")).all(said => printed.contains(said))
   }
 
   expect tab.is_visible(caution)

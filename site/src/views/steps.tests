@@ -60,3 +60,14 @@ pub fn answer(tab: BrowserTab, question: Int, decision: Str, words: Str = "") {
 pub fn questions(tab: BrowserTab) -> Text {
   tab.texts(css(".questions p")).map(it => it.first_bytes(7)).join(" | ")
 }
+
+pub fn fill_repair(tab: BrowserTab, fault: Int) {
+  tab.click("Mark done for fault {fault}")
+  tab.type("Scribe", "Ezra")
+  tab.type("On", "2027-01-09")
+}
+
+pub fn mark_done(tab: BrowserTab, fault: Int) {
+  fill_repair(tab, fault)
+  tab.click("Enter repair")
+}
