@@ -13,7 +13,7 @@ fn signature(name: Str, date: time.Date?) -> Signature? {
 view SignatureFields(label: Str, edit name: Text, edit date: time.Date?) {
   <div class="pair">
     <label>{label} <input dir="auto" autofocus value={edit @name}/></label>
-    <label>"On" <input type="date" value={edit @date}/></label>
+    <label>"Date" <input type="date" value={edit @date}/></label>
   </div>
 }
 

@@ -44,12 +44,22 @@ test "an answer needs a name, a date and a decision" {
   tab = open_report()
   fill_answer(tab, 1, "Leave as it is")
   expect not tab.is_disabled("Enter answer")
-  (field, typed) = each(("Rabbi", " \u{a0}"), ("On", ""), ("Decision", "Choose what he decided…"))
-  tab.type(field, typed)
+  (field, typed) =
+    each(("[autofocus]", " \u{a0}"), ("[type=date]", ""), ("select", "Choose what he decided…"))
+  tab.type(css("dialog {field}"), typed)
   expect tab.is_disabled("Enter answer")
   tab.press_in("Rabbi", "enter")
   tab.click("Cancel")
   expect questions(tab) == "Fault 2 | Fault 3 | Fault 4 | In ligh" and tab.is_disabled("Undo")
+}
+
+test "Escape asks before it throws away the rabbi's words" {
+  tab = open_report()
+  fill_answer(tab, 1, "Leave as it is")
+  tab.type("His words", "They barely touch")
+  tab.press("escape")
+  tab.click("Keep editing")
+  expect tab.value("His words") == "They barely touch"
 }
 
 test "a question about words takes no answer" {
@@ -195,10 +205,10 @@ test "a step that's marked done is gone, and its faults are listed as repaired" 
   expect tab.count(css(".steps button")) == 2 and tab.is_visible(css(".caution"))
   fill_repair(tab, 5)
   expect tab.has_text(css("dialog"), "This also repairs fault 6.")
-  for (field, good) in [("Scribe", "Ezra"), ("On", "2027-01-09")] {
-    tab.type(field, "")
+  for (field, good) in [("[autofocus]", "Ezra"), ("[type=date]", "2027-01-09")] {
+    tab.type(css("dialog {field}"), "")
     expect tab.is_disabled("Enter repair")
-    tab.type(field, good)
+    tab.type(css("dialog {field}"), good)
   }
 
   tab.click("Enter repair")

@@ -46,7 +46,7 @@ pub fn choose(tab: BrowserTab, item: Str) {
 pub fn fill_answer(tab: BrowserTab, question: Int, decision: Str) {
   tab.click("Answer question {question}")
   tab.type("Rabbi", "Rabbi Levi")
-  tab.type("On", "2027-01-08")
+  tab.type(css("dialog [type=date]"), "2027-01-08")
   tab.type("Decision", decision)
 }
 
@@ -64,7 +64,7 @@ pub fn questions(tab: BrowserTab) -> Text {
 pub fn fill_repair(tab: BrowserTab, fault: Int) {
   tab.click("Mark done for fault {fault}")
   tab.type("Scribe", "Ezra")
-  tab.type("On", "2027-01-09")
+  tab.type(css("dialog [type=date]"), "2027-01-09")
 }
 
 pub fn mark_done(tab: BrowserTab, fault: Int) {
