@@ -1,0 +1,210 @@
+// A plain model of answers and repairs, which goes letter by letter and shares no code with the
+// plan.
+import ./entries { Answer, Decision, Repair }
+import ./faults { Kind, Remedy }
+import ./followup
+import ./helpers { inspect, signed, span }
+import ./inspection { Inspection }
+import ./plan { Plan, Status }
+import ./report { Report }
+import ./sessions { Break, respaced }
+
+const size = 6
+const kinds: List<Kind> = [:hole, :missing]
+
+type Position = Int where 0 <= it < size
+type Number = Int where 1 <= it <= 3
+type Choice = Int where 0 <= it <= 1
+
+type Deed =
+  | record(start: Position, is_long: Bool)
+  | amend(number: Number, kind: Choice, ruling: Remedy?)
+  | remove(Number)
+  | rule(kind: Choice, remedy: Remedy)
+  | toggle_protection(Position)
+  | respace(at: u8, gap: Break)
+  | answer(number: Number, remedy: Remedy)
+  | set_aside(Number)
+  | mark_done(Number)
+  | withdraw(Choice)
+
+type Deeds = List<Deed> where it.size <= 30
+
+data Flaw { number: Int, start: Int, end: Int, kind: Kind = :hole, ruling: Remedy? = none }
+data Reply { number: Int, kind: Kind, around: List<Bool>, remedy: Remedy, was_beside: Bool }
+type Note = reply(Reply) | aside | mended(List<Int>)
+
+data Model {
+  sacred: Set<Int> = Set(),
+  rulings: Map<Kind, Remedy> = Map(),
+  flaws: List<Flaw> = [],
+  notes: List<Note> = [],
+}
+
+fn Model.around(self, flaw: Flaw) -> List<Bool> {
+  List.filled_by(flaw.end - flaw.start + 2, at => @sacred.has(flaw.start - 1 + at))
+}
+
+fn Model.reply(self, flaw: Flaw) -> Reply? {
+  var last: Reply? = none
+  for note in @notes {
+    :reply(it) = note else continue
+    if (it.number, it.kind, it.around) == (flaw.number, flaw.kind, @around(flaw)) { last = it }
+  }
+
+  last
+}
+
+fn Model.remedy(self, flaw: Flaw) -> Remedy? {
+  if @reply(flaw) is some(it) { return it.remedy }
+  if flaw.ruling is none { @rulings.get(flaw.kind) } else { flaw.ruling }
+}
+
+fn Model.has_name(self, start: Int, end: Int) -> Bool { @sacred.any(at => start <= at < end) }
+
+fn Model.status(self, flaw: Flaw) -> Status {
+  if @notes.any(it => it is :mended(numbers) and numbers.has(flaw.number)) { return :repaired }
+  remedy = @remedy(flaw) else return :unruled
+  if remedy == :leave { return :left }
+  if @notes.has(:aside) { return :set_aside }
+  end = if remedy == :rewrite { size } else { flaw.end }
+  if remedy != :add_ink and @has_name(flaw.start, end) { :held } else { :proposed }
+}
+
+fn Model.is_step(self, flaw: Flaw) -> Bool {
+  first = @flaws
+    .filter(it => @status(it) == :proposed and @remedy(it) == Remedy.rewrite)
+    .min_by(it => (it.start, it.number))
+  @status(flaw) == :proposed and (first is not some(it) or it == flaw or flaw.start < it.start)
+}
+
+fn Model.is_beside(self, flaw: Flaw) -> Bool {
+  @is_step(flaw)
+    and @remedy(flaw) != Remedy.add_ink
+    and (@sacred.has(flaw.start - 1) or @sacred.has(flaw.end))
+}
+
+fn Model.is_asked(self, flaw: Flaw) -> Bool {
+  if @notes.has(:aside) { return false }
+  if @status(flaw) is :held | :unruled { return true }
+  if @is_beside(flaw) { return not (@reply(flaw)?.was_beside else false) }
+  if @status(flaw) != :proposed or flaw.ruling is not none or @reply(flaw) is not none {
+    return false
+  }
+
+  is_added = flaw.kind == :missing and @remedy(flaw) == Remedy.add_ink and flaw.end < size
+  @has_name(flaw.start, flaw.end) or (is_added and @is_step(flaw))
+}
+
+fn Model.flaw(self, number: Int) -> Flaw? { @flaws.first_where(it => it.number == number) }
+
+fn report_on(inspection: Inspection) -> Report { Report.of(inspection, Plan.of(inspection)) }
+
+fn answer(edit inspection: Inspection, number: Int, decision: Decision) -> Bool {
+  for query in report_on(inspection).queries.filter_map(it => it) {
+    if query is :fault(_, about) and about.number == number {
+      return followup.answer(edit inspection, Answer { query, decision, by: signed("Levi") })
+    }
+  }
+
+  false
+}
+
+fn mark_done(edit inspection: Inspection, number: Int) -> Bool {
+  job = report_on(inspection).jobs.filter_map(it => it).first_where(it => it.number == number)
+    else return false
+  followup.mark_done(edit inspection, Repair { job, by: signed("Ezra") })
+}
+
+fn do_deed(edit inspection: Inspection, edit model: Model, deed: Deed) {
+  match deed {
+    :record(start, is_long) => {
+      end = min(start + if is_long { 2 } else { 1 }, size)
+      model.flaws.push(Flaw { number: inspection.record(span(start, end), :hole), start, end })
+    }
+    :amend(number, kind, ruling) => {
+      inspection.amend(number, kinds[kind], "", ruling)
+      for edit flaw in model.flaws {
+        if flaw.number == number { (flaw.kind, flaw.ruling) = (kinds[kind], ruling) }
+      }
+    }
+    :remove(number) => {
+      inspection.remove(number)
+      model.flaws.retain(it => it.number != number)
+    }
+    :rule(kind, remedy) => {
+      inspection.rulings[kinds[kind]] = remedy
+      model.rulings[kinds[kind]] = remedy
+    }
+    :toggle_protection(at) => if model.sacred.has(at) {
+      inspection.declare_ordinary(span(at, at + 1))
+      _ = model.sacred.swap_remove(at)
+    } else {
+      inspection.protect(span(at, at + 1))
+      model.sacred.add(at)
+    }
+    :respace(at, gap) => inspection.revise(respaced(inspection.passage, at, gap))
+    :answer(number, remedy) => {
+      flaw = model.flaw(number) else return
+      expect answer(edit inspection, number, :remedy(remedy)) == model.is_asked(flaw)
+      (around, was_beside) = (model.around(flaw), model.is_beside(flaw))
+      if model.is_asked(flaw) {
+        model.notes.push(:reply(Reply { number, kind: flaw.kind, around, remedy, was_beside }))
+      }
+    }
+    :set_aside(number) => if answer(edit inspection, number, :set_aside) {
+      model.notes.push(:aside)
+    }
+    :mark_done(number) => {
+      flaw = model.flaw(number) else return
+      is_ready = model.is_step(flaw) and not model.is_asked(flaw)
+      expect mark_done(edit inspection, number) == is_ready
+      is_rewritten = model.remedy(flaw) == Remedy.rewrite
+      mended = model.flaws.filter(it => it == flaw or (is_rewritten and it.start >= flaw.start))
+      if is_ready { model.notes.push(:mended(mended.map(it => it.number))) }
+    }
+    :withdraw(from_end) => if from_end < model.notes.size {
+      inspection.withdraw(model.notes.size - 1 - from_end)
+      _ = model.notes.remove(model.notes.size - 1 - from_end)
+    }
+  }
+}
+
+test "answers and repairs do what a plain model does" (
+  name: Position,
+  starts: (Position, Position),
+  remedies: (Remedy, Remedy),
+  deeds: Deeds,
+) {
+  // Few lists of deeds would get as far as an answer by themselves.
+  opening: List<Deed> = [
+    :toggle_protection(name),
+    :record(starts.0, false),
+    :record(starts.1, true),
+    :answer(1, remedies.0),
+    :answer(2, remedies.1),
+  ]
+
+  var inspection = inspect("qrstuv"), model = Model {}
+  for deed in opening + deeds {
+    do_deed(edit inspection, edit model, deed)
+    (plan, report) = (Plan.of(inspection), report_on(inspection))
+    expect plan.findings.size == model.flaws.size and report.entries.size == model.notes.size
+    for finding in plan.findings {
+      number = finding.fault.number
+      flaw = model.flaw(number) else panic("the model has no such fault")
+      expect finding.status == model.status(flaw) and finding.remedy == model.remedy(flaw)
+      expect report.steps.any(it => it.starts_with("Fault {number}:")) == model.is_step(flaw)
+      expect report.questions.any(it => it.starts_with("Fault {number} (")) == model.is_asked(flaw)
+    }
+
+    for index, note in model.notes {
+      :reply(reply) = note else continue
+      flaw = model.flaw(reply.number) else continue
+      applies = reply.kind == flaw.kind and reply.around == model.around(flaw)
+      has_later = Model { ..model, notes: model.notes[index + 1..] }.reply(flaw) is not none
+      expect report.entries[index].said.contains("lapsed") == not applies
+      expect report.entries[index].said.contains("overridden") == (applies and has_later)
+    }
+  }
+}
