@@ -1,5 +1,5 @@
 import test_tabs { css, open_tab }
-import ./views/steps { click_letter, start }
+import ./views/steps { answer, click_letter, mark_done, start }
 
 with test_tabs
 
@@ -16,6 +16,9 @@ test "every part fits a phone" {
   tab = open_tab("/")
   tab.resize(360, 740)
   click_letter(tab, 468)
+  tab.click("Report")
+  answer(tab, 3, "Touch up: add ink", words: "Square".repeat(20))
+  mark_done(tab, 5)
   for shown in Part.all {
     tab.click(shown.label)
     expect not tab.overflows_horizontally(css("html"))

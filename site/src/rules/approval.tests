@@ -21,20 +21,26 @@ const phrases = [
   "is right next to a protected name",
   "marked as ordinary. Is that right?",
   "No faults have been recorded. That doesn’t mean that there are none.",
+  "This parchment was set aside",
+  "The parchment is set aside",
+  "Set the parchment aside",
+  "On fitness: answered",
+  "There may be others.",
 ]
 
 const vocabulary = """
-  a above add adds affected again and answer answers any are as at away be been before block but by can
-  come correction corrections counted covered cracked crowns divine does done dot each end entered
-  erase erased erases every extra faded fault faults faulty first follows for found from fully goes
-  gold has have haven held here hold hole if in ink is isn it its kind known least leave left letter
-  letters like line lines make map mark marked misshapen missing name names needless needs no none not
-  nothing of on once one only or order ordinary other outcome overlap own part place planned
-  proposed protected question questions rabbi reach reaches recorded remedy report rewrite rewriting
-  rewritten ruled ruling rulings runs s sacred scrape scraped scraping should so spacing spelled
-  starting stays stray t take taken takes taking tear text that the their them there they this to
-  too touch touched touching treated undecided up wait was were what where which with without word
-  words work would write yet
+  a above add adds affected again also and answer answered answers any are as aside asked at away be
+  been before beside block but by can changed come correction corrections counted covered cracked
+  crowns decision divine does done dot each end entered erase erased erases every extra faded fault
+  faults faulty first follows for found from fully goes gold has have haven held here hold hole if
+  in ink is isn it its kind known lapsed later least leave left letter letters like line lines make
+  map mark marked misshapen missing name names needless needs no none not nothing of on once one
+  only or order ordinary other outcome overlap overridden own part place planned proposed protected
+  protection question questions rabbi reach reaches record recorded remedy removed repair repaired
+  repairs report rewrite rewriting rewritten ruled ruling rulings runs s sacred scrape scraped
+  scraping set should since so spacing spelled starting stays step stray t take taken takes taking
+  tear text that the their them there they this to too touch touched touching treated undecided up
+  wait was were what where which while with withdraw without word words work would write yet
   """
 
 // What the report says beyond that. A word of the text itself would be here too.

@@ -1,11 +1,14 @@
-import ./approval { last_question, warning }
+import json
+import time
+import ./approval { last_question, unexpected_words, warning }
 import ./entries { Decision }
 import ./example
-import ./faults { Kind }
 import ./helpers { add_ruled, inspect, letters_at, signed, span }
+import ./inspection { Heading }
 import ./mezuzah
 import ./passage { Passage }
 import ./report { Report }
+import ./sessions { Acts, Break, Sequels, Words, follow_up, play, respaced }
 
 fn report_on(inspection: Inspection) -> Report { Report.of(inspection, Plan.of(inspection)) }
 
@@ -285,4 +288,47 @@ test "repaired faults stay so whatever is ruled, and the report still doesn't ap
   expect steps(inspection) == [5] and totals(inspection) == (0, 15, 0, 15)
   expect report_on(inspection).caution is not none
   expect report_on(inspection).faults[5].contains("The rewriting for fault 5 takes this in")
+}
+
+// A heading and notes are printed as they were typed, so no vocabulary covers them.
+fn example_without_typing() -> Inspection {
+  var inspection = example.inspection()
+  inspection.heading = Heading {}
+  for fault in copy inspection.faults { inspection.amend(fault.number, fault.kind, "", none) }
+  inspection
+}
+
+test "no answer or repair makes a report approve the parchment" (
+  words: Words,
+  acts: Acts,
+  sequels: Sequels,
+) {
+  start = if each(true, false) { play(words, acts) } else { example_without_typing() }
+  inspection = follow_up(start, sequels)
+  text = report_on(inspection).text()
+  expect unexpected_words(text) == [] and text.contains(warning)
+  expect text.contains(". {last_question}\n") == (inspection.set_aside() is none)
+}
+
+test "any record reads back the same" (words: Words, acts: Acts, sequels: Sequels, said: Text) {
+  inspection = follow_up(play(words, acts), sequels, words: said)
+  expect json.try_decode<Inspection>(json.encode(inspection)) == inspection
+}
+
+test "any date reads back the same" (date: time.Date) {
+  expect json.try_decode<time.Date>(json.encode(date)) == date
+}
+
+test "a corrected line break lapses no answer, unless it turns up a word that may be a name" (
+  words: Words,
+  acts: Acts,
+  sequels: Sequels,
+  at: u8,
+  gap: Break,
+) {
+  was = follow_up(play(words, acts), sequels)
+  var now = copy was
+  now.revise(respaced(was.passage, at, gap))
+  expect now.entries == was.entries and repaired(now) == repaired(was)
+  if now.names() == was.names() { expect Plan.of(now) == Plan.of(was) }
 }

@@ -56,6 +56,12 @@ pub fn Report.of(inspection: Inspection, plan: Plan) -> Report {
     none => result.set_aside is none and result.questions.last() == fitness_question
   }
 
+  claim every index, step in plan.steps() {
+    result.jobs[index] == followup.job_for(step, plan, questions.ask(inspection, plan))
+  }
+
+  claim result.entries.size == inspection.entries.size
+
   // The caution is there just when a step scrapes or rewrites, so no letter is erased without it.
   claim (result.caution is none) == every step in plan.steps() { step.remedy == Remedy.add_ink }
   claim every work in plan.work {

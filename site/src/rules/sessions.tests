@@ -1,8 +1,12 @@
 // Generated inspections, made as an examiner would make them.
+import ./entries { Answer, Repair }
 import ./faults { Kind, Remedy }
-import ./helpers { inspect, span }
+import ./followup
+import ./helpers { inspect, signed, span }
 import ./inspection { Inspection }
 import ./passage { Passage }
+import ./plan { Plan }
+import ./report { Report }
 
 // These have names, halves of names, and letters that change when they're normalized.
 pub table Word | typed: Str {
@@ -65,6 +69,37 @@ fn take_act(edit inspection: Inspection, act: Act, note: Str) {
     :respace(at, gap) => inspection.revise(respaced(passage, at, gap))
     :prepend(word) => inspection.revise(Passage.read("{word.typed} {passage.text()}"))
   }
+}
+
+// What comes after the first report. A number picks a question, a decision or a step.
+pub type Sequel = answer(question: u8, decision: u8) | mark_done(u8) | act(Act)
+pub type Sequels = List<Sequel> where it.size <= 8
+
+// Everyone is called "a rabbi", which adds no word to a report's vocabulary.
+pub fn follow_up(take inspection: Inspection, sequels: [Sequel], words: Str = "") -> Inspection {
+  var now = inspection
+  by = signed("a rabbi")
+  for sequel in sequels {
+    report = Report.of(now, Plan.of(now))
+    match sequel {
+      :answer(question, choice) => {
+        query = pick(report.queries.filter_map(it => it), question) else continue
+        decision = pick(query.decisions(), choice) else panic("there's always a decision")
+        expect followup.answer(edit now, Answer { query, decision, by, words })
+      }
+      :mark_done(step) => {
+        job = pick(report.jobs.filter_map(it => it), step) else continue
+        expect followup.mark_done(edit now, Repair { job, by })
+      }
+      :act(act) => take_act(edit now, act, "")
+    }
+  }
+
+  now
+}
+
+fn pick<T: Copy>(items: [T], number: u8) -> T? {
+  if items.is_empty() { none } else { items[Int(number) % items.size] }
 }
 
 // The same letters, with this gap between two of them.

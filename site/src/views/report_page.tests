@@ -4,7 +4,7 @@ import ../rules/approval { caution, last_question, unexpected_words, warning }
 import ../rules/helpers { add_ruled, inspect, span }
 import ../rules/inspection { Inspection }
 import ../rules/plan { Plan }
-import ../rules/sessions { Acts, Words, play }
+import ../rules/sessions { Acts, Sequel, Words, follow_up, play }
 import ./steps { open_fault, start, text_of, totals }
 
 with test_tabs
@@ -152,4 +152,24 @@ test "the printout has the warning and every question, and nothing on it approve
 
   expect tab.is_visible(caution)
   expect tab.count(css(".questions li")) == 8
+}
+
+test "the printout has the record and who set the parchment aside, and still no approval" {
+  set_time_limit(120s)
+  tab = open_tab("/")
+  tab.click("Report")
+  tab.set_printing(true)
+
+  var mended = inspect("אב")
+  mended.record(span(0, 1), :hole)
+  sequels: List<Sequel> = [:answer(0, 3), :mark_done(0), :answer(0, 0)]
+  for count in 1..=3 {
+    inspection = follow_up(mended, sequels[..count])
+    tab.store_file("inspections/example", json.encode(inspection).bytes)
+    entries = Report.of(inspection, Plan.of(inspection)).entries.map(line => line.text())
+    printed = text_of(tab, "body")
+    expect entries.size == count and tab.texts(css(".record li")) == entries
+    expect unexpected_words(printed) == [] and printed.contains(warning)
+    expect printed.starts_with("This parchment was set aside by a rabbi") == (count == 3)
+  }
 }
