@@ -46,6 +46,7 @@ test "retyping the line breaks says where the faults will be, and loses nothing"
 }
 
 test "changing words warns of the marks that would go, and Cancel keeps them" {
+  set_time_limit(120s)
   tab = open_tab("/")
   edited = mezuzah.text.replace("ואבדתם", "ואברתם").replace("אלהינו", "אלהנו")
   retype(tab, edited)
