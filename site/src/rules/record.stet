@@ -8,6 +8,8 @@ import ./wording { fitness_question }
 pub data Line { said: Text, words: Text = "" }
 
 pub fn Line.text(self) -> Text {
+  claim result.starts_with(@said) and (@words.is_blank() or result.ends_with("“{@words}”"))
+
   if @words.is_blank() { @said } else { "{@said} His words: “{@words}”" }
 }
 

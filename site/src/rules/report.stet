@@ -61,6 +61,9 @@ pub fn Report.of(inspection: Inspection, plan: Plan) -> Report {
   }
 
   claim result.entries.size == inspection.entries.size
+  claim every index, entry in inspection.entries {
+    if entry is :answer(answer) { result.entries[index].words == answer.words }
+  }
 
   // The caution is there just when a step scrapes or rewrites, so no letter is erased without it.
   claim (result.caution is none) == every step in plan.steps() { step.remedy == Remedy.add_ink }
