@@ -115,5 +115,6 @@ pub spec fn governs(answer: Answer?, entries: [Entry], standing: Standing) -> Bo
 }
 
 spec fn is_remedy_for(entry: Entry, standing: Standing) -> Bool {
-  entry is :answer(Answer { query: :fault(_, asked), decision: :remedy(_), .. }) and asked == standing
+  entry is :answer(Answer { query: :fault(_, asked), decision: :remedy(_), .. })
+    and asked == standing
 }

@@ -134,7 +134,8 @@ pub fn Inspection.withdraw(edit self, index: Size) {
 }
 
 pub fn Inspection.is_repaired(self, number: Int) -> Bool {
-  claim result == any entry in @entries { entry is :repair(repair) and repair.job.faults.has(number) }
+  claim result
+    == any entry in @entries { entry is :repair(repair) and repair.job.faults.has(number) }
 
   @entries.any(entry => entry is :repair(repair) and repair.job.faults.has(number))
 }
@@ -145,7 +146,9 @@ pub fn Inspection.set_aside(self) -> Signature? {
     some(by) => any entry in @entries {
       entry is :answer(answer) and answer.decision == :set_aside and answer.by == by
     }
-    none => every entry in @entries { entry is not :answer(answer) or answer.decision != :set_aside }
+    none => every entry in @entries {
+      entry is not :answer(answer) or answer.decision != :set_aside
+    }
   }
 
   for entry in @entries {

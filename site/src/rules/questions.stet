@@ -5,7 +5,15 @@ import ./span { Span }
 import ./faults { Remedy }
 
 // There's no case for a parchment that's fit for use, nor for one that isn't.
-pub type Conclusion = set_aside | nothing_recorded | held | awaiting_rulings | work_proposed | work_remains | all_left | repaired_or_left
+pub type Conclusion =
+  | set_aside
+  | nothing_recorded
+  | held
+  | awaiting_rulings
+  | work_proposed
+  | work_remains
+  | all_left
+  | repaired_or_left
 
 pub type Question =
   | held(Finding)
@@ -23,16 +31,21 @@ pub type Question =
 
 pub fn Question.fault_number(self) -> Int? {
   match self {
-    :held(it) | :unruled(it) | :ink_on_name(it) | :adds_out_of_order(it) | :erases_beside_name(it) => it.fault.number
+    :held(it)
+      | :unruled(it)
+      | :ink_on_name(it)
+      | :adds_out_of_order(it)
+      | :erases_beside_name(it) => it.fault.number
     :undecided(_) | :erases_look_alike(_) | :fitness => none
   }
 }
 
 pub fn conclude(plan: Plan) -> Conclusion {
   claim (result == :held) == plan.findings.any(it => it.status == :held)
-  claim (result == :repaired_or_left) == (plan.set_aside is none
-    and plan.findings.any(it => it.status == :repaired)
-    and plan.findings.all(it => it.status is :repaired | :left))
+  claim (result == :repaired_or_left)
+    == (plan.set_aside is none
+      and plan.findings.any(it => it.status == :repaired)
+      and plan.findings.all(it => it.status is :repaired | :left))
 
   if plan.set_aside is not none { return :set_aside }
   if plan.findings.is_empty() { return :nothing_recorded }
@@ -54,7 +67,9 @@ pub fn ask(inspection: Inspection, plan: Plan) -> List<Question> {
   claim if plan.set_aside is none { result.last() == Question.fitness } else { result.is_empty() }
   claim every finding in plan.findings {
     (if finding.status == :held { result.has(:held(finding)) })
-      and (if finding.status == :unruled and plan.set_aside is none { result.has(:unruled(finding)) })
+      and (if finding.status == :unruled and plan.set_aside is none {
+        result.has(:unruled(finding))
+      })
   }
 
   // It asks all that the plan calls for, and nothing else.
@@ -91,12 +106,12 @@ pub spec fn is_called_for(question: Question, inspection: Inspection, plan: Plan
     :erases_beside_name(it) => plan.steps().has(it)
       and it.answer?.query is not some(:fault(:scrapes_beside_name | :rewrites_beside_name, _))
       and any name in inspection.names() {
-      match it.remedy {
-        some(:scrape) => name.end == it.fault.span.start or name.start == it.fault.span.end
-        some(:rewrite) => name.end == it.fault.span.start
-        some(:leave | :add_ink) | none => false
+        match it.remedy {
+          some(:scrape) => name.end == it.fault.span.start or name.start == it.fault.span.end
+          some(:rewrite) => name.end == it.fault.span.start
+          some(:leave | :add_ink) | none => false
+        }
       }
-    }
     :undecided(words) => words.size > 0 and words == inspection.undecided()
     :erases_look_alike(word) => inspection.ordinary.has(word)
       and any at in word.start..word.end { plan.work.get(at) is some(:scrape | :rewrite) }
@@ -131,7 +146,8 @@ fn about_neighbors(inspection: Inspection, plan: Plan) -> List<Question> {
     is_beside = names.any(it => it.end == span.start or (is_scraping and it.start == span.end))
 
     // An answer to any other question may be what raised this one.
-    is_answered = step.answer?.query is some(:fault(:scrapes_beside_name | :rewrites_beside_name, _))
+    is_answered =
+      step.answer?.query is some(:fault(:scrapes_beside_name | :rewrites_beside_name, _))
     if step.remedy is some(:scrape | :rewrite) and is_beside and not is_answered {
       Question.erases_beside_name(step)
     } else {
@@ -164,8 +180,7 @@ fn about_finding(finding: Finding) -> Question? {
   match finding.status {
     :held => :held(finding)
     :unruled => :unruled(finding)
-    :proposed if not finding.names.is_empty() and finding.follows_kind() =>
-      :ink_on_name(finding)
+    :proposed if not finding.names.is_empty() and finding.follows_kind() => :ink_on_name(finding)
     :proposed | :left | :set_aside | :repaired => none
   }
 }

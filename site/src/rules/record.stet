@@ -52,12 +52,19 @@ fn word_answer(answer: Answer, plan: Plan, places: [Place]) -> Text {
 fn word_fate(answer: Answer, later: [Entry], plan: Plan) -> Str {
   (:fault(_, asked), :remedy(_)) = (answer.query, answer.decision) else return ""
   now = (finding_for(asked.number, plan) else return "").standing
-  if now.kind != asked.kind { return " This answer has lapsed, since the fault’s kind has changed." }
+  if now.kind != asked.kind {
+    return " This answer has lapsed, since the fault’s kind has changed."
+  }
+
   if now != asked {
     return " This answer has lapsed, since the protection on or beside the fault has changed."
   }
 
-  if entries.governing(later, now) is none { "" } else { " This answer is overridden by a later one." }
+  if entries.governing(later, now) is none {
+    ""
+  } else {
+    " This answer is overridden by a later one."
+  }
 }
 
 fn word_repair(repair: Repair, plan: Plan, places: [Place]) -> Text {

@@ -56,7 +56,9 @@ view Cell(number: Int, field: Str) {
     "position" => <div class="place">{wording.heading(desk.places, fault.span)}</div>
     "outcome" => <div>
       <Outcome finding={finding}/>
-      if finding.remedy is not none and finding.status != :repaired { <small>{wording.ruling(finding)}</small> }
+      if finding.remedy is not none and finding.status != :repaired {
+        <small>{wording.ruling(finding)}</small>
+      }
     </div>
     else => <div class="reach">
       if finding.reach is some(reach) {
