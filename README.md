@@ -26,10 +26,21 @@ The page opens on a made-up example. **New** starts your own, from the customary
 
 1. **Names.** Mark the protected names. A word that's spelled like one counts as protected until you decide.
 2. **Rulings.** Say what's done about each kind of fault: leave it, add ink, scrape, or rewrite. The form has no rulings of its own, and a single fault can be given a different one.
-3. **Faults.** Pick a letter, or type its line and its count in the line, and record what's wrong. The arrow keys move, and Shift picks several. **Word up**, **Word down** and **Edit text** correct the line breaks.
+3. **Faults.** Pick a letter, or type its line and its count in the line, and record what's wrong. The arrow keys move, and Shift picks several. **Word up**, **Word down** and **Edit text** correct the line breaks. **Move**, in a fault's details, puts it on other letters.
 4. **Report.** Print it or copy it. Press **Answer** beside a question when the rabbi has answered it, and **Mark done** beside a step when the scribe has done it.
 
 Inspections are kept in the browser, and can be saved to files. Ctrl+Z undoes a change.
+
+## Moving a fault
+
+If a fault was recorded on the wrong letters, open it and press **Move**. The form asks for the line, the letter and how many, starting from the present place, and shows the new word close up. Cancel and Escape change nothing.
+
+- The fault keeps its number, kind, note and the ruling that you gave it. Its reach, step and questions, the totals and the lists follow the new place. The text, the names and the other faults don't change.
+- It may grow, shrink, run on into the next line, or share letters with other faults. Faults that start on the same letter are listed by number.
+- A place that isn't in the text is refused, as when you record a fault. The line and the letter are needed, and a blank count means 1.
+- A move is one step of Undo, and is kept on reloading and in saved files. Confirming the place that it already has changes nothing.
+- **A rabbi's remedy lapses,** since he was asked about other letters, even if the fault only grew or shrank. It applies again if the fault is moved back. Setting aside never lapses.
+- **A repaired fault stays repaired,** so it can only be moved within the letters that the scribe touched up or rewrote. To move it elsewhere, withdraw the repair first. A fault that's moved onto repaired letters doesn't become repaired.
 
 ## Answers and repairs
 
@@ -37,7 +48,7 @@ Inspections are kept in the browser, and can be saved to files. Ctrl+Z undoes a 
 
 - A remedy counts as that fault's own ruling, ahead of any that you entered. The fault's details say whose answer governs it.
 - It closes the questions that were open about the fault, and any that it newly raises are asked. A remedy that would erase a name is still held, and keeps its question.
-- It applies only while the fault has the same kind, and its letters and the letter on each side are protected just as they were when you entered it. Undecided counts as protected. Otherwise it has lapsed, and is ignored until that's so again.
+- It applies only while the fault is on the same letters and has the same kind, and its letters and the letter on each side are protected just as they were when you entered it. Undecided counts as protected. Otherwise it has lapsed, and is ignored until that's so again.
 - Of several that apply, the last one entered governs, and the others are overridden.
 
 **Setting aside** never lapses, even if its fault is removed. The report then opens with who set the parchment aside, and when. It asks nothing, and still says that only a rabbi can tell whether the parchment may be used. No work is proposed on any tab. Faults can still be recorded, and are listed with their reach, but the only total is the letters affected. The list of inspections marks it "Set aside".
@@ -45,7 +56,7 @@ Inspections are kept in the browser, and can be saved to files. Ctrl+Z undoes a 
 **A repair** is a proposed step that you've marked done, with the scribe's name and the date. A step can't be marked while its fault has an open question.
 
 - The fault is then "Repaired". A rewriting also repairs every fault already recorded that starts within it. No repair covers a fault that's recorded after it, even on the same letters.
-- A repaired fault is still listed, but has no reach, step or question, and adds to no total, whatever you change later.
+- A repaired fault is still listed, but has no reach, step or question, and adds to no total, whatever you change later. It's drawn in gray on the parchment and the report's map, except on a letter that also has a fault that isn't repaired.
 - When some faults are repaired and the rest are left, the report says so, and that there may be others. Fitness is still the last question.
 
 **The record** is the report's section "Answers and repairs", on the page, in print and in the copied text, unless it's empty. It lists the entries in the order entered, and says if an answer has lapsed or been overridden, or if a fault was removed. **Withdraw** deletes one entry, after a confirmation. Undo, reloading and saved files all cover the record. Older inspections open with an empty one, and so do New and the example.
