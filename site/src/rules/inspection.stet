@@ -105,6 +105,21 @@ pub fn Inspection.amend(edit self, number: Int, kind: Kind, note: Str, ruling: R
   @faults[at] = Fault { number, span: @faults[at].span, kind, note, ruling }
 }
 
+// Puts a fault on other letters.
+pub fn Inspection.move(edit self, number: Int, span: Span) {
+  require span.end <= @passage.size()
+  claim @faults.size == old @faults.size
+  claim every index, fault in old @faults {
+    @faults[index] == if fault.number == number { Fault { ..fault, span } } else { fault }
+  }
+
+  // The text, the names and the record stay as they were.
+  claim identical(self, Inspection { ..old self, faults: @faults })
+
+  at = @faults.find_where(fault => fault.number == number) else return
+  @faults[at].span = span
+}
+
 pub fn Inspection.remove(edit self, number: Int) {
   // The other faults stay as they were, and so does everything else.
   claim @faults == (old @faults).filter(fault => fault.number != number)

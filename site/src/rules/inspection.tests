@@ -285,3 +285,25 @@ test "no edit puts a fault on different letters" (before: List<Word>, after: Lis
       == letters[fault.number - 1..fault.number + 1]
   }
 }
+
+test "a moved fault keeps all but its letters, and nothing else changes" {
+  var inspection = inspect("אב יהוה\nגד")
+  inspection.protect(span(2, 6))
+  for at in [0, 5] { inspection.record(span(at, at + 1), :faded) }
+  inspection.amend(1, :hole, "Small", :leave)
+  was = copy inspection
+  inspection.move(1, span(5, 7))
+  expect inspection.faults.map(it => (it.number, it.span, it.kind, it.note, it.ruling))
+    == [(1, span(5, 7), :hole, "Small", :leave), (2, span(5, 6), :faded, "", none)]
+  expect inspection.passage == was.passage and inspection.names() == [span(2, 6)]
+  expect inspection.record(span(0, 1), :faded) == 3
+}
+
+test "moving a fault to where it is, or one that isn't there, changes nothing" {
+  var inspection = inspect("abc")
+  inspection.record(span(0, 2), :faded)
+  was = copy inspection
+  inspection.move(1, span(0, 2))
+  inspection.move(2, span(2, 3))
+  expect inspection == was
+}
