@@ -1,5 +1,5 @@
 // The record of what a rabbi has answered and what a scribe has repaired. An entry knows a fault by
-// its number, which no other fault ever gets, so it stays with that fault's letters.
+// its number, which no other fault ever gets, and by its site, so it stays with the same letters.
 import json { Json }
 import time
 import ./faults { Fault, Kind, Remedy }
@@ -11,7 +11,7 @@ pub Signature is Json
 
 // A fault as it stands at some moment. `protection` says which letters are protected or undecided,
 // from the one before the fault to the one after it.
-pub data Standing { number: Int, kind: Kind, protection: List<Bool> }
+pub data Standing { number: Int, kind: Kind, protection: List<Bool>, site: Size = 0 }
 pub Standing is Json
 
 // Past an end of the text, there's no letter to be protected.
@@ -20,12 +20,13 @@ pub fn Standing.of(fault: Fault, names: [Span]) -> Standing {
 
   first: Int = fault.span.start - 1
   protection = List.filled_by(fault.span.size() + 2, at => names.any(name => name.has(first + at)))
-  Standing { number: fault.number, kind: fault.kind, protection }
+  Standing { number: fault.number, kind: fault.kind, protection, site: fault.site() }
 }
 
 pub spec fn is_standing(standing: Standing, fault: Fault, names: [Span]) -> Bool {
   standing.number == fault.number
     and standing.kind == fault.kind
+    and standing.site == fault.site()
     and standing.protection.size == fault.span.end - fault.span.start + 2
     and every index, is_protected in standing.protection {
       is_protected == any name in names { name.start <= fault.span.start - 1 + index < name.end }

@@ -30,5 +30,37 @@ pub table Remedy | label: Str             | erases: Bool {
 pub Remedy is Json
 
 // A fault's own `ruling` comes before the ruling on its kind.
-pub data Fault { key number: Int, span: Span, kind: Kind, note: Text = "", ruling: Remedy? = none }
+pub data Fault {
+  key number: Int,
+  span: Span,
+  kind: Kind,
+  note: Text = "",
+  ruling: Remedy? = none,
+  // Each span that it has ever been moved off, once, or none if a change of wording has lost that.
+  former: List<Span?> = [],
+}
+
 pub Fault is Json
+
+// Which letters it's on, of all those that it has been on. The record knows them by this number,
+// since a change of wording shifts their positions. A fault is recorded on site 0.
+pub fn Fault.site(self) -> Size { @former.find(@span) else @former.size }
+
+// The letters of one of its sites, unless they've been lost.
+pub fn Fault.letters_of(self, site: Size) -> Span? {
+  if site == @site() { @span } else { try @former.get(site) }
+}
+
+pub fn Fault.moved_to(self, span: Span) -> Fault {
+  claim result == Fault { ..self, span, former: result.former }
+  claim if span == @span { result == self }
+
+  // It's back on a site that it has had just when it's back on those very letters.
+  claim (result.site() == @site()) == (span == @span)
+  claim every site in 0..max(@former.size, @site() + 1) {
+    result.letters_of(site) == @letters_of(site)
+  }
+
+  if span == @span { return self }
+  Fault { ..self, span, former: if @former.has(@span) { @former } else { @former + [@span] } }
+}

@@ -157,13 +157,54 @@ test "an answer doesn't count for a fault like it, even on the same letters" {
   expect steps(inspection) == [] and asked(inspection) == [(2, :unruled)]
 }
 
+test "a remedy lapses while its fault is on other letters, even ones that are protected alike" {
+  var inspection = example.inspection()
+  decide(edit inspection, 3, :remedy(:scrape))
+  inspection.move(3, each(letters_at(11, 6), letters_at(11, 5, count: 2), letters_at(2, 5)))
+  expect steps(inspection) == [1, 5] and asked(inspection).has((3, :unruled))
+  expect says(inspection, "has lapsed, since the fault has been moved.") == [true]
+
+  decide(edit inspection, 3, :remedy(:add_ink))
+  inspection.amend(3, :hole, "A new note", none)
+  inspection.move(3, letters_at(11, 5))
+  expect report_on(inspection).steps[1] == "Fault 3: Scrape at line 11, letter 5."
+  expect says(inspection, "lapsed") == [false, true]
+}
+
+test "a remedy keeps to its letters through a change of wording, and not to their position" {
+  var inspection = inspect("ab cd ef")
+  inspection.record(span(2, 3), :hole)
+  decide(edit inspection, 1, :remedy(:scrape))
+  inspection.move(1, span(5, 6))
+  decide(edit inspection, 1, :remedy(:add_ink))
+  inspection.revise(Passage.read("xy ab cd ef"))
+  expect says(inspection, "lapsed") == [true, false]
+  inspection.move(1, span(2, 3))
+  expect says(inspection, "lapsed") == [true, true]
+  inspection.move(1, span(4, 5))
+  expect says(inspection, "lapsed") == [false, true]
+
+  // The word that the second answer was about is replaced.
+  inspection.revise(Passage.read("xy ab cd gh"))
+  inspection.move(1, span(7, 8))
+  expect says(inspection, "lapsed") == [true, true]
+}
+
+test "a parchment stays set aside when the fault is moved" {
+  var inspection = example.inspection()
+  decide(edit inspection, 4, :set_aside)
+  inspection.move(4, letters_at(22, 1))
+  expect report_on(inspection).set_aside is not none and says(inspection, "lapsed") == [false]
+}
+
 test "an answer is refused if its fault has changed since the question was read" {
   var inspection = with_hole(0)
   given = Answer { query: queries(inspection)[0], decision: :remedy(:scrape), by: signed("Levi") }
-  match each(0..4) {
+  match each(0..5) {
     0 => inspection.amend(1, :other, "", none)
     1 => inspection.amend(1, :hole, "", :leave)
     2 => inspection.declare_ordinary(letters_at(21, 8, count: 4))
+    3 => inspection.move(1, letters_at(15, 29))
     else => inspection.remove(1)
   }
 

@@ -19,6 +19,7 @@ type Choice = Int where 0 <= it <= 1
 type Deed =
   | record(start: Position, is_long: Bool)
   | amend(number: Number, kind: Choice, ruling: Remedy?)
+  | move(number: Number, start: Position, is_long: Bool)
   | remove(Number)
   | rule(kind: Choice, remedy: Remedy)
   | toggle_protection(Position)
@@ -31,7 +32,7 @@ type Deed =
 type Deeds = List<Deed> where it.size <= 30
 
 data Flaw { number: Int, start: Int, end: Int, kind: Kind = :hole, ruling: Remedy? = none }
-data Reply { number: Int, kind: Kind, around: List<Bool>, remedy: Remedy, was_beside: Bool }
+data Reply { asked: Flaw, around: List<Bool>, remedy: Remedy, was_beside: Bool }
 type Note = reply(Reply) | aside | mended(List<Int>)
 
 data Model {
@@ -45,11 +46,15 @@ fn Model.around(self, flaw: Flaw) -> List<Bool> {
   List.filled_by(flaw.end - flaw.start + 2, at => @sacred.has(flaw.start - 1 + at))
 }
 
+fn Model.applies(self, reply: Reply, flaw: Flaw) -> Bool {
+  Flaw { ..reply.asked, ruling: flaw.ruling } == flaw and reply.around == @around(flaw)
+}
+
 fn Model.reply(self, flaw: Flaw) -> Reply? {
   var last: Reply? = none
   for note in @notes {
     :reply(it) = note else continue
-    if (it.number, it.kind, it.around) == (flaw.number, flaw.kind, @around(flaw)) { last = it }
+    if @applies(it, flaw) { last = it }
   }
 
   last
@@ -128,6 +133,13 @@ fn do_deed(edit inspection: Inspection, edit model: Model, deed: Deed) {
         if flaw.number == number { (flaw.kind, flaw.ruling) = (kinds[kind], ruling) }
       }
     }
+    :move(number, start, is_long) => {
+      end = min(start + if is_long { 2 } else { 1 }, size)
+      inspection.move(number, span(start, end))
+      for edit flaw in model.flaws {
+        if flaw.number == number { (flaw.start, flaw.end) = (start, end) }
+      }
+    }
     :remove(number) => {
       inspection.remove(number)
       model.flaws.retain(it => it.number != number)
@@ -149,7 +161,7 @@ fn do_deed(edit inspection: Inspection, edit model: Model, deed: Deed) {
       expect answer(edit inspection, number, :remedy(remedy)) == model.is_asked(flaw)
       (around, was_beside) = (model.around(flaw), model.is_beside(flaw))
       if model.is_asked(flaw) {
-        model.notes.push(:reply(Reply { number, kind: flaw.kind, around, remedy, was_beside }))
+        model.notes.push(:reply(Reply { asked: flaw, around, remedy, was_beside }))
       }
     }
     :set_aside(number) => if answer(edit inspection, number, :set_aside) {
@@ -193,6 +205,7 @@ test "answers and repairs do what a plain model does" (
     for finding in plan.findings {
       number = finding.fault.number
       flaw = model.flaw(number) else panic("the model has no such fault")
+      expect finding.fault.span == span(flaw.start, flaw.end)
       expect finding.status == model.status(flaw) and finding.remedy == model.remedy(flaw)
       expect report.steps.any(it => it.starts_with("Fault {number}:")) == model.is_step(flaw)
       expect report.questions.any(it => it.starts_with("Fault {number} (")) == model.is_asked(flaw)
@@ -200,8 +213,8 @@ test "answers and repairs do what a plain model does" (
 
     for index, note in model.notes {
       :reply(reply) = note else continue
-      flaw = model.flaw(reply.number) else continue
-      applies = reply.kind == flaw.kind and reply.around == model.around(flaw)
+      flaw = model.flaw(reply.asked.number) else continue
+      applies = model.applies(reply, flaw)
       has_later = Model { ..model, notes: model.notes[index + 1..] }.reply(flaw) is not none
       expect report.entries[index].said.contains("lapsed") == not applies
       expect report.entries[index].said.contains("overridden") == (applies and has_later)

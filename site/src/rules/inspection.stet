@@ -102,7 +102,8 @@ pub fn Inspection.amend(edit self, number: Int, kind: Kind, note: Str, ruling: R
   claim identical(self, Inspection { ..old self, faults: @faults })
 
   at = @faults.find_where(fault => fault.number == number) else return
-  @faults[at] = Fault { number, span: @faults[at].span, kind, note, ruling }
+  edit amended = @faults[at]
+  (amended.kind, amended.note, amended.ruling) = (kind, note, ruling)
 }
 
 // Puts a fault on other letters.
@@ -110,14 +111,14 @@ pub fn Inspection.move(edit self, number: Int, span: Span) {
   require span.end <= @passage.size()
   claim @faults.size == old @faults.size
   claim every index, fault in old @faults {
-    @faults[index] == if fault.number == number { Fault { ..fault, span } } else { fault }
+    @faults[index] == if fault.number == number { fault.moved_to(span) } else { fault }
   }
 
   // The text, the names and the record stay as they were.
   claim identical(self, Inspection { ..old self, faults: @faults })
 
   at = @faults.find_where(fault => fault.number == number) else return
-  @faults[at].span = span
+  @faults[at] = @faults[at].moved_to(span)
 }
 
 pub fn Inspection.remove(edit self, number: Int) {
@@ -318,7 +319,7 @@ pub fn Inspection.revise(edit self, passage: Passage) {
   // Whatever the edit, no fault is made up, or put on letters that are spelled differently.
   claim every fault in @faults {
     any was in old @faults {
-      fault == Fault { ..was, span: fault.span }
+      fault == Fault { ..was, span: fault.span, former: fault.former }
         and passage.letters[fault.span.start..fault.span.end]
           == (old @passage).letters[was.span.start..was.span.end]
     }
@@ -341,7 +342,7 @@ fn Inspection.reword(edit self, alignment: Alignment) {
   var faults = List<Fault>()
   for fault in @faults {
     span = alignment.carry(fault.span) else continue
-    faults.push(Fault { ..fault, span })
+    faults.push(Fault { ..fault, span, former: carry_former(fault, alignment) })
   }
 
   ordinary = @ordinary.filter_map(word => alignment.carry_with_neighbors(word))
@@ -355,10 +356,15 @@ fn Inspection.reword(edit self, alignment: Alignment) {
   @passage = alignment.after
 }
 
+fn carry_former(fault: Fault, alignment: Alignment) -> List<Span?> {
+  fault.former.map(span => alignment.carry(try span))
+}
+
 spec fn is_reworded(was: Inspection, now: Inspection, alignment: Alignment) -> Bool {
   marks_follow = now.protected == was.protected.filter_map(name => alignment.carry(name))
-    and now.faults
-      == was.faults.filter_map(it => Fault { ..it, span: try alignment.carry(it.span) })
+    and now.faults == was.faults.filter_map(it => {
+      Fault { ..it, span: try alignment.carry(it.span), former: carry_former(it, alignment) }
+    })
 
   // A name that can't be followed may be any of the words that are spelled like it.
   names_are_guarded = every name in was.protected {

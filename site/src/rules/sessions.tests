@@ -41,6 +41,7 @@ pub type Act =
   | declare_ordinary(u8)
   | respace(at: u8, gap: Break)
   | prepend(Word)
+  | move(number: u8, at: u8, length: u8)
 
 pub type Acts = List<Act> where it.size <= 12
 
@@ -68,6 +69,10 @@ fn take_act(edit inspection: Inspection, act: Act, note: Str) {
     :declare_ordinary(at) => inspection.declare_ordinary(passage.word_at(Int(at) % size))
     :respace(at, gap) => inspection.revise(respaced(passage, at, gap))
     :prepend(word) => inspection.revise(Passage.read("{word.typed} {passage.text()}"))
+    :move(number, at, length) => {
+      start = Int(at) % size
+      inspection.move(1 + number % 3, span(start, min(start + 1 + length % 3, size)))
+    }
   }
 }
 
