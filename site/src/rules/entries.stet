@@ -77,8 +77,9 @@ pub fn Answer.applies_to(self, standing: Standing) -> Bool {
   @decision is :remedy(_) and @query is :fault(_, asked) and asked == standing
 }
 
-// The step for fault `number`, and all the faults that it repairs, including that one.
-pub data Job { number: Int, remedy: Remedy, faults: List<Int> }
+// The step for fault `number` on one of its sites, and all the faults that it repairs, including
+// that one.
+pub data Job { number: Int, remedy: Remedy, faults: List<Int>, site: Size = 0 }
 pub Job is Json
 
 pub data Repair { job: Job, by: Signature }

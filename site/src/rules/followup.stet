@@ -43,6 +43,7 @@ pub fn answer(edit inspection: Inspection, given: Answer) -> Bool {
 pub fn job_for(step: Finding, plan: Plan, asked: [Question]) -> Job? {
   claim (result is none)
     == (step.remedy is none or any it in asked { is_about(it, step.fault.number) })
+  claim if result is some(job) { job.site == step.fault.site() }
   claim if result is some(job) {
     job.number == step.fault.number and job.remedy == step.remedy and every number: Int {
       job.faults.has(number)
@@ -57,7 +58,7 @@ pub fn job_for(step: Finding, plan: Plan, asked: [Question]) -> Job? {
     it.fault.number == number or (remedy == :rewrite and step.reaches(it.fault.span.start))
   })
 
-  Job { number, remedy, faults: repaired.map(it => it.fault.number) }
+  Job { number, remedy, faults: repaired.map(it => it.fault.number), site: step.fault.site() }
 }
 
 spec fn is_about(question: Question, number: Int) -> Bool {

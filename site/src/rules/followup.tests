@@ -331,6 +331,52 @@ test "repaired faults stay so whatever is ruled, and the report still doesn't ap
   expect report_on(inspection).faults[5].contains("The rewriting for fault 5 takes this in")
 }
 
+test "a repaired fault moves within the rewriting, and no further until that's withdrawn" {
+  var inspection = example.inspection()
+  expect repair(edit inspection, 5)
+  was = copy inspection
+  expect not inspection.move(each(5, 6), letters_at(21, 24, count: 3)) and inspection == was
+
+  // It's where the rewriting began that counts, and not where its fault is now.
+  expect inspection.move(5, letters_at(22, 6)) and inspection.move(6, letters_at(21, 25))
+  expect inspection.move(5, letters_at(21, 26)) and repaired(inspection) == [6, 5]
+
+  inspection.withdraw(0)
+  expect inspection.move(5, letters_at(21, 24)) and steps(inspection) == [1, 5]
+}
+
+test "a fault that was touched up moves only within the letters that it then had" {
+  var inspection = inspect("ab cd ef")
+  add_ruled(edit inspection, span(0, 1), :add_ink)
+  expect inspection.move(1, span(2, 4)) and repair(edit inspection, 1)
+  expect not inspection.move(1, each(span(0, 1), span(1, 3), span(3, 5)))
+  expect inspection.move(1, span(3, 4))
+  inspection.revise(Passage.read("xy ab cd ef"))
+  expect not inspection.move(1, span(2, 4)) and inspection.move(1, span(4, 6))
+  expect repaired(inspection) == [1]
+}
+
+test "a fault stays where it is once the fault whose rewriting repaired it is removed" {
+  var inspection = example.inspection()
+  expect repair(edit inspection, 5)
+  inspection.remove(5)
+  expect not inspection.move(6, letters_at(22, 1))
+  expect inspection.move(6, letters_at(22, 3, count: 2))
+}
+
+test "a fault isn't repaired by being moved onto letters that were rewritten" {
+  var inspection = example.inspection()
+  expect repair(edit inspection, 5) and inspection.move(1, letters_at(22, 3))
+  expect repaired(inspection) == [5, 6] and steps(inspection) == [1]
+}
+
+test "a repair is refused if its fault has been moved since the step was read" {
+  var inspection = example.inspection()
+  job = report_on(inspection).jobs[0] else panic("fault 1's step can be marked")
+  inspection.move(1, letters_at(3, 14))
+  expect not mark_done(edit inspection, Repair { job, by: signed("Ezra") })
+}
+
 // A heading and notes are printed as they were typed, so no vocabulary covers them.
 fn example_without_typing() -> Inspection {
   var inspection = example.inspection()

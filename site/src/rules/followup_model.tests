@@ -33,7 +33,7 @@ type Deeds = List<Deed> where it.size <= 30
 
 data Flaw { number: Int, start: Int, end: Int, kind: Kind = :hole, ruling: Remedy? = none }
 data Reply { asked: Flaw, around: List<Bool>, remedy: Remedy, was_beside: Bool }
-type Note = reply(Reply) | aside | mended(List<Int>)
+type Note = reply(Reply) | aside | mended(numbers: List<Int>, step: Flaw, end: Int)
 
 data Model {
   sacred: Set<Int> = Set(),
@@ -68,7 +68,10 @@ fn Model.remedy(self, flaw: Flaw) -> Remedy? {
 fn Model.has_name(self, start: Int, end: Int) -> Bool { @sacred.any(at => start <= at < end) }
 
 fn Model.status(self, flaw: Flaw) -> Status {
-  if @notes.any(it => it is :mended(numbers) and numbers.has(flaw.number)) { return :repaired }
+  if @notes.any(it => it is :mended(numbers, _, _) and numbers.has(flaw.number)) {
+    return :repaired
+  }
+
   remedy = @remedy(flaw) else return :unruled
   if remedy == :leave { return :left }
   if @notes.has(:aside) { return :set_aside }
@@ -103,6 +106,17 @@ fn Model.is_asked(self, flaw: Flaw) -> Bool {
 
 fn Model.flaw(self, number: Int) -> Flaw? { @flaws.first_where(it => it.number == number) }
 
+fn Model.can_move(self, flaw: Flaw, start: Int, end: Int) -> Bool {
+  if (flaw.start, flaw.end) == (start, end) { return true }
+  for note in @notes {
+    :mended(numbers, step, step_end) = note else continue
+    is_inside = @flaw(step.number) is not none and step.start <= start and end <= step_end
+    if numbers.has(flaw.number) and not is_inside { return false }
+  }
+
+  true
+}
+
 fn report_on(inspection: Inspection) -> Report { Report.of(inspection, Plan.of(inspection)) }
 
 fn answer(edit inspection: Inspection, number: Int, decision: Decision) -> Bool {
@@ -135,9 +149,10 @@ fn do_deed(edit inspection: Inspection, edit model: Model, deed: Deed) {
     }
     :move(number, start, is_long) => {
       end = min(start + if is_long { 2 } else { 1 }, size)
-      inspection.move(number, span(start, end))
+      can_move = model.can_move(model.flaw(number) else return, start, end)
+      expect inspection.move(number, span(start, end)) == can_move
       for edit flaw in model.flaws {
-        if flaw.number == number { (flaw.start, flaw.end) = (start, end) }
+        if can_move and flaw.number == number { (flaw.start, flaw.end) = (start, end) }
       }
     }
     :remove(number) => {
@@ -173,7 +188,10 @@ fn do_deed(edit inspection: Inspection, edit model: Model, deed: Deed) {
       expect mark_done(edit inspection, number) == is_ready
       is_rewritten = model.remedy(flaw) == Remedy.rewrite
       mended = model.flaws.filter(it => it == flaw or (is_rewritten and it.start >= flaw.start))
-      if is_ready { model.notes.push(:mended(mended.map(it => it.number))) }
+      end = if is_rewritten { size } else { flaw.end }
+      if is_ready {
+        model.notes.push(:mended(mended.map(it => it.number), flaw, end))
+      }
     }
     :withdraw(from_end) => if from_end < model.notes.size {
       inspection.withdraw(model.notes.size - 1 - from_end)
