@@ -78,6 +78,9 @@ body { background: var(--desk); }
 
 dialog.text-dialog { width: min(40rem, 100% - 1.5rem); max-width: none; }
 
+/* It hangs from the top, so that its fields stay still as the close-up comes and goes. */
+dialog.move-dialog { width: min(27rem, 100% - 1.5rem); max-width: none; margin-top: 10dvh; max-height: 85dvh; }
+
 @media (min-width: 56.01rem) {
   .bench { position: sticky; top: 0.5rem; }
 }

@@ -43,7 +43,7 @@ fn selected_span() -> Span? {
   if end <= desk.passage.size() { Span { start: min(anchor, head), end } } else { none }
 }
 
-fn entry_for(selected: Span?) -> Entry {
+pub fn entry_for(selected: Span?) -> Entry {
   span = selected else return Entry {}
   place = desk.places[span.start]
   Entry { line: "{place.line}", letter: "{place.letter}", count: "{span.size()}" }
@@ -89,13 +89,22 @@ pub fn step(letters: Int, lines: Int, extends: Bool) {
 // that they did name.
 pub fn type_in(fields: Entry) {
   clear()
-  if not fields.line.is_blank() and not fields.letter.is_blank() {
-    place = Place { line: read_number(fields.line), letter: read_number(fields.letter) }
-    count = if fields.count.is_blank() { 1 } else { read_number(fields.count) }
-    select(locating.locate(desk.places, place, count)) catch found { @problem = found.message() }
+  match look_up(fields) {
+    :blank => {}
+    :found(span) => select(span)
+    :refused(message) => @problem = message
   }
 
   @typed = fields
+}
+
+pub type Lookup = blank | found(Span) | refused(Text)
+
+pub fn look_up(fields: Entry) -> Lookup {
+  if fields.line.is_blank() or fields.letter.is_blank() { return :blank }
+  place = Place { line: read_number(fields.line), letter: read_number(fields.letter) }
+  count = if fields.count.is_blank() { 1 } else { read_number(fields.count) }
+  Lookup.found(locating.locate(desk.places, place, count)) catch it { :refused(it.message()) }
 }
 
 // No line, letter or count is 0, so anything that isn't a number is refused like one out of range.
@@ -106,6 +115,14 @@ task follow_line_breaks {
   restart on desk.passage
 
   (@typed, @problem) = (none, none)
+}
+
+// When the open fault is moved, or that's undone, the arrow keys go on from where it now is.
+task follow_open_fault {
+  restart on @finding?.fault.span
+
+  span = @finding?.fault.span else return
+  @ends = Ends { anchor: span.start, head: span.end - 1 }
 }
 
 // In a different text or inspection, the same positions would be other letters.

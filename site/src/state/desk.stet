@@ -199,6 +199,13 @@ pub fn amend(fault: Fault, field: Text? = none) {
   change(it => it.amend(fault.number, fault.kind, fault.note, fault.ruling), field)
 }
 
+// Returns false if those letters are outside the fault's repair.
+pub fn move(number: Int, span: Span) -> Bool {
+  var is_moved = false
+  change(it => is_moved = it.move(number, span))
+  is_moved
+}
+
 pub fn remove(number: Int) { change(it => it.remove(number)) }
 
 // Returns false if its question is no longer open.

@@ -6,6 +6,7 @@ import ../rules/wording
 import ../state/cursor
 import ../state/desk
 import ./locator { Locator, Outlook }
+import ./move_form { MoveForm }
 import ./reach { Outcome, ReachBar }
 
 pub view FaultsPanel() {
@@ -67,6 +68,8 @@ view NewFault() {
 }
 
 view FaultDetail(finding: Finding) {
+  var is_moving = false
+
   live fault = finding.fault
   live usual = desk.inspection.rulings.get(@fault.kind)?.label else "no ruling yet"
 
@@ -109,10 +112,12 @@ view FaultDetail(finding: Finding) {
     <button class="small" on.click={cursor.select(@fault.span)}>
       <Icon name={icons.plus}/>"Another fault here"
     </button>
+    <button class="small" on.click={@is_moving = true}><Icon name={icons.move}/>"Move"</button>
     <button class="small ghost end" on.click={desk.remove(@fault.number)}>
       <Icon name={icons.trash_2}/>"Remove fault"
     </button>
   </div>
+  if @is_moving { <MoveForm finding={finding} on.close={@is_moving = false}/> }
 }
 
 view FaultList() {

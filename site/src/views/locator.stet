@@ -8,28 +8,24 @@ import ./alphabet
 import ./sheet { Letter }
 
 pub view Locator() {
-  <div class="locator">
-    <Field
-      label="Line"
-      text={cursor.entry.line}
-      on.type={cursor.type_in(Entry { ..cursor.entry, line: value })}
-    />
-    <Field
-      label="Letter"
-      text={cursor.entry.letter}
-      on.type={cursor.type_in(Entry { ..cursor.entry, letter: value })}
-    />
-    <Field
-      label="How many"
-      text={cursor.entry.count}
-      placeholder="1"
-      on.type={cursor.type_in(Entry { ..cursor.entry, count: value })}
-    />
-  </div>
+  <PlaceFields entry={cursor.entry} on.type={cursor.type_in(value)}/>
   if cursor.problem is some(problem) { <p class="alert danger" role="alert">{problem}</p> }
   if (cursor.selection, cursor.picked) is (some(span), some(picked)) {
     <Loupe span={span} picked={picked}/>
   }
+}
+
+pub view PlaceFields(entry: Entry, on.type: Entry) {
+  <div class="locator">
+    <Field label="Line" text={entry.line} on.type={on.type(Entry { ..entry, line: value })}/>
+    <Field label="Letter" text={entry.letter} on.type={on.type(Entry { ..entry, letter: value })}/>
+    <Field
+      label="How many"
+      text={entry.count}
+      placeholder="1"
+      on.type={on.type(Entry { ..entry, count: value })}
+    />
+  </div>
 }
 
 view Field(label: Str, text: Text, on.type: Text, ...input) {
@@ -40,12 +36,14 @@ view Field(label: Str, text: Text, on.type: Text, ...input) {
 }
 
 // The letters are large enough here for a finger to pick one.
-view Loupe(span: Span, picked: Size) {
+pub view Loupe(span: Span, picked: Size, is_preview: Bool = false) {
   live word = desk.passage.word_at(picked)
 
   <figure class="loupe">
     <div class="glass" dir={desk.direction}>
-      for at in @word.start..@word.end { <Letter at={at}/> }
+      for at in @word.start..@word.end {
+        <Letter at={at} preview={if is_preview { span } else { none }}/>
+      }
     </div>
     <figcaption aria-live="polite">
       <strong>{wording.heading(desk.places, span)}</strong>

@@ -38,6 +38,7 @@
 .space { flex: 1 0 0.34em; max-width: 1.5em; }
 .letter { position: relative; display: flex; cursor: pointer; }
 .letter:hover { background-color: #211a1222; }
+.letter.preview { pointer-events: none; }
 
 .letter.name { background-image: var(--gilding); }
 .letter.undecided { background-image: var(--gilding-undecided); }

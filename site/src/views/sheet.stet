@@ -107,7 +107,8 @@ view Space(before: Size) {
   ></span>
 }
 
-pub view Letter(at: Size) {
+// A `preview` is shown in place of the selection, and a letter can't then be picked.
+pub view Letter(at: Size, preview: Span? = none) {
   mark = @marks.get(at) else return
 
   <span
@@ -116,11 +117,13 @@ pub view Letter(at: Size) {
     class.name={mark.is_name}
     class.undecided={mark.is_undecided}
     class.faulty={mark.is_faulty}
-    class.selected={is_within(cursor.selection, at)}
+    class.preview={preview is not none}
+    class.selected={is_within(if preview is none { cursor.selection } else { preview }, at)}
     class.traced={is_within(cursor.traced, at)}
     data-at={at}
     data-work={mark.work}
     on.click={
+      if preview is not none { return }
       cursor.click(at, event.shift)
       Window.scroll_into_view("inspector")
     }

@@ -71,3 +71,17 @@ pub fn mark_done(tab: BrowserTab, fault: Int) {
   fill_repair(tab, fault)
   tab.click("Enter repair")
 }
+
+// Opens the form that moves the open fault, and fills it in. Without a count, that's left as it is.
+pub fn fill_move(tab: BrowserTab, line: Int, letter: Int, count: Int? = none) {
+  tab.click("Move")
+  tab.type("Line", "{line}")
+  tab.type("Letter", "{letter}")
+  if count is some(letters) { tab.type("How many", "{letters}") }
+}
+
+pub fn move_fault(tab: BrowserTab, number: Int, line: Int, letter: Int, count: Int? = none) {
+  open_fault(tab, number)
+  fill_move(tab, line, letter, count)
+  tab.click("Move fault")
+}
