@@ -2,11 +2,19 @@
 import time
 import widgets/dialog
 import ../rules/entries { Answer, Job, Query, Repair, Signature }
+import ../rules/inspection { Inspection }
 import ../state/desk
 import ./text_editor { TextDialog }
 
 fn signature(name: Str, date: time.Date?) -> Signature? {
   if name.is_blank() { none } else { Signature { name: name.trim(), date: try date } }
+}
+
+// Undo frees a fault's site for other letters, so a query or a job can outlast another tab's move.
+fn has_moved(number: Int, shown: Inspection) -> Bool {
+  was = shown.faults.first_where(it => it.number == number) else return false
+  desk.passage.letters == shown.passage.letters
+    and desk.inspection.faults.any(it => it.number == number and it.span != was.span)
 }
 
 // The date isn't filled in, since it's seldom today's, and an entry can't be edited.
@@ -18,13 +26,15 @@ view SignatureFields(label: Str, edit name: Text, edit date: time.Date?) {
 }
 
 // Another tab may close the question, or change its fault, while this is being filled in.
-pub view AnswerForm(query: Query, question: Str, is_open: Bool, on.close) {
+pub view AnswerForm(query: Query, question: Str, is_asked: Bool, on.close) {
+  var shown = desk.inspection
   var name = ""
   var date: time.Date? = none
   var choice = ""
   var words = ""
 
   live decisions = query.decisions()
+  live is_open = is_asked and not (query is :fault(_, about) and has_moved(about.number, @shown))
 
   fn filled_in() -> Answer? {
     decision = try @decisions.first_where(it => it.label() == @choice)
@@ -48,14 +58,14 @@ pub view AnswerForm(query: Query, question: Str, is_open: Bool, on.close) {
       <label>
         "His words" <textarea dir="auto" placeholder="Optional" value={edit @words}></textarea>
       </label>
-      if not is_open {
+      if not @is_open {
         <p class="alert danger" role="alert">
           "The inspection has changed, and this question is no longer open as it was asked."
         </p>
       }
       <footer>
         <button type="button" on.click={on.close()}>"Cancel"</button>
-        <button class="primary" disabled={not is_open or filled_in() is none}>
+        <button class="primary" disabled={not @is_open or filled_in() is none}>
           "Enter answer"
         </button>
       </footer>
@@ -63,10 +73,12 @@ pub view AnswerForm(query: Query, question: Str, is_open: Bool, on.close) {
   </TextDialog>
 }
 
-pub view RepairForm(job: Job, step: Str, is_ready: Bool, on.close) {
+pub view RepairForm(job: Job, step: Str, is_offered: Bool, on.close) {
+  var shown = desk.inspection
   var name = ""
   var date: time.Date? = none
 
+  live is_ready = is_offered and not has_moved(job.number, @shown)
   live repair: Repair? = signature(@name, @date).map(by => Repair { job, by })
   live others = job.faults.filter(number => number != job.number).map(number => "{number}")
 
@@ -80,14 +92,14 @@ pub view RepairForm(job: Job, step: Str, is_ready: Bool, on.close) {
         }
       </p>
       <SignatureFields label="Scribe" name={edit @name} date={edit @date}/>
-      if not is_ready {
+      if not @is_ready {
         <p class="alert danger" role="alert">
           "The inspection has changed, and this step can no longer be marked done as it was."
         </p>
       }
       <footer>
         <button type="button" on.click={on.close()}>"Cancel"</button>
-        <button class="primary" disabled={not is_ready or @repair is none}>"Enter repair"</button>
+        <button class="primary" disabled={not @is_ready or @repair is none}>"Enter repair"</button>
       </footer>
     </form>
   </dialog.AlertDialog>

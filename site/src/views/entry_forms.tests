@@ -1,7 +1,7 @@
 import test_tabs { BrowserTab, css, open_tab, role }
 import ./steps {
-  answer, choose, count_letters, fill_repair, mark_done, outcomes, go_to, fill_answer, open_fault,
-  questions, record_fault, start, text_of, totals,
+  answer, choose, count_letters, fill_repair, mark_done, outcomes, go_to, fill_answer, move_fault,
+  open_fault, questions, record_fault, start, text_of, totals,
 }
 
 with test_tabs
@@ -244,4 +244,16 @@ test "a repair can't take in a fault that another tab records while it's being e
   fill_repair(first, 5)
   record_fault(second, 22, 1, "Faded ink")
   expect first.is_disabled("Enter repair") and first.has_text(css("dialog"), "can no longer")
+}
+
+test "an entry is refused once another tab moves its fault, even by undoing a move first" {
+  set_time_limit(120s)
+  (first, second) = (open_report(), open_tab("/"))
+  (number, confirm) = each((3, "Enter answer"), (1, "Enter repair"))
+  move_fault(second, number, 3, 14)
+  if number == 3 { fill_answer(first, 1, "Touch up: add ink") } else { fill_repair(first, 1) }
+  expect not first.is_disabled(confirm)
+  if each(true, false) { second.click("Undo") }
+  move_fault(second, number, 3, 15)
+  expect first.is_disabled(confirm) and first.has_text(css("dialog"), "no longer")
 }

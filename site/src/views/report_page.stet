@@ -45,12 +45,12 @@ pub view ReportPage() {
     <AnswerForm
       query={query}
       question={question}
-      is_open={@report.queries.has(query)}
+      is_asked={@report.queries.has(query)}
       on.close={@answering = none}
     />
   }
   if @marking is some((job, step)) {
-    <RepairForm job={job} step={step} is_ready={@report.jobs.has(job)} on.close={@marking = none}/>
+    <RepairForm job={job} step={step} is_offered={@report.jobs.has(job)} on.close={@marking = none}/>
   }
 }
 
