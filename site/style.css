@@ -11,6 +11,7 @@
   --parchment: light-dark(#faf1d9, #e9dcbb);
   --ink: #211a12;
   --fault: #9b1c1c;
+  --repaired: #6f6c66;
   --trace: #27457f;
   --gold: #f0c64e;
   --gilding: linear-gradient(transparent 16%, var(--gold) 16% 84%, transparent 84%);

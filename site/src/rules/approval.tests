@@ -32,10 +32,10 @@ const vocabulary = """
   a above add adds affected again also and answer answered answers any are as aside asked at away be
   been before beside block but by can changed come correction corrections counted covered cracked
   crowns decision divine does done dot each end entered erase erased erases every extra faded fault
-  faults faulty first follows for found from fully goes gold has have haven held here hold hole if
-  in ink is isn it its kind known lapsed later least leave left letter letters like line lines make
-  map mark marked misshapen missing moved name names needless needs no none not nothing of on once
-  one only or order ordinary other outcome overlap overridden own part place planned proposed
+  faults faulty first follows for found from fully goes gold gray has have haven held here hold hole
+  if in ink is isn it its kind known lapsed later least leave left letter letters like line lines
+  make map mark marked misshapen missing moved name names needless needs no none not nothing of on
+  once one only or order ordinary other outcome overlap overridden own part place planned proposed
   protected protection question questions rabbi reach reaches record recorded remedy removed repair
   repaired repairs report rewrite rewriting rewritten ruled ruling rulings runs s sacred scrape
   scraped scraping set should since so spacing spelled starting stays step stray t take taken takes

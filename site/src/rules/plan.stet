@@ -277,6 +277,22 @@ pub fn Plan.tally(self) -> Tally {
   Tally { rewritten, touched_up, held, affected: rewritten + touched_up + held }
 }
 
+// For each letter, whether it has faults and all of them are repaired.
+pub fn Plan.repaired_letters(self) -> List<Bool> {
+  claim result.size == @work.size
+  claim every at, is_repaired in result {
+    is_repaired
+      == ((any it in @findings { it.fault.span.has(at) })
+        and every it in @findings { if it.fault.span.has(at) { it.status == :repaired } })
+  }
+
+  done = @findings.filter(it => it.status == :repaired)
+  List.filled_by(@work.size, at => {
+    done.any(it => it.fault.span.has(at))
+      and not @findings.any(it => it.status != :repaired and it.fault.span.has(at))
+  })
+}
+
 // The earliest rewriting that's proposed. It takes in all the others.
 pub fn Plan.rewriting(self) -> Finding? {
   @findings.first_where(it => it.status == :proposed and it.remedy == Remedy.rewrite)

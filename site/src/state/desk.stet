@@ -47,6 +47,7 @@ pub live places = @passage.places()
 pub live names = @inspection.names()
 pub live undecided = @inspection.undecided()
 pub live plan = Plan.of(@inspection)
+pub live repaired_letters = @plan.repaired_letters()
 pub live is_set_aside = @plan.set_aside is not none
 
 pub data Listed { key id: Text, title: Text }

@@ -19,7 +19,10 @@ pub view LineMap() {
         </div>
       }
     </div>
-    <figcaption>"Each block is a letter. Names are gold, and faults have a dot."</figcaption>
+    <figcaption>
+      "Each block is a letter. Names are gold, and faults have a dot."
+      if desk.repaired_letters.has(true) { " A gray dot is a repaired fault." }
+    </figcaption>
   </figure>
 }
 
@@ -27,6 +30,7 @@ view Block(at: Size) {
   <i
     class.name={desk.names.any(name => name.has(at))}
     class.faulty={desk.inspection.faults.any(fault => fault.span.has(at))}
+    class.repaired={desk.repaired_letters.get(at) is some(true)}
     data-work={desk.plan.work.get(at)}
   ></i>
 }

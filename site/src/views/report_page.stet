@@ -50,7 +50,12 @@ pub view ReportPage() {
     />
   }
   if @marking is some((job, step)) {
-    <RepairForm job={job} step={step} is_offered={@report.jobs.has(job)} on.close={@marking = none}/>
+    <RepairForm
+      job={job}
+      step={step}
+      is_offered={@report.jobs.has(job)}
+      on.close={@marking = none}
+    />
   }
 }
 

@@ -43,6 +43,7 @@
 .letter.name { background-image: var(--gilding); }
 .letter.undecided { background-image: var(--gilding-undecided); }
 .letter.faulty { box-shadow: inset 0 0 0 1.5px var(--fault); border-radius: 0.14em; color: var(--fault); }
+.letter.repaired { box-shadow: inset 0 0 0 1.5px var(--repaired); color: var(--repaired); }
 
 .letter.selected { border-radius: 0.14em; background: var(--trace); color: #fff8e6; }
 
@@ -75,6 +76,8 @@
   pointer-events: none;
 }
 
+.repaired .pin { background: var(--repaired); }
+
 .legend {
   display: flex;
   flex-wrap: wrap;
@@ -93,3 +96,4 @@
 .legend .name { background: var(--gold); }
 .legend .undecided { background: var(--gilding-undecided), var(--parchment); }
 .legend .faulty { background: var(--parchment); box-shadow: inset 0 0 0 1.5px var(--fault); }
+.legend .repaired { background: var(--parchment); box-shadow: inset 0 0 0 1.5px var(--repaired); }

@@ -17,6 +17,7 @@ data Mark {
   is_name: Bool = false,
   is_undecided: Bool = false,
   is_faulty: Bool = false,
+  is_repaired: Bool = false,
   numbers: List<Int> = [],
 }
 
@@ -37,6 +38,8 @@ fn mark_letters() -> List<Mark> {
     all[fault.span.start].numbers.push(fault.number)
     for at in fault.span.start..fault.span.end { all[at].is_faulty = true }
   }
+
+  for at, is_repaired in desk.repaired_letters { all[at].is_repaired = is_repaired }
 
   all
 }
@@ -117,6 +120,7 @@ pub view Letter(at: Size, preview: Span? = none) {
     class.name={mark.is_name}
     class.undecided={mark.is_undecided}
     class.faulty={mark.is_faulty}
+    class.repaired={mark.is_repaired}
     class.preview={preview is not none}
     class.selected={is_within(if preview is none { cursor.selection } else { preview }, at)}
     class.traced={is_within(cursor.traced, at)}
@@ -140,6 +144,7 @@ pub view Legend() {
     <li><i class="name"></i>"Protected name"</li>
     if not desk.undecided.is_empty() { <li><i class="undecided"></i>"Undecided"</li> }
     <li><i class="faulty"></i>"Fault"</li>
+    if desk.repaired_letters.has(true) { <li><i class="repaired"></i>"Repaired"</li> }
     if desk.is_set_aside {
       <li><i data-work="held"></i>"Affected"</li>
     } else {
