@@ -57,7 +57,7 @@ view Cell(number: Int, field: Str) {
     "outcome" => <div>
       <Outcome finding={finding}/>
       if finding.remedy is not none and finding.status != :repaired {
-        <small>{wording.ruling(finding)}</small>
+        <small><Ruling finding={finding}/></small>
       }
     </div>
     else => <div class="reach">
@@ -70,5 +70,19 @@ view Cell(number: Int, field: Str) {
       }
       <ReachBar finding={finding}/>
     </div>
+  }
+}
+
+// An answer's date is kept whole, since a line could otherwise break at its hyphens.
+view Ruling(finding: Finding) {
+  said = wording.ruling(finding)
+  if finding.answer is some(answer) {
+    date = "{answer.by.date}"
+    for index, part in said.split_text(date).list() key index {
+      if index > 0 { <span class="date">{date}</span> }
+      {part}
+    }
+  } else {
+    {said}
   }
 }

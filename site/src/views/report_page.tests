@@ -5,7 +5,7 @@ import ../rules/helpers { add_ruled, inspect, span }
 import ../rules/inspection { Inspection }
 import ../rules/plan { Plan }
 import ../rules/sessions { Acts, Sequel, Words, follow_up, play }
-import ./steps { open_fault, start, text_of, totals }
+import ./steps { answer, open_fault, start, text_of, totals }
 
 with test_tabs
 
@@ -171,5 +171,22 @@ test "the printout has the record and who set the parchment aside, and still no 
     expect entries.size == count and tab.texts(css(".record li")) == entries
     expect unexpected_words(printed) == [] and printed.contains(warning)
     expect printed.starts_with("This parchment was set aside by a rabbi") == (count == 3)
+  }
+}
+
+test "a date in the table is on one line, on a wide screen, on a phone and in print" {
+  set_time_limit(120s)
+  tab = open_tab("/")
+  tab.click("Report")
+  answer(tab, 2, "Touch up: add ink")
+  expect text_of(tab, "td .date") == "2027-01-08"
+  for is_printing in [false, true] {
+    tab.set_printing(is_printing)
+    for width in [1280, 1000, 720, 390, 320] {
+      tab.resize(width, 800)
+      date = tab.bounding_box(css("td .date"))
+      cell = tab.bounding_box(css("td:has(.date)"))
+      expect date.height < 20.0 and date.x + date.width <= cell.x + cell.width
+    }
   }
 }
