@@ -53,3 +53,15 @@ test "withdrawing an entry deletes just that one, and removing a fault deletes n
   inspection.withdraw(1)
   expect inspection.entries == [all[0], all[2]]
 }
+
+test "a record that was saved before faults could move is about the letters that they were on" {
+  saved = json.encode(with_entries()).replace(`,"former":[]`, "").replace(`,"site":0`, "")
+  expect not saved.contains("former") and not saved.contains("site")
+  var opened = json.decode<Inspection>(saved)
+  expect opened == with_entries() and not opened.move(1, span(0, 1))
+
+  opened.withdraw(1)
+  expect governing(opened.entries, Standing.of(opened.faults[0], [])) is not none
+  expect opened.move(1, span(0, 1))
+  expect governing(opened.entries, Standing.of(opened.faults[0], [])) is none
+}
