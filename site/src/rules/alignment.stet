@@ -221,3 +221,9 @@ pub proof fn letters_keep_their_order(
 
   pairs_are_in_order(alignment)
 }
+
+pub proof fn spans_stay_apart(alignment: Alignment, a: Span, b: Span) {
+  claim if alignment.carry(a) is some(moved) and alignment.carry(b) == moved { a == b }
+
+  pairs_are_in_order(alignment)
+}

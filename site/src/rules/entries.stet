@@ -120,3 +120,13 @@ spec fn is_remedy_for(entry: Entry, standing: Standing) -> Bool {
   entry is :answer(Answer { query: :fault(_, asked), decision: :remedy(_), .. })
     and asked == standing
 }
+
+// A rabbi's remedy never follows a fault to letters that he wasn't asked about, however they're
+// protected. It applies again when the fault comes back.
+pub proof fn remedies_stay_behind(answer: Answer, fault: Fault, span: Span, names: [Span]) {
+  require answer.applies_to(Standing.of(fault, names)) and span != fault.span
+
+  spec moved = fault.moved_to(span)
+  claim not answer.applies_to(Standing.of(moved, names))
+  claim answer.applies_to(Standing.of(moved.moved_to(fault.span), names))
+}

@@ -1,7 +1,7 @@
 // Everything that an examiner enters about one parchment.
 import json { Json }
 import time
-import ./alignment { Alignment }
+import ./alignment { Alignment, spans_stay_apart }
 import ./entries { Entry, Job, Signature }
 import ./faults { Fault, Kind, Remedy }
 import ./passage { Passage }
@@ -396,6 +396,24 @@ fn Inspection.reword(edit self, alignment: Alignment) {
 
 fn carry_former(fault: Fault, alignment: Alignment) -> List<Span?> {
   fault.former.map(span => alignment.carry(try span))
+}
+
+// A change of wording puts no answer or repair on other letters, since each site follows its own.
+pub proof fn sites_follow_their_letters(was: Fault, span: Span, alignment: Alignment) {
+  require alignment.carry(was.span) == span
+
+  spec now = Fault { ..was, span, former: carry_former(was, alignment) }
+  claim now.site() == was.site()
+  claim every site: Size {
+    now.letters_of(site)
+      == if was.letters_of(site) is some(it) { alignment.carry(it) } else { none }
+  }
+
+  prove every at in 0..was.former.size {
+    (now.former[at] == span) == (was.former[at] == was.span)
+  } by {
+    if was.former[at] is some(other) { spans_stay_apart(alignment, other, was.span) }
+  }
 }
 
 spec fn is_reworded(was: Inspection, now: Inspection, alignment: Alignment) -> Bool {

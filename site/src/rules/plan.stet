@@ -141,6 +141,13 @@ pub fn Plan.of(inspection: Inspection) -> Plan {
   spec size = inspection.passage.letters.size
   claim result.work.size == size and result.set_aside == inspection.set_aside()
   claim is_permutation(result.findings.map(it => it.fault), inspection.faults)
+
+  // Faults that start on the same letter are listed by number.
+  claim every at in 1..result.findings.size {
+    (first, second) = (result.findings[at - 1].fault, result.findings[at].fault)
+    if first.span.start == second.span.start { first.number <= second.number }
+  }
+
   claim every finding in result.findings { follows_answer(finding, inspection, inspection.names()) }
   claim every finding in result.findings { follows_ruling(finding, inspection, inspection.names()) }
   claim every finding in result.findings { lists_names(finding, inspection.names()) }
@@ -173,7 +180,7 @@ pub fn Plan.of(inspection: Inspection) -> Plan {
 
   (names, text_size) = (inspection.names(), inspection.passage.size())
   findings = inspection.faults
-    .sorted_by(fault => fault.span.start)
+    .sorted_by(fault => (fault.span.start, fault.number))
     .map(fault => { trace_fault(fault, inspection, names) })
 
   work = List.filled_by(text_size, at => work_at(findings, at))
@@ -282,8 +289,9 @@ pub fn Plan.repaired_letters(self) -> List<Bool> {
   claim result.size == @work.size
   claim every at, is_repaired in result {
     is_repaired
-      == ((any it in @findings { it.fault.span.has(at) })
-        and every it in @findings { if it.fault.span.has(at) { it.status == :repaired } })
+      == ((any it in @findings { it.fault.span.has(at) }) and every it in @findings {
+        if it.fault.span.has(at) { it.status == :repaired }
+      })
   }
 
   done = @findings.filter(it => it.status == :repaired)

@@ -52,7 +52,10 @@ fn word_answer(answer: Answer, plan: Plan, places: [Place]) -> Text {
 fn word_fate(answer: Answer, later: [Entry], plan: Plan) -> Str {
   (:fault(_, asked), :remedy(_)) = (answer.query, answer.decision) else return ""
   now = (finding_for(asked.number, plan) else return "").standing
-  if now.site != asked.site { return " This answer has lapsed, since the fault has been moved." }
+  if now.site != asked.site {
+    return " This answer has lapsed, since the fault has been moved."
+  }
+
   if now.kind != asked.kind {
     return " This answer has lapsed, since the fault’s kind has changed."
   }

@@ -76,6 +76,7 @@ view Cell(number: Int, field: Str) {
 // An answer's date is kept whole, since a line could otherwise break at its hyphens.
 view Ruling(finding: Finding) {
   said = wording.ruling(finding)
+
   if finding.answer is some(answer) {
     date = "{answer.by.date}"
     for index, part in said.split_text(date).list() key index {

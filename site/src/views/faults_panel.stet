@@ -117,7 +117,9 @@ view FaultDetail(finding: Finding) {
       <Icon name={icons.trash_2}/>"Remove fault"
     </button>
   </div>
-  if @is_moving { <MoveForm finding={finding} on.close={@is_moving = false}/> }
+  if @is_moving {
+    <MoveForm finding={finding} on.close={@is_moving = false}/>
+  }
 }
 
 view FaultList() {
