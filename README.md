@@ -17,7 +17,7 @@ It's a web page with no server, written in Stet, whose pages are experimental. I
 - **Declaring an undecided word ordinary takes one click,** even for the four-letter name. The report does ask if the word is then to be erased.
 - **A file that was edited by hand isn't noticed.** If its text was changed, it opens with its marks on other letters.
 - **A fault is removed if an edit changes its word,** or leaves it unclear which copy is meant. The editor warns first, and Undo brings it back.
-- **A reload loses unsaved typing,** in a half-filled fault, answer or repair, in New or in Edit text. Escape doesn't ask if only New's title was typed, or an entry's name, date or decision.
+- **A reload loses unsaved typing,** in a half-filled fault, move, answer or repair, in New or in Edit text. Escape doesn't ask if only New's title was typed, or an entry's name, date or decision.
 - **The list of spellings is short,** and nobody has reviewed it.
 
 ## Using it
@@ -71,20 +71,21 @@ If a fault was recorded on the wrong letters, open it and press **Move**. The fo
 | A word that's spelled like a name is protected until you decide. | Every word with a listed spelling is undecided, with any prefixes and even across one line break, until it's marked or declared ordinary. It stays so however the spaces and line breaks are corrected, even inside another word. | The list of spellings, which is short. Spotting a name that's first typed in pieces, as א-להים is. Turning typed gaps into words, and a word's letters into the text that's looked up. |
 | A name loses its protection only if you agree. | No handler, Undo and Redo included, unmarks a name or loses an undecided word without a yes to a confirmation about it. The exception is declaring an undecided word ordinary, which takes one click in its own row, and which Undo or Redo can bring back. That frees no letter outside the word. The letters that the confirmation is given to warn of are just those that would be left unprotected, and all of a name that can't be followed. | The confirmation's wording, and its list of the words that stay protected. That a change starts from the open inspection is checked on every save. |
 | It follows the answers and the examiner's rulings. | Each fault that isn't repaired gets the remedy of the answer that governs it, or else its own ruling, or else its kind's. With none, nothing is proposed for it. A touch-up reaches its own letters, and rewriting reaches to the end. Unless the parchment is set aside, a fault with no ruling gets a question, and a correction that erases no name is proposed. It lists just the names in its reach, in order and once each, leaving out one that's inside another. | Putting the number of names into words, and the number that's given for a fault with no ruling or for a selected letter. |
-| A rabbi's remedy counts only for the fault that he was asked about, as it then stood. | The answer that governs a fault is the last remedy that was entered for that number, that kind, and that protection on and beside its letters. If there's none, no answer governs it. An answer is entered just when its question is open. | Noting with an answer which question it was, and how the fault stood. |
+| A rabbi's remedy counts only for the fault that he was asked about, as it then stood. | The answer that governs a fault is the last remedy that was entered for that number, those letters, that kind, and that protection on and beside its letters. If there's none, no answer governs it. A remedy stops applying when its fault is moved, and applies again when it's moved straight back. A change of wording confuses none of the places that a fault has had. An answer is entered just when its question is open. | Noting with an answer which question it was, and how the fault stood. Moving back by way of other places. |
 | A parchment that's set aside has no questions and no work. | It's set aside just while the record has such an answer, which removing or amending a fault, or editing the text, doesn't change. Nothing is then proposed, held or asked, each correction keeps its reach, and the plain text begins with who set it aside, and when. | What the tabs show, the one total, and the mark in the list. |
-| A repair covers just the faults that it mended. | A step can be marked done just when its fault has no open question. The repair lists that fault, and for a rewriting, those that start within it. Just the faults that a repair lists are repaired, and they have no reach, step or question. A fault is never repaired when it's recorded. | The wording of the conclusion when all are repaired or left. |
+| A repair covers just the faults that it mended. | A step can be marked done just when its fault has no open question. The repair lists that fault, and for a rewriting, those that start within it. Just the faults that a repair lists are repaired, and they have no reach, step or question. A fault is never repaired when it's recorded. A repaired fault can be moved just within the letters that each of its repairs is known to have worked on. A letter counts as repaired just when it has faults and all of them are repaired. | The wording of the conclusion when all are repaired or left. That those letters are drawn in gray. |
+| Moving a fault changes only that fault's place. | The fault goes to the letters given, with its number, kind, note and ruling, unless it's repaired and they're outside its repair. The text, the names, the record and every other fault stay as they were. Moving it to where it is changes nothing. The plan lists faults that start on the same letter by number. | The form, its messages and its close-up, Undo, and the order in the report's table. |
 | The record keeps what was entered. | The report has a line for each entry, with the rabbi's words as typed, and its plain text has them all. Withdraw deletes just one entry, and only after a confirmation. | The rest of each line, including whether it says lapsed, overridden or removed. That the page and the printout show the record. |
 | The report says what the plan does. | The steps do all of the proposed work and no other, and none begins inside another's rewriting. The report has just those steps, each with its fault, remedy and place, and just the questions that the plan calls for. Its plain text has them all. | Putting a place into words, the details within a question, and the counts in the report's head. That the page and the printout show that report. |
 | It never pronounces a parchment fit. | The last question is whether it may be used, unless it's set aside, and the plain text always says that only a rabbi can tell. | That a report uses only words from a list that has no approval in it: on generated inspections as copied and on the page, on generated records as copied, and on seven with the print styles. What you type isn't checked, and that includes a rabbi's words. That fitness is only answered by setting aside is checked whenever an answer is made or read. |
-| Faults, answers and repairs stay on their letters when line breaks are corrected. | Replacing a text by one with the same letters changes no fault, no entry in the record and no protected name. Word up and Word down keep the letters, and so does reading the text with other line breaks. | Normalizing Unicode before the text is read. |
+| Faults, answers and repairs stay on their letters when line breaks are corrected. | Replacing a text by one with the same letters changes no fault, moved or not, no entry in the record and no protected name. Word up and Word down keep the letters, and so does reading the text with other line breaks. | Normalizing Unicode before the text is read. |
 | Marks follow their words through a change of wording. | A mark is kept if its words can be followed (see below), and then it's on the same spelling, and in the same order. If a name can't be followed, every word that's spelled like it is protected or undecided. A look-alike that doesn't stay ordinary is undecided again, unless it's protected or its spelling has gone. | That words are followed at all. The proof would allow giving up on every one. |
 | Overlapping corrections count each letter once. | The total is the number of letters that some correction reaches, and each is counted under one heading. | The report's sum of the corrections taken one by one. |
 | A saved inspection reads back the same. | Writing out the text adds and loses no letter. | The whole round trip, on generated inspections and records, and on every character in Unicode. Each read checks that the marks are inside the text, but wouldn't notice a text that was edited by hand. |
 
 It's also proved that removing or amending a fault leaves the others alone, that a new fault never gets an earlier one's number, even after Undo, that lines and letters are numbered in order, that a typed place finds the letter with that place, and that an inspection is only deleted after a confirmation.
 
-The proofs are about calls that return, and those about handlers rely on Stet's experimental model of a page, and on a new inspection getting an unused id. Answers and repairs are also compared with a plain model, on generated sessions. All that the page draws, the question on Escape, the browser's storage and Undo's history are only tested. If two tabs save one inspection at the same moment, the later one wins. Undo is emptied when you open another inspection, or another tab changes this one.
+The proofs are about calls that return, and those about handlers rely on Stet's experimental model of a page, and on a new inspection getting an unused id. Answers, repairs and moves are also compared with a plain model, on generated sessions. All that the page draws, the question on Escape, the browser's storage and Undo's history are only tested. If two tabs save one inspection at the same moment, the later one wins. Undo is emptied when you open another inspection, or another tab changes this one.
 
 ## Where the brief was silent
 
@@ -102,8 +103,11 @@ The proofs are about calls that return, and those about handlers rely on Stet's 
 - The record gives the question that an answer was entered beside, with the fault's kind at the time. It leaves out that question's places and counts, which can go out of date.
 - Only the answer that governs keeps the question about a neighboring name closed, and it does so whether it says to scrape or to rewrite. If a later answer overrides it, that's asked again.
 - A corrected space or line break can turn up a new undecided word. If that's on or beside a fault, the fault's answers lapse, as for any other change of protection.
+- The record gives a moved fault's present place, and says of an answer that it has lapsed because of the move. The form for moving warns of that first. If a change of wording loses the letters that the answer was about, it never applies again.
+- A repaired fault can't be moved at all once the fault whose step repaired it is removed, or a change of wording loses that step's letters, since nothing then says where the work was. Its repair has to be withdrawn first.
+- The legend and the map's caption mention gray only while some letter is gray. A fault's number on the parchment has its letter's color.
 - A rewriting repairs the faults within it whatever their rulings, and even those that were repaired before. A question about a word doesn't stop a step from being marked done.
-- If another tab changes a fault or a step while its answer or repair is being filled in, so that it's no longer the one that was shown, the entry is refused.
+- If another tab changes or moves a fault, or changes a step, while its answer or repair is being filled in, so that it's no longer the one that was shown, the entry is refused.
 - While a parchment is set aside, each fault that has a reach is labeled "Set aside", and its letters are colored as affected.
 - Unmarking a name is always confirmed. The confirmation warns of erasing just the letters that would be left unprotected, and says which words stay protected until you decide. It warns of the whole of a name that an edit of the wording leaves it unable to follow.
 - Changing a word's spelling removes the faults and the protection on it. The editor says so before you save, and asks again if that includes a name.
