@@ -10,7 +10,7 @@ It's a web page with no server, written in Stet, whose pages are experimental. I
 
 ## Limits
 
-- **It knows only the names that were marked or spotted.** It doesn't spot a transliteration, "God's", or most names that are first typed with a space missing, as in אתשדי. The report proposes erasing such a name, under a caution to check first.
+- **It knows only the names that were marked or spotted.** It doesn't spot a transliteration, "God's", יה after a prefix (as in ביה), or most names that are first typed with a space missing, as in אתשדי. The report proposes erasing such a name, under a caution to check first.
 - **A short stand-in such as יי is counted as typed,** so the later places in its line are short. Only ה׳ and ד׳ are refused, and not if another sign, such as a backtick, is typed for the geresh.
 - **An older inspection may hide an abbreviated name,** since the geresh was never saved. It opens with one letter for the name. A bare ה or ד is undecided there, but לה isn't spotted, so type the name out in Edit text.
 - **It doesn't know what lies above or below a letter,** so work on the line above or below a name gets no question.
@@ -63,29 +63,43 @@ If a fault was recorded on the wrong letters, open it and press **Move**. The fo
 
 ## The rules that it keeps
 
-| Rule | What's proved | What's only tested |
+An undecided word counts as a protected name here. A **mark** is a fault, or your decision about a word.
+
+Three things are only tested, whatever the rule: reading what you type, the exact wording of places and messages, and all that the page and the printout show. The proofs about the report cover the text that **Copy as text** gives.
+
+| Rule | What's proved | What else is only tested |
 |-|-|-|
-| It never proposes erasing a protected name. | No proposed scraping or rewriting touches a letter of a protected name or an undecided word, whatever the rulings, answers and repairs. Such a correction is held, and gets a question, unless the parchment is set aside. | |
-| It proposes no erasing without a caution about unmarked names. | A report has the caution whenever any letter is to be scraped or rewritten, and not if its steps only add ink. Its plain text has it right above the steps. | That the page and the printout show it. |
-| A name that's abbreviated with a geresh is refused. | | All of it, on generated texts and in both editors. |
-| A word that's spelled like a name is protected until you decide. | Every word with a listed spelling is undecided, with any prefixes and even across one line break, until it's marked or declared ordinary. It stays so however the spaces and line breaks are corrected, even inside another word. | The list of spellings, which is short. Spotting a name that's first typed in pieces, as א-להים is. Turning typed gaps into words, and a word's letters into the text that's looked up. |
-| A name loses its protection only if you agree. | No handler, Undo and Redo included, unmarks a name or loses an undecided word without a yes to a confirmation about it. The exception is declaring an undecided word ordinary, which takes one click in its own row, and which Undo or Redo can bring back. That frees no letter outside the word. The letters that the confirmation is given to warn of are just those that would be left unprotected, and all of a name that can't be followed. | The confirmation's wording, and its list of the words that stay protected. That a change starts from the open inspection is checked on every save. |
-| It follows the answers and the examiner's rulings. | Each fault that isn't repaired gets the remedy of the answer that governs it, or else its own ruling, or else its kind's. With none, nothing is proposed for it. A touch-up reaches its own letters, and rewriting reaches to the end. Unless the parchment is set aside, a fault with no ruling gets a question, and a correction that erases no name is proposed. It lists just the names in its reach, in order and once each, leaving out one that's inside another. | Putting the number of names into words, and the number that's given for a fault with no ruling or for a selected letter. |
-| A rabbi's remedy counts only for the fault that he was asked about, as it then stood. | The answer that governs a fault is the last remedy that was entered for that number, those letters, that kind, and that protection on and beside its letters. If there's none, no answer governs it. A remedy stops applying when its fault is moved, and applies again when it's moved straight back. A change of wording confuses none of the places that a fault has had. An answer is entered just when its question is open. | Noting with an answer which question it was, and how the fault stood. Moving back by way of other places. |
-| A parchment that's set aside has no questions and no work. | It's set aside just while the record has such an answer, which removing or amending a fault, or editing the text, doesn't change. Nothing is then proposed, held or asked, each correction keeps its reach, and the plain text begins with who set it aside, and when. | What the tabs show, the one total, and the mark in the list. |
-| A repair covers just the faults that it mended. | A step can be marked done just when its fault has no open question. The repair lists that fault, and for a rewriting, those that start within it. Just the faults that a repair lists are repaired, and they have no reach, step or question. A fault is never repaired when it's recorded. A repaired fault can be moved just within the letters that each of its repairs is known to have worked on. A letter counts as repaired just when it has faults and all of them are repaired. | The wording of the conclusion when all are repaired or left. That those letters are drawn in gray. |
-| Moving a fault changes only that fault's place. | The fault goes to the letters given, with its number, kind, note and ruling, unless it's repaired and they're outside its repair. The text, the names, the record and every other fault stay as they were. Moving it to where it is changes nothing. The plan lists faults that start on the same letter by number. | The form, its messages and its close-up, Undo, and the order in the report's table. |
-| The record keeps what was entered. | The report has a line for each entry, with the rabbi's words as typed, and its plain text has them all. Withdraw deletes just one entry, and only after a confirmation. | The rest of each line, including whether it says lapsed, overridden or removed. That the page and the printout show the record. |
-| The report says what the plan does. | The steps do all of the proposed work and no other, and none begins inside another's rewriting. The report has just those steps, each with its fault, remedy and place, and just the questions that the plan calls for. Its plain text has them all. | Putting a place into words, the details within a question, and the counts in the report's head. That the page and the printout show that report. |
-| It never pronounces a parchment fit. | The last question is whether it may be used, unless it's set aside, and the plain text always says that only a rabbi can tell. | That a report uses only words from a list that has no approval in it: on generated inspections as copied and on the page, on generated records as copied, and on seven with the print styles. What you type isn't checked, and that includes a rabbi's words. That fitness is only answered by setting aside is checked whenever an answer is made or read. |
-| Faults, answers and repairs stay on their letters when line breaks are corrected. | Replacing a text by one with the same letters changes no fault, moved or not, no entry in the record and no protected name. Word up and Word down keep the letters, and so does reading the text with other line breaks. | Normalizing Unicode before the text is read. |
-| Marks follow their words through a change of wording. | A mark is kept if its words can be followed (see below), and then it's on the same spelling, and in the same order. If a name can't be followed, every word that's spelled like it is protected or undecided. A look-alike that doesn't stay ordinary is undecided again, unless it's protected or its spelling has gone. | That words are followed at all. The proof would allow giving up on every one. |
-| Overlapping corrections count each letter once. | The total is the number of letters that some correction reaches, and each is counted under one heading. | The report's sum of the corrections taken one by one. |
-| A saved inspection reads back the same. | Writing out the text adds and loses no letter. | The whole round trip, on generated inspections and records, and on every character in Unicode. Each read checks that the marks are inside the text, but wouldn't notice a text that was edited by hand. |
+| It never proposes erasing a protected name. | No proposed scraping or rewriting touches a letter of one, whatever the rulings, answers and repairs. Such a correction is held and gets a question, unless the parchment is set aside. | |
+| It proposes no erasing without a caution about unmarked names. | The caution stands right above the steps whenever one of them scrapes or rewrites, and not otherwise. | |
+| A name that's abbreviated with a geresh is refused. | Nothing. | All of it. |
+| A word that's spelled like a name is protected until you decide. | A word on the form's list of spellings is undecided until you protect it or declare it ordinary, even if one line break splits it. Correcting spaces and line breaks never ends that. It may have any prefixes, except that יה, ה, ד and the English spellings are spotted only with none. So **ביה isn't spotted**. | The list itself, which is short. Dividing the text into words, and looking them up. Spotting a name that's typed in pieces, as א-להים is. |
+| A name loses its protection only if you agree. | Any change that takes protection away is confirmed first, even by Undo or Redo. The letters to warn of are just those that would be left unprotected, and all of a name that an edit loses track of. The exception is declaring an undecided word ordinary, or bringing that back by Undo or Redo. That needs no confirmation, and frees no letter outside the word. | The confirmation's list of the words that stay protected. |
+| It follows the answers and your rulings. | A fault that isn't repaired gets the rabbi's remedy, or else its own ruling, or else its kind's. A touch-up reaches its own letters, and a rewriting reaches to the end. Each name in reach is listed once. Unless the parchment is set aside, a correction that erases no name is proposed, and a fault with no ruling gets a question and no step. | The counts in "Rewriting would reach…", for a selected letter or a fault with no ruling. |
+| A rabbi's remedy counts only for the fault that he was asked about. | An answer can be entered just when its question is open. A fault follows the last remedy that was given for it on the same letters, with the same kind, and the same protection on and beside it. So a remedy lapses when the fault is moved, and applies again when it's moved straight back. Editing the text never puts it on other letters. | That an answer is stored with the right question and fault. Moving back by way of other places. |
+| A parchment that's set aside has no questions and no work. | It's set aside for just as long as that answer is in the record, whatever becomes of the faults or the text. Nothing is then proposed, held or asked, and each correction keeps its reach. The report begins with who set it aside, and when. | |
+| A repair covers just the faults that it mended. | A step can be marked done just when its fault has no open question. That repairs the fault, and for a rewriting, those that start within it. No other fault is repaired, nor any that's recorded later. A repaired fault has no reach, step or question. A letter counts as repaired just when it has faults and all of them are repaired. | |
+| A repaired fault stays where the scribe worked. | It can be moved just within the letters of its repair, or of all its repairs if it has several. A rewriting is taken to reach the end of the text as it now is, even words that you've added since. | |
+| Moving a fault changes only its place. | It goes to the letters given, with its number, kind, note and ruling. The text, the names, the entries in the record and the other faults don't change. Moving it to where it is changes nothing. Faults that start on the same letter are in order of number. | Undoing a move, and the order in the report's table. |
+| The record keeps what was entered. | The report has a line for each entry, with the rabbi's words as typed. Withdraw deletes just one entry, after a confirmation. | The rest of each line: who, when, the question, the decision, and whether it still applies. Its place is the fault's present one, which after a move isn't where it was entered. |
+| The report gives the right steps and questions. | Its steps do all of the proposed work and no other, and none begins inside another's rewriting. Each gives its fault, remedy and place. It asks just the questions that the rules call for. | The rest of the report: its head, its conclusion, its list of faults, the details within a question, and every count that it prints. |
+| It never pronounces a parchment fit. | The report always says that only a rabbi can tell. Its last question is whether the parchment may be used, unless it's set aside. | That the report has no word of approval. What you type isn't checked, and that includes a rabbi's words. |
+| Faults, answers and repairs stay on their letters when line breaks are corrected. | A text with the same letters changes no fault, no entry in the record and no protected name. Word up, Word down and retyped line breaks keep the letters. | |
+| Marks follow their words when you change the wording. | If the form can follow a mark's words (see below), it keeps the mark, on the same spelling and in the same order. If it can't follow a name, every word that's spelled like it is protected or undecided. A word that stops being ordinary is undecided again, unless it's protected or no longer there. | That words are followed at all. The proof would allow giving up on every one. |
+| Overlapping corrections count each letter once. | The total is the number of letters that some correction reaches, and each is counted under one heading. | |
+| A saved inspection reads back the same. | Only that writing out the text adds and loses no letter. | Saving and opening as a whole, in the browser and in files. |
 
-It's also proved that removing or amending a fault leaves the others alone, that a new fault never gets an earlier one's number, even after Undo, that lines and letters are numbered in order, that a typed place finds the letter with that place, and that an inspection is only deleted after a confirmation.
+It's also proved that:
 
-The proofs are about calls that return, and those about handlers rely on Stet's experimental model of a page, and on a new inspection getting an unused id. Answers, repairs and moves are also compared with a plain model, on generated sessions. All that the page draws, the question on Escape, the browser's storage and Undo's history are only tested. If two tabs save one inspection at the same moment, the later one wins. Undo is emptied when you open another inspection, or another tab changes this one.
+- Removing or amending a fault leaves the others alone.
+- A new fault never gets an earlier one's number, even after Undo.
+- Lines and letters are numbered in order, and a line and letter lead to the letter with those numbers.
+- An inspection is only deleted after a confirmation.
+
+Three things are checked each time, as the page runs: that a change starts from the open inspection, that the only answer on fitness is setting aside, and that a saved inspection's marks are inside its text.
+
+The proofs don't rule out a crash or a hang. Those about confirmations, and about fault numbers after Undo, rely on Stet's experimental model of a page, and on a new inspection getting an unused id.
+
+Undo's history and the browser's storage are only tested. If two tabs save one inspection at the same moment, the later one wins. Undo is emptied when you open another inspection, or another tab changes this one.
 
 ## Where the brief was silent
 
