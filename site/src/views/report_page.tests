@@ -5,7 +5,7 @@ import ../rules/helpers { add_ruled, inspect, span }
 import ../rules/inspection { Inspection }
 import ../rules/plan { Plan }
 import ../rules/sessions { Acts, Sequel, Words, follow_up, play }
-import ./steps { answer, open_fault, start, text_of, totals }
+import ./steps { answer, mark_done, move_fault, open_fault, record_fault, start, text_of, totals }
 
 with test_tabs
 
@@ -188,5 +188,63 @@ test "a date in the table is on one line, on a wide screen, on a phone and in pr
       cell = tab.bounding_box(css("td:has(.date)"))
       expect date.height < 20.0 and date.x + date.width <= cell.x + cell.width
     }
+  }
+}
+
+fn open_protected_mezuzah() -> BrowserTab {
+  tab = open_tab("/")
+  start(tab, "Front door")
+  tab.click("Names")
+  tab.click("Protect the 12 undecided")
+  tab.click("Faults")
+  tab
+}
+
+test "a step names its letter and its word, and warns of a missing word before it" {
+  set_time_limit(120s)
+  tab = open_protected_mezuzah()
+  record_fault(tab, 21, 1, "Missing letter", count: 3)
+  record_fault(tab, 21, 5, "Stray ink")
+  tab.type("Ruling on this fault", "Touch up: scrape ink")
+  tab.click("Report")
+  step = "Fault 2: Scrape at line 21, letter 5. Letter 5 is the shin in “נשבע”."
+  expect text_of(tab, ".steps p")
+    == "{step} The count differs on the parchment, since this line has a missing or extra letter before it: fault 1."
+  expect tab.is_visible("Places count the text as it should read, without spaces.")
+  expect totals(tab) == "1 | 0 | 0 | 1 of 713"
+
+  tab.click("Faults")
+  move_fault(tab, 1, 21, 12)
+  tab.click("Report")
+  expect text_of(tab, ".steps p") == step
+}
+
+test "a step scrapes only the extra letter, and names a letter of a name without spelling it" {
+  set_time_limit(120s)
+  tab = open_protected_mezuzah()
+  record_fault(tab, 21, 2, "Extra letter", count: 2)
+  tab.type("Ruling on this fault", "Touch up: scrape ink")
+  record_fault(tab, 21, 12, "Misshapen letter")
+  tab.type("Ruling on this fault", "Rewrite, in order")
+  tab.click("Report")
+  rewriting = "Fault 2: Erase from line 21, letter 12 to the end, which is 28 letters, and write that again in order. Letter 12 is the lamed in “לאבתיכם”."
+  expect tab.texts(css(".steps p")) == [
+    "Fault 1: Scrape only the extra letter at line 21, letters 2–3, and leave the letters that belong at that place. Letter 2 is the shin in “אשר”.",
+    "{rewriting} The count differs on the parchment, since this line has a missing or extra letter before it: fault 1.",
+  ]
+  expect totals(tab) == "2 | 28 | 0 | 30 of 713"
+  mark_done(tab, 1)
+  expect text_of(tab, ".steps p") == rewriting
+
+  tab.click("Faults")
+  record_fault(tab, 13, 19, "Cracked ink")
+  tab.type("Ruling on this fault", "Touch up: add ink")
+  tab.click("Report")
+  tab.click("Copy as text")
+  on_screen = text_of(tab, "body")
+  tab.set_printing(true)
+  for said in [on_screen, text_of(tab, "body"), tab.copied() else ""] {
+    expect said.contains("Letter 19 is the yod in a word that this report doesn’t spell out.")
+    expect said.contains("Places count the text as it should read") and not said.contains("יהוה")
   }
 }
