@@ -1,0 +1,101 @@
+// Reads any report as a scribe does, who has only the report and the parchment.
+import ./faults { Fault, Kind, Remedy }
+import ./helpers
+import ./inspection { Inspection }
+import ./plan { Plan }
+import ./report { Report }
+import ./sessions { Acts, Sequels, Words, follow_up, play }
+import ./span { Span }
+
+// These are drawn beside a session's own faults, which are seldom of the kinds that matter here.
+type Slip = missing | extra | stray_ink
+type Slips = List<(u8, u8, Slip, Remedy?)> where it.size <= 6
+
+fn with_slips(take start: Inspection, slips: Slips) -> Inspection {
+  var inspection = start
+  size = inspection.passage.size()
+  for (at, length, slip, ruling) in slips {
+    (first, kind) = (Int(at) % size, Kind.from_name(slip.name) else panic("a slip is a kind"))
+    number = inspection.record(helpers.span(first, min(first + 1 + length % 3, size)), kind)
+    inspection.amend(number, kind, "", ruling)
+  }
+
+  inspection
+}
+
+fn report_on(inspection: Inspection) -> Report { Report.of(inspection, Plan.of(inspection)) }
+
+fn step_for(fault: Fault, report: Report) -> Text? {
+  report.steps.first_where(it => it.starts_with("Fault {fault.number}:"))
+}
+
+// The faults that put out the count of a scribe who goes along the line to this letter.
+fn met_before(at: Size, inspection: Inspection) -> List<Int> {
+  var met = Set<Int>()
+  for passed in inspection.passage.line_at(at).start..=at {
+    for fault in inspection.faults {
+      is_there = fault.span.has(passed) and not inspection.is_repaired(fault.number)
+      if is_there and fault.kind is :missing | :extra and fault.span.start < at {
+        met.add(fault.number)
+      }
+    }
+  }
+
+  inspection.faults.map(it => it.number).filter(it => met.has(it))
+}
+
+fn warned_of(step: Str) -> List<Int> {
+  (_, some(warning)) = step.cut_text("The count differs on the parchment") else return []
+  warning.replace(",", " ").replace(".", " ").words().list().filter_map(it => it.to_int()).sorted()
+}
+
+test "a scribe is told how to count, what throws his count out, and to spare the good letters" (
+  words: Words,
+  acts: Acts,
+  slips: Slips,
+  sequels: Sequels,
+) {
+  inspection = follow_up(with_slips(play(words, acts), slips), sequels)
+  report = report_on(inspection)
+  expect report.text().contains("Places count the text as it should read, without spaces.")
+    == not report.steps.is_empty()
+  for fault in inspection.faults {
+    step = step_for(fault, report) else continue
+    expect warned_of(step) == met_before(fault.span.start, inspection)
+
+    is_extra_scraped = fault.kind == :extra and step.contains("Scrape")
+    expect step.contains("Scrape only the extra letter") == is_extra_scraped
+    expect step.contains("leave the letters that belong at that place") == is_extra_scraped
+  }
+}
+
+// The Hebrew letters that a session's words have.
+fn called(letter: Char) -> Text {
+  at = "אדהוילמםנערש".chars.list().find(letter) else return "“{letter}”"
+  "alef,dalet,he,vav,yod,lamed,mem,final mem,nun,ayin,resh,shin".split(',').list()[at]
+}
+
+fn rows_in_names(inspection: Inspection) -> List<Span> {
+  inspection.protected + inspection.undecided() + inspection.ordinary
+}
+
+test "a scribe is told each step's letter and word, but is given no word that's listed in Names" (
+  words: Words,
+  acts: Acts,
+  slips: Slips,
+) {
+  inspection = with_slips(play(words, acts), slips)
+  (passage, report) = (inspection.passage, report_on(inspection))
+  rows = rows_in_names(inspection)
+  spellings = rows.map(row => passage.spell_joined(row))
+  for spelling in spellings { expect not report.text().contains("“{spelling}”") }
+
+  for fault in inspection.faults {
+    step = step_for(fault, report) else continue
+    (letter, word) = (passage.letters[fault.span.start], passage.word_at(fault.span.start))
+    if not spellings.has("{letter}") { expect step.contains(" is the {called(letter)} in ") }
+
+    is_listed = rows.any(row => row.overlaps(word)) or spellings.has(passage.spell(word))
+    expect step.contains(" in “{passage.spell(word)}”.") == not is_listed
+  }
+}
