@@ -1,10 +1,10 @@
 // Finds a letter by its line and its count, and shows its word close up.
+import ../rules/letter_names
 import ../rules/plan
 import ../rules/span { Span }
 import ../rules/wording
 import ../state/cursor { Entry }
 import ../state/desk
-import ./alphabet
 import ./sheet { Letter }
 
 pub view Locator() {
@@ -54,7 +54,9 @@ pub view Loupe(span: Span, picked: Size, is_preview: Bool = false) {
 
 fn name_letters(span: Span) -> Text {
   if span.size() > 3 { return wording.letters(span.size()) }
-  desk.passage.letters[span.start..span.end].map(alphabet.name_of).join(", ")
+  desk.passage.letters[span.start..span.end]
+    .map(letter => letter_names.name_of(letter).map(name => "{name}") else "{letter}")
+    .join(", ")
 }
 
 // Says what a rewriting from the selection would take, before any fault is recorded there.
