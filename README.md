@@ -10,7 +10,7 @@ It's a web page with no server, written in Stet, whose pages are experimental. I
 
 ## Limits
 
-- **It knows only the names that were marked or spotted.** It doesn't spot a transliteration, "God's", יה after a prefix (as in ביה), or most names that are first typed with a space missing, as in אתשדי. The report proposes erasing such a name, under a caution to check first.
+- **It knows only the names that were marked or spotted.** It doesn't spot a transliteration, "God's", יה after a prefix (as in ביה), or most names that are first typed with a space missing, as in אתשדי. The report proposes erasing such a name, under a caution to check first, and a step that starts in it quotes it.
 - **A short stand-in such as יי is counted as typed,** so the later places in its line are short. Only ה׳ and ד׳ are refused, and not if another sign, such as a backtick, is typed for the geresh.
 - **An older inspection may hide an abbreviated name,** since the geresh was never saved. It opens with one letter for the name. A bare ה or ד is undecided there, but לה isn't spotted, so type the name out in Edit text.
 - **It doesn't know what lies above or below a letter,** so work on the line above or below a name gets no question.
@@ -30,6 +30,14 @@ The page opens on a made-up example. **New** starts your own, from the customary
 4. **Report.** Print it or copy it. Press **Answer** beside a question when the rabbi has answered it, and **Mark done** beside a step when the scribe has done it.
 
 Inspections are kept in the browser, and can be saved to files. Ctrl+Z undoes a change.
+
+## Finding a step's place
+
+Places count the text as it should read, without spaces, and the report says so if it has any steps. A scribe counts what's on the parchment, so each step helps him to check.
+
+- It names its first letter, and quotes that letter's word, unless any of the word is listed in Names, as protected, undecided or ordinary.
+- It warns that the count differs on the parchment, and gives the fault's number, for each missing or extra letter that isn't repaired, is on the step's first line, and starts before the step.
+- If it scrapes an extra letter, it says to scrape only that one, and to leave the letters at that place.
 
 ## Moving a fault
 
@@ -82,7 +90,9 @@ Three things are only tested, whatever the rule: reading what you type, the exac
 | Moving a fault changes only its place. | It goes to the letters given, with its number, kind, note and ruling. The text, the names, the entries in the record and the other faults don't change. Moving it to where it is changes nothing. Faults that start on the same letter are in order of number. | Undoing a move, and the order in the report's table. |
 | The record keeps what was entered. | The report has a line for each entry, with the rabbi's words as typed. Withdraw deletes just one entry, after a confirmation. | The rest of each line: who, when, the question, the decision, and whether it still applies. Its place is the fault's present one, which after a move isn't where it was entered. |
 | The report gives the right steps and questions. | Its steps do all of the proposed work and no other, and none begins inside another's rewriting. Each gives its fault, remedy and place. It asks just the questions that the rules call for. | The rest of the report: its head, its conclusion, its list of faults, the details within a question, and every count that it prints. |
-| It never pronounces a parchment fit. | The report always says that only a rabbi can tell. Its last question is whether the parchment may be used, unless it's set aside. | That the report has no word of approval. What you type isn't checked, and that includes a rabbi's words. |
+| A step lets the scribe find its letter. | If there are steps, the report says how places are counted. A step that scrapes an extra letter says to leave the others. The faults to warn of are just the unrepaired missing and extra letters on its line that start before it. | The sentences that name the letter and give the warning, and the letters' names. |
+| The report's own wording never spells out a word that's listed in Names. | The word that's chosen for a step to quote is its first letter's, and there's one just when no listed word shares a letter with it or is spelled the same. | That the report prints no other word of the text. |
+| It never pronounces a parchment fit. | The report always says that only a rabbi can tell. Its last question is whether the parchment may be used, unless it's set aside. | That the report has no word of approval. What you type isn't checked, and that includes a rabbi's words and the word that a step quotes. |
 | Faults, answers and repairs stay on their letters when line breaks are corrected. | A text with the same letters changes no fault, no entry in the record and no protected name. Word up, Word down and retyped line breaks keep the letters. | |
 | Marks follow their words when you change the wording. | If the form can follow a mark's words (see below), it keeps the mark, on the same spelling and in the same order. If it can't follow a name, every word that's spelled like it is protected or undecided. A word that stops being ordinary is undecided again, unless it's protected or no longer there. | That words are followed at all. The proof would allow giving up on every one. |
 | Overlapping corrections count each letter once. | The total is the number of letters that some correction reaches, and each is counted under one heading. | |
@@ -130,6 +140,8 @@ Undo's history and the browser's storage are only tested. If two tabs save one i
 - A hyphen, or any other sign but a quote, is read as a space. So neighboring words that spell a name between them, as א-להים does, are undecided too.
 - If a text is first entered with a space missing, only the four-letter name and the forms of אלהים are spotted inside the longer word.
 - The report never spells out a name, so that a printout needn't be treated as sacred. Notes, and a rabbi's words, are printed as they were typed.
+- A step doesn't quote another copy of a word that's listed in Names, though that copy isn't listed itself. It does quote a longer word that has the same letters within it, as ישראל has אל.
+- A letter that isn't Hebrew is quoted, since it has no name here, unless it's a listed word by itself. The single characters for two yods and for three are named, and never printed as a step's letter.
 - The letters on the page are drawn after a scribe's hand, and aren't a model of correct forms.
 
 ## The code

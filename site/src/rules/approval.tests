@@ -26,6 +26,9 @@ const phrases = [
   "Set the parchment aside",
   "On fitness: answered",
   "There may be others.",
+  "Places count the text as it should read, without spaces.",
+  "and leave the letters that belong at that place",
+  "The count differs on the parchment",
 ]
 
 const vocabulary = """
@@ -44,9 +47,22 @@ const vocabulary = """
   write yet
   """
 
-// What the report says beyond that. A word of the text itself would be here too.
+// A step names a letter of the examiner's text and quotes its word, which scribe.tests checks.
+fn without_landmarks(report: Str) -> Text {
+  parts = report.split_text(". Letter ").list()
+  var rest = "{parts[0]}"
+  for part in parts[1..] {
+    (landmark, after) = part.cut('.')
+    is_landmark = landmark.contains(" in “") or landmark.ends_with("this report doesn’t spell out")
+    rest.add(if is_landmark { ". {after else ""}" } else { ". Letter {part}" })
+  }
+
+  rest
+}
+
+// What the report says beyond that. Any other word of the text itself would be here too.
 pub fn unexpected_words(report: Str) -> List<Text> {
-  var rest = report.lower_ascii()
+  var rest = without_landmarks(report).lower_ascii()
   for phrase in phrases { rest = rest.replace(phrase.lower_ascii(), " ") }
   for mark in "0123456789.,:;?()“”’–-".chars { rest = rest.replace("{mark}", " ") }
 

@@ -4,6 +4,7 @@ import ./entries { Job, Query }
 import ./faults { Remedy }
 import ./followup
 import ./inspection { Inspection }
+import ./landmarks
 import ./locating { describe, describe_all }
 import ./passage { Place }
 import ./plan { Finding, Plan, is_correction, names_within }
@@ -17,6 +18,8 @@ pub const disclaimer =
 
 const unmarked_names_caution = "Before erasing anything, check that it holds no divine name. The form knows only the names that were marked or spotted."
 
+const how_places_count = "Places count the text as it should read, without spaces."
+
 pub data Report {
   // This comes before everything else.
   set_aside: Text?,
@@ -27,8 +30,9 @@ pub data Report {
   questions: List<Text>,
   // For each question, what an answer to it is about, if it takes one.
   queries: List<Query?>,
-  // These two go above the steps.
+  // These three go above the steps.
   advice: Text,
+  counting: Text?,
   caution: Text?,
   steps: List<Text>,
   // For each step, what marking it done would record, if it can be marked.
@@ -41,7 +45,18 @@ pub fn Report.of(inspection: Inspection, plan: Plan) -> Report {
   // Each of the plan's steps and questions is there, in order, and there are no others.
   claim result.steps.size == plan.steps().size
   claim every index, step in plan.steps() {
-    tells(result.steps[index], step, inspection.passage.places())
+    tells(
+      result.steps[index],
+      step,
+      inspection.passage.places(),
+      landmark_for(step, inspection, plan),
+    )
+  }
+
+  claim if result.steps.is_empty() {
+    result.counting is none
+  } else {
+    result.counting == how_places_count
   }
 
   claim result.questions.size == questions.ask(inspection, plan).size
@@ -74,7 +89,12 @@ pub fn Report.of(inspection: Inspection, plan: Plan) -> Report {
   places = inspection.passage.places()
   erases = plan.steps().any(step => step.remedy is some(remedy) and remedy.erases)
   asked = questions.ask(inspection, plan)
-  steps = plan.steps().map(step => word_step(step, places))
+  listed = inspection.names() + inspection.ordinary
+  steps = plan.steps().map(step => {
+    at = step.fault.span.start
+    word_step(step, places, landmarks.describe(at, inspection.passage, places, listed, plan))
+  })
+
   Report {
     set_aside: plan.set_aside.map(wording.set_aside),
     title: inspection.heading.shown_title(),
@@ -84,6 +104,7 @@ pub fn Report.of(inspection: Inspection, plan: Plan) -> Report {
     questions: asked.map(question => word_question(question, inspection, places)),
     queries: asked.map(followup.query_of),
     advice: advice(steps.size, asked),
+    counting: if steps.is_empty() { none } else { how_places_count },
     caution: if erases { unmarked_names_caution } else { none },
     steps,
     jobs: plan.steps().map(step => followup.job_for(step, plan, asked)),
@@ -92,13 +113,22 @@ pub fn Report.of(inspection: Inspection, plan: Plan) -> Report {
   }
 }
 
-// A step gives its fault, its remedy, and the place of just the letters that it reaches.
-spec fn tells(said: Str, step: Finding, places: [Place]) -> Bool {
+// Names lists the words that are protected, undecided or declared ordinary.
+spec fn landmark_for(step: Finding, inspection: Inspection, plan: Plan) -> Text {
+  (passage, listed) = (inspection.passage, inspection.names() + inspection.ordinary)
+  landmarks.describe(step.fault.span.start, passage, passage.places(), listed, plan)
+}
+
+// A step gives its fault, its remedy, and the place of just the letters that it reaches. It ends
+// with how to find the first of them.
+spec fn tells(said: Str, step: Finding, places: [Place], landmark: Str) -> Bool {
   reach = step.reach else return false
   (number, first) = (step.fault.number, places[reach.start])
-  match step.remedy {
+  said.ends_with(landmark) and match step.remedy {
     some(:add_ink) => said.starts_with("Fault {number}: Add ink at {describe(places, reach)}.")
-    some(:scrape) => said == "Fault {number}: Scrape at {describe(places, reach)}."
+    some(:scrape) if step.fault.kind == :extra => said
+      == "Fault {number}: Scrape only the extra letter at {describe(places, reach)}, and leave the letters that belong at that place. {landmark}"
+    some(:scrape) => said == "Fault {number}: Scrape at {describe(places, reach)}. {landmark}"
     some(:rewrite) => said.starts_with(
       "Fault {number}: Erase from line {first.line}, letter {first.letter} to the end,"
     )
@@ -194,14 +224,16 @@ fn if_rewritten(finding: Finding, inspection: Inspection) -> Text {
   "Rewriting it would reach {letters(reach.size())} and {wording.names_or_none(reached)}."
 }
 
-fn word_step(step: Finding, places: [Place]) -> Text {
-  claim if any size: Int { is_correction(step, size) } { tells(result, step, places) }
+fn word_step(step: Finding, places: [Place], landmark: Str) -> Text {
+  claim if any size: Int { is_correction(step, size) } { tells(result, step, places, landmark) }
 
   (fault, place) = (step.fault, describe(places, step.fault.span))
   instruction = match step.remedy {
     some(:add_ink) if not step.names.is_empty() =>
       "Add ink at {place}. This is on a protected name, so take no ink away."
     some(:add_ink) => "Add ink at {place}."
+    some(:scrape) if fault.kind == :extra =>
+      "Scrape only the extra letter at {place}, and leave the letters that belong at that place."
     some(:scrape) => "Scrape at {place}."
     some(:rewrite) => {
       first = describe(places, Span { start: fault.span.start, end: fault.span.start + 1 })
@@ -210,7 +242,7 @@ fn word_step(step: Finding, places: [Place]) -> Text {
     some(:leave) | none => panic("a step has a remedy")
   }
 
-  "Fault {fault.number}: {instruction}"
+  "Fault {fault.number}: {instruction} {landmark}"
 }
 
 fn word_fault(finding: Finding, plan: Plan, places: [Place]) -> Text {
@@ -228,6 +260,7 @@ fn Report.lines(self) -> List<Text> {
   claim if @set_aside is some(notice) { result.first() == notice }
   claim every index, question in @questions { result.has("{index + 1}. {question}") }
   claim every step in @steps { result.has("- {step}") }
+  claim if @counting is some(counting) { result.has(counting) }
   claim every entry in @entries { result.has("- {entry.text()}") }
   claim if @caution is some(caution) {
     any at in 0..result.size {
@@ -243,6 +276,7 @@ fn Report.lines(self) -> List<Text> {
   if not @questions.is_empty() { lines += ["", "QUESTIONS FOR A RABBI"] }
   for index, question in @questions { lines.push("{index + 1}. {question}") }
   lines += ["", "PROPOSED WORK", @advice]
+  if @counting is some(counting) { lines.push(counting) }
   if @caution is some(caution) { lines.push(caution) }
   lines += @steps.map(step => "- {step}")
   if not @faults.is_empty() { lines += ["", "FAULTS"] + @faults.map(fault => "- {fault}") }

@@ -19,8 +19,8 @@ test "the example's report asks about what's held or unruled, and proposes the r
     last_question,
   ]
   expect report.steps == [
-    "Fault 1: Add ink at line 3, letter 13.",
-    "Fault 5: Erase from line 21, letter 25 to the end, which is 15 letters, and write that again in order.",
+    "Fault 1: Add ink at line 3, letter 13. Letter 13 is the resh in “אשר”.",
+    "Fault 5: Erase from line 21, letter 25 to the end, which is 15 letters, and write that again in order. Letter 25 is the kaf in “כימי”.",
   ]
   expect report.advice.starts_with("Wait for the answers")
   expect report.extent
@@ -68,8 +68,9 @@ test "adding ink to a name is questioned until it's ruled for that very fault" {
   report = report_on(inspection)
   expect report.questions == [last_question]
   expect report.advice == "This follows from the rulings that were entered."
-  expect report.steps
-    == ["Fault 1: Add ink at line 1, letter 4. This is on a protected name, so take no ink away."]
+  expect report.steps == [
+    "Fault 1: Add ink at line 1, letter 4. This is on a protected name, so take no ink away. Letter 4 is the he in a word that this report doesn’t spell out.",
+  ]
 }
 
 fn with_missing(missing: Span) -> Inspection {
@@ -85,7 +86,8 @@ fn fault_questions(inspection: Inspection) -> List<Text> {
 
 test "adding a missing letter is proposed, and questioned until it's ruled for that very fault" {
   var inspection = with_missing(letters_at(3, 13))
-  expect report_on(inspection).steps == ["Fault 1: Add ink at line 3, letter 13."]
+  expect report_on(inspection).steps
+    == ["Fault 1: Add ink at line 3, letter 13. Letter 13 is the resh in “אשר”."]
   expect fault_questions(inspection) == [
     "Fault 1 (missing letter, line 3, letter 13). The ruling on its kind is to add ink. May the letter be added when those after it are already written?",
   ]
@@ -200,7 +202,8 @@ test "a name that isn't spotted is proposed for erasing, under a caution that is
   add_ruled(edit inspection, span(1, 2), ruling)
 
   report = report_on(inspection)
-  expect report.text().contains("This follows from the rulings that were entered.\n{work}")
+  expect report.text()
+    .contains("This follows from the rulings that were entered.\n{how_places_count}\n{work}")
   expect report.questions == [last_question]
 }
 
@@ -213,13 +216,11 @@ test "a copied report has the caution just when it says to erase, and before it 
   expect not says_to_erase(above) and (below is none or says_to_erase(text))
 }
 
-fn says_to_erase(text: Str) -> Bool {
-  text.contains(": Erase from") or text.contains(": Scrape at")
-}
+fn says_to_erase(text: Str) -> Bool { text.contains(": Erase from") or text.contains(": Scrape ") }
 
 type Position = Int where 0 <= it < 12
 
-test "no report spells a word, approves the parchment or has a step that erases a name" (
+test "no report spells a name, approves the parchment or has a step that erases a name" (
   faults: List<(Position, Remedy?)>,
 ) {
   var inspection = inspect("אבגד יהוה טכלמ")
@@ -230,7 +231,8 @@ test "no report spells a word, approves the parchment or has a step that erases 
 
   report = report_on(inspection)
   text = report.text().lower_ascii()
-  expect not text.chars.list().any(char => char is 'א'..='ת')
+  unquoted = text.replace(" in “אבגד”.", "").replace(" in “טכלמ”.", "")
+  expect not unquoted.chars.list().any(char => char is 'א'..='ת')
   for word in ["kosher", " fit", "valid", "approved", "passed"] { expect not text.contains(word) }
   expect report.questions.last() == last_question
   for step in report.steps {

@@ -99,3 +99,39 @@ test "a scribe is told each step's letter and word, but is given no word that's 
     expect step.contains(" in “{passage.spell(word)}”.") == not is_listed
   }
 }
+
+fn step_at(inspection: Inspection, at: Size) -> Text {
+  var faulty = copy inspection
+  helpers.add_ruled(edit faulty, helpers.span(at, at + 1), :add_ink)
+  report_on(faulty).steps[0]
+}
+
+test "a word isn't quoted if it's ordinary, partly protected, or a copy of one that's protected" {
+  var inspection = helpers.inspect("אל שלום אבגד שלום ישראל")
+  inspection.declare_ordinary(helpers.span(0, 2))
+  for (start, end) in [(2, 6), (8, 10)] { inspection.protect(helpers.span(start, end)) }
+  expect step_at(inspection, each(0, 6, 10)).ends_with("a word that this report doesn’t spell out.")
+  expect step_at(inspection, 17).ends_with("Letter 18 is the alef in “ישראל”.")
+}
+
+test "a letter that's a listed word by itself isn't printed" {
+  var inspection = helpers.inspect("ל\u{5f2} \u{5ef} Hear O")
+  inspection.protect(helpers.span(7, 8))
+  (at, said) = each(
+    (1, "Letter 2 is the double yod in a word that this report doesn’t spell out."),
+    (2, "Letter 3 is the triple yod in a word that this report doesn’t spell out."),
+    (4, "Letter 5 is the “e” in “Hear”."),
+    (7, "Letter 8 is in a word that this report doesn’t spell out."),
+  )
+  expect step_at(inspection, at).ends_with(said)
+}
+
+test "a step warns of faults that run into its line, and of none that's above it or starts with it" {
+  var inspection = helpers.inspect("אב גד\nזח טכ")
+  kind = each(Kind.missing, Kind.extra)
+  for (start, end) in [(2, 4), (3, 5), (5, 7), (6, 7)] {
+    inspection.record(helpers.span(start, end), kind)
+  }
+
+  expect step_at(inspection, 6).ends_with("before it: faults 2, 3.")
+}

@@ -39,10 +39,7 @@ fn shape_of(letter: Char) -> Shape? {
       crown: 6,
     )
     'י' => shape(12, "M1-3L3 0H8Q12 0 12 5V10Q12 15 8 18L9 9H2L0 11Z")
-    'כ' => shape(
-      26,
-      "M2-1L3 0H14Q26 0 26 14V16Q26 30 14 30H0L1 21H16Q23 21 23 15Q23 9 16 9H1Z",
-    )
+    'כ' => shape(26, "M2-1L3 0H14Q26 0 26 14V16Q26 30 14 30H0L1 21H16Q23 21 23 15Q23 9 16 9H1Z")
     'ך' => shape(22, "M2-1L3 0H13Q22 0 22 10V43L19 47V14Q19 9 14 9H1Z")
     'ל' => shape(
       26,
@@ -55,12 +52,7 @@ fn shape_of(letter: Char) -> Shape? {
       "M8 8L14 5M8 8Q6 18 3 29",
     )
     'ם' => shape(27, "M1-1L2 0H19Q27 0 27 9V30H3V9H0ZM6 9V21H24V13Q24 9 20 9Z")
-    'נ' => shape(
-      17,
-      "M5 0H16L15 9H4ZM1 21H16V26Q16 30 12 30H0Z",
-      "M10 9Q14 14 15 22",
-      crown: 10,
-    )
+    'נ' => shape(17, "M5 0H16L15 9H4ZM1 21H16V26Q16 30 12 30H0Z", "M10 9Q14 14 15 22", crown: 10)
     'ן' => shape(13, "M1 0H13L12 9H7Q9 24 9 40L6 47Q4 24 5 9H0Z", crown: 7)
     'ס' => shape(
       28,
@@ -76,10 +68,7 @@ fn shape_of(letter: Char) -> Shape? {
       28,
       "M4 0H16Q28 0 28 14V16Q28 30 16 30H0L1 22H18Q25 22 25 15Q25 8 17 8H6V12H13L12 18H2Q3 8 4 0Z",
     )
-    'ף' => shape(
-      26,
-      "M3 0H16Q26 0 26 11V43L23 47V14Q23 8 16 8H5V13H12L11 20H1Q2 8 3 0Z",
-    )
+    'ף' => shape(26, "M3 0H16Q26 0 26 11V43L23 47V14Q23 8 16 8H5V13H12L11 20H1Q2 8 3 0Z")
     'צ' => shape(
       28,
       "M2 0H12L11 9H1ZM1 21H23Q26 21 26 25V30H0ZM18 0H25Q28 0 28 4V9H17Z",
@@ -103,11 +92,7 @@ fn shape_of(letter: Char) -> Shape? {
       "M4 9L8 29M20 9Q18 19 9 25",
       crown: 5,
     )
-    'ת' => shape(
-      29,
-      "M4-1L5 0H28V27L25 31V9H3ZM1 21H12V26Q12 30 8 30H0Z",
-      "M9 9Q10 16 11 22",
-    )
+    'ת' => shape(29, "M4-1L5 0H28V27L25 31V9H3ZM1 21H12V26Q12 30 8 30H0Z", "M9 9Q10 16 11 22")
     else => none
   }
 }

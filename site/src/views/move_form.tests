@@ -22,7 +22,8 @@ test "a moved fault keeps its number, kind and note, and its details stay open" 
   record_fault(tab, 1, 1, "Hole or tear")
   expect text_of(tab, "#inspector .fault-number") == "7"
   tab.click("Report")
-  expect tab.texts(css(".steps p"))[0] == "Fault 1: Add ink at line 3, letter 14."
+  expect tab.texts(css(".steps p"))[0]
+    == "Fault 1: Add ink at line 3, letter 14. Letter 14 is the alef in “אנכי”."
 }
 
 test "a moved fault's step, questions and totals follow it" {
@@ -42,13 +43,15 @@ test "a moved fault's step, questions and totals follow it" {
   expect outcomes(tab).ends_with("Held | Held | Touch-up")
   expect totals(tab) == "3 | 0 | 245 | 248 of 713"
   tab.click("Report")
-  expect tab.texts(css(".steps p"))[1] == "Fault 6: Add ink at line 22, letters 3–4."
+  expect tab.texts(css(".steps p"))[1]
+    == "Fault 6: Add ink at line 22, letters 3–4. Letter 3 is the he in “הארץ”."
 }
 
 fn expect_scraping_proposed(tab: BrowserTab) {
   expect place_of(tab, 2) == "Line 9, letters 1–2" and totals(tab) == "3 | 15 | 230 | 248 of 713"
   tab.click("Report")
-  expect tab.texts(css(".steps p"))[1] == "Fault 2: Scrape at line 9, letters 1–2."
+  expect tab.texts(css(".steps p"))[1]
+    == "Fault 2: Scrape at line 9, letters 1–2. Letter 1 is the bet in “בכל”."
   expect questions(tab) == "Fault 3 | Fault 4 | In ligh"
   tab.click("Faults")
 }

@@ -150,6 +150,7 @@ view Steps(report: Report, on.mark: (Job, Text)) {
   <section>
     <h3>"Proposed work"</h3>
     <p class="advice">{report.advice}</p>
+    if report.counting is some(counting) { <p class="counting">{counting}</p> }
     if report.caution is some(caution) { <p class="caution">{caution}</p> }
     <ul class="steps">
       for index, step in report.steps key index {

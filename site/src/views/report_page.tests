@@ -22,7 +22,8 @@ test "the report lists the questions, the work and the faults, and spells out no
   expect text_of(tab, "td .reach:not(rect)")
     == "1 letter | 2 letters | Not known | 245 letters | 15 letters | 2 letters"
   expect tab.texts(css("td .place"))[1] == "Line 8, letters 27–28"
-  expect not text_of(tab, ".paper").chars.list().any(char => char is 'א'..='ת')
+  unquoted = text_of(tab, ".paper").replace(" in “אשר”.", "").replace(" in “כימי”.", "")
+  expect not unquoted.chars.list().any(char => char is 'א'..='ת')
 }
 
 test "the map has a block for each letter" {
@@ -101,6 +102,7 @@ fn expect_report(tab: BrowserTab, inspection: Inspection) {
   erases = report.steps.any(step => not step.contains(": Add ink at"))
   above: List<Text> = if erases { [caution] } else { [] }
   expect tab.texts(css(".caution, .steps p")) == above + report.steps
+  expect text_of(tab, ".counting") == (report.counting else "")
   expect tab.texts(css(".questions p")) == report.questions
   expect text_of(tab, ".conclusion, .advice") == "{report.conclusion} | {report.advice}"
   expect tab.is_visible(warning) and tab.is_visible(last_question)
