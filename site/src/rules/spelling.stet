@@ -102,3 +102,6 @@ expect not is_cut_name(each("לו יהוה", "משה אל", "ה אלקינו", "
 
 // The full spelling of אדני, and the single characters for two yods and for three.
 expect looks_like_name(each("אדוני", "ל\u{5f2}", "\u{5ef}"))
+
+expect looks_like_name(each("ביה", "ליה", "וביה"))
+expect not looks_like_name(each("היה", "שהיה"))

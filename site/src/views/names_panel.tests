@@ -65,3 +65,13 @@ test "a word under a wide blot can be clicked and protected" {
   tab.click(css(".panel button", showing: "Protect"))
   expect text_of(tab, ".names small") == "Line 1, letters 4–6"
 }
+
+test "יה is spotted after a prefix, and holds a rewriting" {
+  tab = open_tab("/")
+  start(tab, "Psalm", text: "סלו לרכב בערבות ביה שמו")
+  record_fault(tab, 1, 1, "Misshapen letter")
+  tab.type("Ruling on this fault", "Rewrite, in order")
+  expect outcomes(tab) == "Held" and totals(tab) == "0 | 0 | 19 | 19 of 19"
+  tab.click("Names")
+  expect text_of(tab, ".names small") == "Line 1, letters 14–16 · undecided"
+}
