@@ -17,6 +17,17 @@ test "a name is spotted even if it's first typed across two lines, or without it
   expect inspect("אף יהו\nה בכם").undecided() == [span(2, 6)]
 }
 
+type Prefix = Size where it < 7
+type Prefixes = List<Prefix> where it.size <= 5
+
+test "a name is guarded after any prefixes, and only יה after ה isn't" (drawn: Prefixes) {
+  before = drawn.map(at => "{"והבכלמש".chars.list()[at]}").join("")
+  name = each("יה", "יהוה", "אדני", "אהיה", "שדי", "צבאות", "אלוה", "אל", "אלהים")
+  inspection = inspect("אשר {before}{name} נתן")
+  word = span(3, inspection.passage.size() - 3)
+  expect inspection.names() == if name == "יה" and before.ends_with("ה") { [] } else { [word] }
+}
+
 // The word, with this mark after each letter whose bit is set in `cuts`.
 fn cut_up(word: Str, cuts: Int, mark: Str) -> Text {
   var typed = ""

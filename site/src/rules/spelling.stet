@@ -81,12 +81,13 @@ fn is_listed(word: Str) -> Bool {
   names.has(word) or stems.any(stem => word.strip_prefix(stem) is some(rest) and endings.has(rest))
 }
 
-// A listed spelling, after any number of prefixes.
+// A listed spelling after any number of prefixes, or יה after some that don't end with ה.
 spec fn is_prefixed_name(word: Str) -> Bool {
   decreases word.size
 
   is_listed(word) or any prefix in prefixes {
-    word.starts_with(prefix) and is_prefixed_name(word[prefix.size..])
+    word.starts_with(prefix)
+      and (is_prefixed_name(word[prefix.size..]) or (word[prefix.size..] == "יה" and prefix != "ה"))
   }
 }
 
