@@ -10,7 +10,7 @@ It's a web page with no server, written in Stet, whose pages are experimental. I
 
 ## Limits
 
-- **It knows only the names that were marked or spotted.** It doesn't spot a transliteration, "God's", יה after a prefix (as in ביה), or most names that are first typed with a space missing, as in אתשדי. The report proposes erasing such a name, under a caution to check first, and a step that starts in it quotes it.
+- **It knows only the names that were marked or spotted.** It doesn't spot a transliteration, "God's", יה right after the prefix ה (since היה, והיה and שהיה are everyday words), or most names that are first typed with a space missing, as in אתשדי. The report proposes erasing such a name, under a caution to check first, and a step that starts in it quotes it.
 - **A short stand-in such as יי is counted as typed,** so the later places in its line are short. Only ה׳ and ד׳ are refused, and not if another sign, such as a backtick, is typed for the geresh.
 - **An older inspection may hide an abbreviated name,** since the geresh was never saved. It opens with one letter for the name. A bare ה or ד is undecided there, but לה isn't spotted, so type the name out in Edit text.
 - **It doesn't know what lies above or below a letter,** so work on the line above or below a name gets no question.
@@ -80,7 +80,7 @@ Three things are only tested, whatever the rule: reading what you type, the exac
 | It never proposes erasing a protected name. | No proposed scraping or rewriting touches a letter of one, whatever the rulings, answers and repairs. Such a correction is held and gets a question, unless the parchment is set aside. | |
 | It proposes no erasing without a caution about unmarked names. | The caution stands right above the steps whenever one of them scrapes or rewrites, and not otherwise. | |
 | A name that's abbreviated with a geresh is refused. | Nothing. | All of it. |
-| A word that's spelled like a name is protected until you decide. | A word on the form's list of spellings is undecided until you protect it or declare it ordinary, even if one line break splits it. Correcting spaces and line breaks never ends that. It may have any prefixes, except that יה, ה, ד and the English spellings are spotted only with none. So **ביה isn't spotted**. | The list itself, which is short. Dividing the text into words, and looking them up. Spotting a name that's typed in pieces, as א-להים is. |
+| A word that's spelled like a name is protected until you decide. | A word on the form's list of spellings is undecided until you protect it or declare it ordinary, even if one line break splits it. Correcting spaces and line breaks never ends that. It may have any prefixes, except that the last one before יה can't be ה, and that ה, ד and the English spellings are spotted only with none. | The list itself, which is short. Dividing the text into words, and looking them up. Spotting a name that's typed in pieces, as א-להים is. |
 | A name loses its protection only if you agree. | Any change that takes protection away is confirmed first, even by Undo or Redo. The letters to warn of are just those that would be left unprotected, and all of a name that an edit loses track of. The exception is declaring an undecided word ordinary, or bringing that back by Undo or Redo. That needs no confirmation, and frees no letter outside the word. | The confirmation's list of the words that stay protected. |
 | It follows the answers and your rulings. | A fault that isn't repaired gets the rabbi's remedy, or else its own ruling, or else its kind's. A touch-up reaches its own letters, and a rewriting reaches to the end. Each name in reach is listed once. Unless the parchment is set aside, a correction that erases no name is proposed, and a fault with no ruling gets a question and no step. | The counts in "Rewriting would reach…", for a selected letter or a fault with no ruling. |
 | A rabbi's remedy counts only for the fault that he was asked about. | An answer can be entered just when its question is open. A fault follows the last remedy that was given for it on the same letters, with the same kind, and the same protection on and beside it. So a remedy lapses when the fault is moved, and applies again when it's moved straight back. Editing the text never puts it on other letters. | That an answer is stored with the right question and fault. Moving back by way of other places. |

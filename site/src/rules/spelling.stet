@@ -22,7 +22,7 @@ const names = [
   "\u{5ef}",
 ]
 
-// After any prefix, these would be everyday words, such as היה.
+// After a prefix, these would be everyday words, such as לה. For יה, that's only so after ה.
 const bare_names = ["יה", "ה", "ד", "god", "lord", "gd", "lrd"]
 
 // These take endings, as in אלהים and אלהיכם.
@@ -53,6 +53,7 @@ pub fn is_whole_name(word: Str) -> Bool {
   while not is_listed(rest) {
     prefix = prefixes.first_where(it => rest.starts_with(it)) else return false
     rest = rest[prefix.size..]
+    if rest == "יה" and prefix != "ה" { return true }
   }
 
   true
