@@ -257,3 +257,24 @@ test "an entry is refused once another tab moves its fault, even by undoing a mo
   move_fault(second, number, 3, 15)
   expect first.is_disabled(confirm) and first.has_text(css("dialog"), "no longer")
 }
+
+test "a fault is asked about again if changing its kind goes against a rabbi's remedy" {
+  set_time_limit(120s)
+  tab = open_report()
+  answer(tab, 2, "Rewrite, in order")
+  tab.click("Faults")
+  open_fault(tab, 3)
+  tab.type("Fault", "Cracked ink")
+  tab.click("Report")
+  expect totals(tab) == "2 | 15 | 232 | 249 of 713"
+  expect tab.texts(css(".steps p"))[1].starts_with("Fault 3: Add ink at line 11, letter 5.")
+  expect questions(tab) == "Fault 2 | Fault 4 | Fault 3 | In ligh"
+  expect tab.texts(css(".questions p"))[2]
+    == "Fault 3 (cracked ink, line 11, letter 5) was answered by Rabbi Levi on 2027-01-08: “Rewrite, in order”. That answer has lapsed, and the ruling is “Touch up: add ink”. Which remedy applies now?"
+  expect not tab.is_visible("Mark done for fault 3")
+
+  answer(tab, 3, "Touch up: add ink")
+  tab.reload()
+  tab.click("Report")
+  expect questions(tab) == "Fault 2 | Fault 4 | In ligh" and tab.is_visible("Mark done for fault 3")
+}

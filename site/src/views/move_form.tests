@@ -203,3 +203,24 @@ test "the form follows another tab's changes, and a move undoes none of them" {
   second.click("Remove fault")
   expect not first.is_visible("Move fault")
 }
+
+test "a moved fault is asked about again, if its ruling isn't the remedy that has lapsed" {
+  set_time_limit(120s)
+  tab = open_tab("/")
+  tab.click("Report")
+  is_stricter = each(true, false)
+  answer(tab, 2, if is_stricter { "Rewrite, in order" } else { "Touch up: add ink" })
+  tab.click("Faults")
+  open_fault(tab, 3)
+  tab.type("Ruling on this fault", "Touch up: add ink")
+  move_fault(tab, 3, 11, 5, count: 2)
+  tab.click("Report")
+  expect totals(tab) == "3 | 15 | 232 | 250 of 713"
+  expect questions(tab)
+    == "Fault 2 | Fault 4 | {if is_stricter { "Fault 3 | " } else { "" }}In ligh"
+  if not is_stricter { return }
+
+  tab.click("Undo")
+  expect questions(tab) == "Fault 2 | Fault 3 | Fault 4 | In ligh"
+  expect tab.texts(css(".questions p"))[1].contains("Rewriting in order would reach 371 letters")
+}
