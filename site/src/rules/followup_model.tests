@@ -92,8 +92,20 @@ fn Model.is_beside(self, flaw: Flaw) -> Bool {
     and (@sacred.has(flaw.start - 1) or @sacred.has(flaw.end))
 }
 
+fn Model.goes_against_rabbi(self, flaw: Flaw) -> Bool {
+  var last: Remedy? = none
+  for note in @notes {
+    if note is :reply(it) and it.asked.number == flaw.number { last = it.remedy }
+  }
+
+  @reply(flaw) is none and last is not none and last != @remedy(flaw) and @status(flaw) != :repaired
+}
+
 fn Model.is_asked(self, flaw: Flaw) -> Bool {
-  if @notes.has(:aside) { return false }
+  not @notes.has(:aside) and (@has_own_question(flaw) or @goes_against_rabbi(flaw))
+}
+
+fn Model.has_own_question(self, flaw: Flaw) -> Bool {
   if @status(flaw) is :held | :unruled { return true }
   if @is_beside(flaw) { return not (@reply(flaw)?.was_beside else false) }
   if @status(flaw) != :proposed or flaw.ruling is not none or @reply(flaw) is not none {
@@ -227,6 +239,11 @@ test "answers and repairs do what a plain model does" (
       expect finding.status == model.status(flaw) and finding.remedy == model.remedy(flaw)
       expect report.steps.any(it => it.starts_with("Fault {number}:")) == model.is_step(flaw)
       expect report.questions.any(it => it.starts_with("Fault {number} (")) == model.is_asked(flaw)
+
+      is_asked_again = model.is_asked(flaw) and not model.has_own_question(flaw)
+      expect report.questions.count(it => {
+        it.starts_with("Fault {number} (") and it.ends_with("Which remedy applies now?")
+      }) == if is_asked_again { 1 } else { 0 }
     }
 
     for index, note in model.notes {

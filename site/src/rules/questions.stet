@@ -1,4 +1,5 @@
 // What the form concludes from a plan, and what it leaves to a rabbi.
+import ./entries { Answer, Entry }
 import ./inspection { Inspection }
 import ./plan { Finding, Plan }
 import ./span { Span }
@@ -72,6 +73,13 @@ pub fn ask(inspection: Inspection, plan: Plan) -> List<Question> {
       })
   }
 
+  // The examiner's rulings never propose work against a rabbi's last remedy without a question.
+  claim every finding in plan.findings {
+    if finding.status == :proposed and finding.answer is none and goes_against_rabbi(finding, inspection.entries) {
+      any question in result { question.fault_number() == finding.fault.number }
+    }
+  }
+
   // It asks all that the plan calls for, and nothing else.
   claim every question: Question {
     result.has(question) == (plan.set_aside is none and is_called_for(question, inspection, plan))
@@ -86,6 +94,20 @@ pub fn ask(inspection: Inspection, plan: Plan) -> List<Question> {
   if not undecided.is_empty() { questions.push(:undecided(undecided)) }
   questions.push(:fitness)
   questions
+}
+
+spec fn goes_against_rabbi(finding: Finding, record: [Entry]) -> Bool {
+  number = finding.fault.number
+  any index in 0..record.size {
+    remedy_given(record[index], number) is some(remedy)
+      and finding.remedy != remedy
+      and every later in index + 1..record.size { remedy_given(record[later], number) is none }
+  }
+}
+
+spec fn remedy_given(entry: Entry, number: Int) -> Remedy? {
+  :answer(Answer { query: :fault(_, asked), decision: :remedy(remedy), .. }) = entry else return none
+  if asked.number == number { remedy } else { none }
 }
 
 pub spec fn is_called_for(question: Question, inspection: Inspection, plan: Plan) -> Bool {
