@@ -56,8 +56,9 @@ If a fault was recorded on the wrong letters, open it and press **Move**. The fo
 
 - A remedy counts as that fault's own ruling, ahead of any that you entered. The fault's details say whose answer governs it.
 - It closes the questions that were open about the fault, and any that it newly raises are asked. A remedy that would erase a name is still held, and keeps its question.
-- It applies only while the fault is on the same letters and has the same kind, and its letters and the letter on each side are protected just as they were when you entered it. Undecided counts as protected. Otherwise it has lapsed, and is ignored until that's so again.
+- It applies only while the fault is on the same letters and has the same kind, and its letters and the letter on each side are protected just as they were when you entered it. Undecided counts as protected. Otherwise it has lapsed, and doesn't govern until that's so again.
 - Of several that apply, the last one entered governs, and the others are overridden.
+- If no answer governs a fault, and its ruling differs from the last remedy that a rabbi gave for it, the report asks about it again, unless it's repaired or already has a question. The question says who answered what, and that this has lapsed, and asks which remedy applies now. It's answered like any other. Meanwhile the step stays listed, but can't be marked done.
 
 **Setting aside** never lapses, even if its fault is removed. The report then opens with who set the parchment aside, and when. It asks nothing, and still says that only a rabbi can tell whether the parchment may be used. No work is proposed on any tab. Faults can still be recorded, and are listed with their reach, but the only total is the letters affected. The list of inspections marks it "Set aside".
 
@@ -84,6 +85,7 @@ Three things are only tested, whatever the rule: reading what you type, the exac
 | A name loses its protection only if you agree. | Any change that takes protection away is confirmed first, even by Undo or Redo. The letters to warn of are just those that would be left unprotected, and all of a name that an edit loses track of. The exception is declaring an undecided word ordinary, or bringing that back by Undo or Redo. That needs no confirmation, and frees no letter outside the word. | The confirmation's list of the words that stay protected. |
 | It follows the answers and your rulings. | A fault that isn't repaired gets the rabbi's remedy, or else its own ruling, or else its kind's. A touch-up reaches its own letters, and a rewriting reaches to the end. Each name in reach is listed once. Unless the parchment is set aside, a correction that erases no name is proposed, and a fault with no ruling gets a question and no step. | The counts in "Rewriting would reach…", for a selected letter or a fault with no ruling. |
 | A rabbi's remedy counts only for the fault that he was asked about. | An answer can be entered just when its question is open. A fault follows the last remedy that was given for it on the same letters, with the same kind, and the same protection on and beside it. So a remedy lapses when the fault is moved, and applies again when it's moved straight back. Editing the text never puts it on other letters. | That an answer is stored with the right question and fault. Moving back by way of other places. |
+| Your rulings never propose work against a rabbi's last remedy for a fault without a question. | If no answer governs a fault, and your ruling proposes a correction for it that isn't the last remedy that he gave, the report has a question about that fault, whatever made his remedy lapse. | That the question says who answered what. |
 | A parchment that's set aside has no questions and no work. | It's set aside for just as long as that answer is in the record, whatever becomes of the faults or the text. Nothing is then proposed, held or asked, and each correction keeps its reach. The report begins with who set it aside, and when. | |
 | A repair covers just the faults that it mended. | A step can be marked done just when its fault has no open question. That repairs the fault, and for a rewriting, those that start within it. No other fault is repaired, nor any that's recorded later. A repaired fault has no reach, step or question. A letter counts as repaired just when it has faults and all of them are repaired. | |
 | A repaired fault stays where the scribe worked. | It can be moved just within the letters of its repair, or of all its repairs if it has several. A rewriting is taken to reach the end of the text as it now is, even words that you've added since. | |
@@ -124,7 +126,8 @@ Undo's history and the browser's storage are only tested. If two tabs save one i
 - New and Edit text refuse the word ה or ד, with any prefixes, followed by a geresh or an apostrophe, even if the space after that is missing. The refusal gives the first such line, and as everywhere, a line with no letters isn't counted.
 - In New and Edit text, Escape asks first if the Text field has been changed, and in an answer, if the rabbi's words have been typed. Cancel closes at once.
 - An entry's date starts out blank, and any date is taken. The order of entering decides which answer governs, and the dates don't.
-- The record gives the question that an answer was entered beside, with the fault's kind at the time. It leaves out that question's places and counts, which can go out of date.
+- The record gives the question that an answer was entered beside, with the fault's kind at the time. It leaves out that question's places and counts, which can go out of date, and the details of a lapsed answer, which has its own entry.
+- A lapsed remedy is asked about even if your ruling is to leave the fault, or another fault's rewriting takes it in. A rabbi's remedy is for one fault, so it doesn't hold up another fault's rewriting, or raise a question about that.
 - Only the answer that governs keeps the question about a neighboring name closed, and it does so whether it says to scrape or to rewrite. If a later answer overrides it, that's asked again.
 - A corrected space or line break can turn up a new undecided word. If that's on or beside a fault, the fault's answers lapse, as for any other change of protection.
 - The record gives a moved fault's present place, and says of an answer that it has lapsed because of the move. The form for moving warns of that first. If a change of wording loses the letters that the answer was about, it never applies again.

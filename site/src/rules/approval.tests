@@ -25,6 +25,8 @@ const phrases = [
   "The parchment is set aside",
   "Set the parchment aside",
   "On fitness: answered",
+  "differs from an earlier answer, which no longer applies",
+  "Which remedy applies now?",
   "There may be others.",
   "Places count the text as it should read, without spaces.",
   "and leave the letters that belong at that place",

@@ -43,6 +43,7 @@ pub type Topic =
   | adds_out_of_order
   | scrapes_beside_name
   | rewrites_beside_name
+  | lapsed
 
 pub Topic is Json
 
@@ -119,6 +120,40 @@ pub spec fn governs(answer: Answer?, entries: [Entry], standing: Standing) -> Bo
 spec fn is_remedy_for(entry: Entry, standing: Standing) -> Bool {
   entry is :answer(Answer { query: :fault(_, asked), decision: :remedy(_), .. })
     and asked == standing
+}
+
+// The last answer that gave a remedy for a fault, whether or not it still applies.
+pub fn last_remedy(entries: [Entry], number: Int) -> Answer? {
+  claim every answer: Answer {
+    (result == answer) == is_last_remedy(answer, entries, number)
+  }
+
+  claim (result is none) == every entry in entries { remedy_given(entry, number) is none }
+
+  for index in reverse 0..entries.size {
+    :answer(answer) = entries[index] else continue
+    if answer.decision is :remedy(_)
+        and answer.query is :fault(_, asked)
+        and asked.number == number {
+      return answer
+    }
+  }
+
+  none
+}
+
+pub spec fn is_last_remedy(answer: Answer, entries: [Entry], number: Int) -> Bool {
+  any index in 0..entries.size {
+    entries[index] == :answer(answer)
+      and remedy_given(entries[index], number) is not none
+      and every later in index + 1..entries.size { remedy_given(entries[later], number) is none }
+  }
+}
+
+spec fn remedy_given(entry: Entry, number: Int) -> Remedy? {
+  :answer(Answer { query: :fault(_, asked), decision: :remedy(remedy), .. }) =
+    entry else return none
+  if asked.number == number { remedy } else { none }
 }
 
 // A rabbi's remedy never follows a fault to letters that he wasn't asked about, however they're

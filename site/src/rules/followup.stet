@@ -23,6 +23,7 @@ pub fn query_of(question: Question) -> Query? {
       },
       it.standing,
     )
+    :lapsed(it, _) => :fault(:lapsed, it.standing)
     :undecided(_) | :erases_look_alike(_) => none
     :fitness => :fitness
   }
@@ -67,7 +68,8 @@ spec fn is_about(question: Question, number: Int) -> Bool {
       | :unruled(it)
       | :ink_on_name(it)
       | :adds_out_of_order(it)
-      | :erases_beside_name(it) => it.fault.number == number
+      | :erases_beside_name(it)
+      | :lapsed(it, _) => it.fault.number == number
     :undecided(_) | :erases_look_alike(_) | :fitness => false
   }
 }

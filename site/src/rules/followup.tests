@@ -191,6 +191,42 @@ test "a remedy keeps to its letters through a change of wording, and not to thei
   expect says(inspection, "lapsed") == [true, true]
 }
 
+test "a lapsed remedy is asked about whatever the ruling, unless the fault has another question" {
+  var inspection = example.inspection()
+  decide(edit inspection, 3, :remedy(:scrape))
+  cases: List<(Remedy?, List<Topic>)> = [
+    (:leave, [:lapsed]),
+    (:add_ink, [:lapsed]),
+    (:scrape, []),
+    (:rewrite, [:held_rewriting]),
+    (none, [:unruled]),
+  ]
+
+  for (ruling, topics) in cases {
+    inspection.amend(3, :other, "", ruling)
+    expect asked(inspection).filter(it => it.0 == 3).map(it => it.1) == topics
+  }
+}
+
+test "a lapsed remedy is asked about within another's rewriting, until that's done" {
+  var inspection = example.inspection()
+  decide(edit inspection, 3, :remedy(:leave))
+  inspection.amend(3, :cracked, "", none)
+  inspection.move(3, letters_at(22, 1))
+  expect steps(inspection) == [1, 5] and asked(inspection).has((3, :lapsed))
+  expect repair(edit inspection, 5) and not asked(inspection).any(it => it.0 == 3)
+}
+
+test "the record gives the answer to a question that was asked again" {
+  var inspection = example.inspection()
+  decide(edit inspection, 3, :remedy(:rewrite))
+  inspection.amend(3, :cracked, "", none)
+  expect unexpected_words(report_on(inspection).questions[2].replace("Levi", "")) == []
+  decide(edit inspection, 3, :remedy(:add_ink))
+  expect record_of(inspection)[1]
+    == "Fault 3 (cracked ink, line 11, letter 5): answered by Rabbi Levi on 2027-01-08. Asked: “Cracked ink. Its ruling differs from an earlier answer, which no longer applies. Which remedy applies now?” Decision: “Touch up: add ink”."
+}
+
 test "a parchment stays set aside when the fault is moved" {
   var inspection = example.inspection()
   decide(edit inspection, 4, :set_aside)

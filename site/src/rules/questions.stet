@@ -1,5 +1,5 @@
 // What the form concludes from a plan, and what it leaves to a rabbi.
-import ./entries { Answer, Entry }
+import ./entries { Answer, Entry, is_last_remedy }
 import ./inspection { Inspection }
 import ./plan { Finding, Plan }
 import ./span { Span }
@@ -25,6 +25,8 @@ pub type Question =
   | adds_out_of_order(Finding)
   // The ink that's to be erased may touch the name, though the fault wasn't recorded on it.
   | erases_beside_name(Finding)
+  // The fault's ruling differs from the last remedy that a rabbi gave for it, which has lapsed.
+  | lapsed(Finding, Answer)
   | undecided(List<Span>)
   // A proposed correction erases a word that looks like a name, and was declared ordinary.
   | erases_look_alike(Span)
@@ -36,7 +38,8 @@ pub fn Question.fault_number(self) -> Int? {
       | :unruled(it)
       | :ink_on_name(it)
       | :adds_out_of_order(it)
-      | :erases_beside_name(it) => it.fault.number
+      | :erases_beside_name(it)
+      | :lapsed(it, _) => it.fault.number
     :undecided(_) | :erases_look_alike(_) | :fitness => none
   }
 }
@@ -75,7 +78,7 @@ pub fn ask(inspection: Inspection, plan: Plan) -> List<Question> {
 
   // The examiner's rulings never propose work against a rabbi's last remedy without a question.
   claim every finding in plan.findings {
-    if finding.status == :proposed and finding.answer is none and goes_against_rabbi(finding, inspection.entries) {
+    if finding.status == :proposed and goes_against_rabbi(finding, inspection.entries) {
       any question in result { question.fault_number() == finding.fault.number }
     }
   }
@@ -87,9 +90,9 @@ pub fn ask(inspection: Inspection, plan: Plan) -> List<Question> {
 
   if plan.set_aside is not none { return [] }
 
-  var questions = plan.findings.filter_map(about_finding)
-  questions += about_missing_letters(inspection, plan)
-  questions += about_neighbors(inspection, plan) + about_look_alikes(inspection, plan)
+  var questions = first_questions(inspection, plan)
+  questions += about_lapsed_remedies(inspection, plan, questions)
+  questions += about_look_alikes(inspection, plan)
   undecided = inspection.undecided()
   if not undecided.is_empty() { questions.push(:undecided(undecided)) }
   questions.push(:fitness)
@@ -97,20 +100,22 @@ pub fn ask(inspection: Inspection, plan: Plan) -> List<Question> {
 }
 
 spec fn goes_against_rabbi(finding: Finding, record: [Entry]) -> Bool {
-  number = finding.fault.number
-  any index in 0..record.size {
-    remedy_given(record[index], number) is some(remedy)
-      and finding.remedy != remedy
-      and every later in index + 1..record.size { remedy_given(record[later], number) is none }
+  finding.answer is none and any answer: Answer {
+    is_last_remedy(answer, record, finding.fault.number) and answer.remedy() != finding.remedy
   }
 }
 
-spec fn remedy_given(entry: Entry, number: Int) -> Remedy? {
-  :answer(Answer { query: :fault(_, asked), decision: :remedy(remedy), .. }) = entry else return none
-  if asked.number == number { remedy } else { none }
+// A lapsed remedy is only asked about if its fault has no other question.
+pub spec fn is_called_for(question: Question, inspection: Inspection, plan: Plan) -> Bool {
+  arises(question, inspection, plan)
+    and if question is :lapsed(it, _) {
+      not any other: Question {
+        is_first_question(other, inspection, plan) and other.fault_number() == it.fault.number
+      }
+    }
 }
 
-pub spec fn is_called_for(question: Question, inspection: Inspection, plan: Plan) -> Bool {
+spec fn arises(question: Question, inspection: Inspection, plan: Plan) -> Bool {
   match question {
     :held(it) => plan.findings.has(it) and it.status == :held
     :unruled(it) => plan.findings.has(it) and it.status == :unruled
@@ -134,11 +139,31 @@ pub spec fn is_called_for(question: Question, inspection: Inspection, plan: Plan
           some(:leave | :add_ink) | none => false
         }
       }
+    :lapsed(it, answer) => plan.findings.has(it)
+      and it.answer is none
+      and it.status != :repaired
+      and is_last_remedy(answer, inspection.entries, it.fault.number)
+      and answer.remedy() != it.remedy
     :undecided(words) => words.size > 0 and words == inspection.undecided()
     :erases_look_alike(word) => inspection.ordinary.has(word)
       and any at in word.start..word.end { plan.work.get(at) is some(:scrape | :rewrite) }
     :fitness => true
   }
+}
+
+// One about a fault, which doesn't depend on any answer that has lapsed.
+spec fn is_first_question(question: Question, inspection: Inspection, plan: Plan) -> Bool {
+  question.fault_number() is not none
+    and question is not :lapsed(_, _)
+    and arises(question, inspection, plan)
+}
+
+fn first_questions(inspection: Inspection, plan: Plan) -> List<Question> {
+  claim every it: Question { result.has(it) == is_first_question(it, inspection, plan) }
+
+  plan.findings.filter_map(about_finding)
+    + about_missing_letters(inspection, plan)
+    + about_neighbors(inspection, plan)
 }
 
 fn about_missing_letters(inspection: Inspection, plan: Plan) -> List<Question> {
@@ -175,6 +200,31 @@ fn about_neighbors(inspection: Inspection, plan: Plan) -> List<Question> {
     } else {
       none
     }
+  })
+}
+
+fn about_lapsed_remedies(inspection: Inspection, plan: Plan, asked: [Question]) -> List<Question> {
+  proved require every it: Question { asked.has(it) == is_first_question(it, inspection, plan) }
+  claim every it: Question {
+    result.has(it) == (it is :lapsed(_, _) and is_called_for(it, inspection, plan))
+  }
+
+  claim every finding in plan.findings {
+    if finding.status == :proposed and goes_against_rabbi(finding, inspection.entries) {
+      (any it in asked { it.fault_number() == finding.fault.number })
+        or any it in result { it.fault_number() == finding.fault.number }
+    }
+  }
+
+  plan.findings.filter_map(finding => {
+    number = finding.fault.number
+    if finding.answer is not none or finding.status == :repaired { return none }
+    last = try entries.last_remedy(inspection.entries, number)
+    if last.remedy() == finding.remedy or asked.any(it => it.fault_number() == number) {
+      return none
+    }
+
+    Question.lapsed(finding, last)
   })
 }
 

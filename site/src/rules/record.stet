@@ -36,6 +36,7 @@ table word_topic(topic: Topic) -> Str {
   :adds_out_of_order    => "The ruling on its kind is to add ink. May the letter be added when those after it are already written?"
   :scrapes_beside_name  => "It is right next to a protected name. Can it be scraped without taking any ink from the name?"
   :rewrites_beside_name => "It is right next to a protected name. Can it be erased without taking any ink from the name?"
+  :lapsed               => "Its ruling differs from an earlier answer, which no longer applies. Which remedy applies now?"
 }
 
 fn word_answer(answer: Answer, plan: Plan, places: [Place]) -> Text {

@@ -144,6 +144,7 @@ spec fn asks(said: Str, question: Question) -> Bool {
     :ink_on_name(it) => is_about(said, it) and said.ends_with("Does that hold for a name too?")
     :adds_out_of_order(it) => is_about(said, it) and said.ends_with("are already written?")
     :erases_beside_name(it) => is_about(said, it) and said.ends_with("any ink from the name?")
+    :lapsed(it, _) => is_about(said, it) and said.ends_with("Which remedy applies now?")
     :undecided(_) => said.ends_with("Which of them are sacred?")
     :erases_look_alike(_) => said.ends_with("marked as ordinary. Is that right?")
     :fitness => said == fitness_question
@@ -212,6 +213,7 @@ fn word_question(question: Question, inspection: Inspection, places: [Place]) ->
     :ink_on_name(finding) => "{subject(finding, places)} is on a protected name. The ruling on its kind is to add ink. Does that hold for a name too?"
     :adds_out_of_order(finding) => "{subject(finding, places)}. The ruling on its kind is to add ink. May the letter be added when those after it are already written?"
     :erases_beside_name(finding) => "{subject(finding, places)} is right next to a protected name. Can it be {if finding.remedy is some(:scrape) { "scraped" } else { "erased" }} without taking any ink from the name?"
+    :lapsed(finding, answer) => "{subject(finding, places)} was answered {wording.by(answer.by)}: “{answer.decision.label()}”. That answer has lapsed. {wording.ruling(finding)}. Which remedy applies now?"
     :undecided(words) => "Words that are spelled like divine names haven’t been marked, and were treated as protected: {describe_all(places, words)}. Which of them are sacred?"
     :erases_look_alike(word) => "The proposed work erases ink at {describe(places, word)}. That word is spelled like a divine name, and was marked as ordinary. Is that right?"
     :fitness => fitness_question

@@ -270,7 +270,7 @@ test "a fault is asked about again if changing its kind goes against a rabbi's r
   expect tab.texts(css(".steps p"))[1].starts_with("Fault 3: Add ink at line 11, letter 5.")
   expect questions(tab) == "Fault 2 | Fault 4 | Fault 3 | In ligh"
   expect tab.texts(css(".questions p"))[2]
-    == "Fault 3 (cracked ink, line 11, letter 5) was answered by Rabbi Levi on 2027-01-08: “Rewrite, in order”. That answer has lapsed, and the ruling is “Touch up: add ink”. Which remedy applies now?"
+    == "Fault 3 (cracked ink, line 11, letter 5) was answered by Rabbi Levi on 2027-01-08: “Rewrite, in order”. That answer has lapsed. Ruled for its kind: “Touch up: add ink”. Which remedy applies now?"
   expect not tab.is_visible("Mark done for fault 3")
 
   answer(tab, 3, "Touch up: add ink")
