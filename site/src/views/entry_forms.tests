@@ -278,3 +278,46 @@ test "a fault is asked about again if changing its kind goes against a rabbi's r
   tab.click("Report")
   expect questions(tab) == "Fault 2 | Fault 4 | In ligh" and tab.is_visible("Mark done for fault 3")
 }
+
+test "an answer keeps the letters that it was about, which follow a corrected line break" {
+  set_time_limit(120s)
+  tab = open_report()
+  answer(tab, 1, "Set the parchment aside")
+  [entered] = record(tab) else panic("there's one entry")
+  expect entered.starts_with("Fault 2 (touching letters, line 8, letters 27–28): answered")
+  tab.click("Faults")
+  move_fault(tab, 2, 9, 1)
+  tab.click("Report")
+  moved = "{entered} Fault 2 is now at line 9, letters 1–2."
+  expect record(tab) == [moved]
+
+  tab.click("Faults")
+  go_to(tab, 7, 26)
+  tab.click("Word down")
+  tab.click("Report")
+  expect record(tab) == [moved.replace("27–28", "31–32")]
+}
+
+test "a repair keeps the kinds and the letters that the scribe worked on, in a file too" {
+  set_time_limit(120s)
+  tab = open_report()
+  mark_done(tab, 5)
+  tab.click("Faults")
+  move_fault(tab, 5, 22, 6)
+  move_fault(tab, 6, 22, 1)
+  tab.type("Fault", "Cracked ink")
+  said = "Fault 5 (misshapen letter, line 21, letter 25): repaired by Ezra on 2027-01-09. Remedy: “Rewrite, in order”. This also repaired: Fault 6 (faded ink, line 22, letters 3–4). Fault 5 is now at line 22, letter 6. Fault 6 is now at line 22, letters 1–2, and recorded as cracked ink."
+  tab.click("Report")
+  expect record(tab) == [said]
+  tab.reload()
+  tab.click("Report")
+  expect record(tab) == [said]
+
+  choose(tab, "Save to a file")
+  tab.add_file("saved.json", "application/json", tab.downloads()[0].text().bytes)
+  tab.click("New inspection")
+  tab.type(css("input[type=file]"), "saved.json")
+  expect not tab.is_visible(css(".welcome"))
+  tab.click("Report")
+  expect record(tab) == [said]
+}
