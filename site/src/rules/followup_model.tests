@@ -5,6 +5,8 @@ import ./faults { Kind, Remedy }
 import ./followup
 import ./helpers { inspect, signed, span }
 import ./inspection { Inspection }
+import ./locating { describe }
+import ./passage { Place }
 import ./plan { Plan, Status }
 import ./report { Report }
 import ./sessions { Break, respaced }
@@ -33,7 +35,7 @@ type Deeds = List<Deed> where it.size <= 30
 
 data Flaw { number: Int, start: Int, end: Int, kind: Kind = :hole, ruling: Remedy? = none }
 data Reply { asked: Flaw, around: List<Bool>, remedy: Remedy, was_beside: Bool }
-type Note = reply(Reply) | aside | mended(numbers: List<Int>, step: Flaw, end: Int)
+type Note = reply(Reply) | aside(Flaw) | mended(flaws: List<Flaw>, step: Flaw, end: Int)
 
 data Model {
   sacred: Set<Int> = Set(),
@@ -67,14 +69,16 @@ fn Model.remedy(self, flaw: Flaw) -> Remedy? {
 
 fn Model.has_name(self, start: Int, end: Int) -> Bool { @sacred.any(at => start <= at < end) }
 
+fn Model.is_set_aside(self) -> Bool { @notes.any(it => it is :aside(_)) }
+
+fn is_among(flaw: Flaw, flaws: [Flaw]) -> Bool { flaws.any(it => it.number == flaw.number) }
+
 fn Model.status(self, flaw: Flaw) -> Status {
-  if @notes.any(it => it is :mended(numbers, _, _) and numbers.has(flaw.number)) {
-    return :repaired
-  }
+  if @notes.any(it => it is :mended(flaws, _, _) and is_among(flaw, flaws)) { return :repaired }
 
   remedy = @remedy(flaw) else return :unruled
   if remedy == :leave { return :left }
-  if @notes.has(:aside) { return :set_aside }
+  if @is_set_aside() { return :set_aside }
   end = if remedy == :rewrite { size } else { flaw.end }
   if remedy != :add_ink and @has_name(flaw.start, end) { :held } else { :proposed }
 }
@@ -102,7 +106,7 @@ fn Model.goes_against_rabbi(self, flaw: Flaw) -> Bool {
 }
 
 fn Model.is_asked(self, flaw: Flaw) -> Bool {
-  not @notes.has(:aside) and (@has_own_question(flaw) or @goes_against_rabbi(flaw))
+  not @is_set_aside() and (@has_own_question(flaw) or @goes_against_rabbi(flaw))
 }
 
 fn Model.has_own_question(self, flaw: Flaw) -> Bool {
@@ -121,9 +125,9 @@ fn Model.flaw(self, number: Int) -> Flaw? { @flaws.first_where(it => it.number =
 fn Model.can_move(self, flaw: Flaw, start: Int, end: Int) -> Bool {
   if (flaw.start, flaw.end) == (start, end) { return true }
   for note in @notes {
-    :mended(numbers, step, step_end) = note else continue
+    :mended(flaws, step, step_end) = note else continue
     is_inside = @flaw(step.number) is not none and step.start <= start and end <= step_end
-    if numbers.has(flaw.number) and not is_inside { return false }
+    if is_among(flaw, flaws) and not is_inside { return false }
   }
 
   true
@@ -192,7 +196,7 @@ fn do_deed(edit inspection: Inspection, edit model: Model, deed: Deed) {
       }
     }
     :set_aside(number) => if answer(edit inspection, number, :set_aside) {
-      model.notes.push(:aside)
+      model.notes.push(:aside(model.flaw(number) else panic("the model has no such fault")))
     }
     :mark_done(number) => {
       flaw = model.flaw(number) else return
@@ -201,14 +205,39 @@ fn do_deed(edit inspection: Inspection, edit model: Model, deed: Deed) {
       is_rewritten = model.remedy(flaw) == Remedy.rewrite
       mended = model.flaws.filter(it => it == flaw or (is_rewritten and it.start >= flaw.start))
       end = if is_rewritten { size } else { flaw.end }
-      if is_ready {
-        model.notes.push(:mended(mended.map(it => it.number), flaw, end))
-      }
+      if is_ready { model.notes.push(:mended(mended, flaw, end)) }
     }
     :withdraw(from_end) => if from_end < model.notes.size {
       inspection.withdraw(model.notes.size - 1 - from_end)
       _ = model.notes.remove(model.notes.size - 1 - from_end)
     }
+  }
+}
+
+// An entry gives each of its faults as it was when that was entered, and adds just what differs
+// now.
+fn expect_account(said: Str, note: Note, model: Model, places: [Place]) {
+  flaws: List<Flaw> = match note {
+    :reply(it) => [it.asked]
+    :aside(it) => [it]
+    :mended(all, _, _) => all
+  }
+
+  for was in flaws {
+    name = "Fault {was.number}"
+    now = model.flaw(was.number) else {
+      expect said.contains("{name}, which was removed") and not said.contains("{name} is now")
+      continue
+    }
+
+    expect said.contains(
+      "{name} ({was.kind.label.lower_ascii()}, {describe(places, span(was.start, was.end))})"
+    )
+    added = said.cut_text("{name} is now ").1.map(it => "{it.cut('.').0}") else ""
+    (is_moved, is_changed) = ((was.start, was.end) != (now.start, now.end), was.kind != now.kind)
+    expect added.starts_with("at {describe(places, span(now.start, now.end))}") == is_moved
+    expect added.ends_with(now.kind.label.lower_ascii()) == is_changed
+    expect added.is_empty() == not (is_moved or is_changed)
   }
 }
 
@@ -247,6 +276,7 @@ test "answers and repairs do what a plain model does" (
     }
 
     for index, note in model.notes {
+      expect_account(report.entries[index].said, note, model, inspection.passage.places())
       :reply(reply) = note else continue
       flaw = model.flaw(reply.asked.number) else continue
       applies = model.applies(reply, flaw)
