@@ -17,6 +17,7 @@ It's a web page with no server, written in Stet, whose pages are experimental. I
 - **Declaring an undecided word ordinary takes one click,** even for the four-letter name. The report does ask if the word is then to be erased.
 - **A file that was edited by hand isn't noticed.** If its text was changed, it opens with its marks on other letters.
 - **A fault is removed if an edit changes its word,** or leaves it unclear which copy is meant. The editor warns first, and Undo brings it back.
+- **An older repair didn't keep its faults' kinds,** or the letters of those that it also repaired. The record gives the present ones for those, so they change if the fault does. It does know where the step itself began.
 - **A reload loses unsaved typing,** in a half-filled fault, move, answer or repair, in New or in Edit text. Escape doesn't ask if only New's title was typed, or an entry's name, date or decision.
 - **The list of spellings is short,** and nobody has reviewed it.
 
@@ -68,7 +69,7 @@ If a fault was recorded on the wrong letters, open it and press **Move**. The fo
 - A repaired fault is still listed, but has no reach, step or question, and adds to no total, whatever you change later. It's drawn in gray on the parchment and the report's map, except on a letter that also has a fault that isn't repaired.
 - When some faults are repaired and the rest are left, the report says so, and that there may be others. Fitness is still the last question.
 
-**The record** is the report's section "Answers and repairs", on the page, in print and in the copied text, unless it's empty. It lists the entries in the order entered, and says if an answer has lapsed or been overridden, or if a fault was removed. **Withdraw** deletes one entry, after a confirmation. Undo, reloading and saved files all cover the record. Older inspections open with an empty one, and so do New and the example.
+**The record** is the report's section "Answers and repairs", on the page, in print and in the copied text, unless it's empty. It lists the entries in the order entered, and says if an answer has lapsed or been overridden. Each entry gives the kind and the letters that each of its faults had when it was entered, and adds the present kind or place where that differs. Those letters follow changes to the text, as a fault's do, and the entry says if they're lost. Of a fault that was removed, it says only that. **Withdraw** deletes one entry, after a confirmation. Undo, reloading and saved files all cover the record. Older inspections open with an empty one, and so do New and the example.
 
 ## The rules that it keeps
 
@@ -90,7 +91,8 @@ Three things are only tested, whatever the rule: reading what you type, the exac
 | A repair covers just the faults that it mended. | A step can be marked done just when its fault has no open question. That repairs the fault, and for a rewriting, those that start within it. No other fault is repaired, nor any that's recorded later. A repaired fault has no reach, step or question. A letter counts as repaired just when it has faults and all of them are repaired. | |
 | A repaired fault stays where the scribe worked. | It can be moved just within the letters of its repair, or of all its repairs if it has several. A rewriting is taken to reach the end of the text as it now is, even words that you've added since. | |
 | Moving a fault changes only its place. | It goes to the letters given, with its number, kind, note and ruling. The text, the names, the entries in the record and the other faults don't change. Moving it to where it is changes nothing. Faults that start on the same letter are in order of number. | Undoing a move, and the order in the report's table. |
-| The record keeps what was entered. | The report has a line for each entry, with the rabbi's words as typed. Withdraw deletes just one entry, after a confirmation. | The rest of each line: who, when, the question, the decision, and whether it still applies. Its place is the fault's present one, which after a move isn't where it was entered. |
+| The record keeps what was entered. | The report has a line for each entry, with the rabbi's words as typed. Withdraw deletes just one entry, after a confirmation. | The rest of each line: who, when, the question, the decision, and whether it still applies. |
+| Moving or changing a fault never changes what the record says was asked or done. | A repair keeps the kind and the letters of just the faults that it repairs. The words for a kind and letters that an entry has kept are the same after the fault is moved or given another kind. | Putting those words into the entry's line, and the present kind and place that it adds. An older repair is an exception (see Limits). |
 | The report gives the right steps and questions. | Its steps do all of the proposed work and no other, and none begins inside another's rewriting. Each gives its fault, remedy and place. It asks just the questions that the rules call for. | The rest of the report: its head, its conclusion, its list of faults, the details within a question, and every count that it prints. |
 | A step lets the scribe find its letter. | If there are steps, the report says how places are counted. A step that scrapes an extra letter says to leave the others. The faults to warn of are just the unrepaired missing and extra letters on its line that start before it. | The sentences that name the letter and give the warning, and the letters' names. |
 | The report's own wording never spells out a word that's listed in Names. | The word that's chosen for a step to quote is its first letter's, and there's one just when no listed word shares a letter with it or is spelled the same. | That the report prints no other word of the text. |
@@ -130,11 +132,11 @@ Undo's history and the browser's storage are only tested. If two tabs save one i
 - A lapsed remedy is asked about even if your ruling is to leave the fault, or another fault's rewriting takes it in. A rabbi's remedy is for one fault, so it doesn't hold up another fault's rewriting, or raise a question about that.
 - Only the answer that governs keeps the question about a neighboring name closed, and it does so whether it says to scrape or to rewrite. If a later answer overrides it, that's asked again.
 - A corrected space or line break can turn up a new undecided word. If that's on or beside a fault, the fault's answers lapse, as for any other change of protection.
-- The record gives a moved fault's present place, and says of an answer that it has lapsed because of the move. The form for moving warns of that first. If a change of wording loses the letters that the answer was about, it never applies again.
+- The record says of a moved fault's answer that it has lapsed because of the move. The form for moving warns of that first. If a change of wording loses the letters that the answer was about, it never applies again.
 - A repaired fault can't be moved at all once the fault whose step repaired it is removed, or a change of wording loses that step's letters, since nothing then says where the work was. Its repair has to be withdrawn first.
 - The legend and the map's caption mention gray only while some letter is gray. A fault's number on the parchment has its letter's color.
 - A rewriting repairs the faults within it whatever their rulings, and even those that were repaired before. A question about a word doesn't stop a step from being marked done.
-- If another tab changes or moves a fault, or changes a step, while its answer or repair is being filled in, so that it's no longer the one that was shown, the entry is refused.
+- If another tab changes or moves a fault, or changes a step, while its answer or repair is being filled in, so that it's no longer the one that was shown, the entry is refused. That includes the kind and the place of a fault that a rewriting also repairs.
 - While a parchment is set aside, each fault that has a reach is labeled "Set aside", and its letters are colored as affected.
 - Unmarking a name is always confirmed. The confirmation warns of erasing just the letters that would be left unprotected, and says which words stay protected until you decide. It warns of the whole of a name that an edit of the wording leaves it unable to follow.
 - Changing a word's spelling removes the faults and the protection on it. The editor says so before you save, and asks again if that includes a name.

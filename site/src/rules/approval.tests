@@ -39,14 +39,14 @@ const vocabulary = """
   crowns decision divine does done dot each end entered erase erased erases every extra faded fault
   faults faulty first follows for found from fully goes gold gray has have haven held here hold hole
   if in ink is isn it its kind known lapsed later least leave left letter letters like line lines
-  make map mark marked misshapen missing moved name names needless needs no none not nothing of on
-  once one only or order ordinary other outcome overlap overridden own part place planned proposed
-  protected protection question questions rabbi reach reaches record recorded remedy removed repair
-  repaired repairs report rewrite rewriting rewritten ruled ruling rulings runs s sacred scrape
-  scraped scraping set should since so spacing spelled starting stays step stray t take taken takes
-  taking tear text that the their them there they this to too touch touched touching treated
-  undecided up wait was were what where which while with withdraw without word words work would
-  write yet
+  lost make map mark marked misshapen missing moved name names needless needs no none not nothing
+  now of on once one only or order ordinary other outcome overlap overridden own part place planned
+  proposed protected protection question questions rabbi reach reaches record recorded remedy
+  removed repair repaired repairs report rewrite rewriting rewritten ruled ruling rulings runs s
+  sacred scrape scraped scraping set should since so spacing spelled starting stays step stray t
+  take taken takes taking tear text that the their them there they this to too touch touched
+  touching treated undecided up wait was were what when where which while with withdraw without word
+  words work would write yet
   """
 
 // A step names a letter of the examiner's text and quotes its word, which scribe.tests checks.

@@ -78,9 +78,27 @@ pub fn Answer.applies_to(self, standing: Standing) -> Bool {
   @decision is :remedy(_) and @query is :fault(_, asked) and asked == standing
 }
 
+// What an entry says of a fault: the kind and the site that it had when the entry was made.
+pub data Mention { number: Int, kind: Kind, site: Size }
+pub Mention is Json
+
+pub fn Mention.of(fault: Fault) -> Mention {
+  claim result.number == fault.number and result.kind == fault.kind
+  claim fault.letters_of(result.site) == fault.span
+
+  Mention { number: fault.number, kind: fault.kind, site: fault.site() }
+}
+
 // The step for fault `number` on one of its sites, and all the faults that it repairs, including
-// that one.
-pub data Job { number: Int, remedy: Remedy, faults: List<Int>, site: Size = 0 }
+// that one. `mentions` has one for each of those, but is empty in an older repair.
+pub data Job {
+  number: Int,
+  remedy: Remedy,
+  faults: List<Int>,
+  site: Size = 0,
+  mentions: List<Mention> = [],
+}
+
 pub Job is Json
 
 pub data Repair { job: Job, by: Signature }

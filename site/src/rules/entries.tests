@@ -55,7 +55,10 @@ test "withdrawing an entry deletes just that one, and removing a fault deletes n
 }
 
 test "a record that was saved before faults could move is about the letters that they were on" {
-  saved = json.encode(with_entries()).replace(`,"former":[]`, "").replace(`,"site":0`, "")
+  saved = json.encode(with_entries())
+    .replace(`,"former":[]`, "")
+    .replace(`,"site":0`, "")
+    .replace(`,"mentions":[]`, "")
   expect not saved.contains("former") and not saved.contains("site")
   var opened = json.decode<Inspection>(saved)
   expect opened == with_entries() and not opened.move(1, span(0, 1))

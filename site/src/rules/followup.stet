@@ -1,5 +1,5 @@
 // What may be added to the record, given what the report now asks and proposes.
-import ./entries { Answer, Job, Query, Repair, Topic }
+import ./entries { Answer, Job, Mention, Query, Repair, Topic }
 import ./faults { Remedy }
 import ./inspection { Inspection }
 import ./plan { Finding, Plan }
@@ -52,6 +52,14 @@ pub fn job_for(step: Finding, plan: Plan, asked: [Question]) -> Job? {
     }
   }
 
+  // It keeps each of those faults as it now is.
+  claim if result is some(job) {
+    every mention: Mention {
+      job.mentions.has(mention)
+        == any it in plan.findings { repairs(step, it) and mention == Mention.of(it.fault) }
+    }
+  }
+
   (number, remedy) = (step.fault.number, try step.remedy)
   if asked.any(it => it.fault_number() == number) { return none }
 
@@ -59,7 +67,13 @@ pub fn job_for(step: Finding, plan: Plan, asked: [Question]) -> Job? {
     it.fault.number == number or (remedy == :rewrite and step.reaches(it.fault.span.start))
   })
 
-  Job { number, remedy, faults: repaired.map(it => it.fault.number), site: step.fault.site() }
+  Job {
+    number,
+    remedy,
+    faults: repaired.map(it => it.fault.number),
+    site: step.fault.site(),
+    mentions: repaired.map(it => Mention.of(it.fault)),
+  }
 }
 
 spec fn is_about(question: Question, number: Int) -> Bool {

@@ -248,7 +248,7 @@ test "an answer is refused if its fault has changed since the question was read"
   expect not answer(edit inspection, given) and inspection.entries == []
 }
 
-test "the record gives an answer's present place, what was asked, and the words as typed" {
+test "the record gives an answer's place, what was asked, and the words as typed" {
   var inspection = example.inspection()
   expect not report_on(inspection).text().contains("ANSWERS AND REPAIRS")
   decide(edit inspection, 4, :remedy(:add_ink), words: " Square off\nthe corner ")
@@ -311,8 +311,8 @@ test "a parchment is set aside on the question of fitness, once, and even with n
 
 test "a step can't be marked done while its fault has an open question" {
   var questioned = with_hole(1), settled = with_hole(2)
+  job = report_on(settled).jobs[0] else panic("fault 1's step can be marked")
   expect not repair(edit questioned, 1) and repair(edit settled, 1)
-  job = Job { number: 1, remedy: :rewrite, faults: [1] }
   expect not mark_done(edit questioned, Repair { job, by: signed("Ezra") })
 }
 
@@ -412,6 +412,58 @@ test "a repair is refused if its fault has been moved since the step was read" {
   job = report_on(inspection).jobs[0] else panic("fault 1's step can be marked")
   inspection.move(1, letters_at(3, 14))
   expect not mark_done(edit inspection, Repair { job, by: signed("Ezra") })
+}
+
+test "a repair is refused if one of its faults has changed since the step was read" {
+  var inspection = example.inspection()
+  job = report_on(inspection).jobs[1] else panic("fault 5's step can be marked")
+  match each(0..3) {
+    0 => inspection.amend(5, :other, "", :rewrite)
+    1 => inspection.amend(6, :cracked, "", none)
+    else => inspection.move(6, letters_at(22, 1))
+  }
+
+  expect not mark_done(edit inspection, Repair { job, by: signed("Ezra") })
+}
+
+test "an entry's letters follow a change of wording, and it says so if they're lost" {
+  var inspection = inspect("ab cd ef")
+  inspection.record(span(2, 3), :faded)
+  inspection.record(span(3, 4), :cracked)
+  decide(edit inspection, 1, :remedy(:rewrite))
+  expect repair(edit inspection, 1)
+  for number in [1, 2] { expect inspection.move(number, span(5, 6)) }
+
+  inspection.revise(Passage.read("xy ab cd ef"))
+  expect says(inspection, "Fault 1 (faded ink, line 1, letter 5): ") == [true, true]
+  expect says(inspection, "Fault 2 (cracked ink, line 1, letter 6).") == [false, true]
+
+  inspection.revise(Passage.read("xy ab qr ef"))
+  lost = "on letters that were lost when the text changed"
+  expect says(inspection, "Fault 1 (faded ink, {lost}): ") == [true, true]
+  expect says(inspection, "Fault 2 (cracked ink, {lost}).") == [false, true]
+  expect says(inspection, "Fault 1 is now at line 1, letter 8.") == [true, true]
+  expect record_of(inspection).flat_map(it => unexpected_words(it)) == ["levi", "ezra"]
+}
+
+// This was saved when a repair kept no kinds, and the site of only its own step.
+const older_repair = [
+  `{"heading":{},"passage":"ab cd ef","last_number":2,"faults":[`,
+  `{"number":1,"span":{"start":4,"end":5},"kind":"other","former":[{"start":1,"end":2}]},`,
+  `{"number":2,"span":{"start":5,"end":6},"kind":"cracked","former":[{"start":3,"end":4}]}],`,
+  `"entries":[{"repair":{"job":{"number":1,"remedy":"rewrite","faults":[1,2],"site":0},`,
+  `"by":{"name":"Ezra","date":"2027-01-08"}}}]}`,
+]
+
+test "an older repair gives where its step began, and the present details for the rest" {
+  expect record_of(json.decode<Inspection>(older_repair.join(""))) == [
+    "Fault 1 (other fault, line 1, letter 2): repaired by Ezra on 2027-01-08. Remedy: “Rewrite, in order”. This also repaired: Fault 2 (cracked ink, line 1, letter 6). Fault 1 is now at line 1, letter 5.",
+  ]
+}
+
+test "letters that an edited file puts outside the text count as lost" {
+  saved = older_repair.join("").replace(`"start":1,"end":2`, `"start":6,"end":7`)
+  expect says(json.decode<Inspection>(saved), "(other fault, on letters that were lost") == [true]
 }
 
 // A heading and notes are printed as they were typed, so no vocabulary covers them.

@@ -1,7 +1,10 @@
 // The record of answers and repairs, in words.
-import ./entries { Answer, Entry, Repair, Topic }
+import ./entries { Answer, Entry, Job, Mention, Repair, Standing, Topic }
+import ./faults { Fault, Kind }
+import ./locating { describe }
 import ./passage { Place }
 import ./plan { Finding, Plan }
+import ./span { Span }
 import ./wording { fitness_question }
 
 // A rabbi's words are kept apart, since they may run in the other direction.
@@ -40,13 +43,13 @@ table word_topic(topic: Topic) -> Str {
 }
 
 fn word_answer(answer: Answer, plan: Plan, places: [Place]) -> Text {
-  (about, asked): (Text, Text) = match answer.query {
+  (about, asked): (Account, Text) = match answer.query {
     :fault(topic, standing) =>
-      (subject(standing.number, plan, places), "{standing.kind.label}. {word_topic(topic)}")
-    :fitness => ("On fitness", fitness_question)
+      (account_of(standing, plan, places), "{standing.kind.label}. {word_topic(topic)}")
+    :fitness => (Account { then: "On fitness" }, fitness_question)
   }
 
-  "{about}: answered {wording.by(answer.by)}. Asked: “{asked}” Decision: “{answer.decision.label()}”."
+  "{about.then}: answered {wording.by(answer.by)}. Asked: “{asked}” Decision: “{answer.decision.label()}”.{about.since}"
 }
 
 // Why a remedy doesn't govern its fault, if it doesn't.
@@ -74,16 +77,76 @@ fn word_fate(answer: Answer, later: [Entry], plan: Plan) -> Str {
 
 fn word_repair(repair: Repair, plan: Plan, places: [Place]) -> Text {
   job = repair.job
-  said = "{subject(job.number, plan, places)}: repaired {wording.by(repair.by)}. Remedy: “{job.remedy.label}”."
-  others = job.faults.filter(it => it != job.number).map(it => subject(it, plan, places))
-  if others.is_empty() { said } else { "{said} This also repaired: {others.join("; ")}." }
+  numbers = job.faults.filter(it => it != job.number)
+  own = account_in(job, job.number, plan, places)
+  others = numbers.map(number => account_in(job, number, plan, places))
+
+  var said = "{own.then}: repaired {wording.by(repair.by)}. Remedy: “{job.remedy.label}”."
+  if not others.is_empty() {
+    said.add(" This also repaired: {others.map(it => it.then).join("; ")}.")
+  }
+
+  "{said}{own.since}{others.map(it => it.since).join("")}"
 }
 
 fn finding_for(number: Int, plan: Plan) -> Finding? {
   plan.findings.first_where(it => it.fault.number == number)
 }
 
-fn subject(number: Int, plan: Plan, places: [Place]) -> Text {
-  finding = finding_for(number, plan) else return "Fault {number}, which was removed"
-  wording.subject(finding, places)
+// A fault as an entry found it, and a sentence to add if it has changed since.
+data Account { then: Text, since: Text = "" }
+
+fn removed(number: Int) -> Account { Account { then: "Fault {number}, which was removed" } }
+
+fn account_of(asked: Standing, plan: Plan, places: [Place]) -> Account {
+  fault = (finding_for(asked.number, plan) else return removed(asked.number)).fault
+  account(Mention { number: asked.number, kind: asked.kind, site: asked.site }, fault, places)
+}
+
+// An older repair kept only the site of its own step, so the present details stand in for the rest.
+fn account_in(job: Job, number: Int, plan: Plan, places: [Place]) -> Account {
+  fault = (finding_for(number, plan) else return removed(number)).fault
+  mention = job.mentions.first_where(it => it.number == number) else Mention {
+    number,
+    kind: fault.kind,
+    site: if number == job.number { job.site } else { fault.site() },
+  }
+
+  account(mention, fault, places)
+}
+
+fn account(mention: Mention, fault: Fault, places: [Place]) -> Account {
+  then = as_it_was(mention, fault, places)
+  var changes = List<Text>()
+  if fault.site() != mention.site { changes.push("at {describe(places, fault.span)}") }
+  if fault.kind != mention.kind { changes.push("recorded as {fault.kind.label.lower_ascii()}") }
+  if changes.is_empty() { return Account { then } }
+
+  Account { then, since: " Fault {mention.number} is now {changes.join(", and ")}." }
+}
+
+fn as_it_was(mention: Mention, fault: Fault, places: [Place]) -> Text {
+  // A file that was edited by hand may have former letters that are outside its text.
+  place = match fault.letters_of(mention.site) {
+    some(letters) if letters.end <= places.size => describe(places, letters)
+    else => "on letters that were lost when the text changed"
+  }
+
+  wording.fault_at(mention.number, mention.kind, place)
+}
+
+// Moving or changing a fault never changes what an entry says that it was, on any site that it has
+// had.
+pub proof fn accounts_stand(
+  mention: Mention,
+  fault: Fault,
+  span: Span,
+  kind: Kind,
+  places: [Place],
+) {
+  require mention.site < fault.former.size or mention.site == fault.site()
+
+  claim if fault.moved_to(span) returns moved {
+    as_it_was(mention, Fault { ..moved, kind }, places) == as_it_was(mention, fault, places)
+  }
 }

@@ -1,5 +1,6 @@
 // Puts findings into words, for the page and for the report.
 import ./entries { Signature }
+import ./faults { Kind }
 import ./locating { describe }
 import ./passage { Place }
 import ./plan { Finding, Plan }
@@ -21,7 +22,11 @@ pub fn heading(places: [Place], span: Span) -> Text { "L{describe(places, span)[
 
 pub fn subject(finding: Finding, places: [Place]) -> Text {
   fault = finding.fault
-  "Fault {fault.number} ({fault.kind.label.lower_ascii()}, {describe(places, fault.span)})"
+  fault_at(fault.number, fault.kind, describe(places, fault.span))
+}
+
+pub fn fault_at(number: Int, kind: Kind, place: Str) -> Text {
+  "Fault {number} ({kind.label.lower_ascii()}, {place})"
 }
 
 pub fn outcome(finding: Finding, plan: Plan) -> Text {
