@@ -321,3 +321,22 @@ test "a repair keeps the kinds and the letters that the scribe worked on, in a f
   tab.click("Report")
   expect record(tab) == [said]
 }
+
+test "a hole with no ruling isn't repaired by another fault's rewriting, and keeps its question" {
+  set_time_limit(120s)
+  tab = open_tab("/")
+  record_fault(tab, 22, 1, "Hole or tear")
+  tab.click("Report")
+  fill_repair(tab, 5)
+  expect text_of(tab, "dialog .muted").ends_with("This also repairs fault 6.")
+  tab.click("Enter repair")
+  expect record(tab)[0].ends_with("This also repaired: Fault 6 (faded ink, line 22, letters 3–4).")
+  expect questions(tab) == "Fault 2 | Fault 3 | Fault 4 | Fault 7 | In ligh"
+  expect totals(tab) == "1 | 0 | 247 | 248 of 713"
+
+  tab.click("Faults")
+  expect outcomes(tab).ends_with("Repaired | No ruling | Repaired")
+  expect count_letters(tab, ".faulty[data-at='707']") == 1
+  expect count_letters(tab, ".repaired[data-at='707']") == 0
+    and count_letters(tab, ".repaired") == 3
+}
