@@ -52,6 +52,16 @@ pub fn job_for(step: Finding, plan: Plan, asked: [Question]) -> Job? {
     }
   }
 
+  // New ink doesn't close a hole, so one is only called repaired if some work was ruled for it.
+  claim if result is some(job) {
+    every number in job.faults {
+      number == step.fault.number or any it in plan.findings {
+        it.fault.number == number
+          and (it.fault.kind != :hole or it.remedy is some(:add_ink | :scrape | :rewrite))
+      }
+    }
+  }
+
   // It keeps each of those faults as it now is.
   claim if result is some(job) {
     every mention: Mention {
@@ -88,12 +98,14 @@ spec fn is_about(question: Question, number: Int) -> Bool {
   }
 }
 
-// A step repairs its own fault, and a rewriting also repairs those that start within it.
+// A step repairs its own fault, and a rewriting also repairs those that start within it, apart from
+// a hole that has no ruling or is to be left.
 spec fn repairs(step: Finding, other: Finding) -> Bool {
   other.fault.number == step.fault.number
     or (step.remedy == Remedy.rewrite
       and step.reach is some(reach)
-      and reach.start <= other.fault.span.start < reach.end)
+      and reach.start <= other.fault.span.start < reach.end
+      and not (other.fault.kind == :hole and other.remedy is none | some(:leave)))
 }
 
 // Enters a repair, unless its step can no longer be marked done as it was.

@@ -3,6 +3,7 @@ import time
 import ./approval { last_question, unexpected_words, warning }
 import ./entries { Decision }
 import ./example
+import ./faults { Kind }
 import ./helpers { add_ruled, inspect, letters_at, signed, span }
 import ./inspection { Heading }
 import ./mezuzah
@@ -340,6 +341,23 @@ test "a rewriting repairs a fault whatever its ruling, but not one that starts b
   expect repair(edit inspection, 3) and repaired(inspection) == [2, 3, 4]
   expect steps(inspection) == [1] and asked(inspection) == []
   expect report_on(inspection).conclusion.starts_with("Every fault is repaired or has a ruling")
+}
+
+test "a rewriting repairs every kind with every ruling, except a hole that has none or is left" {
+  (kind, ruling) = (each(Kind.all), each([none] + Remedy.all.map(it => some(it))))
+  var inspection = inspect("abcdef")
+  add_ruled(edit inspection, span(0, 1), :rewrite)
+  inspection.record(span(3, 4), kind)
+  if each(true, false) {
+    inspection.amend(2, kind, "", ruling)
+  } else if ruling is some(remedy) {
+    decide(edit inspection, 2, :remedy(remedy))
+  }
+
+  expect repair(edit inspection, 1)
+  stays = kind == :hole and ruling is none | some(:leave)
+  expect inspection.is_repaired(2) == not stays
+  expect asked(inspection) == if stays and ruling is none { [(2, :unruled)] } else { [] }
 }
 
 test "a touch-up repairs only its own fault, which a later rewriting repairs too" {

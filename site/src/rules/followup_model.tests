@@ -203,7 +203,11 @@ fn do_deed(edit inspection: Inspection, edit model: Model, deed: Deed) {
       is_ready = model.is_step(flaw) and not model.is_asked(flaw)
       expect mark_done(edit inspection, number) == is_ready
       is_rewritten = model.remedy(flaw) == Remedy.rewrite
-      mended = model.flaws.filter(it => it == flaw or (is_rewritten and it.start >= flaw.start))
+      mended = model.flaws.filter(it => {
+        stays = it.kind == :hole and (model.remedy(it) else Remedy.leave) == :leave
+        it == flaw or (is_rewritten and it.start >= flaw.start and not stays)
+      })
+
       end = if is_rewritten { size } else { flaw.end }
       if is_ready { model.notes.push(:mended(mended, flaw, end)) }
     }
