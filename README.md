@@ -65,7 +65,7 @@ If a fault was recorded on the wrong letters, open it and press **Move**. The fo
 
 **A repair** is a proposed step that you've marked done, with the scribe's name and the date. A step can't be marked while its fault has an open question.
 
-- The fault is then "Repaired". A rewriting also repairs every fault already recorded that starts within it. No repair covers a fault that's recorded after it, even on the same letters.
+- The fault is then "Repaired". A rewriting also repairs every fault already recorded that starts within it, except a hole or tear that has no ruling or is to be left, since that's still in the parchment. No repair covers a fault that's recorded after it, even on the same letters.
 - A repaired fault is still listed, but has no reach, step or question, and adds to no total, whatever you change later. It's drawn in gray on the parchment and the report's map, except on a letter that also has a fault that isn't repaired.
 - When some faults are repaired and the rest are left, the report says so, and that there may be others. Fitness is still the last question.
 
@@ -88,7 +88,7 @@ Three things are only tested, whatever the rule: reading what you type, the exac
 | A rabbi's remedy counts only for the fault that he was asked about. | An answer can be entered just when its question is open. A fault follows the last remedy that was given for it on the same letters, with the same kind, and the same protection on and beside it. So a remedy lapses when the fault is moved, and applies again when it's moved straight back. Editing the text never puts it on other letters. | That an answer is stored with the right question and fault. Moving back by way of other places. |
 | Your rulings never propose work against a rabbi's last remedy for a fault without a question. | If no answer governs a fault, and your ruling proposes a correction for it that isn't the last remedy that he gave, the report has a question about that fault, whatever made his remedy lapse. | That the question says who answered what. |
 | A parchment that's set aside has no questions and no work. | It's set aside for just as long as that answer is in the record, whatever becomes of the faults or the text. Nothing is then proposed, held or asked, and each correction keeps its reach. The report begins with who set it aside, and when. | |
-| A repair covers just the faults that it mended. | A step can be marked done just when its fault has no open question. That repairs the fault, and for a rewriting, those that start within it. No other fault is repaired, nor any that's recorded later. A repaired fault has no reach, step or question. A letter counts as repaired just when it has faults and all of them are repaired. | |
+| A repair covers just the faults that it mended. | A step can be marked done just when its fault has no open question. That repairs the fault, and for a rewriting, those that start within it, except a hole that has no ruling or is to be left. No other fault is repaired, nor any that's recorded later. A repaired fault has no reach, step or question. A letter counts as repaired just when it has faults and all of them are repaired. | |
 | A repaired fault stays where the scribe worked. | It can be moved just within the letters of its repair, or of all its repairs if it has several. A rewriting is taken to reach the end of the text as it now is, even words that you've added since. | |
 | Moving a fault changes only its place. | It goes to the letters given, with its number, kind, note and ruling. The text, the names, the entries in the record and the other faults don't change. Moving it to where it is changes nothing. Faults that start on the same letter are in order of number. | Undoing a move, and the order in the report's table. |
 | The record keeps what was entered. | The report has a line for each entry, with the rabbi's words as typed. Withdraw deletes just one entry, after a confirmation. | The rest of each line: who, when, the question, the decision, and whether it still applies. |
@@ -135,7 +135,7 @@ Undo's history and the browser's storage are only tested. If two tabs save one i
 - The record says of a moved fault's answer that it has lapsed because of the move. The form for moving warns of that first. If a change of wording loses the letters that the answer was about, it never applies again.
 - A repaired fault can't be moved at all once the fault whose step repaired it is removed, or a change of wording loses that step's letters, since nothing then says where the work was. Its repair has to be withdrawn first.
 - The legend and the map's caption mention gray only while some letter is gray. A fault's number on the parchment has its letter's color.
-- A rewriting repairs the faults within it whatever their rulings, and even those that were repaired before. A question about a word doesn't stop a step from being marked done.
+- A rewriting repairs even the faults within it that were repaired before. Whether it repairs a hole is settled when it's marked done, by the rabbi's remedy or else your ruling, so a repair that's already entered doesn't change. A question about a word doesn't stop a step from being marked done.
 - If another tab changes or moves a fault, or changes a step, while its answer or repair is being filled in, so that it's no longer the one that was shown, the entry is refused. That includes the kind and the place of a fault that a rewriting also repairs.
 - While a parchment is set aside, each fault that has a reach is labeled "Set aside", and its letters are colored as affected.
 - Unmarking a name is always confirmed. The confirmation warns of erasing just the letters that would be left unprotected, and says which words stay protected until you decide. It warns of the whole of a name that an edit of the wording leaves it unable to follow.

@@ -74,7 +74,9 @@ pub fn job_for(step: Finding, plan: Plan, asked: [Question]) -> Job? {
   if asked.any(it => it.fault_number() == number) { return none }
 
   repaired = plan.findings.filter(it => {
-    it.fault.number == number or (remedy == :rewrite and step.reaches(it.fault.span.start))
+    is_rewritten = remedy == :rewrite and step.reaches(it.fault.span.start)
+    stays = it.fault.kind == :hole and it.remedy is none | some(:leave)
+    it.fault.number == number or (is_rewritten and not stays)
   })
 
   Job {

@@ -526,3 +526,8 @@ test "a corrected line break lapses no answer, unless it turns up a word that ma
   expect now.entries == was.entries and repaired(now) == repaired(was)
   if now.names() == was.names() { expect Plan.of(now) == Plan.of(was) }
 }
+
+test "a hole that an entered repair covers stays repaired" {
+  saved = older_repair.join("").replace(`"cracked"`, `"hole"`)
+  expect repaired(json.decode<Inspection>(saved)) == [1, 2]
+}
