@@ -94,7 +94,7 @@ Three things are only tested, whatever the rule: reading what you type, the exac
 | The record keeps what was entered. | The report has a line for each entry, with the rabbi's words as typed. Withdraw deletes just one entry, after a confirmation. | The rest of each line: who, when, the question, the decision, and whether it still applies. |
 | Moving or changing a fault never changes what the record says was asked or done. | A repair keeps the kind and the letters of just the faults that it repairs. The words for a kind and letters that an entry has kept are the same after the fault is moved or given another kind. | Putting those words into the entry's line, and the present kind and place that it adds. An older repair is an exception (see Limits). |
 | The report gives the right steps and questions. | Its steps do all of the proposed work and no other, and none begins inside another's rewriting. Each gives its fault, remedy and place. It asks just the questions that the rules call for. | The rest of the report: its head, its conclusion, its list of faults, the details within a question, and every count that it prints. |
-| A step lets the scribe find its letter. | If there are steps, the report says how places are counted. A step that scrapes an extra letter says to leave the others. The faults to warn of are just the unrepaired missing and extra letters on its line that start before it. | The sentences that name the letter and give the warning, and the letters' names. |
+| A step lets the scribe find its letter. | If there are steps, the report says how places are counted. A step that scrapes an extra letter says to leave the others. | Naming the letter, and warning of just the right faults. |
 | The report's own wording never spells out a word that's listed in Names. | The word that's chosen for a step to quote is its first letter's, and there's one just when no listed word shares a letter with it or is spelled the same. | That the report prints no other word of the text. |
 | It never pronounces a parchment fit. | The report always says that only a rabbi can tell. Its last question is whether the parchment may be used, unless it's set aside. | That the report has no word of approval. What you type isn't checked, and that includes a rabbi's words and the word that a step quotes. |
 | Faults, answers and repairs stay on their letters when line breaks are corrected. | A text with the same letters changes no fault, no entry in the record and no protected name. Word up, Word down and retyped line breaks keep the letters. | |

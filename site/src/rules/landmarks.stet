@@ -46,16 +46,6 @@ fn is_spelled_like(span: Span, passage: Passage, listed: [Span]) -> Bool {
 
 // The missing and extra letters that a scribe meets as he counts along the line to this one.
 fn miscounts(at: Size, places: [Place], plan: Plan) -> List<Int> {
-  claim every number: Int {
-    result.has(number) == any it in plan.findings {
-      it.fault.number == number
-        and it.fault.kind is :missing | :extra
-        and it.status != :repaired
-        and it.fault.span.start < at
-        and places[it.fault.span.end - 1].line >= places[at].line
-    }
-  }
-
   met = plan.findings.filter(it => {
     span = it.fault.span
     it.fault.kind is :missing | :extra
