@@ -92,10 +92,10 @@ Three things are only tested, whatever the rule: reading what you type, the exac
 | A repaired fault stays where the scribe worked. | It can be moved just within the letters of its repair, or of all its repairs if it has several. A rewriting is taken to reach the end of the text as it now is, even words that you've added since. | |
 | Moving a fault changes only its place. | It goes to the letters given, with its number, kind, note and ruling. The text, the names, the entries in the record and the other faults don't change. Moving it to where it is changes nothing. Faults that start on the same letter are in order of number. | Undoing a move, and the order in the report's table. |
 | The record keeps what was entered. | The report has a line for each entry, with the rabbi's words as typed. Withdraw deletes just one entry, after a confirmation. | The rest of each line: who, when, the question, the decision, and whether it still applies. |
-| Moving or changing a fault never changes what the record says was asked or done. | A repair keeps the kind and the letters of just the faults that it repairs. The words for a kind and letters that an entry has kept are the same after the fault is moved or given another kind. | Putting those words into the entry's line, and the present kind and place that it adds. An older repair is an exception (see Limits). |
+| Moving or changing a fault never changes what the record says was asked or done. | A repair keeps the kind and the letters of just the faults that it repairs. A kind and letters that an entry has kept are described in the same words after the fault is moved or given another kind. | That an answer keeps the right ones. Putting those words into the entry's line, and the present kind and place that it adds. An older repair is an exception (see Limits). |
 | The report gives the right steps and questions. | Its steps do all of the proposed work and no other, and none begins inside another's rewriting. Each gives its fault, remedy and place. It asks just the questions that the rules call for. | The rest of the report: its head, its conclusion, its list of faults, the details within a question, and every count that it prints. |
 | A step lets the scribe find its letter. | If there are steps, the report says how places are counted. A step that scrapes an extra letter says to leave the others. | Naming the letter, and warning of just the right faults. |
-| The report's own wording never spells out a word that's listed in Names. | The word that's chosen for a step to quote is its first letter's, and there's one just when no listed word shares a letter with it or is spelled the same. | That the report prints no other word of the text. |
+| The report's own wording never spells out a word that's listed in Names. | The word that's chosen for a step to quote is its first letter's, and there's one just when no listed word shares a letter with it or is spelled the same. | That the report prints no other word of the text, and quotes no letter that's a listed word. |
 | It never pronounces a parchment fit. | The report always says that only a rabbi can tell. Its last question is whether the parchment may be used, unless it's set aside. | That the report has no word of approval. What you type isn't checked, and that includes a rabbi's words and the word that a step quotes. |
 | Faults, answers and repairs stay on their letters when line breaks are corrected. | A text with the same letters changes no fault, no entry in the record and no protected name. Word up, Word down and retyped line breaks keep the letters. | |
 | Marks follow their words when you change the wording. | If the form can follow a mark's words (see below), it keeps the mark, on the same spelling and in the same order. If it can't follow a name, every word that's spelled like it is protected or undecided. A word that stops being ordinary is undecided again, unless it's protected or no longer there. | That words are followed at all. The proof would allow giving up on every one. |
@@ -144,14 +144,14 @@ Undo's history and the browser's storage are only tested. If two tabs save one i
 - A look-alike that was declared ordinary is undecided again if a word beside it changes.
 - A hyphen, or any other sign but a quote, is read as a space. So neighboring words that spell a name between them, as א-להים does, are undecided too.
 - If a text is first entered with a space missing, only the four-letter name and the forms of אלהים are spotted inside the longer word.
-- The report never spells out a name, so that a printout needn't be treated as sacred. Notes, and a rabbi's words, are printed as they were typed.
+- The report never spells out a word that's listed in Names, so that a printout needn't be treated as sacred. Notes, and a rabbi's words, are printed as they were typed. Its fixed English sentences don't change if you protect an English word that they happen to use.
 - A step doesn't quote another copy of a word that's listed in Names, though that copy isn't listed itself. It does quote a longer word that has the same letters within it, as ישראל has אל.
 - A letter that isn't Hebrew is quoted, since it has no name here, unless it's a listed word by itself. The single characters for two yods and for three are named, and never printed as a step's letter.
 - The letters on the page are drawn after a scribe's hand, and aren't a model of correct forms.
 
 ## The code
 
-In site/src, rules/ has plain functions and their claims, and plan.stet is the place to start. entries.stet has the record, followup.stet says what may be added to it, and record.stet puts it into words. state/ has what the page remembers, and views/ has what it draws.
+In site/src, rules/ has plain functions and their claims, and plan.stet is the place to start. entries.stet has the record, followup.stet says what may be added to it, and record.stet puts it into words. landmarks.stet has what a step says about finding its letter. state/ has what the page remembers, and views/ has what it draws.
 
 It uses Stet's look, data table, dialogs, menus, tabs, toasts, tooltips, shortcuts, file button, icons and undo. It leaves out these parts:
 
