@@ -4,14 +4,11 @@ import ./approval { last_question, unexpected_words, warning }
 import ./entries { Decision }
 import ./example
 import ./faults { Kind }
-import ./helpers { add_ruled, inspect, letters_at, signed, span }
+import ./helpers { add_ruled, decide, inspect, letters_at, report_on, signed, span, try_repair }
 import ./inspection { Heading }
 import ./mezuzah
 import ./passage { Passage }
-import ./report { Report }
 import ./sessions { Acts, Break, Sequels, Words, follow_up, play, respaced }
-
-fn report_on(inspection: Inspection) -> Report { Report.of(inspection, Plan.of(inspection)) }
 
 // The letters to touch up, to rewrite, held, and affected in all.
 fn totals(inspection: Inspection) -> (Int, Int, Int, Int) {
@@ -41,20 +38,6 @@ fn asked(inspection: Inspection) -> List<(Int, Topic)> {
   queries(inspection).filter_map(query => {
     if query is :fault(topic, standing) { (standing.number, topic) } else { none }
   })
-}
-
-// Answers the first open question about a fault.
-fn decide(edit inspection: Inspection, number: Int, decision: Decision, words: Str = "") {
-  query = queries(inspection).first_where(it => it is :fault(_, about) and about.number == number)
-    else panic("there's no question about that fault")
-  expect answer(edit inspection, Answer { query, decision, by: signed("Rabbi Levi"), words })
-}
-
-// Marks a fault's step done, if it can be.
-fn repair(edit inspection: Inspection, number: Int) -> Bool {
-  job = report_on(inspection).jobs.filter_map(it => it).first_where(it => it.number == number)
-    else return false
-  mark_done(edit inspection, Repair { job, by: signed("Ezra") })
 }
 
 fn repaired(inspection: Inspection) -> List<Int> {
@@ -215,7 +198,7 @@ test "a lapsed remedy is asked about within another's rewriting, until that's do
   inspection.amend(3, :cracked, "", none)
   inspection.move(3, letters_at(22, 1))
   expect steps(inspection) == [1, 5] and asked(inspection).has((3, :lapsed))
-  expect repair(edit inspection, 5) and not asked(inspection).any(it => it.0 == 3)
+  expect try_repair(edit inspection, 5) and not asked(inspection).any(it => it.0 == 3)
 }
 
 test "the record gives the answer to a question that was asked again" {
@@ -313,14 +296,14 @@ test "a parchment is set aside on the question of fitness, once, and even with n
 test "a step can't be marked done while its fault has an open question" {
   var questioned = with_hole(1), settled = with_hole(2)
   job = report_on(settled).jobs[0] else panic("fault 1's step can be marked")
-  expect not repair(edit questioned, 1) and repair(edit settled, 1)
+  expect not try_repair(edit questioned, 1) and try_repair(edit settled, 1)
   expect not mark_done(edit questioned, Repair { job, by: signed("Ezra") })
 }
 
 test "a rewriting repairs the faults that start within it, and none that's recorded later" {
   var inspection = example.inspection()
-  for number in [2, 3, 4, 6] { expect not repair(edit inspection, number) }
-  expect repair(edit inspection, 5)
+  for number in [2, 3, 4, 6] { expect not try_repair(edit inspection, number) }
+  expect try_repair(edit inspection, 5)
   expect repaired(inspection) == [5, 6] and totals(inspection) == (1, 0, 247, 248)
   expect report_on(inspection).caution is none
 
@@ -338,7 +321,7 @@ test "a rewriting repairs a fault whatever its ruling, but not one that starts b
   add_ruled(edit inspection, span(2, 3), none)
   add_ruled(edit inspection, span(2, 3), :rewrite)
   add_ruled(edit inspection, span(5, 6), :leave)
-  expect repair(edit inspection, 3) and repaired(inspection) == [2, 3, 4]
+  expect try_repair(edit inspection, 3) and repaired(inspection) == [2, 3, 4]
   expect steps(inspection) == [1] and asked(inspection) == []
   expect report_on(inspection).conclusion.starts_with("Every fault is repaired or has a ruling")
 }
@@ -354,7 +337,7 @@ test "a rewriting repairs every kind with every ruling, except a hole that has n
     decide(edit inspection, 2, :remedy(remedy))
   }
 
-  expect repair(edit inspection, 1)
+  expect try_repair(edit inspection, 1)
   stays = kind == :hole and ruling is none | some(:leave)
   expect inspection.is_repaired(2) == not stays
   expect asked(inspection) == if stays and ruling is none { [(2, :unruled)] } else { [] }
@@ -363,16 +346,16 @@ test "a rewriting repairs every kind with every ruling, except a hole that has n
 test "a touch-up repairs only its own fault, which a later rewriting repairs too" {
   var inspection = inspect("abcdef")
   for _ in 0..2 { add_ruled(edit inspection, span(2, 4), :scrape) }
-  expect repair(edit inspection, 1) and repaired(inspection) == [1]
+  expect try_repair(edit inspection, 1) and repaired(inspection) == [1]
   add_ruled(edit inspection, span(0, 1), :rewrite)
-  expect repair(edit inspection, 3)
+  expect try_repair(edit inspection, 3)
   inspection.withdraw(0)
   expect repaired(inspection) == [3, 1, 2]
 }
 
 test "repaired faults stay so whatever is ruled, and the report still doesn't approve" {
   var inspection = answered_example()
-  for number in [1, 3, 4, 5] { expect repair(edit inspection, number) }
+  for number in [1, 3, 4, 5] { expect try_repair(edit inspection, number) }
   inspection.rulings[:cracked] = each(:add_ink, :rewrite)
   report = report_on(inspection)
   expect totals(inspection) == (0, 0, 0, 0) and report.entries.size == 7
@@ -388,7 +371,7 @@ test "repaired faults stay so whatever is ruled, and the report still doesn't ap
 
 test "a repaired fault moves within the rewriting, and no further until that's withdrawn" {
   var inspection = example.inspection()
-  expect repair(edit inspection, 5)
+  expect try_repair(edit inspection, 5)
   was = copy inspection
   expect not inspection.move(each(5, 6), letters_at(21, 24, count: 3)) and inspection == was
 
@@ -403,7 +386,7 @@ test "a repaired fault moves within the rewriting, and no further until that's w
 test "a fault that was touched up moves only within the letters that it then had" {
   var inspection = inspect("ab cd ef")
   add_ruled(edit inspection, span(0, 1), :add_ink)
-  expect inspection.move(1, span(2, 4)) and repair(edit inspection, 1)
+  expect inspection.move(1, span(2, 4)) and try_repair(edit inspection, 1)
   expect not inspection.move(1, each(span(0, 1), span(1, 3), span(3, 5)))
   expect inspection.move(1, span(3, 4))
   inspection.revise(Passage.read("xy ab cd ef"))
@@ -413,7 +396,7 @@ test "a fault that was touched up moves only within the letters that it then had
 
 test "a fault stays where it is once the fault whose rewriting repaired it is removed" {
   var inspection = example.inspection()
-  expect repair(edit inspection, 5)
+  expect try_repair(edit inspection, 5)
   inspection.remove(5)
   expect not inspection.move(6, letters_at(22, 1))
   expect inspection.move(6, letters_at(22, 3, count: 2))
@@ -421,7 +404,7 @@ test "a fault stays where it is once the fault whose rewriting repaired it is re
 
 test "a fault isn't repaired by being moved onto letters that were rewritten" {
   var inspection = example.inspection()
-  expect repair(edit inspection, 5) and inspection.move(1, letters_at(22, 3))
+  expect try_repair(edit inspection, 5) and inspection.move(1, letters_at(22, 3))
   expect repaired(inspection) == [5, 6] and steps(inspection) == [1]
 }
 
@@ -449,7 +432,7 @@ test "an entry's letters follow a change of wording, and it says so if they're l
   inspection.record(span(2, 3), :faded)
   inspection.record(span(3, 4), :cracked)
   decide(edit inspection, 1, :remedy(:rewrite))
-  expect repair(edit inspection, 1)
+  expect try_repair(edit inspection, 1)
   for number in [1, 2] { expect inspection.move(number, span(5, 6)) }
 
   inspection.revise(Passage.read("xy ab cd ef"))

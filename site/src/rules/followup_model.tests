@@ -3,7 +3,7 @@
 import ./entries { Answer, Decision, Repair }
 import ./faults { Kind, Remedy }
 import ./followup
-import ./helpers { inspect, signed, span }
+import ./helpers { inspect, report_on, span, try_answer, try_repair }
 import ./inspection { Inspection }
 import ./locating { describe }
 import ./passage { Place }
@@ -133,24 +133,6 @@ fn Model.can_move(self, flaw: Flaw, start: Int, end: Int) -> Bool {
   true
 }
 
-fn report_on(inspection: Inspection) -> Report { Report.of(inspection, Plan.of(inspection)) }
-
-fn answer(edit inspection: Inspection, number: Int, decision: Decision) -> Bool {
-  for query in report_on(inspection).queries.filter_map(it => it) {
-    if query is :fault(_, about) and about.number == number {
-      return followup.answer(edit inspection, Answer { query, decision, by: signed("Levi") })
-    }
-  }
-
-  false
-}
-
-fn mark_done(edit inspection: Inspection, number: Int) -> Bool {
-  job = report_on(inspection).jobs.filter_map(it => it).first_where(it => it.number == number)
-    else return false
-  followup.mark_done(edit inspection, Repair { job, by: signed("Ezra") })
-}
-
 fn do_deed(edit inspection: Inspection, edit model: Model, deed: Deed) {
   match deed {
     :record(start, is_long) => {
@@ -189,19 +171,19 @@ fn do_deed(edit inspection: Inspection, edit model: Model, deed: Deed) {
     :respace(at, gap) => inspection.revise(respaced(inspection.passage, at, gap))
     :answer(number, remedy) => {
       flaw = model.flaw(number) else return
-      expect answer(edit inspection, number, :remedy(remedy)) == model.is_asked(flaw)
+      expect try_answer(edit inspection, number, :remedy(remedy)) == model.is_asked(flaw)
       (around, was_beside) = (model.around(flaw), model.is_beside(flaw))
       if model.is_asked(flaw) {
         model.notes.push(:reply(Reply { asked: flaw, around, remedy, was_beside }))
       }
     }
-    :set_aside(number) => if answer(edit inspection, number, :set_aside) {
+    :set_aside(number) => if try_answer(edit inspection, number, :set_aside) {
       model.notes.push(:aside(model.flaw(number) else panic("the model has no such fault")))
     }
     :mark_done(number) => {
       flaw = model.flaw(number) else return
       is_ready = model.is_step(flaw) and not model.is_asked(flaw)
-      expect mark_done(edit inspection, number) == is_ready
+      expect try_repair(edit inspection, number) == is_ready
       is_rewritten = model.remedy(flaw) == Remedy.rewrite
       mended = model.flaws.filter(it => {
         stays = it.kind == :hole and (model.remedy(it) else Remedy.leave) == :leave

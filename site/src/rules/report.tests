@@ -1,12 +1,10 @@
 import ./approval { caution, last_question, unexpected_words, warning }
 import ./example
 import ./faults { Remedy }
-import ./helpers { add_ruled, inspect, letters_at, span }
+import ./helpers { add_ruled, inspect, letters_at, report_on, span }
 import ./mezuzah
 import ./passage { Passage }
 import ./sessions { Acts, Break, Words, play, respaced }
-
-fn report_on(inspection: Inspection) -> Report { Report.of(inspection, Plan.of(inspection)) }
 
 test "the example's report asks about what's held or unruled, and proposes the rest" {
   report = report_on(example.inspection())

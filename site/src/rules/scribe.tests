@@ -1,11 +1,10 @@
 // Reads any report as a scribe does, who has only the report and the parchment.
 import ./faults { Fault, Kind, Remedy }
-import ./helpers
+import ./helpers { add_ruled, inspect, report_on, span }
 import ./inspection { Inspection }
 import ./plan { Plan }
 import ./report { Report }
 import ./sessions { Acts, Sequels, Words, follow_up, play }
-import ./span { Span }
 
 // These are drawn beside a session's own faults, which are seldom of the kinds that matter here.
 type Slip = missing | extra | stray_ink
@@ -16,14 +15,12 @@ fn with_slips(take start: Inspection, slips: Slips) -> Inspection {
   size = inspection.passage.size()
   for (at, length, slip, ruling) in slips {
     (first, kind) = (Int(at) % size, Kind.from_name(slip.name) else panic("a slip is a kind"))
-    number = inspection.record(helpers.span(first, min(first + 1 + length % 3, size)), kind)
+    number = inspection.record(span(first, min(first + 1 + length % 3, size)), kind)
     inspection.amend(number, kind, "", ruling)
   }
 
   inspection
 }
-
-fn report_on(inspection: Inspection) -> Report { Report.of(inspection, Plan.of(inspection)) }
 
 fn step_for(fault: Fault, report: Report) -> Text? {
   report.steps.first_where(it => it.starts_with("Fault {fault.number}:"))
@@ -75,10 +72,6 @@ fn called(letter: Char) -> Text {
   "alef,dalet,he,vav,yod,lamed,mem,final mem,nun,ayin,resh,shin".split(',').list()[at]
 }
 
-fn rows_in_names(inspection: Inspection) -> List<Span> {
-  inspection.protected + inspection.undecided() + inspection.ordinary
-}
-
 test "a scribe is told each step's letter and word, but is given no word that's listed in Names" (
   words: Words,
   acts: Acts,
@@ -86,7 +79,9 @@ test "a scribe is told each step's letter and word, but is given no word that's 
 ) {
   inspection = with_slips(play(words, acts), slips)
   (passage, report) = (inspection.passage, report_on(inspection))
-  rows = rows_in_names(inspection)
+
+  // These are the rows in Names.
+  rows = inspection.protected + inspection.undecided() + inspection.ordinary
   spellings = rows.map(row => passage.spell_joined(row))
   for spelling in spellings { expect not report.text().contains("“{spelling}”") }
 
@@ -102,21 +97,21 @@ test "a scribe is told each step's letter and word, but is given no word that's 
 
 fn step_at(inspection: Inspection, at: Size) -> Text {
   var faulty = copy inspection
-  helpers.add_ruled(edit faulty, helpers.span(at, at + 1), :add_ink)
+  add_ruled(edit faulty, span(at, at + 1), :add_ink)
   report_on(faulty).steps[0]
 }
 
 test "a word isn't quoted if it's ordinary, partly protected, or a copy of one that's protected" {
-  var inspection = helpers.inspect("אל שלום אבגד שלום ישראל")
-  inspection.declare_ordinary(helpers.span(0, 2))
-  for (start, end) in [(2, 6), (8, 10)] { inspection.protect(helpers.span(start, end)) }
+  var inspection = inspect("אל שלום אבגד שלום ישראל")
+  inspection.declare_ordinary(span(0, 2))
+  for (start, end) in [(2, 6), (8, 10)] { inspection.protect(span(start, end)) }
   expect step_at(inspection, each(0, 6, 10)).ends_with("a word that this report doesn’t spell out.")
   expect step_at(inspection, 17).ends_with("Letter 18 is the alef in “ישראל”.")
 }
 
 test "a letter that's a listed word by itself isn't printed" {
-  var inspection = helpers.inspect("ל\u{5f2} \u{5ef} Hear O")
-  inspection.protect(helpers.span(7, 8))
+  var inspection = inspect("ל\u{5f2} \u{5ef} Hear O")
+  inspection.protect(span(7, 8))
   (at, said) = each(
     (1, "Letter 2 is the double yod in a word that this report doesn’t spell out."),
     (2, "Letter 3 is the triple yod in a word that this report doesn’t spell out."),
@@ -127,11 +122,9 @@ test "a letter that's a listed word by itself isn't printed" {
 }
 
 test "a step warns of faults that run into its line, and of none that's above it or starts with it" {
-  var inspection = helpers.inspect("אב גד\nזח טכ")
+  var inspection = inspect("אב גד\nזח טכ")
   kind = each(Kind.missing, Kind.extra)
-  for (start, end) in [(2, 4), (3, 5), (5, 7), (6, 7)] {
-    inspection.record(helpers.span(start, end), kind)
-  }
+  for (start, end) in [(2, 4), (3, 5), (5, 7), (6, 7)] { inspection.record(span(start, end), kind) }
 
   expect step_at(inspection, 6).ends_with("before it: faults 2, 3.")
 }

@@ -2,11 +2,9 @@
 import ./entries { Answer, Repair }
 import ./faults { Kind, Remedy }
 import ./followup
-import ./helpers { inspect, signed, span }
+import ./helpers { inspect, report_on, signed, span }
 import ./inspection { Inspection }
 import ./passage { Passage }
-import ./plan { Plan }
-import ./report { Report }
 
 // These have names, halves of names, and letters that change when they're normalized.
 pub table Word | typed: Str {
@@ -85,7 +83,7 @@ pub fn follow_up(take inspection: Inspection, sequels: [Sequel], words: Str = ""
   var now = inspection
   by = signed("a rabbi")
   for sequel in sequels {
-    report = Report.of(now, Plan.of(now))
+    report = report_on(now)
     match sequel {
       :answer(question, choice) => {
         query = pick(report.queries.filter_map(it => it), question) else continue

@@ -1,12 +1,11 @@
 import test_tabs { BrowserTab, css, open_tab }
 import ../rules/mezuzah
 import ../views/steps {
-  choose, click_letter, count_letters, open_fault, record_fault, start, text_of, totals,
+  choose, click_letter, count_letters, example_totals, open_fault, record_fault, start, text_of,
+  totals,
 }
 
 with test_tabs
-
-const example_totals = "1 | 15 | 232 | 248 of 713"
 
 test "work is still there after a reload" {
   tab = open_tab("/")

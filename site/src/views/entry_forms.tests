@@ -1,16 +1,11 @@
 import test_tabs { BrowserTab, css, open_tab, role }
 import ./steps {
-  answer, choose, count_letters, fill_repair, mark_done, outcomes, go_to, fill_answer, move_fault,
-  open_fault, questions, record_fault, start, text_of, totals,
+  answer, count_letters, fill_answer, fill_repair, go_to, mark_done, move_fault, open_fault,
+  open_report, outcomes, questions, record_fault, record_lines, save_and_reopen, start, text_of,
+  totals,
 }
 
 with test_tabs
-
-fn open_report() -> BrowserTab {
-  tab = open_tab("/")
-  tab.click("Report")
-  tab
-}
 
 fn answer_all(tab: BrowserTab) {
   for decision in ["Leave as it is", "Touch up: add ink", "Touch up: add ink"] {
@@ -84,11 +79,9 @@ test "an answer can't be entered once another tab has changed its fault" {
   expect totals(second) == "2 | 15 | 232 | 249 of 713"
 }
 
-fn record(tab: BrowserTab) -> List<Text> { tab.texts(css(".record p")) }
-
 fn expect_squared_off(tab: BrowserTab) {
   tab.click("Report")
-  [entry] = record(tab) else panic("there's one entry")
+  [entry] = record_lines(tab) else panic("there's one entry")
   expect entry.starts_with("Fault 4 (misshapen letter, line 15, letter 9): answered by Rabbi Levi")
   expect entry.ends_with("Decision: “Touch up: add ink”. His words: “Square off the corner”")
   expect totals(tab) == "2 | 15 | 2 | 19 of 713"
@@ -107,13 +100,10 @@ test "an answer outlasts a corrected line break, a reload and a file, but isn't 
   tab.reload()
   expect_squared_off(tab)
 
-  choose(tab, "Save to a file")
-  tab.add_file("saved.json", "application/json", tab.downloads()[0].text().bytes)
-  tab.click("New inspection")
-  tab.type(css("input[type=file]"), "saved.json")
+  save_and_reopen(tab)
   expect_squared_off(tab)
   tab.click("Copy as text")
-  expect (tab.copied() else "").ends_with("ANSWERS AND REPAIRS\n- {record(tab)[0]}")
+  expect (tab.copied() else "").ends_with("ANSWERS AND REPAIRS\n- {record_lines(tab)[0]}")
 
   tab.click("New inspection")
   if each(true, false) {
@@ -129,19 +119,19 @@ test "an entry is withdrawn only once that's confirmed, and Undo covers the reco
   set_time_limit(120s)
   tab = open_report()
   answer_all(tab)
-  all = record(tab)
+  all = record_lines(tab)
   tab.click("Withdraw entry 2")
   tab.click("Cancel")
-  expect all.size == 3 and record(tab) == all
+  expect all.size == 3 and record_lines(tab) == all
   tab.click("Withdraw entry 2")
   tab.click("Withdraw it")
-  expect record(tab) == [all[0], all[2]] and questions(tab) == "Fault 3 | In ligh"
+  expect record_lines(tab) == [all[0], all[2]] and questions(tab) == "Fault 3 | In ligh"
   tab.click("Undo")
-  expect record(tab) == all
+  expect record_lines(tab) == all
   tab.click("Undo")
-  expect record(tab) == all[..2]
+  expect record_lines(tab) == all[..2]
   tab.click("Redo")
-  expect record(tab) == all
+  expect record_lines(tab) == all
 }
 
 test "two tabs that withdraw the same entry don't take the next one too" {
@@ -151,7 +141,7 @@ test "two tabs that withdraw the same entry don't take the next one too" {
   for tab in [first, second] { tab.click("Withdraw entry 1") }
   for tab in [first, second] { tab.click("Withdraw it") }
   expect second.is_visible("The inspection has changed since you were asked, so nothing was done.")
-  expect record(first).size == 2
+  expect record_lines(first).size == 2
 }
 
 test "a parchment that's set aside has no question or work on any tab, and one total" {
@@ -180,7 +170,7 @@ test "a parchment that's set aside has no question or work on any tab, and one t
   tab.click("Undo")
 
   tab.click("Report")
-  expect record(tab)[0].starts_with("Fault 4, which was removed")
+  expect record_lines(tab)[0].starts_with("Fault 4, which was removed")
   tab.click("Withdraw entry 1")
   tab.click("Withdraw it")
   expect totals(tab) == "1 | 15 | 2 | 18 of 713" and questions(tab) == "Fault 2 | Fault 3 | In ligh"
@@ -214,7 +204,7 @@ test "a step that's marked done is gone, and its faults are listed as repaired" 
   tab.click("Enter repair")
   expect totals(tab) == "1 | 0 | 247 | 248 of 713" and not tab.is_visible(css(".caution"))
   expect text_of(tab, "td .reach:not(rect)").ends_with("245 letters | None | None")
-  expect record(tab) == [
+  expect record_lines(tab) == [
     "Fault 5 (misshapen letter, line 21, letter 25): repaired by Ezra on 2027-01-09. Remedy: “Rewrite, in order”. This also repaired: Fault 6 (faded ink, line 22, letters 3–4).",
   ]
 
@@ -283,19 +273,19 @@ test "an answer keeps the letters that it was about, which follow a corrected li
   set_time_limit(120s)
   tab = open_report()
   answer(tab, 1, "Set the parchment aside")
-  [entered] = record(tab) else panic("there's one entry")
+  [entered] = record_lines(tab) else panic("there's one entry")
   expect entered.starts_with("Fault 2 (touching letters, line 8, letters 27–28): answered")
   tab.click("Faults")
   move_fault(tab, 2, 9, 1)
   tab.click("Report")
   moved = "{entered} Fault 2 is now at line 9, letters 1–2."
-  expect record(tab) == [moved]
+  expect record_lines(tab) == [moved]
 
   tab.click("Faults")
   go_to(tab, 7, 26)
   tab.click("Word down")
   tab.click("Report")
-  expect record(tab) == [moved.replace("27–28", "31–32")]
+  expect record_lines(tab) == [moved.replace("27–28", "31–32")]
 }
 
 test "a repair keeps the kinds and the letters that the scribe worked on, in a file too" {
@@ -308,18 +298,14 @@ test "a repair keeps the kinds and the letters that the scribe worked on, in a f
   tab.type("Fault", "Cracked ink")
   said = "Fault 5 (misshapen letter, line 21, letter 25): repaired by Ezra on 2027-01-09. Remedy: “Rewrite, in order”. This also repaired: Fault 6 (faded ink, line 22, letters 3–4). Fault 5 is now at line 22, letter 6. Fault 6 is now at line 22, letters 1–2, and recorded as cracked ink."
   tab.click("Report")
-  expect record(tab) == [said]
+  expect record_lines(tab) == [said]
   tab.reload()
   tab.click("Report")
-  expect record(tab) == [said]
+  expect record_lines(tab) == [said]
 
-  choose(tab, "Save to a file")
-  tab.add_file("saved.json", "application/json", tab.downloads()[0].text().bytes)
-  tab.click("New inspection")
-  tab.type(css("input[type=file]"), "saved.json")
-  expect not tab.is_visible(css(".welcome"))
+  save_and_reopen(tab)
   tab.click("Report")
-  expect record(tab) == [said]
+  expect record_lines(tab) == [said]
 }
 
 test "a hole with no ruling isn't repaired by another fault's rewriting, and keeps its question" {
@@ -330,7 +316,8 @@ test "a hole with no ruling isn't repaired by another fault's rewriting, and kee
   fill_repair(tab, 5)
   expect text_of(tab, "dialog .muted").ends_with("This also repairs fault 6.")
   tab.click("Enter repair")
-  expect record(tab)[0].ends_with("This also repaired: Fault 6 (faded ink, line 22, letters 3–4).")
+  expect record_lines(tab)[0]
+    .ends_with("This also repaired: Fault 6 (faded ink, line 22, letters 3–4).")
   expect questions(tab) == "Fault 2 | Fault 3 | Fault 4 | Fault 7 | In ligh"
   expect totals(tab) == "1 | 0 | 247 | 248 of 713"
 

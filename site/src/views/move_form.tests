@@ -1,12 +1,10 @@
 import test_tabs { BrowserTab, css, open_tab }
 import ./steps {
-  answer, choose, fill_move, go_to, mark_done, move_fault, open_fault, outcomes, questions,
-  record_fault, text_of, totals,
+  answer, example_totals, fill_move, go_to, mark_done, move_fault, open_fault, outcomes, questions,
+  record_fault, save_and_reopen, text_of, totals,
 }
 
 with test_tabs
-
-const example_totals = "1 | 15 | 232 | 248 of 713"
 
 fn place_of(tab: BrowserTab, number: Int) -> Text { text_of(tab, "[data-fault='{number}'] small") }
 
@@ -68,11 +66,7 @@ test "a move is one step of Undo, and outlasts a reload and a file" {
   tab.reload()
   expect_scraping_proposed(tab)
 
-  choose(tab, "Save to a file")
-  tab.add_file("saved.json", "application/json", tab.downloads()[0].text().bytes)
-  tab.click("New inspection")
-  tab.type(css("input[type=file]"), "saved.json")
-  expect not tab.is_visible(css(".welcome"))
+  save_and_reopen(tab)
   expect_scraping_proposed(tab)
 }
 

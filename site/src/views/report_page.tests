@@ -1,11 +1,13 @@
 import json
 import test_tabs { BrowserTab, css, open_tab }
 import ../rules/approval { caution, last_question, unexpected_words, warning }
-import ../rules/helpers { add_ruled, inspect, span }
+import ../rules/helpers { add_ruled, inspect, report_on, span }
 import ../rules/inspection { Inspection }
-import ../rules/plan { Plan }
 import ../rules/sessions { Acts, Sequel, Words, follow_up, play }
-import ./steps { answer, mark_done, move_fault, open_fault, record_fault, start, text_of, totals }
+import ./steps {
+  answer, mark_done, move_fault, open_fault, open_protected_mezuzah, record_fault, start, text_of,
+  totals,
+}
 
 with test_tabs
 
@@ -98,7 +100,7 @@ test "the table has every fault, however many there are" {
 // Has the tab show this inspection, and compares its page with the report that the rules give.
 fn expect_report(tab: BrowserTab, inspection: Inspection) {
   tab.store_file("inspections/example", json.encode(inspection).bytes)
-  report = Report.of(inspection, Plan.of(inspection))
+  report = report_on(inspection)
   erases = report.steps.any(step => not step.contains(": Add ink at"))
   above: List<Text> = if erases { [caution] } else { [] }
   expect tab.texts(css(".caution, .steps p")) == above + report.steps
@@ -168,7 +170,7 @@ test "the printout has the record and who set the parchment aside, and still no 
   for count in 1..=3 {
     inspection = follow_up(mended, sequels[..count])
     tab.store_file("inspections/example", json.encode(inspection).bytes)
-    entries = Report.of(inspection, Plan.of(inspection)).entries.map(line => line.text())
+    entries = report_on(inspection).entries.map(line => line.text())
     printed = text_of(tab, "body")
     expect entries.size == count and tab.texts(css(".record li")) == entries
     expect unexpected_words(printed) == [] and printed.contains(warning)
@@ -191,15 +193,6 @@ test "a date in the table is on one line, on a wide screen, on a phone and in pr
       expect date.height < 20.0 and date.x + date.width <= cell.x + cell.width
     }
   }
-}
-
-fn open_protected_mezuzah() -> BrowserTab {
-  tab = open_tab("/")
-  start(tab, "Front door")
-  tab.click("Names")
-  tab.click("Protect the 12 undecided")
-  tab.click("Faults")
-  tab
 }
 
 test "a step names its letter and its word, and warns of a missing word before it" {

@@ -1,5 +1,22 @@
 // Things that an examiner does, for the page tests.
-import test_tabs { BrowserTab, css }
+import test_tabs { BrowserTab, css, open_tab }
+
+pub const example_totals = "1 | 15 | 232 | 248 of 713"
+
+pub fn open_report() -> BrowserTab {
+  tab = open_tab("/")
+  tab.click("Report")
+  tab
+}
+
+pub fn open_protected_mezuzah() -> BrowserTab {
+  tab = open_tab("/")
+  start(tab, "Front door")
+  tab.click("Names")
+  tab.click("Protect the 12 undecided")
+  tab.click("Faults")
+  tab
+}
 
 pub fn go_to(tab: BrowserTab, line: Int, letter: Int, count: Int = 1) {
   tab.type("Line", "{line}")
@@ -42,6 +59,15 @@ pub fn choose(tab: BrowserTab, item: Str) {
   tab.click(css("[role^=menuitem]", text: item))
 }
 
+// Saves the open inspection to a file, and opens that as another.
+pub fn save_and_reopen(tab: BrowserTab) {
+  choose(tab, "Save to a file")
+  tab.add_file("saved.json", "application/json", tab.downloads()[0].text().bytes)
+  tab.click("New inspection")
+  tab.type(css("input[type=file]"), "saved.json")
+  expect not tab.is_visible(css(".welcome"))
+}
+
 // Opens the form for one of the report's questions, and fills it in.
 pub fn fill_answer(tab: BrowserTab, question: Int, decision: Str) {
   tab.click("Answer question {question}")
@@ -60,6 +86,8 @@ pub fn answer(tab: BrowserTab, question: Int, decision: Str, words: Str = "") {
 pub fn questions(tab: BrowserTab) -> Text {
   tab.texts(css(".questions p")).map(it => it.first_bytes(7)).join(" | ")
 }
+
+pub fn record_lines(tab: BrowserTab) -> List<Text> { tab.texts(css(".record p")) }
 
 pub fn fill_repair(tab: BrowserTab, fault: Int) {
   tab.click("Mark done for fault {fault}")
