@@ -1,6 +1,7 @@
 // What the tests of the rules share.
 import time
-import ./entries { Answer, Decision, Repair, Signature }
+import ./entries { Answer, Decision, Job, Query, Repair, Signature, Standing, Topic }
+import ./example
 import ./faults { Remedy }
 import ./followup
 import ./inspection { Heading, Inspection }
@@ -8,6 +9,7 @@ import ./locating { locate }
 import ./mezuzah
 import ./passage { Passage, Place }
 import ./plan { Plan }
+import ./questions
 import ./report { Report }
 import ./span { Span }
 
@@ -54,4 +56,77 @@ pub fn try_repair(edit inspection: Inspection, number: Int) -> Bool {
   job = report_on(inspection).jobs.filter_map(it => it).first_where(it => it.number == number)
     else return false
   followup.mark_done(edit inspection, Repair { job, by: signed("Ezra") })
+}
+
+// The letters to touch up, to rewrite, held, and affected in all.
+pub fn totals(inspection: Inspection) -> (Int, Int, Int, Int) {
+  tally = Plan.of(inspection).tally()
+  (tally.touched_up, tally.rewritten, tally.held, tally.affected)
+}
+
+pub fn steps(inspection: Inspection) -> List<Int> {
+  Plan.of(inspection).steps().map(step => step.fault.number)
+}
+
+pub fn record_of(inspection: Inspection) -> List<Text> {
+  report_on(inspection).entries.map(line => line.text())
+}
+
+// Whether each entry says this.
+pub fn says(inspection: Inspection, phrase: Str) -> List<Bool> {
+  record_of(inspection).map(line => line.contains(phrase))
+}
+
+pub fn queries(inspection: Inspection) -> List<Query> {
+  questions.ask(inspection, Plan.of(inspection)).filter_map(followup.query_of)
+}
+
+// The open questions about faults.
+pub fn asked(inspection: Inspection) -> List<(Int, Topic)> {
+  queries(inspection).filter_map(query => {
+    if query is :fault(topic, standing) { (standing.number, topic) } else { none }
+  })
+}
+
+pub fn repaired(inspection: Inspection) -> List<Int> {
+  Plan.of(inspection).findings.filter(it => it.status == :repaired).map(it => it.fault.number)
+}
+
+pub fn answered_example() -> Inspection {
+  var inspection = example.inspection()
+  decide(edit inspection, 2, :remedy(:leave))
+  decide(edit inspection, 3, :remedy(:add_ink))
+  decide(edit inspection, 4, :remedy(:add_ink))
+  inspection
+}
+
+// The hole is right after an undecided word.
+pub fn with_hole(answers: Int) -> Inspection {
+  var inspection = inspect(mezuzah.text)
+  inspection.record(letters_at(21, 12), :hole)
+  for _ in 0..answers { decide(edit inspection, 1, :remedy(:rewrite)) }
+  inspection
+}
+
+// It has an answer, a repair and a setting aside.
+pub fn with_entries() -> Inspection {
+  var inspection = inspect("אב גד")
+  number = inspection.record(span(1, 2), :hole)
+  query = Query.fault(:unruled, Standing { number, kind: :hole, protection: [false, false, false] })
+  inspection.enter(:answer(Answer {
+    query,
+    decision: :remedy(:add_ink),
+    by: signed("Rabbi Levi"),
+    words: " כן\n",
+  }))
+
+  job = Job { number, remedy: :add_ink, faults: [number] }
+  inspection.enter(:repair(Repair { job, by: signed("Ezra") }))
+  inspection.enter(:answer(Answer {
+    query: :fitness,
+    decision: :set_aside,
+    by: signed("Rabbi Katz"),
+  }))
+
+  inspection
 }

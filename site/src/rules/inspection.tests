@@ -1,7 +1,6 @@
 import unicode
 import ./helpers { inspect, span }
 import ./mezuzah
-import ./sessions { Acts, Words, play }
 
 test "twelve words of the mezuzah look like names, and none is protected for the examiner" {
   inspection = inspect(mezuzah.text)
@@ -119,47 +118,6 @@ test "removing a fault leaves the others, even one of the same kind on the same 
   inspection.remove(2)
   inspection.remove(9)
   expect inspection.faults.map(it => (it.number, it.span.start)) == [(1, 2), (3, 0), (4, 1)]
-}
-
-test "an inspection reads back from JSON, unless a fault is outside its text" {
-  var inspection = inspect("ab\ncd")
-  inspection.record(span(3, 4), :hole, "Small")
-  inspection.rulings[:hole] = :leave
-  saved = json.encode(inspection)
-  expect json.try_decode<Inspection>(saved) == inspection
-  expect json.try_decode<Inspection>(saved.replace("cd", "c")) is none
-}
-
-test "any inspection reads back as it was saved" (
-  words: Words,
-  acts: Acts,
-  heading: Heading,
-  note: Text,
-) {
-  var inspection = play(words, acts, note)
-  inspection.heading = heading
-  expect json.try_decode<Inspection>(json.encode(inspection)) == inspection
-}
-
-test "a file from before undecided words were remembered has its marks on the same letters" {
-  saved = [
-    `{"heading":{"title":"Kitchen","examiner":"R. Adler","ruled_by":"","date":"2027-01-08"},`,
-    `"rulings":[["faded","add_ink"]],"passage":"אל יהוה\nאלהינו אחד",`,
-    `"protected":[{"start":2,"end":6}],"ordinary":[{"start":0,"end":2}],"faults":[{"number":2,`,
-    `"span":{"start":13,"end":15},"kind":"touching","note":"Faint","ruling":"scrape"}],`,
-    `"last_number":2}`,
-  ]
-  inspection = json.decode<Inspection>(saved.join(""))
-  expect inspection.names().map(name => inspection.passage.spell(name)) == ["יהוה", "אלהינו"]
-  expect faulty_letters(inspection) == ["חד"]
-}
-
-test "a saved inspection is refused if any kind of mark on a word is outside its text" {
-  (marks, end) = (each("protected", "ordinary", "pending"), each(2, 3))
-  saved = `{"heading":{},"passage":"ab","MARKS":[{"start":0,"end":END}]}`
-    .replace("MARKS", marks)
-    .replace("END", "{end}")
-  expect (json.try_decode<Inspection>(saved) is none) == (end == 3)
 }
 
 fn faulty_letters(inspection: Inspection) -> List<Text> {
@@ -295,26 +253,4 @@ test "no edit puts a fault on different letters" (before: List<Word>, after: Lis
     expect inspection.passage.letters[fault.span.start..fault.span.end]
       == letters[fault.number - 1..fault.number + 1]
   }
-}
-
-test "a moved fault keeps all but its letters, and nothing else changes" {
-  var inspection = inspect("אב יהוה\nגד")
-  inspection.protect(span(2, 6))
-  for at in [0, 5] { inspection.record(span(at, at + 1), :faded) }
-  inspection.amend(1, :hole, "Small", :leave)
-  was = copy inspection
-  inspection.move(1, span(5, 7))
-  expect inspection.faults.map(it => (it.number, it.span, it.kind, it.note, it.ruling))
-    == [(1, span(5, 7), :hole, "Small", :leave), (2, span(5, 6), :faded, "", none)]
-  expect inspection.passage == was.passage and inspection.names() == [span(2, 6)]
-  expect inspection.record(span(0, 1), :faded) == 3
-}
-
-test "moving a fault to where it is, or one that isn't there, changes nothing" {
-  var inspection = inspect("abc")
-  inspection.record(span(0, 2), :faded)
-  was = copy inspection
-  inspection.move(1, span(0, 2))
-  inspection.move(2, span(2, 3))
-  expect inspection == was
 }

@@ -2,9 +2,10 @@ import ./approval { caution, last_question, unexpected_words, warning }
 import ./example
 import ./faults { Remedy }
 import ./helpers { add_ruled, inspect, letters_at, report_on, span }
+import ./inspection { Heading }
 import ./mezuzah
 import ./passage { Passage }
-import ./sessions { Acts, Break, Words, play, respaced }
+import ./sessions { Acts, Break, Sequels, Words, follow_up, play, respaced }
 
 test "the example's report asks about what's held or unruled, and proposes the rest" {
   report = report_on(example.inspection())
@@ -310,4 +311,24 @@ test "marking the undecided words changes nothing that's said of a correction's 
   expect after.faults == before.faults
   expect after.questions.filter(it => it.starts_with("Fault"))
     == before.questions.filter(it => it.starts_with("Fault"))
+}
+
+// A heading and notes are printed as they were typed, so no vocabulary covers them.
+fn example_without_typing() -> Inspection {
+  var inspection = example.inspection()
+  inspection.heading = Heading {}
+  for fault in copy inspection.faults { inspection.amend(fault.number, fault.kind, "", none) }
+  inspection
+}
+
+test "no answer or repair makes a report approve the parchment" (
+  words: Words,
+  acts: Acts,
+  sequels: Sequels,
+) {
+  start = if each(true, false) { play(words, acts) } else { example_without_typing() }
+  inspection = follow_up(start, sequels)
+  text = report_on(inspection).text()
+  expect unexpected_words(text) == [] and text.contains(warning)
+  expect text.contains(". {last_question}\n") == (inspection.set_aside() is none)
 }

@@ -38,7 +38,7 @@ test "the map has a block for each letter" {
   expect tab.count(css(".blocks > :nth-child(15) > .faulty:nth-child(4)")) == 1
 }
 
-test "a rabbi's answer, entered as a ruling, takes its question off the report" {
+test "a fault's own ruling to add ink takes its question off the report" {
   tab = open_tab("/")
   for number in [2, 3, 4] {
     open_fault(tab, number)
