@@ -2,7 +2,7 @@
 import json
 import time
 import ./entries { Standing }
-import ./helpers { inspect, record_of, repaired, says, span, with_entries }
+import ./helpers { decide, inspect, record_of, repaired, says, span, try_repair, with_entries }
 import ./inspection { Heading, Inspection }
 import ./sessions { Acts, Sequels, Words, follow_up, play }
 
@@ -59,6 +59,31 @@ test "a file is refused for a blank name, a remedy for fitness, or a repair of a
   expect saved.contains(good) and json.try_decode<Inspection>(saved.replace(good, bad)) is none
 }
 
+// This has an answer, and a rewriting that also repairs another fault, all on faults that had
+// moved.
+const present_layout = [
+  `{"heading":{"title":"","examiner":"","ruled_by":""},"rulings":[],"passage":"ab cd",`,
+  `"protected":[],"ordinary":[],"pending":[],"faults":[`,
+  `{"number":1,"span":{"start":2,"end":3},"kind":"faded","note":"","former":[{"start":0,"end":1}]},`,
+  `{"number":2,"span":{"start":2,"end":4},"kind":"other","note":"","former":[{"start":0,"end":1}]}],`,
+  `"last_number":2,"entries":[{"answer":{"query":{"fault":["unruled",`,
+  `{"number":2,"kind":"other","protection":[false,false,false,false],"site":1}]},`,
+  `"decision":{"remedy":"rewrite"},"by":{"name":"Rabbi Levi","date":"2027-01-08"},"words":""}},`,
+  `{"repair":{"job":{"number":2,"remedy":"rewrite","faults":[1,2],"site":1,"mentions":[`,
+  `{"number":1,"kind":"faded","site":1},{"number":2,"kind":"other","site":1}]},`,
+  `"by":{"name":"Ezra","date":"2027-01-08"}}}]}`,
+]
+
+test "a record is written and read in the layout that users' files have" {
+  var inspection = inspect("ab cd")
+  inspection.move(inspection.record(span(0, 1), :faded), span(2, 3))
+  inspection.move(inspection.record(span(0, 1), :other), span(2, 4))
+  decide(edit inspection, 2, :remedy(:rewrite))
+  expect try_repair(edit inspection, 2)
+  expect json.encode(inspection) == present_layout.join("")
+  expect json.decode<Inspection>(present_layout.join("")) == inspection
+}
+
 test "a file from before undecided words were remembered has its marks on the same letters" {
   saved = [
     `{"heading":{"title":"Kitchen","examiner":"R. Adler","ruled_by":"","date":"2027-01-08"},`,
@@ -105,6 +130,20 @@ const older_repair = [
 test "an older repair gives where its step began, and the present details for the rest" {
   expect record_of(json.decode<Inspection>(older_repair.join(""))) == [
     "Fault 1 (other fault, line 1, letter 2): repaired by Ezra on 2027-01-08. Remedy: “Rewrite, in order”. This also repaired: Fault 2 (cracked ink, line 1, letter 6). Fault 1 is now at line 1, letter 5.",
+  ]
+}
+
+test "an older repair is still one after it's saved again, and goes on giving the present details" {
+  saved_again = json.encode(json.decode<Inspection>(older_repair.join("")))
+  expect saved_again.contains(
+    `{"number":1,"remedy":"rewrite","faults":[1,2],"site":0,"mentions":[]}`
+  )
+
+  var inspection = json.decode<Inspection>(saved_again)
+  inspection.amend(1, :faded, "", none)
+  expect inspection.move(2, span(1, 2)) and not inspection.move(2, span(0, 1))
+  expect record_of(inspection) == [
+    "Fault 1 (faded ink, line 1, letter 2): repaired by Ezra on 2027-01-08. Remedy: “Rewrite, in order”. This also repaired: Fault 2 (cracked ink, line 1, letter 2). Fault 1 is now at line 1, letter 5.",
   ]
 }
 

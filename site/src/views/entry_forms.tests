@@ -1,8 +1,8 @@
 import test_tabs { BrowserTab, css, open_tab, role }
 import ./steps {
-  answer, count_letters, fill_answer, fill_repair, go_to, mark_done, move_fault, open_fault,
-  open_report, outcomes, questions, record_fault, record_lines, save_and_reopen, start, text_of,
-  totals,
+  answer, count_letters, example_totals, fill_answer, fill_repair, go_to, mark_done, move_fault,
+  open_fault, open_protected_mezuzah, open_report, outcomes, questions, record_fault, record_lines,
+  rule, save_and_reopen, start, text_of, totals,
 }
 
 with test_tabs
@@ -326,4 +326,78 @@ test "a hole with no ruling isn't repaired by another fault's rewriting, and kee
   expect count_letters(tab, ".faulty[data-at='707']") == 1
   expect count_letters(tab, ".repaired[data-at='707']") == 0
     and count_letters(tab, ".repaired") == 3
+}
+
+// The questions that the record quotes.
+fn quoted(tab: BrowserTab) -> List<Text> {
+  record_lines(tab)
+    .filter_map(line => "{(try line.cut_text("Asked: “").1).cut_text("” Decision").0}")
+}
+
+test "the record quotes the questions on a held scraping and on a fault with no ruling" {
+  set_time_limit(120s)
+  tab = open_report()
+  answer(tab, 1, "Leave as it is")
+  answer(tab, 1, "Touch up: add ink")
+  expect quoted(tab) == [
+    "Touching letters. Scraping would take ink from a protected name. Is there a remedy that erases no name, and if not, what should be done with the parchment?",
+    "Hole or tear. It has no ruling. Should it be left, touched up or rewritten?",
+  ]
+  expect totals(tab) == "2 | 15 | 230 | 247 of 713"
+}
+
+test "the record quotes whichever question on a name's missing letter was answered" {
+  set_time_limit(120s)
+  tab = open_protected_mezuzah()
+  rule(tab, "Missing letter", "Touch up: add ink")
+  record_fault(tab, 1, 10, "Missing letter")
+  tab.click("Report")
+  answer(tab, 1, "Touch up: add ink")
+  expect quoted(tab) == [
+    "Missing letter. It is on a protected name. The ruling on its kind is to add ink. Does that hold for a name too?",
+  ]
+
+  tab.click("Undo")
+  answer(tab, 2, "Touch up: add ink")
+  expect quoted(tab) == [
+    "Missing letter. The ruling on its kind is to add ink. May the letter be added when those after it are already written?",
+  ]
+  expect questions(tab) == "In ligh"
+}
+
+test "the record quotes the question on a neighboring name as it was asked, whatever was decided" {
+  set_time_limit(120s)
+  (ruling, verb) = each(("Touch up: scrape ink", "scraped"), ("Rewrite, in order", "erased"))
+  tab = open_protected_mezuzah()
+  record_fault(tab, 21, 12, "Stray ink")
+  tab.type("Ruling on this fault", ruling)
+  tab.click("Report")
+  answer(tab, 1, "Rewrite, in order")
+  expect quoted(tab) == [
+    "Stray ink. It is right next to a protected name. Can it be {verb} without taking any ink from the name?",
+  ]
+  expect totals(tab) == "0 | 28 | 0 | 28 of 713" and tab.is_visible("Mark done for fault 1")
+}
+
+test "a fault is asked about again if protecting its word lapses a rabbi's remedy" {
+  set_time_limit(120s)
+  tab = open_report()
+  answer(tab, 2, "Leave as it is")
+  tab.click("Faults")
+  open_fault(tab, 3)
+  tab.type("Ruling on this fault", "Touch up: add ink")
+  expect totals(tab) == example_totals
+  tab.click("Names")
+  tab.click("Protect בשדך")
+  expect totals(tab) == "2 | 15 | 232 | 249 of 713"
+
+  tab.click("Report")
+  expect tab.texts(css(".questions p")).filter(it => it.starts_with("Fault 3")) == [
+    "Fault 3 (hole or tear, line 11, letter 5) was answered by Rabbi Levi on 2027-01-08: “Leave as it is”. That answer has lapsed. Ruled for this fault: “Touch up: add ink”. Which remedy applies now?",
+  ]
+  expect tab.texts(css(".steps p"))[1]
+    == "Fault 3: Add ink at line 11, letter 5. This is on a protected name, so take no ink away. Letter 5 is the shin in a word that this report doesn’t spell out."
+  expect not tab.is_visible("Mark done for fault 3")
+  expect record_lines(tab)[0]
+    .ends_with("This answer has lapsed, since the protection on or beside the fault has changed.")
 }

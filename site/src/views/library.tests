@@ -1,5 +1,8 @@
 import test_tabs { css, open_tab, role }
-import ./steps { choose, count_letters, open_fault, outcomes, record_fault, start, text_of, totals }
+import ./steps {
+  answer, choose, count_letters, example_totals, open_fault, open_report, outcomes, questions,
+  record_fault, record_lines, start, text_of, totals,
+}
 
 with test_tabs
 
@@ -73,6 +76,20 @@ test "an inspection is deleted only once that's confirmed" {
   tab.click("Delete")
   tab.click("Inspections")
   expect tab.texts(role(:menuitemradio)) == ["The example"]
+}
+
+test "the example is reset only once that's confirmed, and that can't be undone" {
+  set_time_limit(120s)
+  tab = open_report()
+  answer(tab, 1, "Set the parchment aside")
+  choose(tab, "Reset the example…")
+  tab.click("Cancel")
+  expect tab.is_visible("This parchment was set aside by Rabbi Levi on 2027-01-08.")
+
+  choose(tab, "Reset the example…")
+  tab.click("Reset")
+  expect totals(tab) == example_totals and record_lines(tab) == [] and tab.is_disabled("Undo")
+  expect questions(tab) == "Fault 2 | Fault 3 | Fault 4 | In ligh"
 }
 
 test "a saved file opens as a new inspection, and a damaged one is refused" {

@@ -5,8 +5,8 @@ import ../rules/helpers { add_ruled, inspect, report_on, span }
 import ../rules/inspection { Inspection }
 import ../rules/sessions { Acts, Sequel, Words, follow_up, play }
 import ./steps {
-  answer, mark_done, move_fault, open_fault, open_protected_mezuzah, record_fault, start, text_of,
-  totals,
+  answer, mark_done, move_fault, open_fault, open_protected_mezuzah, open_report, record_fault,
+  rule, start, text_of, totals,
 }
 
 with test_tabs
@@ -241,5 +241,35 @@ test "a step scrapes only the extra letter, and names a letter of a name without
   for said in [on_screen, text_of(tab, "body"), tab.copied() else ""] {
     expect said.contains("Letter 19 is the yod in a word that this report doesn’t spell out.")
     expect said.contains("Places count the text as it should read") and not said.contains("יהוה")
+  }
+}
+
+test "a step warns of a missing letter before it only while that isn't repaired" {
+  set_time_limit(120s)
+  tab = open_report()
+  mark_done(tab, 1)
+  tab.click("Faults")
+  open_fault(tab, 1)
+  tab.type("Fault", "Missing letter")
+  record_fault(tab, 3, 37, "Faded ink", count: 2)
+  tab.click("Report")
+  step = "Fault 7: Add ink at line 3, letter 37 to line 4, letter 1. Letter 37 is the final mem in “ושננתם”."
+  expect tab.texts(css(".steps p"))[0] == step and totals(tab) == "2 | 15 | 232 | 249 of 713"
+
+  tab.click("Withdraw entry 1")
+  tab.click("Withdraw it")
+  expect tab.texts(css(".steps p"))[0]
+    == "{step} The count differs on the parchment, since this line has a missing or extra letter before it: fault 1."
+  expect totals(tab) == "2 | 15 | 232 | 249 of 713"
+}
+
+test "the table sorts by reach, either way, and the copied text keeps its order" {
+  tab = open_report()
+  for order in ["3 | 1 | 2 | 6 | 5 | 4", "4 | 5 | 2 | 6 | 1 | 3"] {
+    tab.click("Reach")
+    expect text_of(tab, "td:first-child") == order
+    tab.click("Copy as text")
+    listed = (tab.copied() else "").cut_text("\nFAULTS\n").1 else panic("it lists the faults")
+    expect listed.lines().map(line => line.words().list()[2]).join(" ") == "1 2 3 4 5 6"
   }
 }

@@ -38,6 +38,13 @@ pub fn record_fault(tab: BrowserTab, line: Int, letter: Int, kind: Str, count: I
   tab.click("Record fault")
 }
 
+// Rules on a kind of fault, and goes back to the faults.
+pub fn rule(tab: BrowserTab, kind: Str, ruling: Str) {
+  tab.click("Rulings")
+  tab.type("Ruling on {kind}", ruling)
+  tab.click("Faults")
+}
+
 pub fn open_fault(tab: BrowserTab, number: Int) { tab.click(css("[data-fault='{number}']")) }
 
 // The letters to touch up, to rewrite, held, and affected in all.
