@@ -1,5 +1,5 @@
 import test_tabs { css, open_tab }
-import ./views/steps {
+import ./views/examiner {
   answer, click_letter, mark_done, open_protected_mezuzah, outcomes, record_fault, rule, start,
   totals,
 }

@@ -1,14 +1,11 @@
 // A plain model of answers and repairs, which goes letter by letter and shares no code with the
 // plan.
-import ./entries { Answer, Decision, Repair }
 import ./faults { Kind, Remedy }
-import ./followup
 import ./helpers { inspect, report_on, span, try_answer, try_repair }
 import ./inspection { Inspection }
 import ./locating { describe }
 import ./passage { Place }
 import ./plan { Plan, Status }
-import ./report { Report }
 import ./sessions { Break, respaced }
 
 const size = 6

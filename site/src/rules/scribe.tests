@@ -2,7 +2,6 @@
 import ./faults { Fault, Kind, Remedy }
 import ./helpers { add_ruled, inspect, report_on, span }
 import ./inspection { Inspection }
-import ./plan { Plan }
 import ./report { Report }
 import ./sessions { Acts, Sequels, Words, follow_up, play }
 

@@ -1,6 +1,6 @@
 import test_tabs { BrowserTab, css, open_tab }
 import ../rules/mezuzah
-import ../views/steps {
+import ../views/examiner {
   choose, click_letter, count_letters, example_totals, open_fault, record_fault, start, text_of,
   totals,
 }

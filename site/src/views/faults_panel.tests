@@ -1,5 +1,5 @@
 import test_tabs { css, open_tab }
-import ./steps {
+import ./examiner {
   click_letter, count_letters, go_to, open_fault, outcomes, record_fault, start, text_of, totals,
 }
 

@@ -1,5 +1,5 @@
 import test_tabs { css, open_tab, role }
-import ./steps {
+import ./examiner {
   answer, choose, count_letters, example_totals, open_fault, open_report, outcomes, questions,
   record_fault, record_lines, start, text_of, totals,
 }

@@ -1,5 +1,5 @@
 import test_tabs { css, open_tab }
-import ./steps { click_letter, count_letters, go_to, record_fault, start, text_of }
+import ./examiner { click_letter, count_letters, go_to, record_fault, start, text_of }
 
 with test_tabs
 

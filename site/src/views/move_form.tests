@@ -1,5 +1,5 @@
 import test_tabs { BrowserTab, css, open_tab }
-import ./steps {
+import ./examiner {
   answer, example_totals, fill_move, go_to, mark_done, move_fault, open_fault, outcomes, questions,
   record_fault, save_and_reopen, text_of, totals,
 }

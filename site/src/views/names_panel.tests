@@ -1,5 +1,5 @@
 import test_tabs { css, open_tab }
-import ./steps { click_letter, count_letters, outcomes, record_fault, start, text_of, totals }
+import ./examiner { click_letter, count_letters, outcomes, record_fault, start, text_of, totals }
 
 with test_tabs
 

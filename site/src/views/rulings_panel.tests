@@ -1,5 +1,5 @@
 import test_tabs { open_tab }
-import ./steps { outcomes, text_of, totals }
+import ./examiner { outcomes, text_of, totals }
 
 with test_tabs
 

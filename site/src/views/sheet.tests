@@ -1,6 +1,6 @@
 import test_tabs { BrowserTab, css, open_tab }
 
-import ./steps { mark_done, record_fault, start, text_of }
+import ./examiner { mark_done, record_fault, start, text_of }
 
 with test_tabs
 

@@ -2,7 +2,9 @@ import json
 import test_tabs { BrowserTab, css, open_tab }
 import ../rules/helpers { inspect }
 import ../rules/mezuzah
-import ./steps { count_letters, go_to, open_fault, outcomes, record_fault, start, text_of, totals }
+import ./examiner {
+  count_letters, go_to, open_fault, outcomes, record_fault, start, text_of, totals,
+}
 
 with test_tabs
 

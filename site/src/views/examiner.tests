@@ -89,6 +89,13 @@ pub fn answer(tab: BrowserTab, question: Int, decision: Str, words: Str = "") {
   tab.click("Enter answer")
 }
 
+// Settles the example's three faults that have questions.
+pub fn answer_all(tab: BrowserTab) {
+  for decision in ["Leave as it is", "Touch up: add ink", "Touch up: add ink"] {
+    answer(tab, 1, decision)
+  }
+}
+
 // How each of the report's questions begins.
 pub fn questions(tab: BrowserTab) -> Text {
   tab.texts(css(".questions p")).map(it => it.first_bytes(7)).join(" | ")
