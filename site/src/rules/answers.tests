@@ -49,7 +49,7 @@ test "a question that a remedy raises is asked, and stays closed once it's answe
 test "one answer closes both questions about a letter that's missing from a name" {
   var inspection = inspect(mezuzah.text)
   inspection.rulings[:missing] = :add_ink
-  inspection.record(letters_at(1, 10), :missing)
+  inspection.add_fault(letters_at(1, 10), :missing)
   expect asked(inspection) == [(1, :ink_on_name), (1, :adds_out_of_order)]
   query = queries(inspection)[each(0, 1)]
   expect followup.answer(edit inspection, Answer {
@@ -64,7 +64,7 @@ test "one answer closes both questions about a letter that's missing from a name
 test "an answer doesn't count for a fault like it, even on the same letters" {
   var inspection = with_hole(2)
   inspection.remove(1)
-  inspection.record(letters_at(21, 12), :hole)
+  inspection.add_fault(letters_at(21, 12), :hole)
   expect steps(inspection) == [] and asked(inspection) == [(2, :unruled)]
 }
 
@@ -92,7 +92,7 @@ test "an answer lapses just when a letter of its fault, or one beside it, is pro
   (start, end) = each((0, 1), (2, 4), (5, 6))
   at = each(0..6)
   var inspection = inspect("abcdef")
-  inspection.record(span(start, end), :hole)
+  inspection.add_fault(span(start, end), :hole)
   decide(edit inspection, 1, :remedy(:add_ink))
   inspection.protect(span(at, at + 1))
   expect steps(inspection).is_empty() == (start - 1 <= at <= end)

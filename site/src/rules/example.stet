@@ -39,7 +39,7 @@ pub fn inspection() -> Inspection {
 
 fn add(edit example: Inspection, line: Int, letter: Int, count: Size, kind: Kind, note: Str) {
   start = example.passage.places().find(Place { line, letter }) else panic("no such letter")
-  example.record(Span { start, end: start + count }, kind, note)
+  example.add_fault(Span { start, end: start + count }, kind, note)
 }
 
 test "each of the example's faults is on the letters that its note names" {

@@ -134,7 +134,7 @@ fn do_deed(edit inspection: Inspection, edit model: Model, deed: Deed) {
   match deed {
     :record(start, is_long) => {
       end = min(start + if is_long { 2 } else { 1 }, size)
-      model.flaws.push(Flaw { number: inspection.record(span(start, end), :hole), start, end })
+      model.flaws.push(Flaw { number: inspection.add_fault(span(start, end), :hole), start, end })
     }
     :amend(number, kind, ruling) => {
       inspection.amend(number, kinds[kind], "", ruling)

@@ -23,7 +23,7 @@ pub fn letters_at(line: Int, letter: Int, count: Int = 1) -> Span {
 }
 
 pub fn add_ruled(edit inspection: Inspection, letters: Span, ruling: Remedy?) {
-  inspection.amend(inspection.record(letters, :other), :other, "", ruling)
+  inspection.amend(inspection.add_fault(letters, :other), :other, "", ruling)
 }
 
 pub fn signed(name: Str) -> Signature {
@@ -103,7 +103,7 @@ pub fn answered_example() -> Inspection {
 // The hole is right after an undecided word.
 pub fn with_hole(answers: Int) -> Inspection {
   var inspection = inspect(mezuzah.text)
-  inspection.record(letters_at(21, 12), :hole)
+  inspection.add_fault(letters_at(21, 12), :hole)
   for _ in 0..answers { decide(edit inspection, 1, :remedy(:rewrite)) }
   inspection
 }
@@ -111,7 +111,7 @@ pub fn with_hole(answers: Int) -> Inspection {
 // It has an answer, a repair and a setting aside.
 pub fn with_entries() -> Inspection {
   var inspection = inspect("אב גד")
-  number = inspection.record(span(1, 2), :hole)
+  number = inspection.add_fault(span(1, 2), :hole)
   query = Query.fault(:unruled, Standing { number, kind: :hole, protection: [false, false, false] })
   inspection.enter(:answer(Answer {
     query,

@@ -77,7 +77,7 @@ pub fn Inspection.retire_numbers(edit self, other: Inspection) {
 }
 
 // Returns the new fault's number.
-pub fn Inspection.record(edit self, span: Span, kind: Kind, note: Str = "") -> ignorable Int {
+pub fn Inspection.add_fault(edit self, span: Span, kind: Kind, note: Str = "") -> ignorable Int {
   require span.end <= @passage.size()
   claim @faults == old @faults + [Fault { number: result, span, kind, note }]
   claim result > old @last_number

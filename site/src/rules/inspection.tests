@@ -96,7 +96,7 @@ test "any word can be protected, and protecting it twice makes one name" {
 
 test "a fault's own ruling comes before the one on its kind, and there's none to begin with" {
   var inspection = inspect("abc")
-  number = inspection.record(span(1, 2), :cracked)
+  number = inspection.add_fault(span(1, 2), :cracked)
   expect inspection.ruling_for(inspection.faults[0]) is none
   inspection.rulings[:cracked] = :add_ink
   expect inspection.ruling_for(inspection.faults[0]) == Remedy.add_ink
@@ -106,15 +106,15 @@ test "a fault's own ruling comes before the one on its kind, and there's none to
 
 test "a removed fault's number isn't used again" {
   var inspection = inspect("abc")
-  inspection.record(span(0, 1), :faded)
-  inspection.remove(inspection.record(span(1, 2), :faded))
-  inspection.record(span(2, 3), :faded)
+  inspection.add_fault(span(0, 1), :faded)
+  inspection.remove(inspection.add_fault(span(1, 2), :faded))
+  inspection.add_fault(span(2, 3), :faded)
   expect inspection.faults.map(fault => fault.number) == [1, 3]
 }
 
 test "removing a fault leaves the others, even one of the same kind on the same letter" {
   var inspection = inspect("abc")
-  for at in [2, 0, 0, 1] { inspection.record(span(at, at + 1), :faded) }
+  for at in [2, 0, 0, 1] { inspection.add_fault(span(at, at + 1), :faded) }
   inspection.remove(2)
   inspection.remove(9)
   expect inspection.faults.map(it => (it.number, it.span.start)) == [(1, 2), (3, 0), (4, 1)]
@@ -126,7 +126,7 @@ fn faulty_letters(inspection: Inspection) -> List<Text> {
 
 test "a fault keeps its letter, and gets a new place, when the lines are broken differently" {
   var inspection = inspect("ab cd\nef")
-  inspection.record(span(3, 4), :cracked)
+  inspection.add_fault(span(3, 4), :cracked)
   inspection.revise(Passage.read("ab\nc d ef"))
   expect faulty_letters(inspection) == ["d"]
   place = inspection.passage.places()[inspection.faults[0].span.start]
@@ -135,10 +135,10 @@ test "a fault keeps its letter, and gets a new place, when the lines are broken 
 
 test "marks follow their words through an edit of the wording, or go with them" {
   var inspection = inspect("one two lord three four")
-  inspection.record(span(1, 2), :cracked)
-  inspection.record(span(4, 5), :faded)
-  inspection.record(span(14, 16), :touching)
-  inspection.record(span(17, 18), :hole)
+  inspection.add_fault(span(1, 2), :cracked)
+  inspection.add_fault(span(4, 5), :faded)
+  inspection.add_fault(span(14, 16), :touching)
+  inspection.add_fault(span(17, 18), :hole)
   inspection.protect(span(6, 10))
   inspection.revise(Passage.read("zero one twp\nlord three and four"))
 
@@ -187,7 +187,7 @@ test "a look-alike inside another is still asked about after an edit somewhere e
 test "when it's unclear which copy is the protected one, every copy is undecided" {
   var inspection = inspect("a name b")
   inspection.protect(span(1, 5))
-  inspection.record(span(2, 3), :cracked)
+  inspection.add_fault(span(2, 3), :cracked)
   inspection.revise(Passage.read("a name c name b"))
   expect inspection.undecided() == [span(1, 5), span(6, 10)]
   expect inspection.protected.is_empty() and inspection.faults.is_empty()
@@ -242,7 +242,7 @@ test "no edit puts a fault on different letters" (before: List<Word>, after: Lis
   write = ["x"] + before[..min(before.size, 12)].map(word => word.name)
   var inspection = inspect(write.join(" "))
   for start in 1..inspection.passage.size() {
-    inspection.record(span(start - 1, start + 1), :other)
+    inspection.add_fault(span(start - 1, start + 1), :other)
   }
 
   letters = inspection.passage.letters

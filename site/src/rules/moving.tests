@@ -8,19 +8,19 @@ import ./passage { Passage }
 test "a moved fault keeps all but its letters, and nothing else changes" {
   var inspection = inspect("אב יהוה\nגד")
   inspection.protect(span(2, 6))
-  for at in [0, 5] { inspection.record(span(at, at + 1), :faded) }
+  for at in [0, 5] { inspection.add_fault(span(at, at + 1), :faded) }
   inspection.amend(1, :hole, "Small", :leave)
   was = copy inspection
   inspection.move(1, span(5, 7))
   expect inspection.faults.map(it => (it.number, it.span, it.kind, it.note, it.ruling))
     == [(1, span(5, 7), :hole, "Small", :leave), (2, span(5, 6), :faded, "", none)]
   expect inspection.passage == was.passage and inspection.names() == [span(2, 6)]
-  expect inspection.record(span(0, 1), :faded) == 3
+  expect inspection.add_fault(span(0, 1), :faded) == 3
 }
 
 test "moving a fault to where it is, or one that isn't there, changes nothing" {
   var inspection = inspect("abc")
-  inspection.record(span(0, 2), :faded)
+  inspection.add_fault(span(0, 2), :faded)
   was = copy inspection
   inspection.move(1, span(0, 2))
   inspection.move(2, span(2, 3))
@@ -44,7 +44,7 @@ test "a remedy lapses while its fault is on other letters, even ones that are pr
 
 test "a remedy keeps to its letters through a change of wording, and not to their position" {
   var inspection = inspect("ab cd ef")
-  inspection.record(span(2, 3), :hole)
+  inspection.add_fault(span(2, 3), :hole)
   decide(edit inspection, 1, :remedy(:scrape))
   inspection.move(1, span(5, 6))
   decide(edit inspection, 1, :remedy(:add_ink))

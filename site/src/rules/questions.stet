@@ -1,9 +1,9 @@
 // What the form concludes from a plan, and what it leaves to a rabbi.
 import ./entries { Answer, Entry, is_last_remedy }
+import ./faults { Remedy }
 import ./inspection { Inspection }
 import ./plan { Finding, Plan }
 import ./span { Span }
-import ./faults { Remedy }
 
 // There's no case for a parchment that's fit for use, nor for one that isn't.
 pub type Conclusion =
@@ -90,7 +90,7 @@ pub fn ask(inspection: Inspection, plan: Plan) -> List<Question> {
 
   if plan.set_aside is not none { return [] }
 
-  var questions = first_questions(inspection, plan)
+  var questions = about_present_rulings(inspection, plan)
   questions += about_lapsed_remedies(inspection, plan, questions)
   questions += about_look_alikes(inspection, plan)
   undecided = inspection.undecided()
@@ -110,7 +110,7 @@ pub spec fn is_called_for(question: Question, inspection: Inspection, plan: Plan
   arises(question, inspection, plan)
     and if question is :lapsed(it, _) {
       not any other: Question {
-        is_first_question(other, inspection, plan) and other.fault_number() == it.fault.number
+        is_about_present_ruling(other, inspection, plan) and other.fault_number() == it.fault.number
       }
     }
 }
@@ -151,15 +151,17 @@ spec fn arises(question: Question, inspection: Inspection, plan: Plan) -> Bool {
   }
 }
 
-// One about a fault, which doesn't depend on any answer that has lapsed.
-spec fn is_first_question(question: Question, inspection: Inspection, plan: Plan) -> Bool {
+// It's about a fault's present ruling or its lack of one, and not about an answer that has lapsed.
+spec fn is_about_present_ruling(question: Question, inspection: Inspection, plan: Plan) -> Bool {
   question.fault_number() is not none
     and question is not :lapsed(_, _)
     and arises(question, inspection, plan)
 }
 
-fn first_questions(inspection: Inspection, plan: Plan) -> List<Question> {
-  claim every it: Question { result.has(it) == is_first_question(it, inspection, plan) }
+fn about_present_rulings(inspection: Inspection, plan: Plan) -> List<Question> {
+  claim every it: Question {
+    result.has(it) == is_about_present_ruling(it, inspection, plan)
+  }
 
   plan.findings.filter_map(about_finding)
     + about_missing_letters(inspection, plan)
@@ -204,7 +206,10 @@ fn about_neighbors(inspection: Inspection, plan: Plan) -> List<Question> {
 }
 
 fn about_lapsed_remedies(inspection: Inspection, plan: Plan, asked: [Question]) -> List<Question> {
-  proved require every it: Question { asked.has(it) == is_first_question(it, inspection, plan) }
+  proved require every it: Question {
+    asked.has(it) == is_about_present_ruling(it, inspection, plan)
+  }
+
   claim every it: Question {
     result.has(it) == (it is :lapsed(_, _) and is_called_for(it, inspection, plan))
   }

@@ -37,8 +37,8 @@ test "a fault's answers stay when it's removed, or lost to a change of wording" 
 
 test "an entry's letters follow a change of wording, and it says so if they're lost" {
   var inspection = inspect("ab cd ef")
-  inspection.record(span(2, 3), :faded)
-  inspection.record(span(3, 4), :cracked)
+  inspection.add_fault(span(2, 3), :faded)
+  inspection.add_fault(span(3, 4), :cracked)
   decide(edit inspection, 1, :remedy(:rewrite))
   expect try_repair(edit inspection, 1)
   for number in [1, 2] { expect inspection.move(number, span(5, 6)) }

@@ -14,7 +14,7 @@ test "a rewriting repairs the faults that start within it, and none that's recor
   expect repaired(inspection) == [5, 6] and totals(inspection) == (1, 0, 247, 248)
   expect report_on(inspection).caution is none
 
-  expect inspection.record(letters_at(22, 3), :faded) == 7
+  expect inspection.add_fault(letters_at(22, 3), :faded) == 7
   expect steps(inspection) == [1, 7] and totals(inspection) == (2, 0, 246, 248)
   inspection.remove(6)
   expect record_of(inspection) == [
@@ -37,7 +37,7 @@ test "a rewriting repairs every kind with every ruling, except a hole that has n
   (kind, ruling) = (each(Kind.all), each([none] + Remedy.all.map(it => some(it))))
   var inspection = inspect("abcdef")
   add_ruled(edit inspection, span(0, 1), :rewrite)
-  inspection.record(span(3, 4), kind)
+  inspection.add_fault(span(3, 4), kind)
   if each(true, false) {
     inspection.amend(2, kind, "", ruling)
   } else if ruling is some(remedy) {

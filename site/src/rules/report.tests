@@ -60,7 +60,7 @@ test "adding ink to a name is questioned until it's ruled for that very fault" {
   var inspection = inspect("אב יהוה")
   inspection.protect(span(2, 6))
   inspection.rulings[:faded] = :add_ink
-  number = inspection.record(span(3, 4), :faded)
+  number = inspection.add_fault(span(3, 4), :faded)
   expect report_on(inspection).questions[0].ends_with("Does that hold for a name too?")
 
   inspection.amend(number, :faded, "", :add_ink)
@@ -75,7 +75,7 @@ test "adding ink to a name is questioned until it's ruled for that very fault" {
 fn with_missing(missing: Span) -> Inspection {
   var inspection = inspect(mezuzah.text)
   inspection.rulings[:missing] = :add_ink
-  inspection.record(missing, :missing)
+  inspection.add_fault(missing, :missing)
   inspection
 }
 

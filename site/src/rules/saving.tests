@@ -8,7 +8,7 @@ import ./sessions { Acts, Sequels, Words, follow_up, play }
 
 test "an inspection reads back from JSON, unless a fault is outside its text" {
   var inspection = inspect("ab\ncd")
-  inspection.record(span(3, 4), :hole, "Small")
+  inspection.add_fault(span(3, 4), :hole, "Small")
   inspection.rulings[:hole] = :leave
   saved = json.encode(inspection)
   expect json.try_decode<Inspection>(saved) == inspection
@@ -76,8 +76,8 @@ const present_layout = [
 
 test "a record is written and read in the layout that users' files have" {
   var inspection = inspect("ab cd")
-  inspection.move(inspection.record(span(0, 1), :faded), span(2, 3))
-  inspection.move(inspection.record(span(0, 1), :other), span(2, 4))
+  inspection.move(inspection.add_fault(span(0, 1), :faded), span(2, 3))
+  inspection.move(inspection.add_fault(span(0, 1), :other), span(2, 4))
   decide(edit inspection, 2, :remedy(:rewrite))
   expect try_repair(edit inspection, 2)
   expect json.encode(inspection) == present_layout.join("")

@@ -14,7 +14,7 @@ fn with_slips(take start: Inspection, slips: Slips) -> Inspection {
   size = inspection.passage.size()
   for (at, length, slip, ruling) in slips {
     (first, kind) = (Int(at) % size, Kind.from_name(slip.name) else panic("a slip is a kind"))
-    number = inspection.record(span(first, min(first + 1 + length % 3, size)), kind)
+    number = inspection.add_fault(span(first, min(first + 1 + length % 3, size)), kind)
     inspection.amend(number, kind, "", ruling)
   }
 
@@ -123,7 +123,9 @@ test "a letter that's a listed word by itself isn't printed" {
 test "a step warns of faults that run into its line, and of none that's above it or starts with it" {
   var inspection = inspect("אב גד\nזח טכ")
   kind = each(Kind.missing, Kind.extra)
-  for (start, end) in [(2, 4), (3, 5), (5, 7), (6, 7)] { inspection.record(span(start, end), kind) }
+  for (start, end) in [(2, 4), (3, 5), (5, 7), (6, 7)] {
+    inspection.add_fault(span(start, end), kind)
+  }
 
   expect step_at(inspection, 6).ends_with("before it: faults 2, 3.")
 }

@@ -55,7 +55,7 @@ fn take_act(edit inspection: Inspection, act: Act, note: Str) {
   match act {
     :record(at, length, kind, ruling, is_for_kind) => {
       start = Int(at) % size
-      number = inspection.record(span(start, min(start + 1 + length % 3, size)), kind, note)
+      number = inspection.add_fault(span(start, min(start + 1 + length % 3, size)), kind, note)
       if is_for_kind and ruling is some(remedy) {
         inspection.rulings[kind] = remedy
       } else {

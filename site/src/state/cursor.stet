@@ -5,14 +5,14 @@ import ../rules/plan { Finding }
 import ../rules/span { Span }
 import ./desk
 
-// What's in the three fields.
-pub data Entry { line: Text = "", letter: Text = "", count: Text = "" }
+// What's in Line, Letter and How many.
+pub data Fields { line: Text = "", letter: Text = "", count: Text = "" }
 
 // A selection grows from `anchor`, where it began, toward `head`.
 data Ends { anchor: Size, head: Size }
 
 var ends: Ends? = none
-var typed: Entry? = none
+var typed: Fields? = none
 var open_number: Int? = none
 var clicked: Size? = none
 
@@ -22,7 +22,7 @@ pub var problem: Text? = none
 pub live finding: Finding? = desk.plan.findings.first_where(it => it.fault.number == @open_number)
 
 pub live selection: Span? = if @finding is some(it) { it.fault.span } else { selected_span() }
-pub live entry: Entry = @typed else entry_for(@selection)
+pub live fields: Fields = @typed else fields_for(@selection)
 
 // The letter whose word is enlarged, moved or protected. It's the first that's selected, unless a
 // click on another opened their fault.
@@ -43,10 +43,10 @@ fn selected_span() -> Span? {
   if end <= desk.passage.size() { Span { start: min(anchor, head), end } } else { none }
 }
 
-pub fn entry_for(selected: Span?) -> Entry {
-  span = selected else return Entry {}
+pub fn fields_for(selected: Span?) -> Fields {
+  span = selected else return Fields {}
   place = desk.places[span.start]
-  Entry { line: "{place.line}", letter: "{place.letter}", count: "{span.size()}" }
+  Fields { line: "{place.line}", letter: "{place.letter}", count: "{span.size()}" }
 }
 
 pub fn clear() {
@@ -79,7 +79,7 @@ fn point_at(at: Size, extends: Bool) {
   @ends = Ends { anchor, head: at }
 }
 
-pub fn step(letters: Int, lines: Int, extends: Bool) {
+pub fn advance(letters: Int, lines: Int, extends: Bool) {
   head = @ends?.head else return point_at(0, false)
   at = locating.across_lines(desk.places, head, lines) + letters
   point_at(at.clamp(0, desk.passage.size() - 1), extends)
@@ -87,7 +87,7 @@ pub fn step(letters: Int, lines: Int, extends: Bool) {
 
 // While the fields don't name a place, nothing is selected, so a fault can't go on the last place
 // that they did name.
-pub fn type_in(fields: Entry) {
+pub fn type_in(fields: Fields) {
   clear()
   match look_up(fields) {
     :blank => {}
@@ -100,7 +100,7 @@ pub fn type_in(fields: Entry) {
 
 pub type Lookup = blank | found(Span) | refused(Text)
 
-pub fn look_up(fields: Entry) -> Lookup {
+pub fn look_up(fields: Fields) -> Lookup {
   if fields.line.is_blank() or fields.letter.is_blank() { return :blank }
   place = Place { line: read_number(fields.line), letter: read_number(fields.letter) }
   count = if fields.count.is_blank() { 1 } else { read_number(fields.count) }

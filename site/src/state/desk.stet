@@ -33,7 +33,7 @@ var history = undo.History<Inspection>.new(max_steps: 200)
 // The id and the version that this tab last saved, which is where its history ends.
 var last_saved: (Text, Inspection)? = none
 
-// The field that the last change was typed in. A run of typing is one step to undo.
+// The field that the last change was typed in. A run of typing is undone at once.
 var typing_in: Text? = none
 
 pub live id: Text = if @chosen_id is some(it) and shelf.all.has(it) { it } else { example_id }
@@ -104,7 +104,7 @@ fn save(was: Inspection, now: Inspection) {
   @last_saved = (@id, now)
 }
 
-fn save_as_step(was: Inspection, now: Inspection, field: Text? = none) {
+fn save_undoably(was: Inspection, now: Inspection, field: Text? = none) {
   if now == was { return }
 
   if field is none or field != @typing_in { @history.record(was) }
@@ -117,7 +117,7 @@ fn change(make_change: fn(edit Inspection), field: Text? = none) {
   was = copy @inspection
   var now = copy was
   make_change(edit now)
-  save_as_step(was, now, field)
+  save_undoably(was, now, field)
 }
 
 // Asks the examiner first, if the change would take away any name's protection.
@@ -171,15 +171,14 @@ fn agrees_to_lose(lost: [Span], exposed: [Span], text: Passage) -> Bool {
 
 pub type Direction = back | forward
 
-// Undo or Redo.
-pub action step(way: Direction) {
+pub action undo_or_redo(way: Direction) {
   skip if running
 
   was = copy @inspection
   var now = copy was
   if not turn_history(way, edit now) { return }
 
-  // The history is put back until the step is agreed to.
+  // The history is put back until the change is agreed to.
   var shown = copy now
   _ = turn_history(if way == :back { :forward } else { :back }, edit shown)
   now.retire_numbers(was)
@@ -194,7 +193,7 @@ fn turn_history(way: Direction, edit version: Inspection) -> Bool {
   if way == :back { @history.undo(edit version) } else { @history.redo(edit version) }
 }
 
-pub fn record(span: Span, kind: Kind, note: Str) { change(it => it.record(span, kind, note)) }
+pub fn add_fault(span: Span, kind: Kind, note: Str) { change(it => it.add_fault(span, kind, note)) }
 
 pub fn amend(fault: Fault, field: Text? = none) {
   change(it => it.amend(fault.number, fault.kind, fault.note, fault.ruling), field)
@@ -246,7 +245,7 @@ pub action declare_ordinary(word: Span) {
   was = copy @inspection
   var now = copy was
   now.declare_ordinary(word)
-  if await may_change(was, now) { save_as_step(was, now) }
+  if await may_change(was, now) { save_undoably(was, now) }
 }
 
 pub fn rule(kind: Kind, ruling: Remedy?) {
@@ -265,6 +264,6 @@ pub fn revise(passage: Passage) -> ignorable Bool {
   now.revise(passage)
   if not await may_change(was, now) { return false }
 
-  save_as_step(was, now)
+  save_undoably(was, now)
   true
 }

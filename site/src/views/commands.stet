@@ -16,8 +16,8 @@ var listener = shortcuts.Listener()
 
 pub fn hear(key: KeyEvent) {
   match (@listener.press(key, commands) else return) {
-    :undo => desk.step(:back)
-    :redo => desk.step(:forward)
+    :undo => desk.undo_or_redo(:back)
+    :redo => desk.undo_or_redo(:forward)
     :deselect => cursor.clear()
   }
 }
@@ -28,7 +28,7 @@ pub view UndoButtons() {
     aria-label="Undo"
     data-tip="Undo"
     disabled={not desk.can_undo}
-    on.click={desk.step(:back)}
+    on.click={desk.undo_or_redo(:back)}
   >
     <Icon name={icons.undo_2}/>
   </button>
@@ -37,7 +37,7 @@ pub view UndoButtons() {
     aria-label="Redo"
     data-tip="Redo"
     disabled={not desk.can_redo}
-    on.click={desk.step(:forward)}
+    on.click={desk.undo_or_redo(:forward)}
   >
     <Icon name={icons.redo_2}/>
   </button>

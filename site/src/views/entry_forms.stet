@@ -4,7 +4,7 @@ import widgets/dialog
 import ../rules/entries { Answer, Job, Query, Repair, Signature }
 import ../rules/inspection { Inspection }
 import ../state/desk
-import ./text_editor { TextDialog }
+import ./draft_dialog { DraftDialog }
 
 fn signature(name: Str, date: time.Date?) -> Signature? {
   if name.is_blank() { none } else { Signature { name: name.trim(), date: try date } }
@@ -41,7 +41,7 @@ pub view AnswerForm(query: Query, question: Str, is_asked: Bool, on.close) {
     Answer { query, decision, by: try signature(@name, @date), words: @words }
   }
 
-  <TextDialog label="Enter an answer" is_changed={not @words.is_blank()} on.close={on.close()}>
+  <DraftDialog label="Enter an answer" is_changed={not @words.is_blank()} on.close={on.close()}>
     <form on.submit={if desk.answer(filled_in() else return) { on.close() }}>
       <h2>"Enter an answer"</h2>
       <p class="muted">{question}</p>
@@ -70,7 +70,7 @@ pub view AnswerForm(query: Query, question: Str, is_asked: Bool, on.close) {
         </button>
       </footer>
     </form>
-  </TextDialog>
+  </DraftDialog>
 }
 
 pub view RepairForm(job: Job, step: Str, is_offered: Bool, on.close) {

@@ -35,9 +35,9 @@ task empty_for_another_inspection {
 }
 
 view NewFault() {
-  fn record() {
+  fn record_fault() {
     (some(span), some(chosen)) = (cursor.selection, @new_kind) else return
-    desk.record(span, chosen, @new_note.trim())
+    desk.add_fault(span, chosen, @new_note.trim())
     empty_form()
     cursor.open(desk.inspection.faults.last()?.number else return)
     Window.focus("inspector")
@@ -51,7 +51,7 @@ view NewFault() {
   }
 
   <Outlook/>
-  <form class="stack" on.submit={record()}>
+  <form class="stack" on.submit={record_fault()}>
     <label>
       "Fault"
       <select value={edit @new_kind}>

@@ -11,7 +11,8 @@ import ../rules/inspection { Heading, Inspection }
 import ../rules/mezuzah
 import ../state/desk
 import ../state/shelf
-import ./text_editor { TextDialog, TextField, try_read }
+import ./draft_dialog { DraftDialog }
+import ./text_editor { TextField, try_read }
 
 action ask_to_delete() {
   skip if running
@@ -116,7 +117,7 @@ view NewInspection(on.create: Inspection, on.close) {
     }
   }
 
-  <TextDialog label="Start an inspection" is_changed={@text != mezuzah.text} on.close={on.close()}>
+  <DraftDialog label="Start an inspection" is_changed={@text != mezuzah.text} on.close={on.close()}>
     <form on.submit={create()}>
       <h2>"Start an inspection"</h2>
       <label>
@@ -155,5 +156,5 @@ view NewInspection(on.create: Inspection, on.close) {
         <button class="primary" disabled={not @is_copy and try_read(@text) is none}>"Start"</button>
       </footer>
     </form>
-  </TextDialog>
+  </DraftDialog>
 }

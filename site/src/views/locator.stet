@@ -3,27 +3,31 @@ import ../rules/letter_names
 import ../rules/plan
 import ../rules/span { Span }
 import ../rules/wording
-import ../state/cursor { Entry }
+import ../state/cursor { Fields }
 import ../state/desk
 import ./sheet { Letter }
 
 pub view Locator() {
-  <PlaceFields entry={cursor.entry} on.type={cursor.type_in(value)}/>
+  <PlaceFields fields={cursor.fields} on.type={cursor.type_in(value)}/>
   if cursor.problem is some(problem) { <p class="alert danger" role="alert">{problem}</p> }
   if (cursor.selection, cursor.picked) is (some(span), some(picked)) {
     <Loupe span={span} picked={picked}/>
   }
 }
 
-pub view PlaceFields(entry: Entry, on.type: Entry) {
+pub view PlaceFields(fields: Fields, on.type: Fields) {
   <div class="locator">
-    <Field label="Line" text={entry.line} on.type={on.type(Entry { ..entry, line: value })}/>
-    <Field label="Letter" text={entry.letter} on.type={on.type(Entry { ..entry, letter: value })}/>
+    <Field label="Line" text={fields.line} on.type={on.type(Fields { ..fields, line: value })}/>
+    <Field
+      label="Letter"
+      text={fields.letter}
+      on.type={on.type(Fields { ..fields, letter: value })}
+    />
     <Field
       label="How many"
-      text={entry.count}
+      text={fields.count}
       placeholder="1"
-      on.type={on.type(Entry { ..entry, count: value })}
+      on.type={on.type(Fields { ..fields, count: value })}
     />
   </div>
 }

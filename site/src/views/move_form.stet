@@ -1,24 +1,24 @@
 // The form that moves a fault to other letters.
 import widgets/dialog
 import ../rules/plan { Finding }
-import ../state/cursor { Entry }
+import ../state/cursor { Fields }
 import ../state/desk
 import ./locator { Loupe, PlaceFields }
 
 pub view MoveForm(finding: Finding, on.close) {
-  var typed: Entry? = none
+  var typed: Fields? = none
 
   live fault = finding.fault
 
   // Until something is typed, the fields follow the fault, which another tab may move.
-  live entry: Entry = @typed else cursor.entry_for(@fault.span)
-  live lookup = cursor.look_up(@entry)
+  live fields: Fields = @typed else cursor.fields_for(@fault.span)
+  live lookup = cursor.look_up(@fields)
   live can_move = @lookup is :found(span) and desk.inspection.can_move(@fault.number, span)
 
   <dialog.AlertDialog class="move-dialog" aria-label="Move a fault" on.close={on.close()}>
     <form on.submit={if @lookup is :found(span) and desk.move(@fault.number, span) { on.close() }}>
       <h2>"Move fault {@fault.number}"</h2>
-      <PlaceFields entry={@entry} on.type={@typed = value}/>
+      <PlaceFields fields={@fields} on.type={@typed = value}/>
       match @lookup {
         :blank => {}
         :refused(message) => <p class="alert danger" role="alert">{message}</p>

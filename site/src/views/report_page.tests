@@ -86,7 +86,7 @@ test "the heading that's typed is in the report that's copied" {
 
 test "the table has every fault, however many there are" {
   var worn = inspect("א".repeat(150))
-  for at in 0..150 { worn.record(span(at, at + 1), :faded) }
+  for at in 0..150 { worn.add_fault(span(at, at + 1), :faded) }
 
   tab = open_tab("/")
   tab.store_file("inspections/example", json.encode(worn).bytes)
@@ -123,10 +123,10 @@ fn with_every_question() -> Inspection {
   inspection.protect(span(2, 6))
   inspection.declare_ordinary(span(9, 11))
   inspection.rulings[:faded] = :add_ink
-  inspection.record(span(3, 4), :faded)
+  inspection.add_fault(span(3, 4), :faded)
   inspection.rulings[:missing] = :add_ink
-  inspection.record(span(0, 1), :missing)
-  inspection.record(span(0, 1), :hole)
+  inspection.add_fault(span(0, 1), :missing)
+  inspection.add_fault(span(0, 1), :hole)
   add_ruled(edit inspection, span(1, 2), :scrape)
   add_ruled(edit inspection, span(7, 8), :rewrite)
   add_ruled(edit inspection, span(10, 11), :rewrite)
@@ -162,7 +162,7 @@ test "the printout has the record and who set the parchment aside, and still no 
   tab.set_printing(true)
 
   var mended = inspect("אב")
-  mended.record(span(0, 1), :hole)
+  mended.add_fault(span(0, 1), :hole)
   sequels: List<Sequel> = [:answer(0, 3), :mark_done(0), :answer(0, 0)]
   for count in 1..=3 {
     inspection = follow_up(mended, sequels[..count])

@@ -55,10 +55,10 @@ fn move_by_key(event: KeyEvent) {
 
   leftward = if desk.passage.is_hebrew() { 1 } else { -1 }
   match event.key {
-    "ArrowLeft" => cursor.step(leftward, 0, event.shift)
-    "ArrowRight" => cursor.step(-leftward, 0, event.shift)
-    "ArrowUp" => cursor.step(0, -1, event.shift)
-    "ArrowDown" => cursor.step(0, 1, event.shift)
+    "ArrowLeft" => cursor.advance(leftward, 0, event.shift)
+    "ArrowRight" => cursor.advance(-leftward, 0, event.shift)
+    "ArrowUp" => cursor.advance(0, -1, event.shift)
+    "ArrowDown" => cursor.advance(0, 1, event.shift)
     else => return
   }
 

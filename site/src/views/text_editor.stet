@@ -1,6 +1,5 @@
 // Supplying the text, and correcting it or its line breaks.
 import icons { Icon }
-import widgets/dialog
 import ../rules/inspection { Inspection }
 import ../rules/locating
 import ../rules/passage { Passage, max_letters }
@@ -9,6 +8,7 @@ import ../rules/span { Span }
 import ../rules/wording
 import ../state/cursor
 import ../state/desk
+import ./draft_dialog { DraftDialog }
 
 pub view TextTools() {
   var is_editing = false
@@ -20,23 +20,24 @@ pub view TextTools() {
     <button class="small ghost" on.click={@is_editing = true}>
       <Icon name={icons.pencil}/>"Edit text"
     </button>
-    <Move
+    <WordButton
       passage={@moved_up}
       data-tip="Moves the selected word, and those before it, to the line above"
     >
       <Icon name={icons.arrow_up_to_line}/>"Word up"
-    </Move>
-    <Move
+    </WordButton>
+    <WordButton
       passage={@moved_down}
       data-tip="Moves the selected word, and those after it, to the next line"
     >
       <Icon name={icons.arrow_down_to_line}/>"Word down"
-    </Move>
+    </WordButton>
   </div>
   if @is_editing { <EditText on.close={@is_editing = false}/> }
 }
 
-view Move(passage: Passage?, children: view(), ...button) {
+// Word up or Word down, which would give this text.
+view WordButton(passage: Passage?, children: view(), ...button) {
   <button
     class="small ghost"
     disabled={passage is none or passage == desk.passage}
@@ -76,34 +77,6 @@ pub view TextField(edit text: Text) {
   </p>
 }
 
-// Escape is easily pressed by mistake, so it asks before it throws away a changed text.
-pub view TextDialog(label: Str, is_changed: Bool, on.close, children: view()) {
-  action escape() {
-    skip if running
-
-    if is_changed {
-      is_sure = await dialog.confirm(
-        "Discard your changes to the text?",
-        accept: "Discard",
-        decline: "Keep editing",
-        is_destructive: true,
-      )
-
-      if not is_sure {
-        // Chromium may pass the Escape that declined on to this dialog. Waiting has it skipped.
-        await sleep(0ms)
-        return
-      }
-    }
-
-    await on.close()
-  }
-
-  <dialog.AlertDialog class="text-dialog" aria-label={label} on.close={escape()}>
-    children()
-  </dialog.AlertDialog>
-}
-
 fn revised_with(text: Str) -> Inspection? {
   var revised = desk.inspection
   revised.revise(try try_read(text))
@@ -111,7 +84,7 @@ fn revised_with(text: Str) -> Inspection? {
 }
 
 // What saving would do to each fault whose place changes.
-fn moves(revised: Inspection) -> List<Text> {
+fn new_places(revised: Inspection) -> List<Text> {
   places = revised.passage.places()
   desk.inspection.faults.filter_map(fault => {
     moved = try revised.faults.first_where(it => it.number == fault.number)
@@ -157,7 +130,7 @@ view EditText(on.close) {
 
   live revised = revised_with(@text)
   live lost: List<Text> = @revised.map(it => losses(it)) else []
-  live moved: List<Text> = @revised.map(it => moves(it)) else []
+  live moved: List<Text> = @revised.map(it => new_places(it)) else []
 
   action save() {
     skip if running
@@ -165,7 +138,7 @@ view EditText(on.close) {
     if await desk.revise(try_read(@text) else return) { await on.close() }
   }
 
-  <TextDialog label="Edit the text" is_changed={@text != @original.text()} on.close={on.close()}>
+  <DraftDialog label="Edit the text" is_changed={@text != @original.text()} on.close={on.close()}>
     <form on.submit={save()}>
       <h2>"Edit the text"</h2>
       <TextField text={edit @text}/>
@@ -187,5 +160,5 @@ view EditText(on.close) {
         }
       </footer>
     </form>
-  </TextDialog>
+  </DraftDialog>
 }
