@@ -1,9 +1,7 @@
-// Moving a fault, and what that does to its answers and repairs.
-import ./example
-import ./helpers {
+import ../example
+import ../helpers {
   add_ruled, asked, decide, inspect, letters_at, repaired, report_on, says, span, steps, try_repair,
 }
-import ./passage { Passage }
 
 test "a moved fault keeps all but its letters, and nothing else changes" {
   var inspection = inspect("אב יהוה\nגד")
