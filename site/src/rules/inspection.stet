@@ -74,6 +74,10 @@ pub fn Inspection.retire_numbers(edit self, other: Inspection) {
   @last_number = max(@last_number, other.last_number)
 }
 
+pub fn Inspection.fault(self, number: Int) -> read Fault? { @faults[try @index_of(number)] }
+
+fn Inspection.index_of(self, number: Int) -> Size? { @faults.find_where(it => it.number == number) }
+
 // Returns the new fault's number.
 pub fn Inspection.add_fault(edit self, span: Span, kind: Kind, note: Str = "") -> ignorable Int {
   require span.end <= @passage.size()
@@ -99,7 +103,7 @@ pub fn Inspection.amend(edit self, number: Int, kind: Kind, note: Str, ruling: R
 
   claim identical(self, Inspection { ..old self, faults: @faults })
 
-  at = @faults.find_where(fault => fault.number == number) else return
+  at = @index_of(number) else return
   edit amended = @faults[at]
   (amended.kind, amended.note, amended.ruling) = (kind, note, ruling)
 }

@@ -84,13 +84,19 @@ spec fn does(corrections: [Finding], remedy: Remedy, at: Int) -> Bool {
 pub data Tally { rewritten: Int, touched_up: Int, held: Int, affected: Int }
 
 // A letter can't be written after one that follows it, so rewriting runs to the end of the text.
-pub fn reach_of(span: Span, remedy: Remedy?, text_size: Size) -> Span? {
+pub fn rewriting_reach(span: Span, text_size: Size) -> Span {
+  require span.end <= text_size
+
+  Span { start: span.start, end: text_size }
+}
+
+fn reach_of(span: Span, remedy: Remedy?, text_size: Size) -> Span? {
   require span.end <= text_size
 
   match try remedy {
     :leave => none
     :add_ink | :scrape => span
-    :rewrite => Span { start: span.start, end: text_size }
+    :rewrite => rewriting_reach(span, text_size)
   }
 }
 
@@ -269,6 +275,11 @@ spec fn is_erasure(
       } else {
         Status.proposed
       }
+}
+
+// What follows from the fault that has this number.
+pub fn Plan.finding(self, number: Int) -> read Finding? {
+  @findings.first_where(it => it.fault.number == number)
 }
 
 pub fn Plan.tally(self) -> Tally {

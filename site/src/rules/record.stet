@@ -3,7 +3,7 @@ import ./entries { Answer, Entry, Job, Mention, Repair, Standing, Topic }
 import ./faults { Fault, Kind }
 import ./locating { describe }
 import ./passage { Place }
-import ./plan { Finding, Plan }
+import ./plan { Plan }
 import ./span { Span }
 import ./wording { fitness_question }
 
@@ -55,7 +55,7 @@ fn word_answer(answer: Answer, plan: Plan, places: [Place]) -> Text {
 // Why a remedy doesn't govern its fault, if it doesn't.
 fn word_fate(answer: Answer, later: [Entry], plan: Plan) -> Str {
   (:fault(_, asked), :remedy(_)) = (answer.query, answer.decision) else return ""
-  now = (finding_for(asked.number, plan) else return "").standing
+  now = (plan.finding(asked.number) else return "").standing
   if now.site != asked.site {
     return " This answer has lapsed, since the fault has been moved."
   }
@@ -89,23 +89,19 @@ fn word_repair(repair: Repair, plan: Plan, places: [Place]) -> Text {
   "{said}{own.since}{others.map(it => it.since).join("")}"
 }
 
-fn finding_for(number: Int, plan: Plan) -> Finding? {
-  plan.findings.first_where(it => it.fault.number == number)
-}
-
 // A fault as an entry found it, and a sentence to add if it has changed since.
 data Account { then: Text, since: Text = "" }
 
 fn removed(number: Int) -> Account { Account { then: "Fault {number}, which was removed" } }
 
 fn account_of(asked: Standing, plan: Plan, places: [Place]) -> Account {
-  fault = (finding_for(asked.number, plan) else return removed(asked.number)).fault
+  fault = (plan.finding(asked.number) else return removed(asked.number)).fault
   account(Mention { number: asked.number, kind: asked.kind, site: asked.site }, fault, places)
 }
 
 // An older repair kept only the site of its own step, so the present details stand in for the rest.
 fn account_in(job: Job, number: Int, plan: Plan, places: [Place]) -> Account {
-  fault = (finding_for(number, plan) else return removed(number)).fault
+  fault = (plan.finding(number) else return removed(number)).fault
   mention = job.mentions.first_where(it => it.number == number) else Mention {
     number,
     kind: fault.kind,

@@ -7,7 +7,7 @@ import ./inspection { Inspection }
 import ./landmarks
 import ./locating { describe, describe_all }
 import ./passage { Place }
-import ./plan { Finding, Plan, is_correction, names_within }
+import ./plan { Finding, Plan, is_correction, names_within, rewriting_reach }
 import ./questions { Conclusion, Question }
 import ./record
 import ./span { Span }
@@ -89,7 +89,8 @@ pub fn Report.of(inspection: Inspection, plan: Plan) -> Report {
   places = inspection.passage.places()
   erases = plan.steps().any(step => step.remedy is some(remedy) and remedy.erases)
   asked = questions.ask(inspection, plan)
-  listed = inspection.names() + inspection.ordinary
+  names = inspection.names()
+  listed = inspection.listed_words(names)
   steps = plan.steps().map(step => {
     at = step.fault.span.start
     word_step(step, places, landmarks.describe(at, inspection.passage, places, listed, plan))
@@ -101,7 +102,7 @@ pub fn Report.of(inspection: Inspection, plan: Plan) -> Report {
     details: details(inspection),
     conclusion: word_conclusion(questions.conclude(plan)),
     extent: extent(plan),
-    questions: asked.map(question => word_question(question, inspection, places)),
+    questions: asked.map(question => word_question(question, names, places)),
     queries: asked.map(followup.query_of),
     advice: advice(steps.size, asked),
     counting: if steps.is_empty() { none } else { how_places_count },
@@ -204,12 +205,12 @@ fn advice(steps: Int, asked: [Question]) -> Text {
   "Wait for the answers above before starting, since they may change this work or make it needless."
 }
 
-fn word_question(question: Question, inspection: Inspection, places: [Place]) -> Text {
+fn word_question(question: Question, names: [Span], places: [Place]) -> Text {
   claim asks(result, question)
 
   match question {
     :held(finding) => "{subject(finding, places)}. {wording.obstacle(finding, places)} Is there a remedy that erases no name, and if not, what should be done with the parchment?"
-    :unruled(finding) => "{subject(finding, places)} has no ruling. {if_rewritten(finding, inspection)} Should it be left, touched up or rewritten?"
+    :unruled(finding) => "{subject(finding, places)} has no ruling. {if_rewritten(finding, names, places.size)} Should it be left, touched up or rewritten?"
     :ink_on_name(finding) => "{subject(finding, places)} is on a protected name. The ruling on its kind is to add ink. Does that hold for a name too?"
     :adds_out_of_order(finding) => "{subject(finding, places)}. The ruling on its kind is to add ink. May the letter be added when those after it are already written?"
     :erases_beside_name(finding) => "{subject(finding, places)} is right next to a protected name. Can it be {if finding.remedy is some(:scrape) { "scraped" } else { "erased" }} without taking any ink from the name?"
@@ -220,16 +221,17 @@ fn word_question(question: Question, inspection: Inspection, places: [Place]) ->
   }
 }
 
-fn if_rewritten(finding: Finding, inspection: Inspection) -> Text {
-  reach = Span { start: finding.fault.span.start, end: inspection.passage.size() }
-  reached = names_within(reach, inspection.names()).size
+fn if_rewritten(finding: Finding, names: [Span], text_size: Size) -> Text {
+  reach = rewriting_reach(finding.fault.span, text_size)
+  reached = names_within(reach, names).size
   "Rewriting it would reach {letters(reach.size())} and {wording.names_or_none(reached)}."
 }
 
 fn word_step(step: Finding, places: [Place], landmark: Str) -> Text {
   claim if any size: Int { is_correction(step, size) } { tells(result, step, places, landmark) }
 
-  (fault, place) = (step.fault, describe(places, step.fault.span))
+  (fault, reach) = (step.fault, step.reach else panic("a step has a reach"))
+  place = describe(places, reach)
   instruction = match step.remedy {
     some(:add_ink) if not step.names.is_empty() =>
       "Add ink at {place}. This is on a protected name, so take no ink away."
@@ -238,8 +240,8 @@ fn word_step(step: Finding, places: [Place], landmark: Str) -> Text {
       "Scrape only the extra letter at {place}, and leave the letters that belong at that place."
     some(:scrape) => "Scrape at {place}."
     some(:rewrite) => {
-      first = describe(places, Span { start: fault.span.start, end: fault.span.start + 1 })
-      "Erase from {first} to the end, which is {letters(places.size - fault.span.start)}, and write that again in order."
+      first = describe(places, Span { start: reach.start, end: reach.start + 1 })
+      "Erase from {first} to the end, which is {letters(reach.size())}, and write that again in order."
     }
     some(:leave) | none => panic("a step has a remedy")
   }

@@ -19,7 +19,7 @@ var clicked: Size? = none
 pub var problem: Text? = none
 
 // The fault that's being looked at, if any. Its letters are then the selection.
-pub live finding: Finding? = desk.plan.findings.first_where(it => it.fault.number == @open_number)
+pub live finding: Finding? = desk.plan.finding(try @open_number)
 
 pub live selection: Span? = if @finding is some(it) { it.fault.span } else { selected_span() }
 pub live fields: Fields = @typed else fields_for(@selection)
@@ -34,7 +34,7 @@ pub live picked: Size? = @selection.map(span => {
 pub live traced: Span? = if @finding is some(it) {
   it.reach
 } else {
-  plan.reach_of(try @selection, :rewrite, desk.passage.size())
+  plan.rewriting_reach(try @selection, desk.passage.size())
 }
 
 fn selected_span() -> Span? {
@@ -59,7 +59,7 @@ pub fn select(span: Span) {
 }
 
 pub fn open(number: Int) {
-  fault = desk.inspection.faults.first_where(it => it.number == number) else return
+  fault = desk.inspection.fault(number) else return
   select(fault.span)
   @open_number = number
 }

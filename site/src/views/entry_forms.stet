@@ -12,9 +12,10 @@ fn signature(name: Str, date: time.Date?) -> Signature? {
 
 // Undo frees a fault's site for other letters, so a query or a job can outlast another tab's move.
 fn has_moved(number: Int, shown: Inspection) -> Bool {
-  was = shown.faults.first_where(it => it.number == number) else return false
+  was = shown.fault(number) else return false
   desk.passage.letters == shown.passage.letters
-    and desk.inspection.faults.any(it => it.number == number and it.span != was.span)
+    and desk.inspection.fault(number) is some(now)
+    and now.span != was.span
 }
 
 // The date isn't filled in, since it's seldom today's, and an entry can't be edited.

@@ -47,7 +47,7 @@ pub view FaultTable() {
 }
 
 view Cell(number: Int, field: Str) {
-  finding = desk.plan.findings.first_where(it => it.fault.number == number) else return
+  finding = desk.plan.finding(number) else return
   fault = finding.fault
 
   match field {

@@ -5,9 +5,8 @@ import ../rules/wording
 import ../state/cursor
 import ../state/desk
 
-// Each word that's protected, undecided or declared ordinary, in the order of the text. It has one
-// row, even if a line break or a space has since been put inside it.
-live listed = once_each(desk.names + desk.inspection.ordinary)
+// Each word has one row, even if a line break or a space has since been put inside it.
+live listed = once_each(desk.inspection.listed_words(desk.names))
 
 fn is_protected(word: Span) -> Bool { desk.inspection.is_marked(word) }
 

@@ -87,7 +87,7 @@ fn revised_with(text: Str) -> Inspection? {
 fn new_places(revised: Inspection) -> List<Text> {
   places = revised.passage.places()
   desk.inspection.faults.filter_map(fault => {
-    moved = try revised.faults.first_where(it => it.number == fault.number)
+    moved = try revised.fault(fault.number)
     (was, now) = (locating.describe(desk.places, fault.span), locating.describe(places, moved.span))
     if was == now {
       none
@@ -109,7 +109,7 @@ fn why_lost(letters: Span, revised: Passage) -> Str {
 
 fn losses(revised: Inspection) -> List<Text> {
   var lost = desk.inspection.faults
-    .filter(fault => not revised.faults.any(it => it.number == fault.number))
+    .filter(fault => revised.fault(fault.number) is none)
     .map(
       fault => "Fault {fault.number} will be removed, since {why_lost(fault.span, revised.passage)}."
     )

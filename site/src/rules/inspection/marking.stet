@@ -102,3 +102,7 @@ pub fn Inspection.names(self) -> List<Span> {
 
   (@protected + @undecided()).sorted_by(name => name.start)
 }
+
+// The words that Names lists, which are protected, undecided or declared ordinary. Spotting is
+// slow, so the caller passes what `names` returned.
+pub fn Inspection.listed_words(self, names: [Span]) -> List<Span> { names + @ordinary }

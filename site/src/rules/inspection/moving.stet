@@ -14,9 +14,7 @@ pub fn Inspection.move(edit self, number: Int, span: Span) -> ignorable Bool {
   claim identical(self, Inspection { ..old self, faults: @faults })
 
   if not @can_move(number, span) { return false }
-  if @faults.find_where(fault => fault.number == number) is some(at) {
-    @faults[at] = @faults[at].moved_to(span)
-  }
+  if @index_of(number) is some(at) { @faults[at] = @faults[at].moved_to(span) }
 
   true
 }
@@ -32,14 +30,14 @@ pub fn Inspection.can_move(self, number: Int, span: Span) -> Bool {
         }
       })
 
-  @faults.any(fault => fault.number == number and fault.span == span) or @entries.all(entry => {
+  @fault(number)?.span == span or @entries.all(entry => {
     entry is not :repair(repair) or not repair.job.faults.has(number) or @mends(repair.job, span)
   })
 }
 
 // It's false if the step's own fault has gone, since nothing then says where the work was.
 fn Inspection.mends(self, job: Job, span: Span) -> Bool {
-  fault = @faults.first_where(it => it.number == job.number) else return false
+  fault = @fault(job.number) else return false
   letters = fault.letters_of(job.site) else return false
   if job.remedy == :rewrite { letters.start <= span.start } else { letters.covers(span) }
 }
