@@ -1,28 +1,18 @@
 // What may be added to the record, given what the report now asks and proposes.
-import ./entries { Answer, Job, Mention, Query, Repair, Topic }
+import ./entries { Answer, Job, Mention, Query, Repair }
 import ./faults { Remedy }
 import ./inspection { Inspection }
 import ./plan { Finding, Plan }
-import ./questions { Question }
+import ./questions { Question, held_topic, neighbor_topic }
 
 // It's none for a question about words, since those are settled by marking them.
 pub fn query_of(question: Question) -> Query? {
   match question {
-    :held(it) => :fault(
-      if it.remedy is some(:scrape) { Topic.held_scraping } else { Topic.held_rewriting },
-      it.standing,
-    )
+    :held(it) => :fault(held_topic(it), it.standing)
     :unruled(it) => :fault(:unruled, it.standing)
     :ink_on_name(it) => :fault(:ink_on_name, it.standing)
     :adds_out_of_order(it) => :fault(:adds_out_of_order, it.standing)
-    :erases_beside_name(it) => :fault(
-      if it.remedy is some(:scrape) {
-        Topic.scrapes_beside_name
-      } else {
-        Topic.rewrites_beside_name
-      },
-      it.standing,
-    )
+    :erases_beside_name(it) => :fault(neighbor_topic(it), it.standing)
     :lapsed(it, _) => :fault(:lapsed, it.standing)
     :undecided(_) | :erases_look_alike(_) => none
     :fitness => :fitness

@@ -1,5 +1,5 @@
 // What the form concludes from a plan, and what it leaves to a rabbi.
-import ./entries { Answer, Entry, is_last_remedy }
+import ./entries { Answer, Entry, Topic, is_last_remedy }
 import ./faults { Remedy }
 import ./inspection { Inspection }
 import ./plan { Finding, Plan }
@@ -42,6 +42,15 @@ pub fn Question.fault_number(self) -> Int? {
       | :lapsed(it, _) => it.fault.number
     :undecided(_) | :erases_look_alike(_) | :fitness => none
   }
+}
+
+// These two questions are put one way of a scraping, and another of a rewriting.
+pub fn held_topic(finding: Finding) -> Topic {
+  if finding.remedy is some(:scrape) { :held_scraping } else { :held_rewriting }
+}
+
+pub fn neighbor_topic(finding: Finding) -> Topic {
+  if finding.remedy is some(:scrape) { :scrapes_beside_name } else { :rewrites_beside_name }
 }
 
 pub fn conclude(plan: Plan) -> Conclusion {

@@ -1,11 +1,12 @@
 // The record of answers and repairs, in words.
-import ./entries { Answer, Entry, Job, Mention, Repair, Standing, Topic }
+import ./asking
+import ./entries { Answer, Entry, Job, Mention, Repair, Standing }
 import ./faults { Fault, Kind }
 import ./locating { describe }
 import ./passage { Place }
 import ./plan { Plan }
 import ./span { Span }
-import ./wording { fitness_question }
+import ./wording
 
 // A rabbi's words are kept apart, since they may run in the other direction.
 pub data Line { said: Text, words: Text = "" }
@@ -31,25 +32,13 @@ pub fn lines(entries: [Entry], plan: Plan, places: [Place]) -> List<Line> {
   })
 }
 
-table word_topic(topic: Topic) -> Str {
-  :held_scraping        => "Scraping would take ink from a protected name. Is there a remedy that erases no name, and if not, what should be done with the parchment?"
-  :held_rewriting       => "Rewriting in order would reach a protected name. Is there a remedy that erases no name, and if not, what should be done with the parchment?"
-  :unruled              => "It has no ruling. Should it be left, touched up or rewritten?"
-  :ink_on_name          => "It is on a protected name. The ruling on its kind is to add ink. Does that hold for a name too?"
-  :adds_out_of_order    => "The ruling on its kind is to add ink. May the letter be added when those after it are already written?"
-  :scrapes_beside_name  => "It is right next to a protected name. Can it be scraped without taking any ink from the name?"
-  :rewrites_beside_name => "It is right next to a protected name. Can it be erased without taking any ink from the name?"
-  :lapsed               => "Its ruling differs from an earlier answer, which no longer applies. Which remedy applies now?"
-}
-
 fn word_answer(answer: Answer, plan: Plan, places: [Place]) -> Text {
-  (about, asked): (Account, Text) = match answer.query {
-    :fault(topic, standing) =>
-      (account_of(standing, plan, places), "{standing.kind.label}. {word_topic(topic)}")
-    :fitness => (Account { then: "On fitness" }, fitness_question)
+  about = match answer.query {
+    :fault(_, standing) => account_of(standing, plan, places)
+    :fitness => Account { then: "On fitness" }
   }
 
-  "{about.then}: answered {wording.by(answer.by)}. Asked: “{asked}” Decision: “{answer.decision.label()}”.{about.since}"
+  "{about.then}: answered {wording.by(answer.by)}. Asked: “{asking.in_record(answer.query)}” Decision: “{answer.decision.label()}”.{about.since}"
 }
 
 // Why a remedy doesn't govern its fault, if it doesn't.

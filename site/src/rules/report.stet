@@ -1,17 +1,18 @@
 // The report, in words. It refers to names by their places and never spells one out, since a
 // printout that had one couldn't simply be thrown away.
+import ./asking { asks, fitness_question }
 import ./entries { Job, Query }
 import ./faults { Remedy }
 import ./followup
 import ./inspection { Inspection }
 import ./landmarks
-import ./locating { describe, describe_all }
+import ./locating { describe }
 import ./passage { Place }
-import ./plan { Finding, Plan, is_correction, names_within, rewriting_reach }
+import ./plan { Finding, Plan, is_correction }
 import ./questions { Conclusion, Question }
 import ./record
 import ./span { Span }
-import ./wording { fitness_question, letters, subject }
+import ./wording { letters, subject }
 
 pub const disclaimer =
   "This report doesn’t say whether the parchment may be used. Only a rabbi can."
@@ -102,7 +103,7 @@ pub fn Report.of(inspection: Inspection, plan: Plan) -> Report {
     details: details(inspection),
     conclusion: word_conclusion(questions.conclude(plan)),
     extent: extent(plan),
-    questions: asked.map(question => word_question(question, names, places)),
+    questions: asked.map(question => asking.in_report(question, names, places)),
     queries: asked.map(followup.query_of),
     advice: advice(steps.size, asked),
     counting: if steps.is_empty() { none } else { how_places_count },
@@ -135,25 +136,6 @@ spec fn tells(said: Str, step: Finding, places: [Place], landmark: Str) -> Bool 
     )
     some(:leave) | none => false
   }
-}
-
-// A question names its fault, if it has one, and ends by asking what's open about it.
-spec fn asks(said: Str, question: Question) -> Bool {
-  match question {
-    :held(it) => is_about(said, it) and said.ends_with("what should be done with the parchment?")
-    :unruled(it) => is_about(said, it) and said.ends_with("left, touched up or rewritten?")
-    :ink_on_name(it) => is_about(said, it) and said.ends_with("Does that hold for a name too?")
-    :adds_out_of_order(it) => is_about(said, it) and said.ends_with("are already written?")
-    :erases_beside_name(it) => is_about(said, it) and said.ends_with("any ink from the name?")
-    :lapsed(it, _) => is_about(said, it) and said.ends_with("Which remedy applies now?")
-    :undecided(_) => said.ends_with("Which of them are sacred?")
-    :erases_look_alike(_) => said.ends_with("marked as ordinary. Is that right?")
-    :fitness => said == fitness_question
-  }
-}
-
-spec fn is_about(said: Str, finding: Finding) -> Bool {
-  said.starts_with("Fault {finding.fault.number} (")
 }
 
 fn details(inspection: Inspection) -> List<(Text, Text)> {
@@ -203,28 +185,6 @@ fn advice(steps: Int, asked: [Question]) -> Text {
   if steps == 0 { return "None is proposed." }
   if asked.all(it => it is :fitness) { return "This follows from the rulings that were entered." }
   "Wait for the answers above before starting, since they may change this work or make it needless."
-}
-
-fn word_question(question: Question, names: [Span], places: [Place]) -> Text {
-  claim asks(result, question)
-
-  match question {
-    :held(finding) => "{subject(finding, places)}. {wording.obstacle(finding, places)} Is there a remedy that erases no name, and if not, what should be done with the parchment?"
-    :unruled(finding) => "{subject(finding, places)} has no ruling. {if_rewritten(finding, names, places.size)} Should it be left, touched up or rewritten?"
-    :ink_on_name(finding) => "{subject(finding, places)} is on a protected name. The ruling on its kind is to add ink. Does that hold for a name too?"
-    :adds_out_of_order(finding) => "{subject(finding, places)}. The ruling on its kind is to add ink. May the letter be added when those after it are already written?"
-    :erases_beside_name(finding) => "{subject(finding, places)} is right next to a protected name. Can it be {if finding.remedy is some(:scrape) { "scraped" } else { "erased" }} without taking any ink from the name?"
-    :lapsed(finding, answer) => "{subject(finding, places)} was answered {wording.by(answer.by)}: “{answer.decision.label()}”. That answer has lapsed. {wording.ruling(finding)}. Which remedy applies now?"
-    :undecided(words) => "Words that are spelled like divine names haven’t been marked, and were treated as protected: {describe_all(places, words)}. Which of them are sacred?"
-    :erases_look_alike(word) => "The proposed work erases ink at {describe(places, word)}. That word is spelled like a divine name, and was marked as ordinary. Is that right?"
-    :fitness => fitness_question
-  }
-}
-
-fn if_rewritten(finding: Finding, names: [Span], text_size: Size) -> Text {
-  reach = rewriting_reach(finding.fault.span, text_size)
-  reached = names_within(reach, names).size
-  "Rewriting it would reach {letters(reach.size())} and {wording.names_or_none(reached)}."
 }
 
 fn word_step(step: Finding, places: [Place], landmark: Str) -> Text {

@@ -6,9 +6,6 @@ import ./passage { Place }
 import ./plan { Finding, Plan }
 import ./span { Span }
 
-pub const fitness_question =
-  "In light of this report, and of any work that’s done, may the parchment be used?"
-
 pub fn letters(count: Int) -> Text { count.with_noun("letter", "letters") }
 
 pub fn names(count: Int) -> Text { count.with_noun("protected name", "protected names") }
@@ -68,13 +65,17 @@ pub fn explanation(finding: Finding, plan: Plan, places: [Place]) -> Text {
 pub fn obstacle(finding: Finding, places: [Place]) -> Text {
   first = describe(places, finding.names[0])
   if finding.remedy is not some(:rewrite) {
-    return "Scraping would take ink from the protected name at {first}."
+    return scraping_would_take_from("the protected name at {first}")
   }
 
   reached = letters(finding.reach?.size() else 0)
   which = if finding.names.size == 1 { "at" } else { "the first at" }
-  "Rewriting in order would reach {reached} and {names(finding.names.size)}, {which} {first}."
+  rewriting_would_reach("{reached} and {names(finding.names.size)}, {which} {first}")
 }
+
+pub fn scraping_would_take_from(what: Str) -> Text { "Scraping would take ink from {what}." }
+
+pub fn rewriting_would_reach(what: Str) -> Text { "Rewriting in order would reach {what}." }
 
 pub fn by(signature: Signature) -> Text { "by {signature.name} on {signature.date}" }
 
