@@ -68,7 +68,7 @@ fn if_rewritten(finding: Finding, names: [Span], text_size: Size) -> Text {
 
 pub fn in_record(query: Query) -> Text {
   :fault(topic, standing) = query else return fitness_question
-  kind = standing.kind.label
+  kind = standing.kind().label
   phrase(topic, if predicate(topic) is none { kind } else { "{kind}. It" }, summary(topic))
 }
 

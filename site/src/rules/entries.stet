@@ -5,14 +5,34 @@ import time
 import ./faults { Fault, Kind, Remedy }
 import ./span { Span }
 
+part saved_entries
+
 // Who gave an answer or made a repair, and when.
 pub data Signature { name: Text, date: time.Date } where not name.is_blank()
 pub Signature is Json
 
+// How an entry remembers a fault: by the kind and the site that it had when the entry was made.
+// Only an older repair lacks either.
+pub data Mention { number: Int, kind: Kind?, site: Size? }
+
+pub fn Mention.of(fault: Fault) -> Mention {
+  claim result.number == fault.number and result.kind == fault.kind
+  claim result.site is some(site) and fault.letters_of(site) == fault.span
+
+  Mention { number: fault.number, kind: fault.kind, site: fault.site() }
+}
+
+// The kind and the site to give for its fault. The present ones stand in for any that it lacks.
+pub fn Mention.recall(self, fault: Fault) -> (Kind, Size) {
+  (@kind else fault.kind, @site else fault.site())
+}
+
 // A fault as it stands at some moment. `protection` says which letters are protected or undecided,
 // from the one before the fault to the one after it.
-pub data Standing { number: Int, kind: Kind, protection: List<Bool>, site: Size = 0 }
-pub Standing is Json
+pub data Standing { fault: Mention, protection: List<Bool> }
+  where fault.kind is not none and fault.site is not none
+
+pub fn Standing.kind(self) -> Kind { @fault.kind else panic("a standing has a kind") }
 
 // Past an end of the text, there's no letter to be protected.
 pub fn Standing.of(fault: Fault, names: [Span]) -> Standing {
@@ -20,13 +40,13 @@ pub fn Standing.of(fault: Fault, names: [Span]) -> Standing {
 
   first: Int = fault.span.start - 1
   protection = List.filled_by(fault.span.size() + 2, at => names.any(name => name.has(first + at)))
-  Standing { number: fault.number, kind: fault.kind, protection, site: fault.site() }
+  Standing { fault: Mention.of(fault), protection }
 }
 
 pub spec fn is_standing(standing: Standing, fault: Fault, names: [Span]) -> Bool {
-  standing.number == fault.number
-    and standing.kind == fault.kind
-    and standing.site == fault.site()
+  standing.fault.number == fault.number
+    and standing.fault.kind == fault.kind
+    and standing.fault.site == fault.site()
     and standing.protection.size == fault.span.end - fault.span.start + 2
     and every index, is_protected in standing.protection {
       is_protected == any name in names { name.start <= fault.span.start - 1 + index < name.end }
@@ -78,28 +98,20 @@ pub fn Answer.applies_to(self, standing: Standing) -> Bool {
   @decision is :remedy(_) and @query is :fault(_, asked) and asked == standing
 }
 
-// What an entry says of a fault: the kind and the site that it had when the entry was made.
-pub data Mention { number: Int, kind: Kind, site: Size }
-pub Mention is Json
+// The step for one fault, and all the faults that it repairs, including that one.
+pub data Job { fault: Mention, remedy: Remedy, repaired: List<Mention> }
+  where fault.site is not none
 
-pub fn Mention.of(fault: Fault) -> Mention {
-  claim result.number == fault.number and result.kind == fault.kind
-  claim fault.letters_of(result.site) == fault.span
+pub fn Job.site(self) -> Size { @fault.site else panic("a job has a site") }
 
-  Mention { number: fault.number, kind: fault.kind, site: fault.site() }
+pub fn Job.covers(self, number: Int) -> Bool {
+  claim result == any it in @repaired { it.number == number }
+
+  @repaired.any(it => it.number == number)
 }
 
-// The step for fault `number` on one of its sites, and all the faults that it repairs, including
-// that one. `mentions` has one for each of those, but is empty in an older repair.
-pub data Job {
-  number: Int,
-  remedy: Remedy,
-  faults: List<Int>,
-  site: Size = 0,
-  mentions: List<Mention> = [],
-}
-
-pub Job is Json
+// The faults that it repairs besides its own.
+pub fn Job.others(self) -> List<Mention> { @repaired.filter(it => it.number != @fault.number) }
 
 pub data Repair { job: Job, by: Signature }
 pub Repair is Json
@@ -110,8 +122,9 @@ pub Entry is Json
 // Whether each fault that it's about has a number no higher than this.
 pub fn Entry.is_within(self, last_number: Int) -> Bool {
   match self {
-    :answer(answer) => answer.query is not :fault(_, standing) or standing.number <= last_number
-    :repair(repair) => repair.job.faults.all(number => number <= last_number)
+    :answer(answer) =>
+      answer.query is not :fault(_, standing) or standing.fault.number <= last_number
+    :repair(repair) => repair.job.repaired.all(it => it.number <= last_number)
   }
 }
 
@@ -152,7 +165,7 @@ pub fn last_remedy(entries: [Entry], number: Int) -> Answer? {
     :answer(answer) = entries[index] else continue
     if answer.decision is :remedy(_)
         and answer.query is :fault(_, asked)
-        and asked.number == number {
+        and asked.fault.number == number {
       return answer
     }
   }
@@ -171,7 +184,7 @@ pub spec fn is_last_remedy(answer: Answer, entries: [Entry], number: Int) -> Boo
 spec fn remedy_given(entry: Entry, number: Int) -> Remedy? {
   :answer(Answer { query: :fault(_, asked), decision: :remedy(remedy), .. }) =
     entry else return none
-  if asked.number == number { remedy } else { none }
+  if asked.fault.number == number { remedy } else { none }
 }
 
 // A rabbi's remedy never follows a fault to letters that he wasn't asked about, however they're

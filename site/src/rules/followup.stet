@@ -34,19 +34,22 @@ pub fn answer(edit inspection: Inspection, given: Answer) -> Bool {
 pub fn job_for(step: Finding, plan: Plan, asked: [Question]) -> Job? {
   claim (result is none)
     == (step.remedy is none or any it in asked { is_about(it, step.fault.number) })
-  claim if result is some(job) { job.site == step.fault.site() }
   claim if result is some(job) {
-    job.number == step.fault.number and job.remedy == step.remedy and every number: Int {
-      job.faults.has(number)
+    job.fault == Mention.of(step.fault) and job.remedy == step.remedy
+  }
+
+  claim if result is some(job) {
+    every number: Int {
+      job.covers(number)
         == any it in plan.findings { it.fault.number == number and repairs(step, it) }
     }
   }
 
   // New ink doesn't close a hole, so one is only called repaired if some work was ruled for it.
   claim if result is some(job) {
-    every number in job.faults {
-      number == step.fault.number or any it in plan.findings {
-        it.fault.number == number
+    every mention in job.repaired {
+      mention.number == step.fault.number or any it in plan.findings {
+        it.fault.number == mention.number
           and (it.fault.kind != :hole or it.remedy is some(:add_ink | :scrape | :rewrite))
       }
     }
@@ -55,7 +58,7 @@ pub fn job_for(step: Finding, plan: Plan, asked: [Question]) -> Job? {
   // It keeps each of those faults as it now is.
   claim if result is some(job) {
     every mention: Mention {
-      job.mentions.has(mention)
+      job.repaired.has(mention)
         == any it in plan.findings { repairs(step, it) and mention == Mention.of(it.fault) }
     }
   }
@@ -69,13 +72,7 @@ pub fn job_for(step: Finding, plan: Plan, asked: [Question]) -> Job? {
     it.fault.number == number or (is_rewritten and not stays)
   })
 
-  Job {
-    number,
-    remedy,
-    faults: repaired.map(it => it.fault.number),
-    site: step.fault.site(),
-    mentions: repaired.map(it => Mention.of(it.fault)),
-  }
+  Job { fault: Mention.of(step.fault), remedy, repaired: repaired.map(it => Mention.of(it.fault)) }
 }
 
 spec fn is_about(question: Question, number: Int) -> Bool {

@@ -1,6 +1,6 @@
 // What the tests of the rules share.
 import time
-import ./entries { Answer, Decision, Job, Query, Repair, Signature, Standing, Topic }
+import ./entries { Answer, Decision, Job, Mention, Query, Repair, Signature, Standing, Topic }
 import ./example
 import ./faults { Remedy }
 import ./followup
@@ -41,7 +41,7 @@ pub fn try_answer(
 ) -> Bool {
   query = report_on(inspection).queries
       .filter_map(it => it)
-      .first_where(it => it is :fault(_, about) and about.number == number)
+      .first_where(it => it is :fault(_, about) and about.fault.number == number)
     else return false
   followup.answer(edit inspection, Answer { query, decision, by: signed("Rabbi Levi"), words })
 }
@@ -53,7 +53,7 @@ pub fn decide(edit inspection: Inspection, number: Int, decision: Decision, word
 
 // Marks a fault's step done, if it can be.
 pub fn try_repair(edit inspection: Inspection, number: Int) -> Bool {
-  job = report_on(inspection).jobs.filter_map(it => it).first_where(it => it.number == number)
+  job = report_on(inspection).jobs.filter_map(it => it).first_where(it => it.fault.number == number)
     else return false
   followup.mark_done(edit inspection, Repair { job, by: signed("Ezra") })
 }
@@ -84,7 +84,7 @@ pub fn queries(inspection: Inspection) -> List<Query> {
 // The open questions about faults.
 pub fn asked(inspection: Inspection) -> List<(Int, Topic)> {
   queries(inspection).filter_map(query => {
-    if query is :fault(topic, standing) { (standing.number, topic) } else { none }
+    if query is :fault(topic, standing) { (standing.fault.number, topic) } else { none }
   })
 }
 
@@ -108,11 +108,15 @@ pub fn with_hole(answers: Int) -> Inspection {
   inspection
 }
 
-// It has an answer, a repair and a setting aside.
+// It has an answer, an older repair and a setting aside.
 pub fn with_entries() -> Inspection {
   var inspection = inspect("אב גד")
   number = inspection.add_fault(span(1, 2), :hole)
-  query = Query.fault(:unruled, Standing { number, kind: :hole, protection: [false, false, false] })
+  query = Query.fault(:unruled, Standing {
+    fault: Mention { number, kind: :hole, site: 0 },
+    protection: [false, false, false],
+  })
+
   inspection.enter(:answer(Answer {
     query,
     decision: :remedy(:add_ink),
@@ -120,7 +124,8 @@ pub fn with_entries() -> Inspection {
     words: " כן\n",
   }))
 
-  job = Job { number, remedy: :add_ink, faults: [number] }
+  older = Mention { number, kind: none, site: 0 }
+  job = Job { fault: older, remedy: :add_ink, repaired: [older] }
   inspection.enter(:repair(Repair { job, by: signed("Ezra") }))
   inspection.enter(:answer(Answer {
     query: :fitness,

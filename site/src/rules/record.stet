@@ -1,7 +1,8 @@
 // The record of answers and repairs, in words.
 import ./asking
-import ./entries { Answer, Entry, Job, Mention, Repair, Standing }
+import ./entries { Answer, Entry, Mention, Repair }
 import ./faults { Fault, Kind }
+import ./inspection { Inspection }
 import ./locating { describe }
 import ./passage { Place }
 import ./plan { Plan }
@@ -17,24 +18,25 @@ pub fn Line.text(self) -> Text {
   if @words.is_blank() { @said } else { "{@said} His words: “{@words}”" }
 }
 
-pub fn lines(entries: [Entry], plan: Plan, places: [Place]) -> List<Line> {
-  claim result.size == entries.size
-  claim every index, entry in entries {
+pub fn lines(inspection: Inspection, plan: Plan, places: [Place]) -> List<Line> {
+  claim result.size == inspection.entries.size
+  claim every index, entry in inspection.entries {
     if entry is :answer(answer) { result[index].words == answer.words }
   }
 
-  List.filled_by(entries.size, index => match entries[index] {
+  all = inspection.entries
+  List.filled_by(all.size, index => match all[index] {
     :answer(answer) => Line {
-      said: word_answer(answer, plan, places) + word_fate(answer, entries[index + 1..], plan),
+      said: word_answer(answer, inspection, places) + word_fate(answer, all[index + 1..], plan),
       words: answer.words,
     }
-    :repair(repair) => Line { said: word_repair(repair, plan, places) }
+    :repair(repair) => Line { said: word_repair(repair, inspection, places) }
   })
 }
 
-fn word_answer(answer: Answer, plan: Plan, places: [Place]) -> Text {
+fn word_answer(answer: Answer, inspection: Inspection, places: [Place]) -> Text {
   about = match answer.query {
-    :fault(_, standing) => account_of(standing, plan, places)
+    :fault(_, asked) => account(asked.fault, inspection.fault(asked.fault.number), places)
     :fitness => Account { then: "On fitness" }
   }
 
@@ -44,12 +46,12 @@ fn word_answer(answer: Answer, plan: Plan, places: [Place]) -> Text {
 // Why a remedy doesn't govern its fault, if it doesn't.
 fn word_fate(answer: Answer, later: [Entry], plan: Plan) -> Str {
   (:fault(_, asked), :remedy(_)) = (answer.query, answer.decision) else return ""
-  now = (plan.finding(asked.number) else return "").standing
-  if now.site != asked.site {
+  now = (plan.finding(asked.fault.number) else return "").standing
+  if now.fault.site != asked.fault.site {
     return " This answer has lapsed, since the fault has been moved."
   }
 
-  if now.kind != asked.kind {
+  if now.fault.kind != asked.fault.kind {
     return " This answer has lapsed, since the fault’s kind has changed."
   }
 
@@ -64,11 +66,10 @@ fn word_fate(answer: Answer, later: [Entry], plan: Plan) -> Str {
   }
 }
 
-fn word_repair(repair: Repair, plan: Plan, places: [Place]) -> Text {
+fn word_repair(repair: Repair, inspection: Inspection, places: [Place]) -> Text {
   job = repair.job
-  numbers = job.faults.filter(it => it != job.number)
-  own = account_in(job, job.number, plan, places)
-  others = numbers.map(number => account_in(job, number, plan, places))
+  own = account(job.fault, inspection.fault(job.fault.number), places)
+  others = job.others().map(it => account(it, inspection.fault(it.number), places))
 
   var said = "{own.then}: repaired {wording.by(repair.by)}. Remedy: “{job.remedy.label}”."
   if not others.is_empty() {
@@ -81,43 +82,24 @@ fn word_repair(repair: Repair, plan: Plan, places: [Place]) -> Text {
 // A fault as an entry found it, and a sentence to add if it has changed since.
 data Account { then: Text, since: Text = "" }
 
-fn removed(number: Int) -> Account { Account { then: "Fault {number}, which was removed" } }
+// `now` is the fault that's mentioned, unless it has been removed.
+fn account(mention: Mention, now: read Fault?, places: [Place]) -> Account {
+  fault = now else return Account { then: "Fault {mention.number}, which was removed" }
+  (kind, site) = mention.recall(fault)
 
-fn account_of(asked: Standing, plan: Plan, places: [Place]) -> Account {
-  fault = (plan.finding(asked.number) else return removed(asked.number)).fault
-  account(Mention { number: asked.number, kind: asked.kind, site: asked.site }, fault, places)
-}
-
-// An older repair kept only the site of its own step, so the present details stand in for the rest.
-fn account_in(job: Job, number: Int, plan: Plan, places: [Place]) -> Account {
-  fault = (plan.finding(number) else return removed(number)).fault
-  mention = job.mentions.first_where(it => it.number == number) else Mention {
-    number,
-    kind: fault.kind,
-    site: if number == job.number { job.site } else { fault.site() },
-  }
-
-  account(mention, fault, places)
-}
-
-fn account(mention: Mention, fault: Fault, places: [Place]) -> Account {
-  then = as_it_was(mention, fault, places)
-  var changes = List<Text>()
-  if fault.site() != mention.site { changes.push("at {describe(places, fault.span)}") }
-  if fault.kind != mention.kind { changes.push("recorded as {fault.kind.label.lower_ascii()}") }
-  if changes.is_empty() { return Account { then } }
-
-  Account { then, since: " Fault {mention.number} is now {changes.join(", and ")}." }
-}
-
-fn as_it_was(mention: Mention, fault: Fault, places: [Place]) -> Text {
   // A file that was edited by hand may have former letters that are outside its text.
-  place = match fault.letters_of(mention.site) {
+  place = match fault.letters_of(site) {
     some(letters) if letters.end <= places.size => describe(places, letters)
     else => "on letters that were lost when the text changed"
   }
 
-  wording.fault_at(mention.number, mention.kind, place)
+  then = wording.fault_at(mention.number, kind, place)
+  var changes = List<Text>()
+  if fault.site() != site { changes.push("at {describe(places, fault.span)}") }
+  if fault.kind != kind { changes.push("recorded as {fault.kind.label.lower_ascii()}") }
+  if changes.is_empty() { return Account { then } }
+
+  Account { then, since: " Fault {mention.number} is now {changes.join(", and ")}." }
 }
 
 // Moving or changing a fault never changes what an entry says that it was, on any site that it has
@@ -129,9 +111,11 @@ pub proof fn accounts_stand(
   kind: Kind,
   places: [Place],
 ) {
-  require mention.site < fault.former.size or mention.site == fault.site()
+  require mention.kind is not none
+    and mention.site is some(site)
+    and (site < fault.former.size or site == fault.site())
 
   claim if fault.moved_to(span) returns moved {
-    as_it_was(mention, Fault { ..moved, kind }, places) == as_it_was(mention, fault, places)
+    account(mention, Fault { ..moved, kind }, places).then == account(mention, fault, places).then
   }
 }

@@ -111,7 +111,7 @@ pub fn Report.of(inspection: Inspection, plan: Plan) -> Report {
     steps,
     jobs: plan.steps().map(step => followup.job_for(step, plan, asked)),
     faults: plan.findings.map(finding => word_fault(finding, plan, places)),
-    entries: record.lines(inspection.entries, plan, places),
+    entries: record.lines(inspection, plan, places),
   }
 }
 

@@ -35,7 +35,8 @@ pub view AnswerForm(query: Query, question: Str, is_asked: Bool, on.close) {
   var words = ""
 
   live decisions = query.decisions()
-  live is_open = is_asked and not (query is :fault(_, about) and has_moved(about.number, @shown))
+  live is_open =
+    is_asked and not (query is :fault(_, about) and has_moved(about.fault.number, @shown))
 
   fn filled_in() -> Answer? {
     decision = try @decisions.first_where(it => it.label() == @choice)
@@ -79,9 +80,9 @@ pub view RepairForm(job: Job, step: Str, is_offered: Bool, on.close) {
   var name = ""
   var date: time.Date? = none
 
-  live is_ready = is_offered and not has_moved(job.number, @shown)
+  live is_ready = is_offered and not has_moved(job.fault.number, @shown)
   live repair: Repair? = signature(@name, @date).map(by => Repair { job, by })
-  live others = job.faults.filter(number => number != job.number).map(number => "{number}")
+  live others = job.others().map(it => "{it.number}")
 
   <dialog.AlertDialog class="text-dialog" aria-label="Mark a step done" on.close={on.close()}>
     <form on.submit={if desk.mark_done(@repair else return) { on.close() }}>

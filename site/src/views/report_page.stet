@@ -160,7 +160,7 @@ view Steps(report: Report, on.mark: (Job, Text)) {
             if report.jobs[index] is some(job) {
               <button
                 class="small"
-                aria-label="Mark done for fault {job.number}"
+                aria-label="Mark done for fault {job.fault.number}"
                 on.click={on.mark((job, step))}
               >
                 "Mark done"

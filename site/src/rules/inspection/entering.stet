@@ -18,10 +18,9 @@ pub fn Inspection.withdraw(edit self, index: Size) {
 }
 
 pub fn Inspection.is_repaired(self, number: Int) -> Bool {
-  claim result
-    == any entry in @entries { entry is :repair(repair) and repair.job.faults.has(number) }
+  claim result == any entry in @entries { entry is :repair(repair) and repair.job.covers(number) }
 
-  @entries.any(entry => entry is :repair(repair) and repair.job.faults.has(number))
+  @entries.any(entry => entry is :repair(repair) and repair.job.covers(number))
 }
 
 // Who has set the parchment aside. That never lapses, whatever becomes of the fault.

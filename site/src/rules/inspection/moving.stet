@@ -25,28 +25,28 @@ pub fn Inspection.can_move(self, number: Int, span: Span) -> Bool {
   claim result
     == ((any fault in @faults { fault.number == number and fault.span == span })
       or every entry in @entries {
-        if entry is :repair(repair) and repair.job.faults.has(number) {
+        if entry is :repair(repair) and repair.job.covers(number) {
           every at in span.start..span.end { @is_worked_on(at, repair.job) }
         }
       })
 
   @fault(number)?.span == span or @entries.all(entry => {
-    entry is not :repair(repair) or not repair.job.faults.has(number) or @mends(repair.job, span)
+    entry is not :repair(repair) or not repair.job.covers(number) or @mends(repair.job, span)
   })
 }
 
 // It's false if the step's own fault has gone, since nothing then says where the work was.
 fn Inspection.mends(self, job: Job, span: Span) -> Bool {
-  fault = @fault(job.number) else return false
-  letters = fault.letters_of(job.site) else return false
+  fault = @fault(job.fault.number) else return false
+  letters = fault.letters_of(job.site()) else return false
   if job.remedy == :rewrite { letters.start <= span.start } else { letters.covers(span) }
 }
 
 // A touch-up was on the letters that its fault then had, and a rewriting went on to the end.
 spec fn Inspection.is_worked_on(self, at: Int, job: Job) -> Bool {
   any fault in @faults {
-    fault.number == job.number
-      and fault.letters_of(job.site) is some(letters)
+    fault.number == job.fault.number
+      and fault.letters_of(job.site()) is some(letters)
       and letters.start <= at
       and (at < letters.end or job.remedy == :rewrite)
   }
