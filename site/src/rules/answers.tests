@@ -3,10 +3,9 @@ import ./approval { warning }
 import ./entries { Answer, Query, Topic }
 import ./example
 import ./faults { Remedy }
-import ./followup
 import ./helpers {
-  answered_example, asked, decide, inspect, letters_at, queries, record_of, repaired, report_on,
-  says, signed, span, steps, totals, try_repair, with_hole,
+  answered_example, asked, decide, enter_answer, inspect, letters_at, queries, record_of, repaired,
+  report_on, says, signed, span, steps, totals, try_repair, with_hole,
 }
 import ./mezuzah
 import ./plan { Plan }
@@ -52,7 +51,7 @@ test "one answer closes both questions about a letter that's missing from a name
   inspection.add_fault(letters_at(1, 10), :missing)
   expect asked(inspection) == [(1, :ink_on_name), (1, :adds_out_of_order)]
   query = queries(inspection)[each(0, 1)]
-  expect followup.answer(edit inspection, Answer {
+  expect enter_answer(edit inspection, Answer {
     query,
     decision: :remedy(:add_ink),
     by: signed("Levi"),
@@ -151,7 +150,7 @@ test "a lapsed remedy is asked about within another's rewriting, until that's do
 test "a parchment is set aside on the question of fitness, once, and even with no faults" {
   var inspection = inspect("אב יהוה")
   given = Answer { query: :fitness, decision: :set_aside, by: signed("Rabbi Levi") }
-  expect followup.answer(edit inspection, given) and not followup.answer(edit inspection, given)
+  expect enter_answer(edit inspection, given) and not enter_answer(edit inspection, given)
   expect report_on(inspection).questions == []
   expect record_of(inspection) == [
     "On fitness: answered by Rabbi Levi on 2027-01-08. Asked: “In light of this report, and of any work that’s done, may the parchment be used?” Decision: “Set the parchment aside”.",

@@ -19,13 +19,22 @@ pub fn query_of(question: Question) -> Query? {
   }
 }
 
-// Enters an answer, unless its question is no longer open or its fault no longer stands as it did.
-pub fn answer(edit inspection: Inspection, given: Answer) -> Bool {
+// Whether an answer may be entered for a question that was read when the inspection was as `shown`.
+// Another tab may since have closed the question, or changed its fault. `plan` is the present one.
+pub fn can_answer(query: Query, shown: Inspection, now: Inspection, plan: Plan) -> Bool {
+  questions.ask(now, plan).any(it => query_of(it) == query)
+    and not (query is :fault(_, about) and has_moved(about.fault.number, shown, now))
+}
+
+// Enters an answer, unless its question is no longer open as it was shown.
+pub fn answer(edit inspection: Inspection, given: Answer, shown: Inspection) -> Bool {
   spec was = old inspection
-  claim result == any it in questions.ask(was, Plan.of(was)) { query_of(it) == given.query }
+  claim result
+    == ((any it in questions.ask(was, Plan.of(was)) { query_of(it) == given.query })
+      and not (given.query is :fault(_, about) and is_elsewhere(about.fault.number, shown, was)))
   claim inspection.entries == if result { was.entries + [:answer(given)] } else { was.entries }
 
-  is_open = questions.ask(inspection, Plan.of(inspection)).any(it => query_of(it) == given.query)
+  is_open = can_answer(given.query, shown, inspection, Plan.of(inspection))
   if is_open { inspection.enter(:answer(given)) }
   is_open
 }
@@ -97,19 +106,42 @@ spec fn repairs(step: Finding, other: Finding) -> Bool {
       and not (other.fault.kind == :hole and other.remedy is none | some(:leave)))
 }
 
-// Enters a repair, unless its step can no longer be marked done as it was.
-pub fn mark_done(edit inspection: Inspection, repair: Repair) -> Bool {
+// Whether a repair may be entered for a step that was read when the inspection was as `shown`.
+pub fn can_mark_done(job: Job, shown: Inspection, now: Inspection, plan: Plan) -> Bool {
+  asked = questions.ask(now, plan)
+  plan.steps().any(step => job_for(step, plan, asked) == job)
+    and not has_moved(job.fault.number, shown, now)
+}
+
+// Enters a repair, unless its step can no longer be marked done as it was shown.
+pub fn mark_done(edit inspection: Inspection, repair: Repair, shown: Inspection) -> Bool {
   spec was = old inspection
   spec plan_then = Plan.of(was)
-  claim result == any step in plan_then.steps() {
-    job_for(step, plan_then, questions.ask(was, plan_then)) == repair.job
-  }
+  claim result
+    == ((any step in plan_then.steps() {
+      job_for(step, plan_then, questions.ask(was, plan_then)) == repair.job
+    }) and not is_elsewhere(repair.job.fault.number, shown, was))
 
   claim inspection.entries == if result { was.entries + [:repair(repair)] } else { was.entries }
 
-  current = Plan.of(inspection)
-  asked = questions.ask(inspection, current)
-  is_ready = current.steps().any(step => job_for(step, current, asked) == repair.job)
+  is_ready = can_mark_done(repair.job, shown, inspection, Plan.of(inspection))
   if is_ready { inspection.enter(:repair(repair)) }
   is_ready
+}
+
+// Undo frees a fault's site for other letters, so a query or a job can outlast another tab's move.
+fn has_moved(number: Int, shown: Inspection, now: Inspection) -> Bool {
+  claim result == is_elsewhere(number, shown, now)
+
+  (some(was), some(fault)) = (shown.fault(number), now.fault(number)) else return false
+  fault.span != was.span and now.passage.letters == shown.passage.letters
+}
+
+// In a text with other letters, the positions can't be compared, and only the site tells.
+spec fn is_elsewhere(number: Int, shown: Inspection, now: Inspection) -> Bool {
+  now.passage.letters == shown.passage.letters and any was in shown.faults {
+    any fault in now.faults {
+      was.number == number and fault.number == number and fault.span != was.span
+    }
+  }
 }

@@ -249,12 +249,13 @@ test "answers and repairs do what a plain model does" (
       flaw = model.flaw(number) else panic("the model has no such fault")
       expect finding.fault.span == span(flaw.start, flaw.end)
       expect finding.status == model.status(flaw) and finding.remedy == model.remedy(flaw)
-      expect report.steps.any(it => it.starts_with("Fault {number}:")) == model.is_step(flaw)
-      expect report.questions.any(it => it.starts_with("Fault {number} (")) == model.is_asked(flaw)
+      expect report.steps.any(it => it.said.starts_with("Fault {number}:")) == model.is_step(flaw)
+      expect report.questions.any(it => it.said.starts_with("Fault {number} ("))
+        == model.is_asked(flaw)
 
       is_asked_again = model.is_asked(flaw) and not model.has_own_question(flaw)
       expect report.questions.count(it => {
-        it.starts_with("Fault {number} (") and it.ends_with("Which remedy applies now?")
+        it.said.starts_with("Fault {number} (") and it.said.ends_with("Which remedy applies now?")
       }) == if is_asked_again { 1 } else { 0 }
     }
 

@@ -32,6 +32,17 @@ pub fn signed(name: Str) -> Signature {
 
 pub fn report_on(inspection: Inspection) -> Report { Report.of(inspection, Plan.of(inspection)) }
 
+// These two enter what they're given as if its form had only just been opened.
+pub fn enter_answer(edit inspection: Inspection, given: Answer) -> Bool {
+  shown = copy inspection
+  followup.answer(edit inspection, given, shown)
+}
+
+pub fn enter_repair(edit inspection: Inspection, repair: Repair) -> Bool {
+  shown = copy inspection
+  followup.mark_done(edit inspection, repair, shown)
+}
+
 // Answers the first open question about a fault, if there is one.
 pub fn try_answer(
   edit inspection: Inspection,
@@ -39,11 +50,11 @@ pub fn try_answer(
   decision: Decision,
   words: Str = "",
 ) -> Bool {
-  query = report_on(inspection).queries
-      .filter_map(it => it)
+  query = report_on(inspection).questions
+      .filter_map(it => it.query)
       .first_where(it => it is :fault(_, about) and about.fault.number == number)
     else return false
-  followup.answer(edit inspection, Answer { query, decision, by: signed("Rabbi Levi"), words })
+  enter_answer(edit inspection, Answer { query, decision, by: signed("Rabbi Levi"), words })
 }
 
 // The same, for a fault that has to have a question.
@@ -53,9 +64,11 @@ pub fn decide(edit inspection: Inspection, number: Int, decision: Decision, word
 
 // Marks a fault's step done, if it can be.
 pub fn try_repair(edit inspection: Inspection, number: Int) -> Bool {
-  job = report_on(inspection).jobs.filter_map(it => it).first_where(it => it.fault.number == number)
+  job = report_on(inspection).steps
+      .filter_map(it => it.job)
+      .first_where(it => it.fault.number == number)
     else return false
-  followup.mark_done(edit inspection, Repair { job, by: signed("Ezra") })
+  enter_repair(edit inspection, Repair { job, by: signed("Ezra") })
 }
 
 // The letters to touch up, to rewrite, held, and affected in all.

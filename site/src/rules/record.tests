@@ -23,7 +23,7 @@ test "the record gives the answer to a question that was asked again" {
   var inspection = example.inspection()
   decide(edit inspection, 3, :remedy(:rewrite))
   inspection.amend(3, :cracked, "", none)
-  expect unexpected_words(report_on(inspection).questions[2].replace("Levi", "")) == []
+  expect unexpected_words(report_on(inspection).questions[2].said.replace("Levi", "")) == []
   decide(edit inspection, 3, :remedy(:add_ink))
   expect record_of(inspection)[1]
     == "Fault 3 (cracked ink, line 11, letter 5): answered by Rabbi Levi on 2027-01-08. Asked: “Cracked ink. Its ruling differs from an earlier answer, which no longer applies. Which remedy applies now?” Decision: “Touch up: add ink”."

@@ -66,7 +66,7 @@ test "repaired faults stay so whatever is ruled, and the report still doesn't ap
   inspection.rulings[:cracked] = each(:add_ink, :rewrite)
   report = report_on(inspection)
   expect totals(inspection) == (0, 0, 0, 0) and report.entries.size == 7
-  expect report.questions == [last_question] and report.faults.size == 6
+  expect report.questions.map(it => it.said) == [last_question] and report.faults.size == 6
   expect report.conclusion
     == "Every recorded fault is repaired, or left as it is. There may be others."
 

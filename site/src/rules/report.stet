@@ -21,6 +21,12 @@ const unmarked_names_caution = "Before erasing anything, check that it holds no 
 
 const how_places_count = "Places count the text as it should read, without spaces."
 
+// `query` is what an answer to the question is about, if it takes one.
+pub data Asked { said: Text, query: Query? }
+
+// `job` is what marking the step done would record, if it can be marked.
+pub data Step { said: Text, job: Job? }
+
 pub data Report {
   // This comes before everything else.
   set_aside: Text?,
@@ -28,16 +34,12 @@ pub data Report {
   details: List<(Text, Text)>,
   conclusion: Text,
   extent: Text,
-  questions: List<Text>,
-  // For each question, what an answer to it is about, if it takes one.
-  queries: List<Query?>,
+  questions: List<Asked>,
   // These three go above the steps.
   advice: Text,
   counting: Text?,
   caution: Text?,
-  steps: List<Text>,
-  // For each step, what marking it done would record, if it can be marked.
-  jobs: List<Job?>,
+  steps: List<Step>,
   faults: List<Text>,
   entries: List<record.Line>,
 }
@@ -47,7 +49,7 @@ pub fn Report.of(inspection: Inspection, plan: Plan) -> Report {
   claim result.steps.size == plan.steps().size
   claim every index, step in plan.steps() {
     tells(
-      result.steps[index],
+      result.steps[index].said,
       step,
       inspection.passage.places(),
       landmark_for(step, inspection, plan),
@@ -62,18 +64,19 @@ pub fn Report.of(inspection: Inspection, plan: Plan) -> Report {
 
   claim result.questions.size == questions.ask(inspection, plan).size
   claim every index, question in questions.ask(inspection, plan) {
-    asks(result.questions[index], question) and result.queries[index] == followup.query_of(question)
+    asks(result.questions[index].said, question)
+      and result.questions[index].query == followup.query_of(question)
   }
 
   claim match plan.set_aside {
     some(by) => result.set_aside == "This parchment was set aside by {by.name} on {by.date}."
       and result.questions.is_empty()
       and result.steps.is_empty()
-    none => result.set_aside is none and result.questions.last() == fitness_question
+    none => result.set_aside is none and result.questions.last()?.said == fitness_question
   }
 
   claim every index, step in plan.steps() {
-    result.jobs[index] == followup.job_for(step, plan, questions.ask(inspection, plan))
+    result.steps[index].job == followup.job_for(step, plan, questions.ask(inspection, plan))
   }
 
   claim result.entries.size == inspection.entries.size
@@ -93,8 +96,8 @@ pub fn Report.of(inspection: Inspection, plan: Plan) -> Report {
   names = inspection.names()
   listed = inspection.listed_words(names)
   steps = plan.steps().map(step => {
-    at = step.fault.span.start
-    word_step(step, places, landmarks.describe(at, inspection.passage, places, listed, plan))
+    landmark = landmarks.describe(step.fault.span.start, inspection.passage, places, listed, plan)
+    Step { said: word_step(step, places, landmark), job: followup.job_for(step, plan, asked) }
   })
 
   Report {
@@ -103,13 +106,14 @@ pub fn Report.of(inspection: Inspection, plan: Plan) -> Report {
     details: details(inspection),
     conclusion: word_conclusion(questions.conclude(plan)),
     extent: extent(plan),
-    questions: asked.map(question => asking.in_report(question, names, places)),
-    queries: asked.map(followup.query_of),
+    questions: asked.map(question => Asked {
+      said: asking.in_report(question, names, places),
+      query: followup.query_of(question),
+    }),
     advice: advice(steps.size, asked),
     counting: if steps.is_empty() { none } else { how_places_count },
     caution: if erases { unmarked_names_caution } else { none },
     steps,
-    jobs: plan.steps().map(step => followup.job_for(step, plan, asked)),
     faults: plan.findings.map(finding => word_fault(finding, plan, places)),
     entries: record.lines(inspection, plan, places),
   }
@@ -222,14 +226,14 @@ pub fn Report.text(self) -> Text { @lines().join("\n") }
 fn Report.lines(self) -> List<Text> {
   claim result.has(disclaimer)
   claim if @set_aside is some(notice) { result.first() == notice }
-  claim every index, question in @questions { result.has("{index + 1}. {question}") }
-  claim every step in @steps { result.has("- {step}") }
+  claim every index, question in @questions { result.has("{index + 1}. {question.said}") }
+  claim every step in @steps { result.has("- {step.said}") }
   claim if @counting is some(counting) { result.has(counting) }
   claim every entry in @entries { result.has("- {entry.text()}") }
   claim if @caution is some(caution) {
     any at in 0..result.size {
       result[at] == caution
-        and every index, step in @steps { result.get(at + 1 + index) == "- {step}" }
+        and every index, step in @steps { result.get(at + 1 + index) == "- {step.said}" }
     }
   }
 
@@ -238,11 +242,11 @@ fn Report.lines(self) -> List<Text> {
   for (label, said) in @details { lines.push("{label}: {said}") }
   lines += ["", disclaimer, "", @conclusion, @extent]
   if not @questions.is_empty() { lines += ["", "QUESTIONS FOR A RABBI"] }
-  for index, question in @questions { lines.push("{index + 1}. {question}") }
+  for index, question in @questions { lines.push("{index + 1}. {question.said}") }
   lines += ["", "PROPOSED WORK", @advice]
   if @counting is some(counting) { lines.push(counting) }
   if @caution is some(caution) { lines.push(caution) }
-  lines += @steps.map(step => "- {step}")
+  lines += @steps.map(step => "- {step.said}")
   if not @faults.is_empty() { lines += ["", "FAULTS"] + @faults.map(fault => "- {fault}") }
   if not @entries.is_empty() {
     lines += ["", "ANSWERS AND REPAIRS"] + @entries.map(entry => "- {entry.text()}")

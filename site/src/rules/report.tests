@@ -11,13 +11,13 @@ test "the example's report asks about what's held or unruled, and proposes the r
   report = report_on(example.inspection())
 
   // Lines 11 to 14 have 31, 32, 31 and 33 letters, and 248 follow them.
-  expect report.questions == [
+  expect report.questions.map(it => it.said) == [
     "Fault 2 (touching letters, line 8, letters 27–28). Scraping would take ink from the protected name at line 8, letters 24–29. Is there a remedy that erases no name, and if not, what should be done with the parchment?",
     "Fault 3 (hole or tear, line 11, letter 5) has no ruling. Rewriting it would reach 371 letters and 3 protected names. Should it be left, touched up or rewritten?",
     "Fault 4 (misshapen letter, line 15, letter 4). Rewriting in order would reach 245 letters and 2 protected names, the first at line 15, letters 25–28. Is there a remedy that erases no name, and if not, what should be done with the parchment?",
     last_question,
   ]
-  expect report.steps == [
+  expect report.steps.map(it => it.said) == [
     "Fault 1: Add ink at line 3, letter 13. Letter 13 is the resh in “אשר”.",
     "Fault 5: Erase from line 21, letter 25 to the end, which is 15 letters, and write that again in order. Letter 25 is the kaf in “כימי”.",
   ]
@@ -61,13 +61,13 @@ test "adding ink to a name is questioned until it's ruled for that very fault" {
   inspection.protect(span(2, 6))
   inspection.rulings[:faded] = :add_ink
   number = inspection.add_fault(span(3, 4), :faded)
-  expect report_on(inspection).questions[0].ends_with("Does that hold for a name too?")
+  expect report_on(inspection).questions[0].said.ends_with("Does that hold for a name too?")
 
   inspection.amend(number, :faded, "", :add_ink)
   report = report_on(inspection)
-  expect report.questions == [last_question]
+  expect report.questions.map(it => it.said) == [last_question]
   expect report.advice == "This follows from the rulings that were entered."
-  expect report.steps == [
+  expect report.steps.map(it => it.said) == [
     "Fault 1: Add ink at line 1, letter 4. This is on a protected name, so take no ink away. Letter 4 is the he in a word that this report doesn’t spell out.",
   ]
 }
@@ -80,12 +80,12 @@ fn with_missing(missing: Span) -> Inspection {
 }
 
 fn fault_questions(inspection: Inspection) -> List<Text> {
-  report_on(inspection).questions.filter(it => it.starts_with("Fault"))
+  report_on(inspection).questions.map(it => it.said).filter(it => it.starts_with("Fault"))
 }
 
 test "adding a missing letter is proposed, and questioned until it's ruled for that very fault" {
   var inspection = with_missing(letters_at(3, 13))
-  expect report_on(inspection).steps
+  expect report_on(inspection).steps.map(it => it.said)
     == ["Fault 1: Add ink at line 3, letter 13. Letter 13 is the resh in “אשר”."]
   expect fault_questions(inspection) == [
     "Fault 1 (missing letter, line 3, letter 13). The ruling on its kind is to add ink. May the letter be added when those after it are already written?",
@@ -113,7 +113,8 @@ test "scraping is questioned on either side of a name, and not further off" {
     var inspection = inspect("אב יהוה גד")
     inspection.protect(span(2, 6))
     add_ruled(edit inspection, span(at, at + 1), :scrape)
-    expect report_on(inspection).questions[0].contains("right next to a protected name") == is_asked
+    expect report_on(inspection).questions[0].said.contains("right next to a protected name")
+      == is_asked
   }
 }
 
@@ -127,17 +128,17 @@ fn rewriting_from(line: Int, letter: Int, is_marked: Bool = false) -> Report {
 test "rewriting is proposed and questioned right after a name, and not questioned further off" {
   is_marked = each(false, true)
   beside = rewriting_from(21, 12, is_marked)
-  expect beside.steps[0].contains("which is 28 letters")
-  expect beside.questions[0]
+  expect beside.steps[0].said.contains("which is 28 letters")
+  expect beside.questions[0].said
     == "Fault 1 (other fault, line 21, letter 12) is right next to a protected name. Can it be erased without taking any ink from the name?"
 
   further = rewriting_from(21, 13, is_marked)
-  expect further.steps[0].contains("which is 27 letters")
+  expect further.steps[0].said.contains("which is 27 letters")
   expect further.questions == beside.questions[1..]
   expect rewriting_from(22, 1, is_marked).questions == further.questions
 
   within = rewriting_from(21, 11, is_marked)
-  expect within.steps == [] and within.questions[0].contains("would reach 29 letters")
+  expect within.steps == [] and within.questions[0].said.contains("would reach 29 letters")
   expect within.questions[1..] == further.questions
 }
 
@@ -151,10 +152,10 @@ test "the letter after a name is questioned once, even if it begins the next lin
 test "a look-alike is questioned if it's undecided, or if it's ordinary and would be erased" {
   var inspection = inspect("אב אל גד")
   add_ruled(edit inspection, span(3, 4), :rewrite)
-  expect report_on(inspection).questions[1]
+  expect report_on(inspection).questions[1].said
     .ends_with("protected: line 1, letters 3–4. Which of them are sacred?")
   inspection.declare_ordinary(span(2, 4))
-  expect report_on(inspection).questions[0]
+  expect report_on(inspection).questions[0].said
     .starts_with("The proposed work erases ink at line 1, letters 3–4.")
 }
 
@@ -166,8 +167,8 @@ test "an undecided word still holds a rewriting once it's broken, or has lost a 
 
   report = report_on(inspection)
   expect report.steps.is_empty()
-  expect report.questions[0].contains("would reach 19 letters and 1 protected name,")
-  expect report.questions[1].ends_with("Which of them are sacred?")
+  expect report.questions[0].said.contains("would reach 19 letters and 1 protected name,")
+  expect report.questions[1].said.ends_with("Which of them are sacred?")
 }
 
 test "a name that's typed with a hyphen in it holds a rewriting" {
@@ -177,7 +178,7 @@ test "a name that's typed with a hyphen in it holds a rewriting" {
 
   report = report_on(inspection)
   expect report.steps == []
-  expect report.questions[1].ends_with("Which of them are sacred?")
+  expect report.questions[1].said.ends_with("Which of them are sacred?")
 }
 
 test "a protected name that has lost its space is still one name" {
@@ -185,7 +186,7 @@ test "a protected name that has lost its space is still one name" {
   inspection.protect(span(4, 8))
   add_ruled(edit inspection, span(0, 1), each(none, some(Remedy.rewrite)))
   inspection.revise(Passage.read("אב גדיהוה"))
-  expect report_on(inspection).questions[0].contains("8 letters and 1 protected name")
+  expect report_on(inspection).questions[0].said.contains("8 letters and 1 protected name")
 }
 
 test "a name that isn't spotted is proposed for erasing, under a caution that isn't a question" {
@@ -203,7 +204,7 @@ test "a name that isn't spotted is proposed for erasing, under a caution that is
   report = report_on(inspection)
   expect report.text()
     .contains("This follows from the rulings that were entered.\n{how_places_count}\n{work}")
-  expect report.questions == [last_question]
+  expect report.questions.map(it => it.said) == [last_question]
 }
 
 test "a copied report has the caution just when it says to erase, and before it does" (
@@ -233,14 +234,14 @@ test "no report spells a name, approves the parchment or has a step that erases 
   unquoted = text.replace(" in “אבגד”.", "").replace(" in “טכלמ”.", "")
   expect not unquoted.chars.list().any(char => char is 'א'..='ת')
   for word in ["kosher", " fit", "valid", "approved", "passed"] { expect not text.contains(word) }
-  expect report.questions.last() == last_question
+  expect report.questions.last()?.said == last_question
   for step in report.steps {
     for letter in 1..=8 {
-      expect not step.contains("Erase from line 1, letter {letter} ")
+      expect not step.said.contains("Erase from line 1, letter {letter} ")
     }
 
     for letter in 5..=8 {
-      expect not step.contains("Scrape at line 1, letter {letter}.")
+      expect not step.said.contains("Scrape at line 1, letter {letter}.")
     }
   }
 }
@@ -267,11 +268,12 @@ test "the head accounts for every name that the questions speak of" (words: Word
   head = report.details[0].1
   (marked, undecided) = (number_before("protected name", head), number_before("undecided", head))
 
-  asked = report.questions.first_where(it => it.ends_with("Which of them are sacred?"))
+  asked =
+    report.questions.map(it => it.said).first_where(it => it.ends_with("Which of them are sacred?"))
   expect undecided == (asked.map(it => it.split(';').list().size) else 0)
   expect head.ends_with("treated as protected") == (asked is not none)
   expect marked == inspection.protected.size
-  for question in report.questions.filter(it => it.contains("would reach")) {
+  for question in report.questions.map(it => it.said).filter(it => it.contains("would reach")) {
     if question.contains("no protected name") { continue }
     expect number_before("protected name", question) <= marked + undecided
   }
@@ -309,8 +311,8 @@ test "marking the undecided words changes nothing that's said of a correction's 
   inspection.protect_all(inspection.undecided())
   after = report_on(inspection)
   expect after.faults == before.faults
-  expect after.questions.filter(it => it.starts_with("Fault"))
-    == before.questions.filter(it => it.starts_with("Fault"))
+  expect after.questions.map(it => it.said).filter(it => it.starts_with("Fault"))
+    == before.questions.map(it => it.said).filter(it => it.starts_with("Fault"))
 }
 
 // A heading and notes are printed as they were typed, so no vocabulary covers them.

@@ -22,7 +22,7 @@ fn with_slips(take start: Inspection, slips: Slips) -> Inspection {
 }
 
 fn step_for(fault: Fault, report: Report) -> Text? {
-  report.steps.first_where(it => it.starts_with("Fault {fault.number}:"))
+  report.steps.first_where(it => it.said.starts_with("Fault {fault.number}:"))?.said
 }
 
 // The faults that put out the count of a scribe who goes along the line to this letter.
@@ -97,7 +97,7 @@ test "a scribe is told each step's letter and word, but is given no word that's 
 fn step_at(inspection: Inspection, at: Size) -> Text {
   var faulty = copy inspection
   add_ruled(edit faulty, span(at, at + 1), :add_ink)
-  report_on(faulty).steps[0]
+  report_on(faulty).steps[0].said
 }
 
 test "a word isn't quoted if it's ordinary, partly protected, or a copy of one that's protected" {

@@ -1,8 +1,7 @@
 // Generated inspections, made as an examiner would make them.
 import ./entries { Answer, Repair }
 import ./faults { Kind, Remedy }
-import ./followup
-import ./helpers { inspect, report_on, signed, span }
+import ./helpers { enter_answer, enter_repair, inspect, report_on, signed, span }
 import ./inspection { Inspection }
 import ./passage { Passage }
 
@@ -86,13 +85,13 @@ pub fn follow_up(take inspection: Inspection, sequels: [Sequel], words: Str = ""
     report = report_on(now)
     match sequel {
       :answer(question, choice) => {
-        query = pick(report.queries.filter_map(it => it), question) else continue
+        query = pick(report.questions.filter_map(it => it.query), question) else continue
         decision = pick(query.decisions(), choice) else panic("there's always a decision")
-        expect followup.answer(edit now, Answer { query, decision, by, words })
+        expect enter_answer(edit now, Answer { query, decision, by, words })
       }
       :mark_done(step) => {
-        job = pick(report.jobs.filter_map(it => it), step) else continue
-        expect followup.mark_done(edit now, Repair { job, by })
+        job = pick(report.steps.filter_map(it => it.job), step) else continue
+        expect enter_repair(edit now, Repair { job, by })
       }
       :act(act) => take_act(edit now, act, "")
     }

@@ -4,7 +4,7 @@ import page
 import extra/undo
 import widgets/dialog
 import widgets/toasts
-import ../rules/entries { Answer, Repair }
+import ../rules/entries { Answer, Job, Query, Repair }
 import ../rules/example
 import ../rules/faults { Fault, Kind, Remedy }
 import ../rules/followup
@@ -208,17 +208,26 @@ pub fn move(number: Int, span: Span) -> Bool {
 
 pub fn remove(number: Int) { change(it => it.remove(number)) }
 
+// A form opens on what the report offers, so these have nothing to work out until that changes.
+pub fn can_answer(query: Query, shown: Inspection) -> Bool {
+  shown == @inspection or followup.can_answer(query, shown, @inspection, @plan)
+}
+
+pub fn can_mark_done(job: Job, shown: Inspection) -> Bool {
+  shown == @inspection or followup.can_mark_done(job, shown, @inspection, @plan)
+}
+
 // Returns false if its question is no longer open.
-pub fn answer(given: Answer) -> Bool {
+pub fn answer(given: Answer, shown: Inspection) -> Bool {
   var is_entered = false
-  change(it => is_entered = followup.answer(edit it, given))
+  change(it => is_entered = followup.answer(edit it, given, shown))
   is_entered
 }
 
 // Returns false if its step can no longer be marked done.
-pub fn mark_done(repair: Repair) -> Bool {
+pub fn mark_done(repair: Repair, shown: Inspection) -> Bool {
   var is_entered = false
-  change(it => is_entered = followup.mark_done(edit it, repair))
+  change(it => is_entered = followup.mark_done(edit it, repair, shown))
   is_entered
 }
 

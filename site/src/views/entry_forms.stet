@@ -2,20 +2,11 @@
 import time
 import widgets/dialog
 import ../rules/entries { Answer, Job, Query, Repair, Signature }
-import ../rules/inspection { Inspection }
 import ../state/desk
 import ./draft_dialog { DraftDialog }
 
 fn signature(name: Str, date: time.Date?) -> Signature? {
   if name.is_blank() { none } else { Signature { name: name.trim(), date: try date } }
-}
-
-// Undo frees a fault's site for other letters, so a query or a job can outlast another tab's move.
-fn has_moved(number: Int, shown: Inspection) -> Bool {
-  was = shown.fault(number) else return false
-  desk.passage.letters == shown.passage.letters
-    and desk.inspection.fault(number) is some(now)
-    and now.span != was.span
 }
 
 // The date isn't filled in, since it's seldom today's, and an entry can't be edited.
@@ -27,7 +18,7 @@ view SignatureFields(label: Str, edit name: Text, edit date: time.Date?) {
 }
 
 // Another tab may close the question, or change its fault, while this is being filled in.
-pub view AnswerForm(query: Query, question: Str, is_asked: Bool, on.close) {
+pub view AnswerForm(query: Query, question: Str, on.close) {
   var shown = desk.inspection
   var name = ""
   var date: time.Date? = none
@@ -35,8 +26,7 @@ pub view AnswerForm(query: Query, question: Str, is_asked: Bool, on.close) {
   var words = ""
 
   live decisions = query.decisions()
-  live is_open =
-    is_asked and not (query is :fault(_, about) and has_moved(about.fault.number, @shown))
+  live is_open = desk.can_answer(query, @shown)
 
   fn filled_in() -> Answer? {
     decision = try @decisions.first_where(it => it.label() == @choice)
@@ -44,7 +34,7 @@ pub view AnswerForm(query: Query, question: Str, is_asked: Bool, on.close) {
   }
 
   <DraftDialog label="Enter an answer" is_changed={not @words.is_blank()} on.close={on.close()}>
-    <form on.submit={if desk.answer(filled_in() else return) { on.close() }}>
+    <form on.submit={if desk.answer(filled_in() else return, @shown) { on.close() }}>
       <h2>"Enter an answer"</h2>
       <p class="muted">{question}</p>
       <SignatureFields label="Rabbi" name={edit @name} date={edit @date}/>
@@ -75,17 +65,17 @@ pub view AnswerForm(query: Query, question: Str, is_asked: Bool, on.close) {
   </DraftDialog>
 }
 
-pub view RepairForm(job: Job, step: Str, is_offered: Bool, on.close) {
+pub view RepairForm(job: Job, step: Str, on.close) {
   var shown = desk.inspection
   var name = ""
   var date: time.Date? = none
 
-  live is_ready = is_offered and not has_moved(job.fault.number, @shown)
+  live is_ready = desk.can_mark_done(job, @shown)
   live repair: Repair? = signature(@name, @date).map(by => Repair { job, by })
   live others = job.others().map(it => "{it.number}")
 
   <dialog.AlertDialog class="text-dialog" aria-label="Mark a step done" on.close={on.close()}>
-    <form on.submit={if desk.mark_done(@repair else return) { on.close() }}>
+    <form on.submit={if desk.mark_done(@repair else return, @shown) { on.close() }}>
       <h2>"Mark a step done"</h2>
       <p class="muted">
         {step}

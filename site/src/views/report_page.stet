@@ -2,10 +2,9 @@
 import icons { Icon }
 import time
 import widgets/toasts
-import ../rules/entries { Job, Query }
 import ../rules/inspection { Heading }
 import ../rules/record
-import ../rules/report { Report, disclaimer }
+import ../rules/report { Asked, Report, Step, disclaimer }
 import ../state/desk
 import ./entry_forms { AnswerForm, RepairForm }
 import ./fault_table { FaultTable }
@@ -23,8 +22,8 @@ action copy_report(text: Text) {
 }
 
 pub view ReportPage() {
-  var answering: (Query, Text)? = none
-  var marking: (Job, Text)? = none
+  var answering: Asked? = none
+  var marking: Step? = none
 
   live report = Report.of(desk.inspection, desk.plan)
 
@@ -41,21 +40,11 @@ pub view ReportPage() {
     </aside>
     <Document report={@report} on.answer={@answering = value} on.mark={@marking = value}/>
   </div>
-  if @answering is some((query, question)) {
-    <AnswerForm
-      query={query}
-      question={question}
-      is_asked={@report.queries.has(query)}
-      on.close={@answering = none}
-    />
+  if @answering is some(question) and question.query is some(query) {
+    <AnswerForm query={query} question={question.said} on.close={@answering = none}/>
   }
-  if @marking is some((job, step)) {
-    <RepairForm
-      job={job}
-      step={step}
-      is_offered={@report.jobs.has(job)}
-      on.close={@marking = none}
-    />
+  if @marking is some(step) and step.job is some(job) {
+    <RepairForm job={job} step={step.said} on.close={@marking = none}/>
   }
 }
 
@@ -89,7 +78,7 @@ view HeadingFields() {
   </label>
 }
 
-view Document(report: Report, on.answer: (Query, Text), on.mark: (Job, Text)) {
+view Document(report: Report, on.answer: Asked, on.mark: Step) {
   <article class="paper">
     if report.set_aside is some(notice) { <p class="set-aside">{notice}</p> }
     <header>
@@ -112,7 +101,7 @@ view Document(report: Report, on.answer: (Query, Text), on.mark: (Job, Text)) {
       <LineMap/>
     </section>
     if not report.questions.is_empty() {
-      <Questions report={report} on.answer={on.answer(value)}/>
+      <Questions questions={report.questions} on.answer={on.answer(value)}/>
     }
     <Steps report={report} on.mark={on.mark(value)}/>
     if not report.faults.is_empty() {
@@ -122,19 +111,19 @@ view Document(report: Report, on.answer: (Query, Text), on.mark: (Job, Text)) {
   </article>
 }
 
-view Questions(report: Report, on.answer: (Query, Text)) {
+view Questions(questions: List<Asked>, on.answer: Asked) {
   <section>
     <h3>"Questions for a rabbi"</h3>
     <ol class="questions">
-      for index, question in report.questions key index {
+      for index, question in questions key index {
         <li>
           <div class="item">
-            <p>{question}</p>
-            if report.queries[index] is some(query) {
+            <p>{question.said}</p>
+            if question.query is not none {
               <button
                 class="small"
                 aria-label="Answer question {index + 1}"
-                on.click={on.answer((query, question))}
+                on.click={on.answer(question)}
               >
                 "Answer"
               </button>
@@ -146,7 +135,7 @@ view Questions(report: Report, on.answer: (Query, Text)) {
   </section>
 }
 
-view Steps(report: Report, on.mark: (Job, Text)) {
+view Steps(report: Report, on.mark: Step) {
   <section>
     <h3>"Proposed work"</h3>
     <p class="advice">{report.advice}</p>
@@ -156,12 +145,12 @@ view Steps(report: Report, on.mark: (Job, Text)) {
       for index, step in report.steps key index {
         <li>
           <div class="item">
-            <p>{step}</p>
-            if report.jobs[index] is some(job) {
+            <p>{step.said}</p>
+            if step.job is some(job) {
               <button
                 class="small"
                 aria-label="Mark done for fault {job.fault.number}"
-                on.click={on.mark((job, step))}
+                on.click={on.mark(step)}
               >
                 "Mark done"
               </button>

@@ -98,11 +98,11 @@ test "the table has every fault, however many there are" {
 fn expect_report(tab: BrowserTab, inspection: Inspection) {
   tab.store_file("inspections/example", json.encode(inspection).bytes)
   report = report_on(inspection)
-  erases = report.steps.any(step => not step.contains(": Add ink at"))
+  erases = report.steps.any(step => not step.said.contains(": Add ink at"))
   above: List<Text> = if erases { [caution] } else { [] }
-  expect tab.texts(css(".caution, .steps p")) == above + report.steps
+  expect tab.texts(css(".caution, .steps p")) == above + report.steps.map(it => it.said)
   expect text_of(tab, ".counting") == (report.counting else "")
-  expect tab.texts(css(".questions p")) == report.questions
+  expect tab.texts(css(".questions p")) == report.questions.map(it => it.said)
   expect text_of(tab, ".conclusion, .advice") == "{report.conclusion} | {report.advice}"
   expect tab.is_visible(warning) and tab.is_visible(last_question)
 }

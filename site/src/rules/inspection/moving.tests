@@ -35,7 +35,7 @@ test "a remedy lapses while its fault is on other letters, even ones that are pr
   decide(edit inspection, 3, :remedy(:add_ink))
   inspection.amend(3, :hole, "A new note", none)
   inspection.move(3, letters_at(11, 5))
-  expect report_on(inspection).steps[1]
+  expect report_on(inspection).steps[1].said
     == "Fault 3: Scrape at line 11, letter 5. Letter 5 is the shin in “בשדך”."
   expect says(inspection, "lapsed") == [false, true]
 }
