@@ -95,7 +95,6 @@ pub fn Inspection.add_fault(edit self, span: Span, kind: Kind, note: Str = "") -
 // Changes what's said about a fault, and leaves it on its letters.
 pub fn Inspection.amend(edit self, number: Int, kind: Kind, note: Str, ruling: Remedy?) {
   claim @faults.size == old @faults.size
-  claim every index, fault in old @faults { @faults[index].span == fault.span }
   claim every index, fault in old @faults {
     @faults[index]
       == if fault.number == number { Fault { ..fault, kind, note, ruling } } else { fault }

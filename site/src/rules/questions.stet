@@ -78,6 +78,9 @@ pub fn ask(inspection: Inspection, plan: Plan) -> List<Question> {
   // Whatever was found, and even if nothing was, fitness is left as a question, until a rabbi sets
   // the parchment aside.
   claim if plan.set_aside is none { result.last() == Question.fitness } else { result.is_empty() }
+
+  // No held or unruled fault goes unasked. The last claim implies this, but only by way of
+  // `arises`, which looks like the code, so one slip made in both would pass there and not here.
   claim every finding in plan.findings {
     (if finding.status == :held { result.has(:held(finding)) })
       and (if finding.status == :unruled and plan.set_aside is none {

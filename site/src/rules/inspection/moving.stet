@@ -21,7 +21,6 @@ pub fn Inspection.move(edit self, number: Int, span: Span) -> ignorable Bool {
 
 // A repaired fault stays repaired, so it mustn't go where the scribe did no work for it.
 pub fn Inspection.can_move(self, number: Int, span: Span) -> Bool {
-  claim if not @is_repaired(number) { result }
   claim result
     == ((any fault in @faults { fault.number == number and fault.span == span })
       or every entry in @entries {
