@@ -115,7 +115,9 @@ pub proof fn accounts_stand(
     and mention.site is some(site)
     and (site < fault.former.size or site == fault.site())
 
-  claim if fault.moved_to(span) returns moved {
-    account(mention, Fault { ..moved, kind }, places).then == account(mention, fault, places).then
+  claim if fault.moved_to(span) returns moved
+      and account(mention, fault, places) returns before
+      and account(mention, Fault { ..moved, kind }, places) returns after {
+    after.then == before.then
   }
 }
