@@ -44,7 +44,7 @@ A proof holds for every input, and a test for those that were tried. [The rules]
 - **Each fault gets the right remedy and reach,** and its correction is proposed or held as the rules say. No letter or name is counted twice.
 - **Faults keep their numbers and their order.** No number is reused, removing or amending a fault leaves the others alone, and a move changes only its place. A repaired fault can move just within its repairs.
 - **Places are right.** Lines and letters are numbered in order, and a place leads to the letter with those numbers.
-- **Marks stay on their letters** when spaces or line breaks are corrected, and so do entries. A change of wording keeps the marks that it can follow, on the same spelling and in the same order, and guards the words that it can't. It puts no entry on other letters.
+- **Marks stay on their letters** when spaces or line breaks are corrected, and so do entries and undecided words. A change of wording keeps the marks that it can follow, on the same spelling and in the same order, and guards the words that it can't. It puts no entry on other letters.
 - **The report asks just the right questions,** and always says that only a rabbi can tell whether the parchment may be used.
 - **Its steps do all of the proposed work and no other,** and none begins inside another's rewriting. Each gives its fault, remedy and place. The caution, the note on counting and the words about an extra letter are there when they should be.
 - **The word that's chosen for a step to quote** is its first letter's, and there's one just when the rules allow it.
